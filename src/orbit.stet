@@ -1,0 +1,88 @@
+// Measures how far one element set is from where another would have coasted to.
+import arrays
+import math { tau }
+import ./tle { Elements }
+
+// The constants that element sets are fitted with (WGS 72), in kilometers and seconds.
+const earth_radius = 6378.135
+const earth_gravity = 398_600.8
+const earth_bulge = 0.001082616  // J2
+
+// An element set is fitted to the tracking before its epoch, so it can show a burn this late.
+const fit_lag_days = 1.0
+
+// What is compared. `position` is the satellite's place along its orbit. No burn can make that
+// jump, which is what tells a neighbor's record from a maneuver.
+pub table Quantity | unit: Str | places: Int {
+  altitude         | " km"     | 3
+  inclination      | " deg"    | 4
+  eccentricity     | ""        | 7
+  node             | " deg"    | 4
+  position         | " deg"    | 3
+}
+
+// A number for each Quantity.
+pub data Amounts { values: [F64; 5] }
+
+pub fn Amounts.by(amount: fn(Quantity) -> F64) -> Amounts {
+  Amounts { values: arrays.map(Quantity.all, quantity => amount(quantity)) }
+}
+
+pub fn Amounts.of(self, quantity: Quantity) -> F64 { @values[Int(quantity)] }
+
+pub data Orbit {
+  epoch: Moment,
+  state: Amounts,
+  // The daily change of an undisturbed orbit around a bulging Earth.
+  rates: Amounts,
+}
+
+pub fn Orbit.of(elements: Elements) -> Orbit {
+  radians_a_second = elements.mean_motion * tau / 86_400.0
+  axis = (earth_gravity / radians_a_second.powi(2)).cbrt()
+  cosine = elements.inclination.to_radians().cos()
+  turn = elements.mean_motion * 360.0
+  bulge =
+    turn * earth_bulge * (earth_radius / (axis * (1.0 - elements.eccentricity.powi(2)))).powi(2)
+  node_rate = -1.5 * bulge * cosine
+  perigee_rate = 0.75 * bulge * (5.0 * cosine * cosine - 1.0)
+
+  // The perigee of a round orbit and the node of an equatorial one are ill defined, but the sum of
+  // the three angles isn't.
+  direction = if cosine < 0.0 { -1.0 } else { 1.0 }
+  Orbit {
+    epoch: elements.epoch,
+    state: Amounts.by(quantity => match quantity {
+      :altitude => axis - earth_radius
+      :inclination => elements.inclination
+      :eccentricity => elements.eccentricity
+      :node => elements.node
+      :position => elements.mean_anomaly + elements.perigee + direction * elements.node
+    }),
+    rates: Amounts.by(quantity => match quantity {
+      :altitude | :inclination | :eccentricity => 0.0
+      :node => node_rate
+      :position => turn + perigee_rate + direction * node_rate
+    }),
+  }
+}
+
+pub fn Orbit.days_until(self, later: Orbit) -> F64 {
+  (later.epoch - @epoch).float_seconds() / 86_400.0
+}
+
+// How far `later` is from where this orbit would be, if it also drifted by `drift` a day.
+pub fn Orbit.offset(self, later: Orbit, quantity: Quantity, drift: F64 = 0.0) -> F64 {
+  rate = (@rates.of(quantity) + later.rates.of(quantity)) / 2.0 + drift
+  offset = later.state.of(quantity) - @state.of(quantity) - rate * @days_until(later)
+  match quantity {
+    :altitude | :inclination | :eccentricity => offset
+    :node | :position => offset - 360.0 * (offset / 360.0).round()
+  }
+}
+
+// `offset` supposes that a rate changed halfway between the two epochs. This is how much it would
+// be off if the rate changed at another time.
+pub fn Orbit.timing_leeway(self, later: Orbit, quantity: Quantity) -> F64 {
+  (later.rates.of(quantity) - @rates.of(quantity)).abs() * (@days_until(later) / 2.0 + fit_lag_days)
+}
