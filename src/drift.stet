@@ -1,0 +1,217 @@
+// Learns how an orbit ordinarily drifts and scatters, and says whether two records differ by more.
+// All of the estimates are medians or other quantiles, so that steps and strays don't pull them.
+import ./orbit { Amounts, Orbit, Quantity }
+
+// Drift is measured over hops between records at least this far apart, since noise swamps it over
+// shorter ones.
+const shortest_hop = 6h
+
+// The rate of drift is taken from this many hops on each side, and from fewer near either end.
+const rate_reach = 15
+const least_rate_reach = 5
+
+// The scatter, and how much the rate wanders, are taken from this many hops on each side.
+const scatter_reach = 100
+
+// That's slow, and changes little, so it's done once for a block of hops.
+const block_size = 10
+
+// A record may be off by this many standard deviations.
+const scatters_allowed = 6.0
+
+// A magnetic storm can add this many times the usual drag, for this long.
+const storm_strength = 4.0
+const storm_days = 2.0
+
+// Below this altitude, in km, drag rules and an orbit doesn't climb by itself.
+const low_orbit = 2000.0
+
+// Positions that drift by more degrees a day than this don't follow from the mean motions.
+const wildest_position_drift = 10.0
+
+// Element sets are never better than this, however smooth an archive looks.
+table least_step(quantity: Quantity) -> F64 {
+  :altitude     => 0.02
+  :inclination  => 0.003
+  :eccentricity => 0.00003
+  :node         => 0.005
+  :position     => 0.05
+}
+
+// The Sun and the Moon can change a day's drift by this much.
+table least_wander(quantity: Quantity) -> F64 {
+  :altitude     => 0.002
+  :inclination  => 0.0003
+  :eccentricity => 0.000005
+  :node         => 0.001
+  :position     => 0.03
+}
+
+// The share of the hops that are taken to be ordinary, and how many standard deviations that
+// share of normal noise stays within. In a raw archive, most hops may touch a bad record.
+pub table Source | share: F64 | deviations: F64 {
+  raw            | 0.25       | 0.319
+  cleaned        | 0.75       | 1.15
+}
+
+// How the orbit behaves around one time.
+pub data Habit {
+  rate: Amounts,     // the drift in a day
+  scatter: Amounts,  // the standard deviation of a hop
+  wander: Amounts,   // how far the rate strays over the months around
+}
+
+pub type Drift {
+  starts: List<Moment>,  // when each of the habits but the first takes over
+  habits: List<Habit>,
+  tolerance: F64,
+  pub readonly trusts_position: Bool,
+} where habits.size == starts.size + 1
+
+data Hop { start: Moment, days: F64, offset: Amounts }
+
+// `orbits` are in order of time. `tolerance` multiplies every allowance.
+pub fn estimate(orbits: [Orbit], source: Source, tolerance: F64) -> Drift {
+  hops = hops_of(orbits)
+  if hops.is_empty() {
+    nothing = Amounts.by(_ => 0.0)
+    unknown = Habit { rate: nothing, scatter: nothing, wander: nothing }
+    return Drift { starts: [], habits: [unknown], tolerance, trusts_position: true }
+  }
+
+  rates = List.filled_by(hops.size, at => local_rate(hops, at))
+  is_low = median(orbits.map(each => each.state.of(:altitude))) < low_orbit
+  var habits = List<Habit>()
+  for first in 0..hops.size by block_size {
+    from = max(first - scatter_reach, 0)
+    to = min(first + block_size + scatter_reach, hops.size)
+    usual = usual_habit(hops[from..to], rates[from..to], source)
+    for rate in rates[first..min(first + block_size, hops.size)] {
+      habits.push(Habit {
+        ..usual,
+        rate: if is_low { without_climb(rate, usual.rate) } else { rate },
+      })
+    }
+  }
+
+  Drift {
+    starts: hops[1..].map(hop => hop.start),
+    habits,
+    tolerance,
+    trusts_position: median(rates.map(rate => rate.of(:position).abs())) <= wildest_position_drift,
+  }
+}
+
+fn hops_of(orbits: [Orbit]) -> List<Hop> {
+  var hops = List<Hop>(), from = 0
+  for at, to in orbits {
+    start = orbits[from]
+    if to.epoch - start.epoch < shortest_hop { continue }
+    offset = Amounts.by(quantity => start.offset(to, quantity))
+    hops.push(Hop { start: start.epoch, days: start.days_until(to), offset })
+    from = at
+  }
+
+  hops
+}
+
+// The window stays centered as long as it can, so that it keeps up with a decay that speeds up.
+fn local_rate(hops: [Hop], at: Int) -> Amounts {
+  reach = min(at, hops.size - 1 - at).clamp(least_rate_reach, rate_reach)
+  nearby = hops[max(at - reach, 0)..min(at + reach + 1, hops.size)]
+  Amounts.by(quantity => median(nearby.map(hop => hop.offset.of(quantity) / hop.days)))
+}
+
+fn usual_habit(hops: [Hop], rates: [Amounts], source: Source) -> Habit {
+  usual = Amounts.by(quantity => median(rates.map(rate => rate.of(quantity))))
+  Habit {
+    rate: usual,
+    scatter: Amounts.by(quantity => {
+      misses = List.filled_by(
+        hops.size,
+        at => (hops[at].offset.of(quantity) - rates[at].of(quantity) * hops[at].days).abs(),
+      )
+      quantile(misses, source.share) / source.deviations
+    }),
+    wander: Amounts.by(quantity => {
+      3.0 * median(rates.map(rate => (rate.of(quantity) - usual.of(quantity)).abs()))
+    }),
+  }
+}
+
+// Weeks of steady thrust would otherwise pass for drift.
+fn without_climb(rate: Amounts, usual: Amounts) -> Amounts {
+  Amounts.by(quantity => {
+    if quantity == :altitude {
+      min(rate.of(quantity), max(usual.of(quantity), 0.0))
+    } else {
+      rate.of(quantity)
+    }
+  })
+}
+
+// Takes the lower of two values, so that one step among a few hops is never the answer.
+fn quantile(values: [F64], share: F64) -> F64 {
+  require not values.is_empty()
+
+  rank = (F64(values.size - 1) * share).floor().to_int() else panic("a share is finite")
+  values.sorted_by(value => value)[rank]
+}
+
+pub fn median(values: [F64]) -> F64 {
+  require not values.is_empty()
+
+  ordered = values.sorted_by(value => value)
+  (ordered[(values.size - 1) / 2] + ordered[values.size / 2]) / 2.0
+}
+
+pub fn Drift.habit_at(self, epoch: Moment) -> Habit {
+  @habits[@starts.partition_point(start => start <= epoch)]
+}
+
+// How far a later record is from where drift would have taken an earlier one, and how far it may
+// be.
+pub data Comparison { offset: Amounts, allowance: Amounts }
+
+// The two orbits may be given in either order.
+pub fn Drift.compare(self, one: Orbit, other: Orbit) -> Comparison {
+  (from, to) = if one.epoch <= other.epoch { (one, other) } else { (other, one) }
+  early = @habit_at(from.epoch)
+  late = @habit_at(to.epoch)
+  days = from.days_until(to)
+  rate = Amounts.by(quantity => (early.rate.of(quantity) + late.rate.of(quantity)) / 2.0)
+  offset = Amounts.by(quantity => from.offset(to, quantity, rate.of(quantity)))
+  tilt = from.state.of(:inclination).to_radians()
+
+  allowance = Amounts.by(quantity => {
+    scatter = max(early.scatter.of(quantity), late.scatter.of(quantity))
+    wander = max(early.wander.of(quantity), late.wander.of(quantity))
+    ordinary = max(least_step(quantity), scatters_allowed * scatter)
+      + days * max(least_wander(quantity), max(wander, rate.of(quantity).abs() / 2.0))
+    widened = match quantity {
+      :altitude if offset.of(:altitude) < 0.0 =>
+        ordinary + storm_strength * max(-rate.of(:altitude), 0.0) * min(days, storm_days)
+      :altitude | :inclination | :eccentricity => ordinary
+      // The flatter the orbit, the less its node means.
+      :node => ordinary / tilt.sin().abs()
+      // The position is counted from the node, so turning the plane moves it too.
+      :position if @trusts_position => ordinary + offset.of(:node).abs() * (1.0 - tilt.cos().abs())
+      :position => F64.infinity()
+    }
+
+    widened * @tolerance + from.timing_leeway(to, quantity)
+  })
+
+  Comparison { offset, allowance }
+}
+
+pub fn Drift.agree(self, one: Orbit, other: Orbit) -> Bool { @compare(one, other).is_ordinary() }
+
+pub fn Comparison.exceeds(self, quantity: Quantity) -> Bool {
+  @offset.of(quantity).abs() > @allowance.of(quantity)
+}
+
+pub fn Comparison.is_ordinary(self) -> Bool { not Quantity.all.any(quantity => @exceeds(quantity)) }
+
+// Whether no burn between the two records could have put the satellite where the later one has it.
+pub fn Comparison.is_jump(self) -> Bool { @exceeds(:position) }
