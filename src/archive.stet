@@ -86,11 +86,24 @@ fn damage_of_lone_line(text: [u8]) -> Damage {
 // Puts records in order of time. Ties are settled by what the records say, with the latest issue
 // last, so that the order of the files doesn't matter.
 pub fn in_order(take records: List<Record>) -> List<Record> {
+  claim is_in_order(result) and result.size == (old records).size
+
   var ordered = records
   ordered.sort_by(
-    record => (record.epoch().micros(), record.set.set_number, record.set.first, record.set.second)
+    record => (
+      record.epoch().micros(),
+      record.set.set_number,
+      record.set.first.trim_end(),
+      record.set.second,
+    )
   )
   ordered
+}
+
+pub spec fn is_in_order(records: [Record]) -> Bool {
+  every late in 0..records.size {
+    every early in 0..late { records[early].epoch() <= records[late].epoch() }
+  }
 }
 
 pub fn Record.repeats(self, other: Record) -> Bool {

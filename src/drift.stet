@@ -16,6 +16,10 @@ const scatter_reach = 100
 // That's slow, and changes little, so it's done once for a block of hops.
 const block_size = 10
 
+// A block may scatter this many times more than the months around it, as it does before reentry.
+// Beyond that, it's more likely that two satellites' records are mingled.
+const noisiest_spell = 5.0
+
 // A record may be off by this many standard deviations.
 const scatters_allowed = 6.0
 
@@ -83,14 +87,19 @@ pub fn estimate(orbits: [Orbit], source: Source, tolerance: F64) -> Drift {
   is_low = median(orbits.map(each => each.state.of(:altitude))) < low_orbit
   var habits = List<Habit>()
   for first in 0..hops.size by block_size {
-    from = max(first - scatter_reach, 0)
-    to = min(first + block_size + scatter_reach, hops.size)
+    end = min(first + block_size, hops.size)
+    (from, to) = (max(first - scatter_reach, 0), min(end + scatter_reach, hops.size))
     usual = usual_habit(hops[from..to], rates[from..to], source)
-    for rate in rates[first..min(first + block_size, hops.size)] {
-      habits.push(Habit {
-        ..usual,
-        rate: if is_low { without_climb(rate, usual.rate) } else { rate },
-      })
+    (near_from, near_to) = (max(first - block_size, 0), min(end + block_size, hops.size))
+    lately = scatter_of(hops[near_from..near_to], rates[near_from..near_to], source)
+    scatter = Amounts.by(quantity => {
+      lately.of(quantity)
+        .clamp(usual.scatter.of(quantity), noisiest_spell * usual.scatter.of(quantity))
+    })
+
+    for rate in rates[first..end] {
+      natural = if is_low { without_climb(rate, usual.rate) } else { rate }
+      habits.push(Habit { rate: natural, scatter, wander: usual.wander })
     }
   }
 
@@ -126,17 +135,21 @@ fn usual_habit(hops: [Hop], rates: [Amounts], source: Source) -> Habit {
   usual = Amounts.by(quantity => median(rates.map(rate => rate.of(quantity))))
   Habit {
     rate: usual,
-    scatter: Amounts.by(quantity => {
-      misses = List.filled_by(
-        hops.size,
-        at => (hops[at].offset.of(quantity) - rates[at].of(quantity) * hops[at].days).abs(),
-      )
-      quantile(misses, source.share) / source.deviations
-    }),
+    scatter: scatter_of(hops, rates, source),
     wander: Amounts.by(quantity => {
       3.0 * median(rates.map(rate => (rate.of(quantity) - usual.of(quantity)).abs()))
     }),
   }
+}
+
+fn scatter_of(hops: [Hop], rates: [Amounts], source: Source) -> Amounts {
+  Amounts.by(quantity => {
+    misses = List.filled_by(
+      hops.size,
+      at => (hops[at].offset.of(quantity) - rates[at].of(quantity) * hops[at].days).abs(),
+    )
+    quantile(misses, source.share) / source.deviations
+  })
 }
 
 // Weeks of steady thrust would otherwise pass for drift.

@@ -92,8 +92,8 @@ pub fn Satellite.records_of(edit self, edit other: Satellite, count: Int) -> Tex
 
 // Flies on, and returns a badly fitted record.
 pub fn Satellite.stray(edit self, higher: F64) -> Text {
-  @altitude += higher
   @coast(0.01)
+  @altitude += higher
   text = @record()
   @altitude -= higher
   text

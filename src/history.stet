@@ -1,0 +1,141 @@
+// Sifts one satellite's records into a cleaned history, the changes in it, and what was set aside.
+import ./archive { Record }
+import ./drift { Comparison, Drift }
+import ./orbit { Orbit }
+import ./track { Persist, Stretch }
+
+pub data Settings { persist: Persist = 3, tolerance: F64 = 1.0 }
+
+pub type Reason =
+  | duplicate    // the same lines as another record
+  | superseded   // another issue of the same epoch was kept
+  | stray        // it doesn't fit the records around it
+  | unsettled    // it's inside the window of a change, and fits neither side
+  | unconfirmed  // it's at an end of the archive, with too few records like it
+
+pub data SetAside { record: Record, reason: Reason }
+
+// The orbit changed at some time between `start` and `end`.
+pub data Change {
+  at: Size,  // the position, among the kept records, of the first on the new orbit
+  start: Moment,
+  end: Moment,
+  step: Comparison,
+}
+
+pub data History {
+  kept: List<Record>,
+  set_aside: List<SetAside>,
+  changes: List<Change>,
+  drift: Drift,
+}
+
+pub fn sift(records: [Record], settings: Settings) -> History {
+  claim result.kept.size + result.set_aside.size == records.size
+  claim archive.is_in_order(result.kept)
+  claim every change in result.changes { is_window_in(result.kept, change) }
+  claim steps_persist(result.changes, result.kept.size, settings.persist)
+
+  ordered = archive.in_order(records)
+  (reasons, ordinary) = judge(ordered, settings)
+  (kept, set_aside) = separate(ordered, reasons)
+  changes = find_changes(kept, ordinary)
+  if not steps_persist(changes, kept.size, settings.persist) {
+    panic("a change rests on too few records")
+  }
+
+  History { kept, set_aside, changes, drift: ordinary }
+}
+
+// Returns the reason to set each record aside, if there's one, and the drift that it was judged by.
+fn judge(records: [Record], settings: Settings) -> (List<Reason?>, Drift) {
+  var distinct = List<Int>()
+  for at, record in records {
+    if at == 0 or not record.repeats(records[at - 1]) { distinct.push(at) }
+  }
+
+  orbits = distinct.map(at => Orbit.of(records[at].set.elements))
+
+  // Bad records blur the first estimate, so it only serves to find the records for a second.
+  rough = drift.estimate(orbits, :raw, settings.tolerance)
+  likely = follow(orbits, rough, settings.persist).flat_map(stretch => stretch)
+  ordinary = drift.estimate(likely.map(at => orbits[at]), :cleaned, settings.tolerance)
+  path = follow(orbits, ordinary, settings.persist).flat_map(stretch => stretch)
+
+  var reasons = List<Reason?>.filled(records.size, :duplicate)
+  for at in path { reasons[distinct[at]] = none }
+  for index in 0..=path.size {
+    gap = Gap { before: path.get(index - 1), after: path.get(index) }
+    from = (gap.before else -1) + 1
+    for at in from..(gap.after else orbits.size) {
+      reasons[distinct[at]] = gap.reason(orbits, at, ordinary)
+    }
+  }
+
+  (reasons, ordinary)
+}
+
+fn follow(orbits: [Orbit], ordinary: Drift, persist: Persist) -> List<Stretch> {
+  epochs = orbits.map(each => each.epoch)
+  track.follow(epochs, persist, (a, b) => ordinary.agree(orbits[a], orbits[b]))
+}
+
+// The kept records on the two sides of some that weren't kept.
+data Gap { before: Int?, after: Int? }
+
+fn Gap.reason(self, orbits: [Orbit], at: Int, ordinary: Drift) -> Reason {
+  is_reissue = [@before, @after].any(side => {
+    side is some(kept) and track.is_same_epoch(orbits[kept].epoch, orbits[at].epoch)
+  })
+
+  if is_reissue { return :superseded }
+
+  (some(before), some(after)) = (@before, @after) else return :unconfirmed
+  if ordinary.agree(orbits[before], orbits[after]) { :stray } else { :unsettled }
+}
+
+fn separate(records: [Record], reasons: [Reason?]) -> (List<Record>, List<SetAside>) {
+  claim result.0.size + result.1.size == records.size
+  claim if archive.is_in_order(records) { archive.is_in_order(result.0) }
+
+  var kept = List<Record>(), set_aside = List<SetAside>()
+  for at, record in records {
+    match reasons[at] {
+      some(reason) => set_aside.push(SetAside { record, reason })
+      none => kept.push(record)
+    }
+  }
+
+  (kept, set_aside)
+}
+
+fn find_changes(kept: [Record], ordinary: Drift) -> List<Change> {
+  claim every change in result { is_window_in(kept, change) }
+
+  orbits = kept.map(record => Orbit.of(record.set.elements))
+  var changes = List<Change>()
+  for at in 1..kept.size {
+    step = ordinary.compare(orbits[at - 1], orbits[at])
+    if step.is_ordinary() { continue }
+    changes.push(Change { at, start: kept[at - 1].epoch(), end: kept[at].epoch(), step })
+  }
+
+  changes
+}
+
+spec fn is_window_in(kept: [Record], change: Change) -> Bool {
+  1 <= change.at < kept.size
+    and change.start == kept[change.at - 1].epoch()
+    and change.end == kept[change.at].epoch()
+}
+
+// Whether the orbit holds for `persist` records on both sides of every change.
+fn steps_persist(changes: [Change], record_count: Size, persist: Persist) -> Bool {
+  var previous: Size = 0
+  for change in changes {
+    if change.at - previous < persist or record_count - change.at < persist { return false }
+    previous = change.at
+  }
+
+  true
+}

@@ -1,0 +1,123 @@
+import random
+import /test/sky
+import ./orbit { Quantity }
+
+fn sifted(text: Str, settings: Settings = Settings {}) -> History {
+  sift(archive.read("a", text).records, settings)
+}
+
+fn History.reasons(self) -> List<Reason> { @set_aside.map(each => each.reason) }
+fn History.steps(self) -> List<Int> { @changes.map(change => Int(change.at)) }
+
+test "a quiet history is kept character for character" (seed: u8) {
+  var satellite = sky.launch(seed)
+  text = satellite.records(60)
+  history = sifted(text)
+  expect archive.text_of(history.kept) == text.bytes and history.changes.is_empty()
+}
+
+test "a burn is dated between the records around it, and measured" (seed: u8) {
+  raised = each(0.15, -0.5, 30.0)
+  var satellite = sky.launch(seed)
+  var text = satellite.records(30)
+  satellite.coast(0.2)
+  satellite.altitude += raised
+  burn = sky.moment(satellite.day)
+  text += satellite.records(30)
+
+  history = sifted(text)
+  expect history.steps() == [30] and history.set_aside.is_empty()
+  expect history.changes[0].start < burn < history.changes[0].end
+  expect (history.changes[0].step.offset.of(:altitude) - raised).abs() < 0.03
+}
+
+test "a single stray is never a change, wherever it is" (seed: u8, meters: i16) {
+  (before, after) = each((0, 20), (1, 19), (2, 2), (10, 10), (19, 1), (20, 0))
+  var satellite = sky.launch(seed)
+  var text = satellite.records(before)
+  satellite.coast(0.3)
+  text += satellite.stray(higher: F64(meters) / 1000.0)
+  text += satellite.records(after)
+  expect sifted(text, Settings { persist: 2 }).changes.is_empty()
+}
+
+test "each record that isn't kept has its reason" {
+  var satellite = sky.launch(1)
+  var text = satellite.records(20)
+  text += satellite.stray(higher: 2.0)
+  text += satellite.records(10)
+  text += satellite.records(1).repeat(2)
+  satellite.coast(0.0001)
+  text += satellite.record()
+  text += satellite.records(10)
+  text += satellite.stray(higher: 0.5)
+  satellite.altitude += 1.0
+  text += satellite.records(20)
+  satellite.altitude += 1.0
+  text += satellite.records(2)
+
+  history = sifted(text)
+  expect history.reasons()
+    == [:stray, :superseded, :duplicate, :unsettled, :unconfirmed, :unconfirmed]
+  expect history.steps() == [41]
+  expect sifted(text, Settings { persist: 2 }).steps() == [41, 61]
+  expect sifted(text, Settings { tolerance: 100.0 }).steps() == []
+}
+
+test "the order of the records doesn't matter" (seed: u8) {
+  var satellite = sky.launch(seed), rng = random.new(seed)
+  var text = satellite.records(15)
+  text += satellite.record()
+  text += satellite.stray(higher: 1.0)
+  satellite.inclination += 0.05
+  text += satellite.records(15)
+  var records = archive.read("a", text).records
+  rng.shuffle(edit records)
+
+  shuffled = sift(records, Settings {})
+  expect archive.text_of(shuffled.kept) == archive.text_of(sifted(text).kept)
+  expect shuffled.steps() == [15]
+}
+
+test "ten days of thrust are one change" {
+  var satellite = sky.launch(1)
+  var text = satellite.records(150)
+  satellite.decay = -0.5
+  text += satellite.records(20)
+  satellite.decay = 0.02
+  text += satellite.records(150)
+
+  history = sifted(text)
+  expect history.steps() == [150]
+  expect history.changes[0].step.exceeds(:altitude) and not history.changes[0].step.is_jump()
+}
+
+test "the plunge before reentry isn't a change" (seed: u8) {
+  var satellite = sky.Satellite { ..sky.launch(seed), altitude: 330.0 }, text = ""
+  while satellite.altitude > 190.0 {
+    satellite.decay = 0.5 * ((330.0 - satellite.altitude) / 40.0).exp()
+    satellite.noise = 1.0 + satellite.decay * 5.0
+    text += satellite.records(1)
+  }
+
+  history = sifted(text)
+  expect history.changes.is_empty() and history.set_aside.size <= 3
+}
+
+test "other kinds of orbit work too" {
+  (altitude, inclination, eccentricity) = each(
+    (410.0, 51.6, 0.0),
+    (600.0, 0.0, 0.001),
+    (20_200.0, 55.0, 0.01),
+    (20_200.0, 63.4, 0.72),
+    (35_786.0, 0.02, 0.0002),
+  )
+  var satellite = sky.Satellite { ..sky.launch(1), altitude, inclination, eccentricity }
+  var text = satellite.records(40)
+  satellite.altitude += 1.0
+  text += satellite.records(40)
+  history = sifted(text)
+  expect history.steps() == [40] and history.set_aside.is_empty()
+}
+
+test "an empty archive has an empty history" { expect sifted("").kept.is_empty() }
