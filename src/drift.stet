@@ -224,6 +224,10 @@ pub fn Comparison.exceeds(self, quantity: Quantity) -> Bool {
   @offset.of(quantity).abs() > @allowance.of(quantity)
 }
 
+pub fn Comparison.exceeded(self) -> List<Quantity> {
+  Quantity.all.filter(quantity => @exceeds(quantity))
+}
+
 pub fn Comparison.is_ordinary(self) -> Bool { not Quantity.all.any(quantity => @exceeds(quantity)) }
 
 // Whether no burn between the two records could have put the satellite where the later one has it.

@@ -13,8 +13,7 @@ fn across(event: fn(edit sky.Satellite)) -> List<Quantity> {
   event(edit satellite)
   text += satellite.records(40)
   orbits = orbits_of(text)
-  comparison = estimate(orbits, :cleaned, 1.0).compare(orbits[39], orbits[40])
-  Quantity.all.filter(quantity => comparison.exceeds(quantity))
+  estimate(orbits, :cleaned, 1.0).compare(orbits[39], orbits[40]).exceeded()
 }
 
 test "finds the decay and the scatter, despite a step and strays" {

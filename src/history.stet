@@ -6,12 +6,19 @@ import ./track { Persist, Stretch }
 
 pub data Settings { persist: Persist = 3, tolerance: F64 = 1.0 }
 
-pub type Reason =
-  | duplicate    // the same lines as another record
-  | superseded   // another issue of the same epoch was kept
-  | stray        // it doesn't fit the records around it
-  | unsettled    // it's inside the window of a change, and fits neither side
-  | unconfirmed  // it's at an end of the archive, with too few records like it
+pub type Reason = duplicate | superseded | stray | unsettled | unconfirmed
+
+pub fn Reason.label(self) -> Str { @name }
+
+pub fn Reason.explanation(self) -> Text {
+  match self {
+    :duplicate => "it has the same lines as another record"
+    :superseded => "another record of the same epoch was kept"
+    :stray => "it doesn't fit the records around it"
+    :unsettled => "it's inside the window of a change and fits neither side"
+    :unconfirmed => "it's at an end of the history with too few records like it"
+  }
+}
 
 pub data SetAside { record: Record, reason: Reason }
 

@@ -1,6 +1,5 @@
 import random
 import /test/sky
-import ./orbit { Quantity }
 
 fn sifted(text: Str, settings: Settings = Settings {}) -> History {
   sift(archive.read("a", text).records, settings)

@@ -21,6 +21,14 @@ pub table Quantity | unit: Str | places: Int {
   position         | " deg"    | 3
 }
 
+// Rounds an amount to the places that mean something, with no sign on a zero.
+pub fn Quantity.digits(self, amount: F64) -> Text {
+  digits = amount.to_fixed(@places)
+  if digits.trim_chars(zero_characters).is_empty() { 0.0.to_fixed(@places) } else { digits }
+}
+
+const zero_characters = ascii_set("-0.")
+
 // A number for each Quantity.
 pub data Amounts { values: [F64; 5] }
 

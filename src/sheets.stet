@@ -1,0 +1,84 @@
+// The two CSV files: the changes, and all that was left out of the cleaned history.
+import csv
+import time
+import ./archive { Place }
+import ./findings { Findings }
+import ./orbit { Quantity }
+
+pub fn changes(findings: Findings) -> Text {
+  var sheet = csv.Writer.for_programs(',', line_ending: :lf)
+  sheet.write_row([
+    "window_start", "window_end", "changed", "altitude_km", "inclination_deg", "eccentricity",
+    "node_deg", "position_jump_deg", "record_before", "record_after",
+  ])
+  kept = findings.history.kept
+  for change in findings.history.changes {
+    sheet.write_cell(exact_time(change.start))
+    sheet.write_cell(exact_time(change.end))
+    sheet.write_cell(change.step.exceeded().map(quantity => quantity.name).join(" "))
+    for quantity in Quantity.all {
+      // Short of a jump, the position's offset only reflects when in the window the burn was.
+      is_shown = quantity != :position or change.step.is_jump()
+      sheet.write_cell(if is_shown { quantity.digits(change.step.offset.of(quantity)) } else { "" })
+    }
+
+    for at in [change.at - 1, change.at] {
+      sheet.write_cell("{kept[at].place.file}:{kept[at].place.line}")
+    }
+
+    sheet.end_row()
+  }
+
+  sheet.take_text()
+}
+
+data Omission { place: Place, epoch: Moment?, reason: Str, detail: Text }
+
+pub fn set_aside(findings: Findings) -> Text {
+  var omissions = List<Omission>()
+  for reject in findings.rejects {
+    omissions.push(Omission {
+      place: reject.place,
+      epoch: none,
+      reason: "damaged",
+      detail: reject.damage.message(),
+    })
+  }
+
+  for each in findings.history.set_aside {
+    omissions.push(Omission {
+      place: each.record.place,
+      epoch: each.record.epoch(),
+      reason: each.reason.label(),
+      detail: each.reason.explanation(),
+    })
+  }
+
+  for record in findings.others {
+    omissions.push(Omission {
+      place: record.place,
+      epoch: record.epoch(),
+      reason: "other-satellite",
+      detail: "it's a record of satellite {record.set.satellite}",
+    })
+  }
+
+  omissions.sort_by(omission => (omission.place.file, omission.place.line))
+
+  var sheet = csv.Writer.for_programs(',', line_ending: :lf)
+  sheet.write_row(["file", "line", "epoch", "reason", "detail"])
+  for omission in omissions {
+    epoch = omission.epoch.map(moment => exact_time(moment)) else ""
+    sheet.write_row([
+      omission.place.file,
+      "{omission.place.line}",
+      epoch,
+      omission.reason,
+      omission.detail,
+    ])
+  }
+
+  sheet.take_text()
+}
+
+fn exact_time(moment: Moment) -> Text { time.Timestamp.of(moment).format_fixed(6) }
