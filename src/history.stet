@@ -1,20 +1,24 @@
 // Sifts one satellite's records into a cleaned history, the changes in it, and what was set aside.
 import ./archive { Record }
 import ./drift { Comparison, Drift }
+import ./mix_ups
 import ./orbit { Orbit }
 import ./track { Persist, Stretch }
 
 pub data Settings { persist: Persist = 3, tolerance: F64 = 1.0 }
 
-pub type Reason = duplicate | superseded | stray | unsettled | unconfirmed
+pub type Reason = duplicate | superseded | stray | mix_up | unsettled | unconfirmed
 
-pub fn Reason.label(self) -> Str { @name }
+pub fn Reason.label(self) -> Str {
+  if self == :mix_up { "mix-up" } else { @name }
+}
 
 pub fn Reason.explanation(self) -> Text {
   match self {
     :duplicate => "it has the same lines as another record"
     :superseded => "another record of the same epoch was kept"
     :stray => "it doesn't fit the records around it"
+    :mix_up => "it's one of a run of records that follow another orbit"
     :unsettled => "it's inside the window of a change and fits neither side"
     :unconfirmed => "it's at an end of the history with too few records like it"
   }
@@ -67,15 +71,22 @@ fn judge(records: [Record], settings: Settings) -> (List<Reason?>, Drift) {
   rough = drift.estimate(orbits, :raw, settings.tolerance)
   likely = follow(orbits, rough, settings.persist).flat_map(stretch => stretch)
   ordinary = drift.estimate(likely.map(at => orbits[at]), :cleaned, settings.tolerance)
-  path = follow(orbits, ordinary, settings.persist).flat_map(stretch => stretch)
+  stretches = follow(orbits, ordinary, settings.persist)
+  path = mix_ups.without_excursions(stretches, orbits, ordinary).flat_map(stretch => stretch)
 
   var reasons = List<Reason?>.filled(records.size, :duplicate)
   for at in path { reasons[distinct[at]] = none }
   for index in 0..=path.size {
-    gap = Gap { before: path.get(index - 1), after: path.get(index) }
-    from = (gap.before else -1) + 1
-    for at in from..(gap.after else orbits.size) {
-      reasons[distinct[at]] = gap.reason(orbits, at, ordinary)
+    (before, after) = (path.get(index - 1), path.get(index))
+    from = (before else -1) + 1
+    gap = Gap {
+      before: before.map(at => orbits[at]),
+      skipped: orbits[from..after else orbits.size],
+      after: after.map(at => orbits[at]),
+    }
+
+    for at, reason in gap.reasons(ordinary, settings.persist) {
+      reasons[distinct[from + at]] = reason
     }
   }
 
@@ -87,18 +98,29 @@ fn follow(orbits: [Orbit], ordinary: Drift, persist: Persist) -> List<Stretch> {
   track.follow(epochs, persist, (a, b) => ordinary.agree(orbits[a], orbits[b]))
 }
 
-// The kept records on the two sides of some that weren't kept.
-data Gap { before: Int?, after: Int? }
+// Records in a row that weren't kept, and the kept ones on their two sides.
+data Gap { before: Orbit?, skipped: [Orbit], after: Orbit? }
 
-fn Gap.reason(self, orbits: [Orbit], at: Int, ordinary: Drift) -> Reason {
-  is_reissue = [@before, @after].any(side => {
-    side is some(kept) and track.is_same_epoch(orbits[kept].epoch, orbits[at].epoch)
-  })
+fn Gap.reasons(self, ordinary: Drift, persist: Persist) -> List<Reason> {
+  runs = follow(@skipped, ordinary, persist).filter(stretch => stretch.size >= persist)
+  misfit: Reason = match (@before, @after) {
+    _ if not runs.is_empty() => :stray
+    (some(before), some(after)) => if ordinary.agree(before, after) { :stray } else { :unsettled }
+    else => :unconfirmed
+  }
 
-  if is_reissue { return :superseded }
+  var reasons = @skipped.map(each => if @is_reissue(each) { Reason.superseded } else { misfit })
+  for run in runs {
+    for at in run { reasons[at] = :mix_up }
+  }
 
-  (some(before), some(after)) = (@before, @after) else return :unconfirmed
-  if ordinary.agree(orbits[before], orbits[after]) { :stray } else { :unsettled }
+  reasons
+}
+
+fn Gap.is_reissue(self, skipped: Orbit) -> Bool {
+  [@before, @after].any(
+    side => side is some(kept) and track.is_same_epoch(kept.epoch, skipped.epoch)
+  )
 }
 
 fn separate(records: [Record], reasons: [Reason?]) -> (List<Record>, List<SetAside>) {

@@ -120,3 +120,80 @@ test "other kinds of orbit work too" {
 }
 
 test "an empty archive has an empty history" { expect sifted("").kept.is_empty() }
+
+test "a run of another satellite's records is set aside, and is no change" (seed: u8) {
+  count = each(3, 8, 40)
+  (higher, ahead) = each((0.4, 25.0), (0.0, 2.0), (5.0, 0.0))
+  var satellite = sky.launch(seed)
+  early = satellite.records(50)
+  var other = satellite.neighbor(higher, ahead)
+  mixed = satellite.records_of(edit other, count)
+  late = satellite.records(50)
+
+  history = sifted(early + mixed + late)
+  expect archive.text_of(history.kept) == (early + late).bytes and history.changes.is_empty()
+  expect history.reasons() == List.filled(count, Reason.mix_up)
+}
+
+test "the satellite's own records are picked out of a mix-up" (seed: u8) {
+  others_between = each(1, 2, 7)
+  var satellite = sky.launch(seed)
+  var other = satellite.neighbor()
+  var own = satellite.records(80), mixed = ""
+  for _ in 0..6 {
+    mixed += satellite.records_of(edit other, others_between)
+    own += satellite.records(1)
+  }
+
+  own += satellite.records(80)
+
+  history = sifted(own + mixed)
+  expect archive.text_of(history.kept) == own.bytes and history.changes.is_empty()
+}
+
+test "a burn during a mix-up is still found" {
+  var satellite = sky.launch(1)
+  var other = satellite.neighbor()
+  var text = satellite.records(50)
+  text += satellite.records_of(edit other, 6)
+  satellite.altitude += 2.0
+  text += satellite.records_of(edit other, 6)
+  text += satellite.records(50)
+
+  history = sifted(text)
+  expect history.steps() == [50] and history.reasons() == List.filled(12, Reason.mix_up)
+}
+
+test "a real trip away and back is two changes" (seed: u8) {
+  (raised, count, lowered) = each((0.4, 4, 0.4), (-0.4, 20, -0.4), (3.0, 3, 3.0), (0.15, 40, 0.4))
+  var satellite = sky.launch(seed)
+  var text = satellite.records(50)
+  satellite.altitude += raised
+  text += satellite.records(count)
+  satellite.altitude -= lowered
+  text += satellite.records(50)
+
+  history = sifted(text)
+  expect history.steps() == [50, 50 + count] and history.set_aside.is_empty()
+}
+
+test "regular small boosts are all found" (seed: u8) {
+  var satellite = sky.launch(seed)
+  var text = satellite.records(20)
+  for _ in 0..5 {
+    satellite.altitude += 0.2
+    text += satellite.records(20)
+  }
+
+  expect sifted(text).steps() == [20, 40, 60, 80, 100]
+}
+
+test "a jump that never comes back stays in the history, as a jump" {
+  var satellite = sky.launch(1)
+  var other = satellite.neighbor()
+  var text = satellite.records(50)
+  text += satellite.records_of(edit other, 30)
+
+  history = sifted(text)
+  expect history.steps() == [50] and history.changes[0].step.is_jump()
+}

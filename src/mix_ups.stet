@@ -1,0 +1,87 @@
+// Finds the stretches of a track that persist, but that this satellite never flew.
+import ./drift { Drift }
+import ./orbit { Orbit, Quantity }
+import ./track { Stretch }
+
+// After longer than this, drift is too uncertain to tell that an old orbit has come back.
+const longest_excursion = 30 * 24h
+
+fn first_of(stretch: Stretch) -> Int { stretch[0] }
+fn last_of(stretch: Stretch) -> Int { stretch[stretch.size - 1] }
+
+// Drops the stretches after which the old orbit is back as though nothing had happened. A real trip
+// up and down again isn't one, since it leaves the satellite early or late along its orbit.
+pub fn without_excursions(stretches: [Stretch], orbits: [Orbit], ordinary: Drift) -> List<Stretch> {
+  var kept = List<Stretch>(), at = 0
+  while at < stretches.size {
+    if edit kept.last() is some(home)
+        and find_return(home, stretches[at..], orbits, ordinary) is some(away) {
+      back = stretches[at + away]
+      if ordinary.agree(orbits[last_of(home)], orbits[first_of(back)]) {
+        home.append(
+          records_at_home(last_of(home), first_of(back), stretches[at..at + away], orbits, ordinary)
+        )
+        home.extend(back)
+        at += away + 1
+        continue
+      }
+
+      at += away
+    }
+
+    kept.push(stretches[at])
+    at += 1
+  }
+
+  kept
+}
+
+// Returns how many of the `later` stretches come before one that takes up where `home` left off.
+fn find_return(home: Stretch, later: [Stretch], orbits: [Orbit], ordinary: Drift) -> Int? {
+  left = orbits[last_of(home)]
+  departure = ordinary.compare(left, orbits[first_of(later[0])])
+  var records_away = 0
+  for at in 1..later.size {
+    back = orbits[first_of(later[at])]
+    if back.epoch - left.epoch > longest_excursion { break }
+
+    // If most of the records are "away", the two ends are the likelier mix-ups.
+    records_away += later[at - 1].size
+    if records_away >= home.size + later[at].size { continue }
+
+    across = ordinary.compare(left, back)
+    arrival = ordinary.compare(orbits[last_of(later[at - 1])], back)
+    if departure.is_jump() and arrival.is_jump() and not across.is_jump() { return at }
+
+    // Allowances grow with time, so agreeing only counts if the departure would still have shown.
+    would_show = Quantity.all.any(quantity => {
+      departure.offset.of(quantity).abs() > across.allowance.of(quantity)
+    })
+
+    if across.is_ordinary() and would_show { return at }
+  }
+
+  none
+}
+
+// Returns the satellite's own records among those of an excursion, which the track had passed over.
+fn records_at_home(
+  left: Int,
+  back: Int,
+  away: [Stretch],
+  orbits: [Orbit],
+  ordinary: Drift,
+) -> List<Int> {
+  taken = Set.of(away.flat_map(stretch => stretch))
+  var found = List<Int>()
+  for at in left + 1..back {
+    fits = [found.last() else left, back].all(side => {
+      not track.is_same_epoch(orbits[side].epoch, orbits[at].epoch)
+        and ordinary.agree(orbits[side], orbits[at])
+    })
+
+    if fits and not taken.has(at) { found.push(at) }
+  }
+
+  found
+}
