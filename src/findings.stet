@@ -1,6 +1,7 @@
 // All that one run finds out, from the bytes of its files.
 import ./archive { Record, Reject }
 import ./history { History, Settings }
+import ./neighbors { Neighbors }
 
 pub data File { name: Text, contents: List<u8> }
 
@@ -41,7 +42,12 @@ pub fn examine(files: [File], wanted: Int?, settings: Settings) -> Findings {
   own = records.filter(record => record.set.satellite == satellite)
   if own.is_empty() { fail NoSubject.not_found(satellite) }
   others = records.filter(record => record.set.satellite != satellite)
-  Findings { satellite, history: history.sift(own, settings), others, rejects }
+  Findings {
+    satellite,
+    history: history.sift(own, Neighbors.of(others), settings),
+    others,
+    rejects,
+  }
 }
 
 fn majority(records: [Record]) -> Int? {

@@ -2,15 +2,23 @@
 import ./archive { Record }
 import ./drift { Comparison, Drift }
 import ./mix_ups
+import ./neighbors { Neighbors }
 import ./orbit { Orbit }
 import ./track { Persist, Stretch }
 
 pub data Settings { persist: Persist = 3, tolerance: F64 = 1.0 }
 
-pub type Reason = duplicate | superseded | stray | mix_up | unsettled | unconfirmed
+pub type Reason = duplicate | superseded | stray | mix_up(neighbor: Int?) | unsettled | unconfirmed
 
 pub fn Reason.label(self) -> Str {
-  if self == :mix_up { "mix-up" } else { @name }
+  match self {
+    :duplicate => "duplicate"
+    :superseded => "superseded"
+    :stray => "stray"
+    :mix_up(_) => "mix-up"
+    :unsettled => "unsettled"
+    :unconfirmed => "unconfirmed"
+  }
 }
 
 pub fn Reason.explanation(self) -> Text {
@@ -18,7 +26,8 @@ pub fn Reason.explanation(self) -> Text {
     :duplicate => "it has the same lines as another record"
     :superseded => "another record of the same epoch was kept"
     :stray => "it doesn't fit the records around it"
-    :mix_up => "it's one of a run of records that follow another orbit"
+    :mix_up(some(neighbor)) => "it follows the orbit of satellite {neighbor}"
+    :mix_up(none) => "it's one of a run of records that follow another orbit"
     :unsettled => "it's inside the window of a change and fits neither side"
     :unconfirmed => "it's at an end of the history with too few records like it"
   }
@@ -32,6 +41,7 @@ pub data Change {
   start: Moment,
   end: Moment,
   step: Comparison,
+  lookalike: Int?,  // a neighbor that was already on the new orbit
 }
 
 pub data History {
@@ -41,16 +51,16 @@ pub data History {
   drift: Drift,
 }
 
-pub fn sift(records: [Record], settings: Settings) -> History {
+pub fn sift(records: [Record], neighbors: Neighbors, settings: Settings) -> History {
   claim result.kept.size + result.set_aside.size == records.size
   claim archive.is_in_order(result.kept)
   claim every change in result.changes { is_window_in(result.kept, change) }
   claim steps_persist(result.changes, result.kept.size, settings.persist)
 
   ordered = archive.in_order(records)
-  (reasons, ordinary) = judge(ordered, settings)
+  (reasons, ordinary) = judge(ordered, neighbors, settings)
   (kept, set_aside) = separate(ordered, reasons)
-  changes = find_changes(kept, ordinary)
+  changes = find_changes(kept, ordinary, neighbors)
   if not steps_persist(changes, kept.size, settings.persist) {
     panic("a change rests on too few records")
   }
@@ -59,7 +69,7 @@ pub fn sift(records: [Record], settings: Settings) -> History {
 }
 
 // Returns the reason to set each record aside, if there's one, and the drift that it was judged by.
-fn judge(records: [Record], settings: Settings) -> (List<Reason?>, Drift) {
+fn judge(records: [Record], neighbors: Neighbors, settings: Settings) -> (List<Reason?>, Drift) {
   var distinct = List<Int>()
   for at, record in records {
     if at == 0 or not record.repeats(records[at - 1]) { distinct.push(at) }
@@ -72,7 +82,8 @@ fn judge(records: [Record], settings: Settings) -> (List<Reason?>, Drift) {
   likely = follow(orbits, rough, settings.persist).flat_map(stretch => stretch)
   ordinary = drift.estimate(likely.map(at => orbits[at]), :cleaned, settings.tolerance)
   stretches = follow(orbits, ordinary, settings.persist)
-  path = mix_ups.without_excursions(stretches, orbits, ordinary).flat_map(stretch => stretch)
+  lasting = mix_ups.without_excursions(stretches, orbits, ordinary)
+  path = mix_ups.without_swaps(lasting, orbits, ordinary, neighbors)
 
   var reasons = List<Reason?>.filled(records.size, :duplicate)
   for at in path { reasons[distinct[at]] = none }
@@ -85,7 +96,7 @@ fn judge(records: [Record], settings: Settings) -> (List<Reason?>, Drift) {
       after: after.map(at => orbits[at]),
     }
 
-    for at, reason in gap.reasons(ordinary, settings.persist) {
+    for at, reason in gap.reasons(ordinary, neighbors, settings.persist) {
       reasons[distinct[from + at]] = reason
     }
   }
@@ -101,7 +112,7 @@ fn follow(orbits: [Orbit], ordinary: Drift, persist: Persist) -> List<Stretch> {
 // Records in a row that weren't kept, and the kept ones on their two sides.
 data Gap { before: Orbit?, skipped: [Orbit], after: Orbit? }
 
-fn Gap.reasons(self, ordinary: Drift, persist: Persist) -> List<Reason> {
+fn Gap.reasons(self, ordinary: Drift, neighbors: Neighbors, persist: Persist) -> List<Reason> {
   runs = follow(@skipped, ordinary, persist).filter(stretch => stretch.size >= persist)
   misfit: Reason = match (@before, @after) {
     _ if not runs.is_empty() => :stray
@@ -109,12 +120,31 @@ fn Gap.reasons(self, ordinary: Drift, persist: Persist) -> List<Reason> {
     else => :unconfirmed
   }
 
-  var reasons = @skipped.map(each => if @is_reissue(each) { Reason.superseded } else { misfit })
-  for run in runs {
-    for at in run { reasons[at] = :mix_up }
+  var reasons = List<Reason?>.filled(@skipped.size, none)
+  for flight in mix_ups.flights(runs, @skipped, ordinary) {
+    owner = @owner_of(flight, ordinary, neighbors)
+    for at in flight { reasons[at] = :mix_up(owner) }
   }
 
-  reasons
+  List.filled_by(@skipped.size, at => {
+    if reasons[at] is some(reason) { return reason }
+    if @is_reissue(@skipped[at]) { return :superseded }
+    if neighbors.owner(@skipped[at], ordinary) is some(owner) { :mix_up(owner) } else { misfit }
+  })
+}
+
+// A whole flight is named by its ends, since in between the neighbor's number may have our orbit.
+fn Gap.owner_of(self, flight: [Int], ordinary: Drift, neighbors: Neighbors) -> Int? {
+  (first, last) = (@skipped[flight[0]], @skipped[flight[flight.size - 1]])
+  if @before is some(home) and neighbors.owner_while_at(home, first, ordinary) is some(owner) {
+    return owner
+  }
+
+  if @after is some(home) and neighbors.owner_while_at(home, last, ordinary) is some(owner) {
+    return owner
+  }
+
+  neighbors.owner(first, ordinary) else neighbors.owner(last, ordinary)
 }
 
 fn Gap.is_reissue(self, skipped: Orbit) -> Bool {
@@ -138,7 +168,7 @@ fn separate(records: [Record], reasons: [Reason?]) -> (List<Record>, List<SetAsi
   (kept, set_aside)
 }
 
-fn find_changes(kept: [Record], ordinary: Drift) -> List<Change> {
+fn find_changes(kept: [Record], ordinary: Drift, neighbors: Neighbors) -> List<Change> {
   claim every change in result { is_window_in(kept, change) }
 
   orbits = kept.map(record => Orbit.of(record.set.elements))
@@ -146,7 +176,8 @@ fn find_changes(kept: [Record], ordinary: Drift) -> List<Change> {
   for at in 1..kept.size {
     step = ordinary.compare(orbits[at - 1], orbits[at])
     if step.is_ordinary() { continue }
-    changes.push(Change { at, start: kept[at - 1].epoch(), end: kept[at].epoch(), step })
+    lookalike = neighbors.owner_while_at(orbits[at - 1], orbits[at], ordinary)
+    changes.push(Change { at, start: kept[at - 1].epoch(), end: kept[at].epoch(), step, lookalike })
   }
 
   changes

@@ -2,7 +2,9 @@ import random
 import /test/sky
 
 fn sifted(text: Str, settings: Settings = Settings {}) -> History {
-  sift(archive.read("a", text).records, settings)
+  records = archive.read("a", text).records
+  others = Neighbors.of(records.filter(record => record.set.satellite != 44_001))
+  sift(records.filter(record => record.set.satellite == 44_001), others, settings)
 }
 
 fn History.reasons(self) -> List<Reason> { @set_aside.map(each => each.reason) }
@@ -73,7 +75,7 @@ test "the order of the records doesn't matter" (seed: u8) {
   var records = archive.read("a", text).records
   rng.shuffle(edit records)
 
-  shuffled = sift(records, Settings {})
+  shuffled = sift(records, Neighbors.of([]), Settings {})
   expect archive.text_of(shuffled.kept) == archive.text_of(sifted(text).kept)
   expect shuffled.steps() == [15]
 }
@@ -132,7 +134,7 @@ test "a run of another satellite's records is set aside, and is no change" (seed
 
   history = sifted(early + mixed + late)
   expect archive.text_of(history.kept) == (early + late).bytes and history.changes.is_empty()
-  expect history.reasons() == List.filled(count, Reason.mix_up)
+  expect history.reasons() == List.filled(count, Reason.mix_up(none))
 }
 
 test "the satellite's own records are picked out of a mix-up" (seed: u8) {
@@ -161,7 +163,7 @@ test "a burn during a mix-up is still found" {
   text += satellite.records(50)
 
   history = sifted(text)
-  expect history.steps() == [50] and history.reasons() == List.filled(12, Reason.mix_up)
+  expect history.steps() == [50] and history.reasons() == List.filled(12, Reason.mix_up(none))
 }
 
 test "a real trip away and back is two changes" (seed: u8) {
@@ -196,4 +198,64 @@ test "a jump that never comes back stays in the history, as a jump" {
 
   history = sifted(text)
   expect history.steps() == [50] and history.changes[0].step.is_jump()
+}
+
+// Two satellites' records, three times over: filed rightly, then with the neighbor's orbit under
+// our number, and then rightly again. In a trade, our orbit is under its number meanwhile.
+fn with_mix_up(seed: u8, counts: (Int, Int, Int), is_trade: Bool) -> (Text, Text) {
+  var satellite = sky.launch(seed)
+  var other = satellite.neighbor()
+  var third = sky.Satellite { ..satellite.neighbor(ahead: 50.0), number: 44_003 }
+  var own = "", rest = ""
+  for at in 0..counts.0 + counts.1 + counts.2 {
+    is_mixed = counts.0 <= at < counts.0 + counts.1
+    satellite.number = if is_mixed { 44_002 } else { 44_001 }
+    other.number = if is_mixed { 44_001 } else { 44_002 }
+    satellite.coast(0.5)
+    other.coast(0.5)
+    third.coast(0.5)
+    rest += other.record() + third.record()
+    if not is_mixed {
+      own += satellite.record()
+    } else if is_trade {
+      rest += satellite.record()
+    } else {
+      other.number = 44_002
+      rest += other.record()
+    }
+  }
+
+  (own, rest)
+}
+
+test "a mix-up of any length is set aside and named, if the archive has the neighbor" (seed: u8) {
+  counts = each((50, 1, 50), (50, 4, 50), (50, 20, 50), (100, 90, 30), (80, 30, 0), (0, 30, 80))
+  (own, rest) = with_mix_up(seed, counts, is_trade: each(false, true))
+  history = sifted(own + rest)
+  expect archive.text_of(history.kept) == own.bytes and history.changes.is_empty()
+  expect history.reasons() == List.filled(counts.1, Reason.mix_up(44_002))
+}
+
+test "a burn isn't explained away by our new orbit turning up under a neighbor's number" {
+  var satellite = sky.launch(1)
+  var other = satellite.neighbor()
+  var text = satellite.records(60) + other.records(50)
+  satellite.altitude -= 3.0
+  text += satellite.records(1)
+  text += other.records_of(edit satellite, 3)
+  text += satellite.records(30)
+
+  history = sifted(text)
+  expect history.steps() == [60] and history.changes[0].lookalike is none
+}
+
+test "a burn onto a neighbor's orbit is a change, with a warning" {
+  var satellite = sky.launch(1)
+  var text = satellite.records(60)
+  var other = satellite.neighbor(higher: 1.0, ahead: 0.0)
+  text += other.record()
+  text += satellite.records_of(edit other, 30)
+
+  history = sifted(text)
+  expect history.steps() == [60] and history.changes[0].lookalike == 44_002
 }
