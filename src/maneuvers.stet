@@ -1,0 +1,156 @@
+// The operators' log of planned maneuvers, and how the changes compare with it.
+import csv
+import time
+import ./history { Change }
+import ./tle
+
+pub data Maneuver {
+  line: Int,
+  start: Moment,
+  end: Moment,
+  satellite: Int? = none,  // none if the log doesn't say
+  altitude: F64? = none,   // the planned change in mean altitude, in km
+  note: Text = "",
+}
+
+pub data BadLog { line: Int, problem: Text }
+
+// A row that can't be read fails the whole log, since leaving it out would make a planned change
+// look unexpected.
+pub fn read(contents: [u8]) -> List<Maneuver> {
+  read_rows(contents.utf8_lossy()) catch csv.ParseError(e) {
+    fail BadLog { line: e.line, problem: "{e.kind.message()}" }
+  }
+}
+
+fn read_rows(text: Str) -> List<Maneuver> {
+  var rows = csv.named_reader(text, ',')
+  rows.rename_columns(name => name.trim().lower_ascii())
+  if not rows.names.has("start") {
+    fail BadLog {
+      line: 1,
+      problem: "the first row has to name the columns, and one has to be start",
+    }
+  }
+
+  var log = List<Maneuver>()
+  while rows.next() {
+    if not rows.row.all(each => each.is_blank()) { log.push(read_row(rows)) }
+  }
+
+  log
+}
+
+fn read_row(row: csv.Reader) -> Maneuver {
+  line = row.line
+  (start, start_through) = span(cell(row, "start"))
+    else fail BadLog { line, problem: not_a_time("start") }
+  var maneuver = Maneuver { line, start, end: start_through, note: cell(row, "note") }
+  if not cell(row, "end").is_empty() {
+    maneuver.end = (span(cell(row, "end")) else fail BadLog { line, problem: not_a_time("end") }).1
+    if maneuver.end < start { fail BadLog { line, problem: "end is before start" } }
+  }
+
+  if not cell(row, "satellite").is_empty() {
+    maneuver.satellite = tle.satellite_number(cell(row, "satellite"))
+    if maneuver.satellite is none {
+      fail BadLog { line, problem: "satellite isn't a catalog number" }
+    }
+  }
+
+  if not cell(row, "altitude_km").is_empty() {
+    maneuver.altitude = cell(row, "altitude_km").to_float()
+    if not (maneuver.altitude is some(km) and km.is_finite()) {
+      fail BadLog { line, problem: "altitude_km isn't a number" }
+    }
+  }
+
+  maneuver
+}
+
+fn cell(row: csv.Reader, name: Str) -> Str { (row.get(name) else "").trim() }
+
+fn not_a_time(column: Str) -> Text {
+  "{column} isn't a time such as 2021-03-04 or 2021-03-04T05:06:07Z"
+}
+
+// Returns the first and last moments that the text can mean. A date is a whole day, the seconds may
+// be left out, and a time with no zone is in UTC.
+fn span(text: Str) -> (Moment, Moment)? {
+  if time.Date.parse(text) is some(date) {
+    return (date.start_of_day(), date.start_of_day() + 24h - 1us)
+  }
+
+  clock = try text.bytes.slice(11, 16)
+  rest = text.bytes[16..]
+  if text[10] is not 'T' | ' ' { return none }
+  stamp =
+    concat([text.bytes[..10], "T", clock, if rest.starts_with(":") { "" } else { ":00" }, rest])
+  moment = try (time.parse(stamp) else time.parse(concat([stamp, "Z"])))
+  (moment, moment)
+}
+
+pub table Verdict | label: Str {
+  planned         | "planned"
+  not_as_planned  | "not-as-planned"  // a maneuver was planned, but of another size or direction
+  unexpected      | "unexpected"
+  unchecked       | "unchecked"  // there's no log
+}
+
+pub data Assessment { verdict: Verdict, causes: List<Maneuver> = [] }
+
+// How late a burn may show in the records.
+pub type Lag = Duration where it >= 0s
+
+// Compares one of `changes`, which are in order of time, with the log.
+pub fn assess(changes: [Change], at: Size, log: [Maneuver], lag: Lag) -> Assessment {
+  require at < changes.size
+
+  // A maneuver that's planned for after a change, or for long before it, never excuses it.
+  claim if result.verdict == :planned {
+    any maneuver in log {
+      maneuver.start <= changes[at].end and changes[at].start - lag <= maneuver.end
+    }
+  }
+
+  // The operators are never said to have planned nothing for a window when they had.
+  claim every maneuver in log {
+    if maneuver.start <= changes[at].end and changes[at].start <= maneuver.end {
+      result.verdict is :planned | :not_as_planned
+    }
+  }
+
+  causes = log.filter(maneuver => maneuver.explains(changes, at, lag))
+  if causes.is_empty() { return Assessment { verdict: :unexpected } }
+
+  is_shared = causes.any(
+    cause => cause.explains(changes, at - 1, lag) or cause.explains(changes, at + 1, lag)
+  )
+  Assessment {
+    verdict: if fits_plan(changes[at], causes, is_shared) { :planned } else { :not_as_planned },
+    causes,
+  }
+}
+
+// A maneuver explains the changes whose windows it overlaps. Failing that, it explains the next
+// one, if that's within the lag. So a burn that's already been seen can't cover for what follows
+// it.
+pub fn Maneuver.explains(self, changes: [Change], at: Int, lag: Lag) -> Bool {
+  change = changes.get(at) else return false
+  if @start > change.end { return false }
+  if @end >= change.start { return true }
+
+  is_spent = changes.get(at - 1) is some(previous) and @start <= previous.end
+  @end >= change.start - lag and not is_spent
+}
+
+// A change fits if it's within half of what was planned. If the maneuvers are shared with other
+// changes, it may be any part of that.
+fn fits_plan(change: Change, causes: [Maneuver], is_shared: Bool) -> Bool {
+  var planned = 0.0
+  for cause in causes { planned += cause.altitude else return true }
+
+  (least, most) = (if is_shared { 0.0 } else { 0.5 * planned }, 1.5 * planned)
+  slack = change.step.allowance.of(:altitude)
+  min(least, most) - slack <= change.step.offset.of(:altitude) <= max(least, most) + slack
+}
