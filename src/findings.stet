@@ -1,15 +1,31 @@
 // All that one run finds out, from the bytes of its files.
 import ./archive { Record, Reject }
-import ./history { History, Settings }
+import ./history { Change, History, Settings }
+import ./maneuvers { Assessment, Lag, Maneuver }
 import ./neighbors { Neighbors }
 
 pub data File { name: Text, contents: List<u8> }
 
+pub data Plans { log: List<Maneuver>, lag: Lag }
+
+pub data Assessed { change: Change, assessment: Assessment }
+
 pub data Findings {
   satellite: Int,
   history: History,
-  others: List<Record>,  // the records of every other satellite
+  changes: List<Assessed>,
+  unseen: List<Maneuver>,  // the maneuvers that explain no change
+  others: List<Record>,    // the records of every other satellite
   rejects: List<Reject>,
+}
+
+// Why a change might be a mix-up after all.
+pub fn Assessed.caution(self) -> Text? {
+  if @change.lookalike is some(neighbor) {
+    return "satellite {neighbor} was already on the new orbit"
+  }
+
+  if @change.step.is_jump() { "the position jumps further than a burn could move it" } else { none }
 }
 
 // Why there's no history to sift.
@@ -24,7 +40,7 @@ pub fn NoSubject.message(self) -> Text {
   }
 }
 
-pub fn examine(files: [File], wanted: Int?, settings: Settings) -> Findings {
+pub fn examine(files: [File], wanted: Int?, plans: Plans?, settings: Settings) -> Findings {
   var records = List<Record>(), rejects = List<Reject>()
   for file in files {
     found = archive.read(file.name, file.contents)
@@ -42,12 +58,29 @@ pub fn examine(files: [File], wanted: Int?, settings: Settings) -> Findings {
   own = records.filter(record => record.set.satellite == satellite)
   if own.is_empty() { fail NoSubject.not_found(satellite) }
   others = records.filter(record => record.set.satellite != satellite)
-  Findings {
-    satellite,
-    history: history.sift(own, Neighbors.of(others), settings),
-    others,
-    rejects,
-  }
+  sifted = history.sift(own, Neighbors.of(others), settings)
+  (changes, unseen) = compare_with(plans, satellite, sifted.changes)
+  Findings { satellite, history: sifted, changes, unseen, others, rejects }
+}
+
+fn compare_with(
+  plans: Plans?,
+  satellite: Int,
+  changes: [Change],
+) -> (List<Assessed>, List<Maneuver>) {
+  some(Plans { log, lag }) = plans
+    else return (
+      changes.map(change => Assessed { change, assessment: Assessment { verdict: :unchecked } }),
+      [],
+    )
+
+  own = log.filter(maneuver => maneuver.satellite is none or maneuver.satellite == satellite)
+  assessed = List.filled_by(changes.size, at => {
+    Assessed { change: changes[at], assessment: maneuvers.assess(changes, at, own, lag) }
+  })
+
+  seen = Set.of(assessed.flat_map(each => each.assessment.causes.map(cause => cause.line)))
+  (assessed, own.filter(maneuver => not seen.has(maneuver.line)))
 }
 
 fn majority(records: [Record]) -> Int? {

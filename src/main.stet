@@ -3,8 +3,9 @@ import cli
 import io
 import system
 import ./archive
-import ./findings { File, Findings }
+import ./findings { File, Findings, Plans }
 import ./history
+import ./maneuvers
 import ./sheets
 import ./tle
 
@@ -12,6 +13,8 @@ import ./tle
 data Options {
   archives: Archives,           // files of two-line element sets, in any order
   out: cli.File,                // the folder for cleaned.tle, changes.csv and set-aside.csv
+  maneuvers: cli.File?,         // the operators' log, as CSV: start,end,satellite,altitude_km,note
+  lag: maneuvers.Lag = 24h,     // how late a maneuver may show in the records
   satellite: SatelliteNumber?,  // the one to sift, if not the one with most of the records
   persist: Persist = 3,         // how many records a new orbit has to hold for
   tolerance: Tolerance = 1.0,   // multiplies how far a record may be from the ordinary drift
@@ -20,6 +23,7 @@ data Options {
 Options is cli.Cli {
   archives as "ARCHIVE",
   out as "-o --out FOLDER",
+  maneuvers as "-m --maneuvers LOG",
   satellite as "-s --satellite NUMBER",
   persist as "--persist RECORDS",
   tolerance as "--tolerance FACTOR"
@@ -54,6 +58,15 @@ fn load(file: cli.File) -> File {
   File { name: file.text(), contents }
 }
 
+fn load_plans(file: cli.File, lag: maneuvers.Lag) -> Plans {
+  contents = load(file).contents
+  log = maneuvers.read(contents) catch e {
+    fail Failure.bad_input("{file.text()}, line {e.line}: {e.problem}")
+  }
+
+  Plans { log, lag }
+}
+
 fn refuse_to_overwrite(inputs: [cli.File], folder: cli.File) {
   for output in Output.all {
     for input in inputs {
@@ -78,10 +91,15 @@ fn run(options: Options) {
 
   files = options.archives.map(file => load(file))
   refuse_to_overwrite(options.archives, options.out)
+  var plans: Plans? = none
+  if options.maneuvers is some(log) {
+    plans = load_plans(log, options.lag)
+    refuse_to_overwrite([log], options.out)
+  }
 
   wanted = if options.satellite is some(number) { tle.satellite_number(number) } else { none }
   settings = history.Settings { persist: options.persist, tolerance: options.tolerance }
-  found = findings.examine(files, wanted, settings) catch e {
+  found = findings.examine(files, wanted, plans, settings) catch e {
     fail Failure.nothing_to_sift(e.message())
   }
 

@@ -1,4 +1,5 @@
 // These tests run the real main on a simulated machine.
+import csv
 import time
 import server/scenarios { CommandResult, read_file, run_command, write_file }
 import /test/sky
@@ -25,8 +26,8 @@ test "writes the cleaned history, the changes and what was set aside" with scena
     expect run_command("a b --out o").exit_code == 0
     expect read_file("o/cleaned.tle") == "0 LARK\n{early}{middle}{late}"
     expect read_file("o/changes.csv") == """
-      window_start,window_end,changed,altitude_km,inclination_deg,eccentricity,node_deg,position_jump_deg,record_before,record_after
-      2019-01-11T03:46:02.171712Z,2019-01-11T13:43:00.054624Z,altitude,1.500,0.0000,0.0000000,-0.0001,,b:40,a:3
+      window_start,window_end,verdict,changed,altitude_km,inclination_deg,eccentricity,node_deg,position_jump_deg,record_before,record_after,log_lines,caution
+      2019-01-11T03:46:02.171712Z,2019-01-11T13:43:00.054624Z,unchecked,altitude,1.500,0.0000,0.0000000,-0.0001,,b:40,a:3,,
 
       """
     expect read_file("o/set-aside.csv") == """
@@ -65,6 +66,10 @@ test "never overwrites its evidence" with scenarios {
     expect run_command("{name} -o .")
       == refusal(2, "{name} would be overwritten, so choose another --out")
     expect read_file(name) == text
+
+    write_file("a", text)
+    write_file(name, "start\n")
+    expect run_command("a -m {name} -o .").exit_code == 2 and read_file(name) == "start\n"
   })
 }
 
@@ -81,9 +86,44 @@ test "says why it can't run" with scenarios {
       1,
       "the archive has no valid record (half, line 1: a line 1 has no line 2 after it)",
     )
+    write_file("log", "start\n2019-01-01\nsoon\n")
+    expect run_command("a -o o -m log")
+      == refusal(2, "log, line 3: start isn't a time such as 2021-03-04 or 2021-03-04T05:06:07Z")
     expect run_command("a -o empty").exit_code == 3
     for wrong in ["a", "-o o", "a -o o --persist 1", "a -o o --tolerance 0", "a -o o -s ISS"] {
       expect run_command(wrong).exit_code == 2
     }
   })
+}
+
+test "compares each change with this satellite's maneuvers" with scenarios {
+  var satellite = sky.launch(1), text = "", burns = List<Moment>()
+  for _ in 0..5 {
+    text += satellite.records(12)
+    burns.push(sky.moment(satellite.day))
+    satellite.altitude += 1.0
+  }
+
+  log = """
+    start,satellite,altitude_km
+    {burns[0] + 1h},44001,1
+    {burns[1] + 1h},44002,1
+    {burns[2] + 1h},,-1
+    {burns[3] - 5h},,
+    """
+  with_tool(() => {
+    write_file("a", text)
+    write_file("log", log)
+    expect run_command("a -m log -o o").exit_code == 0
+    expect column("verdict") == ["planned", "unexpected", "not-as-planned", "planned"]
+    expect column("log_lines") == ["2", "", "4", "5"]
+    expect run_command("a -m log -o o --lag 4h").exit_code == 0
+    expect column("verdict") == ["planned", "unexpected", "not-as-planned", "unexpected"]
+  })
+}
+
+fn column(name: Str) -> List<Text> {
+  rows = csv.rows(read_file("o/changes.csv") else panic("it was written"), ',')
+  at = rows[0].find(name) else panic("that's a column")
+  rows[1..].map(row => row[at])
 }

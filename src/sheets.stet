@@ -8,13 +8,16 @@ import ./orbit { Quantity }
 pub fn changes(findings: Findings) -> Text {
   var sheet = csv.Writer.for_programs(',', line_ending: :lf)
   sheet.write_row([
-    "window_start", "window_end", "changed", "altitude_km", "inclination_deg", "eccentricity",
-    "node_deg", "position_jump_deg", "record_before", "record_after",
+    "window_start", "window_end", "verdict", "changed", "altitude_km", "inclination_deg",
+    "eccentricity", "node_deg", "position_jump_deg", "record_before", "record_after", "log_lines",
+    "caution",
   ])
   kept = findings.history.kept
-  for change in findings.history.changes {
+  for each in findings.changes {
+    change = each.change
     sheet.write_cell(exact_time(change.start))
     sheet.write_cell(exact_time(change.end))
+    sheet.write_cell(each.assessment.verdict.label)
     sheet.write_cell(change.step.exceeded().map(quantity => quantity.name).join(" "))
     for quantity in Quantity.all {
       // Short of a jump, the position's offset only reflects when in the window the burn was.
@@ -26,6 +29,8 @@ pub fn changes(findings: Findings) -> Text {
       sheet.write_cell("{kept[at].place.file}:{kept[at].place.line}")
     }
 
+    sheet.write_cell(each.assessment.causes.map(cause => "{cause.line}").join(" "))
+    sheet.write_cell(each.caution() else "")
     sheet.end_row()
   }
 
