@@ -12,6 +12,7 @@ pub data Assessed { change: Change, assessment: Assessment }
 
 pub data Findings {
   satellite: Int,
+  persist: Int,
   history: History,
   changes: List<Assessed>,
   unseen: List<Maneuver>,  // the maneuvers that explain no change
@@ -60,7 +61,15 @@ pub fn examine(files: [File], wanted: Int?, plans: Plans?, settings: Settings) -
   others = records.filter(record => record.set.satellite != satellite)
   sifted = history.sift(own, Neighbors.of(others), settings)
   (changes, unseen) = compare_with(plans, satellite, sifted.changes)
-  Findings { satellite, history: sifted, changes, unseen, others, rejects }
+  Findings {
+    satellite,
+    persist: settings.persist,
+    history: sifted,
+    changes,
+    unseen,
+    others,
+    rejects,
+  }
 }
 
 fn compare_with(

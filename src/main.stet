@@ -6,6 +6,7 @@ import ./archive
 import ./findings { File, Findings, Plans }
 import ./history
 import ./maneuvers
+import ./report
 import ./sheets
 import ./tle
 
@@ -104,6 +105,9 @@ fn run(options: Options) {
   }
 
   save(found, options.out) catch e { fail Failure.write_failed("the results are incomplete: {e}") }
+  io.with_stdout(print => print(report.of(found))) catch e {
+    fail Failure.write_failed("the summary is incomplete: {e}")
+  }
 }
 
 fn report_error(exit_code: u8, message: Str) -> u8 {

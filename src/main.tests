@@ -127,3 +127,17 @@ fn column(name: Str) -> List<Text> {
   at = rows[0].find(name) else panic("that's a column")
   rows[1..].map(row => row[at])
 }
+
+const example_archive: [u8] = embed "../example/archive.tle"
+const example_log: [u8] = embed "../example/maneuvers.csv"
+const example_summary: [u8] = embed "../example/summary.txt"
+
+// The simulated satellite was raised by 1.2 km on January 13 at 17:08, and fell by 0.65 km on
+// February 3 at 07:56.
+test "summarizes the example" with scenarios {
+  with_tool(() => {
+    write_file("a", example_archive)
+    write_file("log", example_log)
+    expect run_command("a -m log -o o") == CommandResult { stdout: example_summary.utf8_lossy() }
+  })
+}

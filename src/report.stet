@@ -1,0 +1,171 @@
+// The summary for the review board, which begins with the answer to its question.
+import printf
+import time
+import unicode
+import ./drift
+import ./findings { Assessed, Findings }
+import ./history { History, Reason }
+import ./maneuvers { Maneuver }
+import ./orbit { Quantity }
+
+pub fn of(found: Findings) -> Text {
+  sections = [
+    heading(found),
+    answer(found),
+    section("Changes", found.changes.flat_map(each => change_lines(each))),
+    section(
+      "Planned maneuvers with no change seen",
+      found.unseen.map(each => unseen_line(each, found.history)),
+    ),
+    section("Set aside", counts(found)),
+    section("Spells of records that weren't used", spells(found.history)),
+    section("Ordinary drift, as the median over the history", drift_table(found.history)),
+  ]
+  sections.filter(text => not text.is_empty()).join("\n")
+}
+
+fn section(title: Str, lines: [Text]) -> Text {
+  if lines.is_empty() { "" } else { "{title}\n" + lines.map(line => "  {line}\n").join("") }
+}
+
+fn heading(found: Findings) -> Text {
+  kept = found.history.kept
+  period = window(kept[0].epoch(), kept[kept.size - 1].epoch())
+  "Satellite {found.satellite}: kept {kept.size.with_noun("record", "records")}, {period}. Times are UTC.\n"
+}
+
+fn answer(found: Findings) -> Text {
+  suspects = found.changes.filter(each => each.assessment.verdict != :planned)
+  first = suspects.first() else return no_suspect(found)
+
+  kind = if first.assessment.verdict == :unchecked { "change" } else { "unexpected change" }
+  var text = "First {kind}: {summary(first)}.\n"
+  if first.caution() is some(caution) {
+    text += "It may be a mix-up: {caution}.\n"
+    if suspects.first_where(each => each.caution() is none) is some(sure) {
+      text += "First that's in no such doubt: {summary(sure)}.\n"
+    }
+  }
+
+  if first.assessment.verdict == :unchecked {
+    text += "No log was given with --maneuvers, so it may have been planned.\n"
+  }
+
+  text
+}
+
+fn no_suspect(found: Findings) -> Text {
+  if not found.changes.is_empty() { return "No unexpected change: each one matches the log.\n" }
+  if found.history.kept.size / 2 < found.persist {
+    return "There are too few records to show a lasting change.\n"
+  }
+
+  "No lasting change was found.\n"
+}
+
+fn summary(each: Assessed) -> Text {
+  "{window(each.change.start, each.change.end)}, {sizes(each)}"
+}
+
+fn sizes(each: Assessed) -> Text {
+  step = each.change.step
+  step.exceeded()
+    .map(quantity => "{quantity.name} {signed(quantity, step.offset.of(quantity))}")
+    .join(", ")
+}
+
+fn change_lines(each: Assessed) -> List<Text> {
+  verdict = each.assessment.verdict.label.pad_end("not-as-planned".size)
+  var lines: List<Text> = ["{window(each.change.start, each.change.end)}  {verdict}  {sizes(each)}"]
+  for cause in each.assessment.causes { lines.push("    {log_entry(cause)}") }
+  if each.caution() is some(caution) { lines.push("    may be a mix-up: {caution}") }
+  lines
+}
+
+fn log_entry(maneuver: Maneuver) -> Text {
+  var text = "log line {maneuver.line}: {clock(maneuver.start)}"
+  if maneuver.end > maneuver.start { text += " to {clock(maneuver.end)}" }
+  if maneuver.altitude is some(km) { text += ", altitude {signed(:altitude, km)}" }
+  if not maneuver.note.is_empty() {
+    text += ", {printf.replace_control_chars(maneuver.note.words().list().join(" "))}"
+  }
+
+  text
+}
+
+fn unseen_line(maneuver: Maneuver, sifted: History) -> Text {
+  is_outside = maneuver.end < sifted.kept[0].epoch()
+    or maneuver.start > sifted.kept[sifted.kept.size - 1].epoch()
+  log_entry(maneuver) + if is_outside { " (outside the history)" } else { "" }
+}
+
+fn counts(found: Findings) -> List<Text> {
+  var totals = Map<Text, Int>()
+  for _ in found.rejects { totals.increment("damaged") }
+  for each in found.history.set_aside { totals.increment(each.reason.label()) }
+  for _ in found.others { totals.increment("other-satellite") }
+  if totals.is_empty() { [] } else { [totals.map((label, count) => "{count} {label}").join(", ")] }
+}
+
+data Spell { reason: Reason, start: Moment, end: Moment, count: Int }
+
+// Mix-ups and unconfirmed records are spelled out, because a real change could be hiding in them.
+fn spells(sifted: History) -> List<Text> {
+  var found = List<Spell>()
+  for each in sifted.set_aside {
+    if each.reason is not :mix_up(_) | :unconfirmed { continue }
+
+    epoch = each.record.epoch()
+    if edit found.last() is some(spell)
+        and spell.reason == each.reason
+        and kept_before(sifted, spell.end) == kept_before(sifted, epoch) {
+      spell.end = epoch
+      spell.count += 1
+    } else {
+      found.push(Spell { reason: each.reason, start: epoch, end: epoch, count: 1 })
+    }
+  }
+
+  found.map(spell => {
+    what = match spell.reason {
+      :mix_up(some(neighbor)) => "on the orbit of satellite {neighbor}"
+      :mix_up(none) => "on another orbit, probably a neighbor's"
+      else => "off the track at an end of the history, too few to confirm a change"
+    }
+
+    "{window(spell.start, spell.end)}  {spell.count.with_noun("record", "records")} {what}"
+  })
+}
+
+fn kept_before(sifted: History, epoch: Moment) -> Int {
+  sifted.kept.partition_point(record => record.epoch() < epoch)
+}
+
+fn drift_table(sifted: History) -> List<Text> {
+  if sifted.kept.size < 2 { return [] }
+
+  habits = sifted.kept.map(record => sifted.drift.habit_at(record.epoch()))
+  var rows: List<List<Text>> = [["", "a day", "scatter"]]
+  for quantity in [Quantity.altitude, :inclination, :eccentricity] {
+    rate = drift.median(habits.map(habit => habit.rate.of(quantity)))
+    scatter = drift.median(habits.map(habit => habit.scatter.of(quantity)))
+    rows.push([quantity.name, signed(quantity, rate), "{quantity.digits(scatter)}{quantity.unit}"])
+  }
+
+  var lines: List<Text> = unicode.format_table(rows, []).lines().map(line => copy line)
+  if not sifted.drift.trusts_position {
+    lines.push("Positions along the orbit don't follow from the mean motions, and were ignored.")
+  }
+
+  lines
+}
+
+fn signed(quantity: Quantity, amount: F64) -> Text {
+  digits = quantity.digits(amount)
+  "{if digits.starts_with("-") { "" } else { "+" }}{digits}{quantity.unit}"
+}
+
+// Rounds outward, so that what's printed still holds the whole window.
+fn window(start: Moment, end: Moment) -> Text { "{clock(start)} to {clock(end.round_up(1s))}" }
+
+fn clock(moment: Moment) -> Text { time.format(moment.round_down(1s))[..19].replace("T", " ") }

@@ -1,0 +1,55 @@
+import /test/sky
+import ./findings { File, Plans }
+
+fn summary_of(text: Str, log: List<Maneuver>?) -> Text {
+  plans = log.map(entries => Plans { log: entries, lag: 24h })
+  of(findings.examine([File { name: "a", contents: text.bytes }], none, plans, history.Settings {}))
+}
+
+test "says when there's nothing to report, and when it can't tell" {
+  var satellite = sky.launch(1)
+  expect summary_of(satellite.records(each(1, 5)), none).contains("too few records to show")
+  expect summary_of(satellite.records(6), none).contains("\nNo lasting change was found.\n")
+}
+
+test "doesn't call a change unexpected without a log, or planned without a maneuver" {
+  var satellite = sky.launch(1)
+  var text = satellite.records(20)
+  burn = Maneuver { line: 2, start: sky.moment(satellite.day), end: sky.moment(satellite.day) }
+  satellite.altitude += 1.0
+  text += satellite.records(20)
+
+  expect summary_of(text, none).contains("\nFirst change: ")
+  expect summary_of(text, []).contains("\nFirst unexpected change: ")
+  expect summary_of(text, [burn]).contains("\nNo unexpected change")
+  expect summary_of(text, [Maneuver { ..burn, altitude: -1.0 }])
+    .contains("\nFirst unexpected change: ")
+}
+
+test "a doubtful first change is followed by the first that's sure" {
+  var satellite = sky.launch(1)
+  var text = satellite.records(20)
+  satellite.anomaly += 10.0
+  text += satellite.records(20)
+  satellite.altitude -= 1.0
+  text += satellite.records(20)
+
+  lines = summary_of(text, []).lines().map(line => copy line)
+  expect lines[2].starts_with("First unexpected change: 2019-01-1")
+    and lines[2].contains("position +")
+  expect lines[3] == "It may be a mix-up: the position jumps further than a burn could move it."
+  expect lines[4].starts_with("First that's in no such doubt: 2019-01-2")
+}
+
+test "mentions last records that may be the start of a change" {
+  var satellite = sky.launch(1)
+  var text = satellite.records(20)
+  satellite.altitude -= 1.0
+  text += satellite.records(2)
+  expect summary_of(text, none).contains("2 records off the track at an end of the history")
+}
+
+test "a printed window holds the exact one" {
+  expect window(Moment.from_ms(1999), Moment.from_ms(2001))
+    == "1970-01-01 00:00:01 to 1970-01-01 00:00:03"
+}
