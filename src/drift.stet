@@ -203,7 +203,7 @@ pub fn Drift.compare(self, one: Orbit, other: Orbit) -> Comparison {
       + days * max(least_wander(quantity), max(wander, rate.of(quantity).abs() / 2.0))
     widened = match quantity {
       :altitude if offset.of(:altitude) < 0.0 =>
-        ordinary + storm_strength * max(-rate.of(:altitude), 0.0) * min(days, storm_days)
+        ordinary + max(-rate.of(:altitude), 0.0) * extra_days_of_drag(days)
       :altitude | :inclination | :eccentricity => ordinary
       // The flatter the orbit, the less its node means.
       :node => ordinary / tilt.sin().abs()
@@ -217,6 +217,10 @@ pub fn Drift.compare(self, one: Orbit, other: Orbit) -> Comparison {
 
   Comparison { offset, allowance }
 }
+
+// Drag can exceed its usual rate by more than it can fall short: a storm may strike, and while
+// nobody is tracking, the Sun may double it for weeks.
+fn extra_days_of_drag(days: F64) -> F64 { storm_strength * min(days, storm_days) + days / 2.0 }
 
 pub fn Drift.agree(self, one: Orbit, other: Orbit) -> Bool { @compare(one, other).is_ordinary() }
 

@@ -54,6 +54,16 @@ test "a magnetic storm isn't a step" {
   }) == []
 }
 
+test "doubled drag and a storm in one long gap aren't a step" {
+  expect across((edit satellite) => {
+    satellite.decay = 0.029  // Both ends of the gap fall in lulls, with 14.5 m a day.
+    satellite.coast(25.0)
+    satellite.decay = 0.1
+    satellite.coast(1.5)
+    satellite.decay = 0.02
+  }) == []
+}
+
 test "one record is too few to show any drift" {
   var satellite = sky.launch(3)
   orbits = orbits_of(satellite.records(1))
