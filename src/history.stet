@@ -1,6 +1,7 @@
 // Sifts one satellite's records into a cleaned history, the changes in it, and what was set aside.
 import ./archive { Record }
 import ./drift { Comparison, Drift }
+import ./hidden_steps
 import ./mix_ups
 import ./neighbors { Neighbors }
 import ./orbit { Orbit }
@@ -81,7 +82,10 @@ fn judge(records: [Record], neighbors: Neighbors, settings: Settings) -> (List<R
   rough = drift.estimate(orbits, :raw, settings.tolerance)
   likely = follow(orbits, rough, settings.persist).flat_map(stretch => stretch)
   ordinary = drift.estimate(likely.map(at => orbits[at]), :cleaned, settings.tolerance)
-  stretches = follow(orbits, ordinary, settings.persist)
+  stretches = follow(orbits, ordinary, settings.persist).flat_map(stretch => {
+    hidden_steps.reveal_in(stretch, orbits, ordinary, settings.persist)
+  })
+
   lasting = mix_ups.without_excursions(stretches, orbits, ordinary)
   path = mix_ups.without_swaps(lasting, orbits, ordinary, neighbors)
 

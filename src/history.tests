@@ -259,3 +259,13 @@ test "a burn onto a neighbor's orbit is a change, with a warning" {
   history = sifted(text)
   expect history.steps() == [60] and history.changes[0].lookalike == 44_002
 }
+
+test "a small drop isn't passed off as a storm by skipping the records around it" (seed: u8) {
+  var satellite = sky.Satellite { ..sky.launch(seed), decay: 0.1 }
+  var text = satellite.records(40)
+  satellite.altitude -= 0.6
+  text += satellite.records(40)
+
+  history = sifted(text, Settings { persist: each(3, 6) })
+  expect history.steps() == [40] and history.set_aside.is_empty()
+}
