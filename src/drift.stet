@@ -196,6 +196,10 @@ pub fn Drift.compare(self, one: Orbit, other: Orbit) -> Comparison {
   offset = Amounts.by(quantity => from.offset(to, quantity, rate.of(quantity)))
   tilt = from.state.of(:inclination).to_radians()
 
+  // Height that a burn gave and drag took back shows in neither record, but it did move the
+  // satellite.
+  undone = max(min(offset.of(:altitude), -rate.of(:altitude) * days), 0.0)
+
   allowance = Amounts.by(quantity => {
     scatter = max(early.scatter.of(quantity), late.scatter.of(quantity))
     wander = max(early.wander.of(quantity), late.wander.of(quantity))
@@ -208,7 +212,9 @@ pub fn Drift.compare(self, one: Orbit, other: Orbit) -> Comparison {
       // The flatter the orbit, the less its node means.
       :node => ordinary / tilt.sin().abs()
       // The position is counted from the node, so turning the plane moves it too.
-      :position if @trusts_position => ordinary + offset.of(:node).abs() * (1.0 - tilt.cos().abs())
+      :position if @trusts_position => ordinary
+        + offset.of(:node).abs() * (1.0 - tilt.cos().abs())
+        + undone * from.lag_per_km() * days
       :position => F64.infinity()
     }
 

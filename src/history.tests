@@ -269,3 +269,16 @@ test "a small drop isn't passed off as a storm by skipping the records around it
   history = sifted(text, Settings { persist: each(3, 6) })
   expect history.steps() == [40] and history.set_aside.is_empty()
 }
+
+test "a drop that's made good during a long gap isn't taken for a mix-up" {
+  var satellite = sky.launch(1)
+  var text = satellite.records(60)
+  satellite.altitude -= 1.0
+  text += satellite.records(8)
+  satellite.altitude += 1.0
+  satellite.coast(24.0)
+  text += satellite.records(60)
+
+  history = sifted(text)
+  expect history.steps() == [60, 68] and history.set_aside.is_empty()
+}

@@ -59,7 +59,13 @@ fn find_return(home: Stretch, later: [Stretch], orbits: [Orbit], ordinary: Drift
       departure.offset.of(quantity).abs() > across.allowance.of(quantity)
     })
 
-    if across.is_ordinary() and would_show { return at }
+    // Two burns can nearly cancel, and are believed if the positions bear them out. But no small
+    // satellite tilts its orbit just to tilt it back.
+    was_flown = ordinary.trusts_position
+      and not departure.is_jump()
+      and not arrival.is_jump()
+      and not departure.exceeds(:inclination)
+    if across.is_ordinary() and would_show and not was_flown { return at }
   }
 
   none

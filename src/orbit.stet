@@ -94,3 +94,8 @@ pub fn Orbit.offset(self, later: Orbit, quantity: Quantity, drift: F64 = 0.0) ->
 pub fn Orbit.timing_leeway(self, later: Orbit, quantity: Quantity) -> F64 {
   (later.rates.of(quantity) - @rates.of(quantity)).abs() * (@days_until(later) / 2.0 + fit_lag_days)
 }
+
+// How many degrees a day a satellite falls behind for each kilometer that it's higher.
+pub fn Orbit.lag_per_km(self) -> F64 {
+  1.5 * @rates.of(:position).abs() / (earth_radius + @state.of(:altitude))
+}
