@@ -282,3 +282,45 @@ test "a drop that's made good during a long gap isn't taken for a mix-up" {
   history = sifted(text)
   expect history.steps() == [60, 68] and history.set_aside.is_empty()
 }
+
+test "a neighbor near the old orbit, weeks after a burn, doesn't take the burn with it" {
+  var satellite = sky.launch(1)
+  var text = satellite.records(60)
+  var other = satellite.neighbor(higher: 0.0, ahead: 2.0)
+  satellite.altitude += 1.0
+  text += satellite.records(40)
+  text += satellite.records_of(edit other, 8)
+  text += satellite.records(60)
+
+  history = sifted(text)
+  expect history.steps() == [60] and history.set_aside.size == 8
+}
+
+test "a mix-up soon after a drop doesn't take the drop with it" {
+  dropped = each(0.5, 0.6, 0.7, 0.8, 0.9)
+  var satellite = sky.launch(1)
+  var text = satellite.records(60)
+  satellite.altitude -= dropped
+  text += satellite.records(8)
+  var other = satellite.neighbor(ahead: 90.0)
+  satellite.decay = 0.014
+  text += satellite.records_of(edit other, 30)
+  satellite.decay = 0.02
+  text += satellite.records(60)
+
+  history = sifted(text)
+  expect history.steps() == [60] and history.set_aside.size == 30
+}
+
+test "mingled records are told apart even as the neighbor passes by" {
+  var satellite = sky.launch(156)
+  var other = satellite.neighbor()
+  var own = satellite.records(80), mixed = ""
+  for _ in 0..6 {
+    mixed += satellite.records_of(edit other, 2)
+    own += satellite.records(1)
+  }
+
+  own += satellite.records(80)
+  expect archive.text_of(sifted(own + mixed).kept) == own.bytes
+}

@@ -1,5 +1,5 @@
 // Finds the stretches of a track that persist, but that this satellite never flew.
-import ./drift { Drift }
+import ./drift { Comparison, Drift }
 import ./neighbors { Neighbors }
 import ./orbit { Orbit, Quantity }
 import ./track { Stretch }
@@ -10,13 +10,30 @@ const longest_excursion = 30 * 24h
 fn first_of(stretch: Stretch) -> Int { stretch[0] }
 fn last_of(stretch: Stretch) -> Int { stretch[stretch.size - 1] }
 
-// Drops the stretches after which the old orbit is back as though nothing had happened. A real trip
-// up and down again isn't one, since it leaves the satellite early or late along its orbit.
+// What shows that the track left the satellite and came back to it.
+type Evidence =
+  | jumps_both_ways   // no burn could have made either end of the trip
+  | back_on_schedule  // the old orbit is back as though nothing had happened
+
+// Drops the stretches between a departure and a return. A real trip up and down again isn't one,
+// since it leaves the satellite early or late along its orbit.
 pub fn without_excursions(stretches: [Stretch], orbits: [Orbit], ordinary: Drift) -> List<Stretch> {
+  // The surer evidence goes first. Otherwise a neighbor that's near an orbit which the satellite
+  // has really left could pass for its return.
+  plausible = drop_excursions(stretches, :jumps_both_ways, orbits, ordinary)
+  drop_excursions(plausible, :back_on_schedule, orbits, ordinary)
+}
+
+fn drop_excursions(
+  stretches: [Stretch],
+  evidence: Evidence,
+  orbits: [Orbit],
+  ordinary: Drift,
+) -> List<Stretch> {
   var kept = List<Stretch>(), at = 0
   while at < stretches.size {
     if edit kept.last() is some(home)
-        and find_return(home, stretches[at..], orbits, ordinary) is some(away) {
+        and find_return(home, stretches[at..], evidence, orbits, ordinary) is some(away) {
       back = stretches[at + away]
       if ordinary.agree(orbits[last_of(home)], orbits[first_of(back)]) {
         home.append(
@@ -38,7 +55,13 @@ pub fn without_excursions(stretches: [Stretch], orbits: [Orbit], ordinary: Drift
 }
 
 // Returns how many of the `later` stretches come before one that takes up where `home` left off.
-fn find_return(home: Stretch, later: [Stretch], orbits: [Orbit], ordinary: Drift) -> Int? {
+fn find_return(
+  home: Stretch,
+  later: [Stretch],
+  evidence: Evidence,
+  orbits: [Orbit],
+  ordinary: Drift,
+) -> Int? {
   left = orbits[last_of(home)]
   departure = ordinary.compare(left, orbits[first_of(later[0])])
   var records_away = 0
@@ -50,25 +73,39 @@ fn find_return(home: Stretch, later: [Stretch], orbits: [Orbit], ordinary: Drift
     records_away += later[at - 1].size
     if records_away >= home.size + later[at].size { continue }
 
-    across = ordinary.compare(left, back)
-    arrival = ordinary.compare(orbits[last_of(later[at - 1])], back)
-    if departure.is_jump() and arrival.is_jump() and not across.is_jump() { return at }
+    trip = Trip {
+      departure,
+      arrival: ordinary.compare(orbits[last_of(later[at - 1])], back),
+      across: ordinary.compare(left, back),
+    }
 
-    // Allowances grow with time, so agreeing only counts if the departure would still have shown.
-    would_show = Quantity.all.any(quantity => {
-      departure.offset.of(quantity).abs() > across.allowance.of(quantity)
-    })
+    is_return = match evidence {
+      :jumps_both_ways =>
+        departure.is_jump() and trip.arrival.is_jump() and not trip.across.is_jump()
+      :back_on_schedule =>
+        trip.is_undone() and not (ordinary.trusts_position and trip.can_be_flown())
+    }
 
-    // Two burns can nearly cancel, and are believed if the positions bear them out. But no small
-    // satellite tilts its orbit just to tilt it back.
-    was_flown = ordinary.trusts_position
-      and not departure.is_jump()
-      and not arrival.is_jump()
-      and not departure.exceeds(:inclination)
-    if across.is_ordinary() and would_show and not was_flown { return at }
+    if is_return { return at }
   }
 
   none
+}
+
+// The step away from an orbit, the step back, and the comparison that skips all that's in between.
+data Trip { departure: Comparison, arrival: Comparison, across: Comparison }
+
+// Allowances grow with time, so agreeing only counts if the departure would still have shown.
+fn Trip.is_undone(self) -> Bool {
+  @across.is_ordinary() and Quantity.all.any(quantity => {
+    @departure.offset.of(quantity).abs() > @across.allowance.of(quantity)
+  })
+}
+
+// Two burns can nearly cancel, and are believed if the positions bear them out. But no small
+// satellite tilts its orbit just to tilt it back.
+fn Trip.can_be_flown(self) -> Bool {
+  not @departure.is_jump() and not @arrival.is_jump() and not @departure.exceeds(:inclination)
 }
 
 // Returns the satellite's own records among those of an excursion, which the track had passed over.
