@@ -103,11 +103,12 @@ pub fn estimate(orbits: [Orbit], source: Source, tolerance: F64) -> Drift {
     }
   }
 
+  position_drifts = hops.map(hop => hop.offset.of(:position).abs() / hop.days)
   Drift {
     starts: hops[1..].map(hop => hop.start),
     habits,
     tolerance,
-    trusts_position: median(rates.map(rate => rate.of(:position).abs())) <= wildest_position_drift,
+    trusts_position: quantile(position_drifts, source.share) <= wildest_position_drift,
   }
 }
 

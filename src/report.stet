@@ -8,6 +8,9 @@ import ./history { History, Reason }
 import ./maneuvers { Maneuver }
 import ./orbit { Quantity }
 
+const notable_gap = 7 * 24h
+const most_gaps = 5
+
 pub fn of(found: Findings) -> Text {
   sections = [
     heading(found),
@@ -19,6 +22,10 @@ pub fn of(found: Findings) -> Text {
     ),
     section("Set aside", counts(found)),
     section("Spells of records that weren't used", spells(found.history)),
+    section(
+      "Longest gaps between kept records, where a small change could pass for drift",
+      gaps(found.history),
+    ),
     section("Ordinary drift, as the median over the history", drift_table(found.history)),
   ]
   sections.filter(text => not text.is_empty()).join("\n")
@@ -139,6 +146,16 @@ fn spells(sifted: History) -> List<Text> {
 
 fn kept_before(sifted: History, epoch: Moment) -> Int {
   sifted.kept.partition_point(record => record.epoch() < epoch)
+}
+
+fn gaps(sifted: History) -> List<Text> {
+  kept = sifted.kept
+  List
+    .filled_by(kept.size - 1, at => (kept[at].epoch(), kept[at + 1].epoch()))
+    .filter(((start, end)) => end - start > notable_gap)
+    .sorted_by(((start, end)) => (start - end).micros())
+    .first_items(most_gaps)
+    .map(((start, end)) => "{window(start, end)}  {(end - start).seconds() / 86_400} days")
 }
 
 fn drift_table(sifted: History) -> List<Text> {

@@ -53,3 +53,27 @@ test "a printed window holds the exact one" {
   expect window(Moment.from_ms(1999), Moment.from_ms(2001))
     == "1970-01-01 00:00:01 to 1970-01-01 00:00:03"
 }
+
+test "lists long gaps, the longest first" {
+  var satellite = sky.launch(1), text = ""
+  for days in [8.2, 6.0, 20.2, 0.0] {
+    text += satellite.records(10)
+    satellite.coast(days)
+  }
+
+  summary = summary_of(text, none)
+  expect summary.lines().filter(line => line.ends_with(" days")).map(line => line.last_bytes(7))
+    == ["20 days", " 8 days"]
+}
+
+test "says when the positions were no use, and still finds a change" {
+  var satellite = sky.launch(1), text = ""
+  for at in 0..60 {
+    satellite.anomaly += 360.0 * satellite.rng.float()
+    if at == 30 { satellite.altitude += 1.0 }
+    text += satellite.records(1)
+  }
+
+  summary = summary_of(text, none)
+  expect summary.contains("were ignored") and summary.count("unchecked       altitude +") == 1
+}
