@@ -324,3 +324,54 @@ test "mingled records are told apart even as the neighbor passes by" {
   own += satellite.records(80)
   expect archive.text_of(sifted(own + mixed).kept) == own.bytes
 }
+
+type Event =
+  | quiet(count: Count)
+  | gap(days: u8)
+  | burn(meters: i16)
+  | stray(meters: i16)
+  | jump(degrees: u8)
+  | reissue
+  | neighbor_seen
+  | mixed(count: Count)
+
+type Count = Int where 1 <= it <= 8
+type Events = List<Event> where it.size <= 30
+
+test "whatever happens, each record is accounted for once, and every change persists" (
+  events: Events,
+) {
+  persist = each(2, 3)
+  var satellite = sky.Satellite { ..sky.launch(1), altitude: 1500.0 }, text = ""
+  var other = satellite.neighbor()
+  for event in events {
+    match event {
+      :quiet(count) => text += satellite.records(count)
+      :gap(days) => satellite.coast(F64(days % 40))
+      :burn(meters) => satellite.altitude += F64(meters) / 1000.0
+      :stray(meters) => text += satellite.stray(higher: F64(meters) / 1000.0)
+      :jump(degrees) => satellite.anomaly += F64(degrees)
+      :reissue => text += satellite.record()
+      :neighbor_seen => {
+        other.coast(max(satellite.day - other.day, 0.0))
+        text += other.records(2)
+      }
+      :mixed(count) => {
+        satellite.coast(max(other.day - satellite.day, 0.0))
+        text += satellite.records_of(edit other, count)
+      }
+    }
+  }
+
+  history = sifted(text, Settings { persist })
+  lines =
+    (history.kept + history.set_aside.map(each => each.record)).map(record => record.place.line)
+  own = archive.read("a", text).records.filter(record => record.set.satellite == 44_001)
+  expect lines.sorted() == own.map(record => record.place.line)
+
+  edges = [0] + history.steps() + [history.kept.size]
+  for at, change in history.changes {
+    expect edges[at + 1] - edges[at] >= persist and edges[at + 2] - edges[at + 1] >= persist
+    expect change.start < change.end
+  }
+}

@@ -19,6 +19,19 @@ expect_text() {
 }
 
 
+example=$(dirname "$0")/../example
+expect_exit 0 "$PROGRAM" "$example/archive.tle" --maneuvers "$example/maneuvers.csv" --out results
+diff "$example/summary.txt" out
+
+# A cleaned history has nothing left to clean.
+expect_exit 0 "$PROGRAM" results/cleaned.tle --out again
+cmp results/cleaned.tle again/cleaned.tle
+
+# The evidence is safe under another name too.
+ln -s results/cleaned.tle link.tle
+expect_exit 2 "$PROGRAM" link.tle --out results
+expect_text err 'would be overwritten'
+
 expect_exit 2 "$PROGRAM" missing --out results
 expect_text err 'no such file or folder'
 

@@ -1,0 +1,48 @@
+// Runs the built program on the longest history that two-digit years allow: two satellites from
+// 1957 to 2056, with strays, mix-ups, gaps and burns all the way through.
+import csv
+import exec
+import io
+import time
+import ./sky
+
+const first_day = -22_600.0
+const last_day = 13_700.0
+
+fn main() {
+  var satellite = sky.Satellite { ..sky.launch(1), day: first_day, altitude: 800.0, decay: 0.003 }
+  var other = satellite.neighbor(higher: 3.0)
+  var own = "", rest = "", burns = List<Moment>()
+  while satellite.day < last_day {
+    own += satellite.records(60)
+    rest += satellite.stray(higher: 1.0 + 20.0 * satellite.rng.float())
+    own += satellite.records(40)
+    rest += other.records(80)
+
+    // The neighbor is kept well away, since one that's alongside can't be told from a burn.
+    var passing = satellite.neighbor(higher: 1.0, ahead: 90.0)
+    rest += satellite.records_of(edit passing, 12)
+    own += satellite.records(40)
+    satellite.coast(10.0)
+    own += satellite.records(30)
+    satellite.coast(0.1)
+    satellite.altitude += if burns.size % 2 == 0 { 0.8 } else { -0.3 }
+    burns.push(sky.moment(satellite.day))
+  }
+
+  own += satellite.records(10)
+  io.save("own.tle", own)
+  io.save("rest.tle", rest)
+  program = Env.get("PROGRAM") else panic("PROGRAM isn't set")
+  summary = exec.output("{program} rest.tle own.tle --out results", timeout: 2m)
+  Console.print(summary.lines()[0])
+
+  if io.read_text("results/cleaned.tle") != own { panic("the cleaned history is wrong") }
+  changes = csv.rows(io.read_text("results/changes.csv"), ',')[1..]
+  if changes.size != burns.size { panic("found {changes.size} of {burns.size} burns") }
+  for at, change in changes {
+    start = time.parse(change[0]) else panic("a window has a start")
+    end = time.parse(change[1]) else panic("a window has an end")
+    if not start < burns[at] < end { panic("burn {at} is outside its window") }
+  }
+}
