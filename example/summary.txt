@@ -17,7 +17,7 @@ Spells of records that weren't used
   2019-01-23 00:58:07 to 2019-01-25 19:35:18  7 records on the orbit of satellite 44002
 
 Ordinary drift, as the median over the history
-                a day        scatter
-  altitude      -0.022 km    0.004 km
-  inclination   +0.0002 deg  0.0003 deg
-  eccentricity  +0.0000019   0.0000047
+                a day        scatter     allowed between records
+  altitude      -0.022 km    0.004 km    0.055 km
+  inclination   +0.0002 deg  0.0003 deg  0.0032 deg
+  eccentricity  +0.0000019   0.0000047   0.0000345

@@ -6,7 +6,7 @@ import ./drift
 import ./findings { Assessed, Findings }
 import ./history { History, Reason }
 import ./maneuvers { Maneuver }
-import ./orbit { Quantity }
+import ./orbit { Orbit, Quantity }
 
 const notable_gap = 7 * 24h
 const most_gaps = 5
@@ -162,11 +162,19 @@ fn drift_table(sifted: History) -> List<Text> {
   if sifted.kept.size < 2 { return [] }
 
   habits = sifted.kept.map(record => sifted.drift.habit_at(record.epoch()))
-  var rows: List<List<Text>> = [["", "a day", "scatter"]]
+  orbits = sifted.kept.map(record => Orbit.of(record.set.elements))
+  hops = List.filled_by(orbits.size - 1, at => sifted.drift.compare(orbits[at], orbits[at + 1]))
+  var rows: List<List<Text>> = [["", "a day", "scatter", "allowed between records"]]
   for quantity in [Quantity.altitude, :inclination, :eccentricity] {
     rate = drift.median(habits.map(habit => habit.rate.of(quantity)))
     scatter = drift.median(habits.map(habit => habit.scatter.of(quantity)))
-    rows.push([quantity.name, signed(quantity, rate), "{quantity.digits(scatter)}{quantity.unit}"])
+    allowed = drift.median(hops.map(hop => hop.allowance.of(quantity)))
+    rows.push([
+      quantity.name,
+      signed(quantity, rate),
+      with_unit(quantity, scatter),
+      with_unit(quantity, allowed),
+    ])
   }
 
   var lines: List<Text> = unicode.format_table(rows, []).lines().map(line => copy line)
@@ -177,9 +185,11 @@ fn drift_table(sifted: History) -> List<Text> {
   lines
 }
 
+fn with_unit(quantity: Quantity, amount: F64) -> Text { "{quantity.digits(amount)}{quantity.unit}" }
+
 fn signed(quantity: Quantity, amount: F64) -> Text {
-  digits = quantity.digits(amount)
-  "{if digits.starts_with("-") { "" } else { "+" }}{digits}{quantity.unit}"
+  text = with_unit(quantity, amount)
+  if text.starts_with("-") { text } else { "+{text}" }
 }
 
 // Rounds outward, so that what's printed still holds the whole window.
