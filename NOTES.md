@@ -13,3 +13,22 @@
 5. No record vanishes: each is kept, or is listed with its place and the reason.
 6. A change is never called planned unless the log has a maneuver that could have caused it.
 7. The evidence is never overwritten.
+
+## Other rules that a user would notice
+- Two-digit years mean 1957 to 2056. A day that isn't in its year makes the record damaged.
+- An element line has 69 characters. Blanks and a carriage return may follow, and are kept.
+- A line 1 pairs only with the next line that isn't blank. Blank lines and a byte-order mark are dropped, and a last line gets its line feed.
+- A title is the line before a line 1, if it begins with `0 `, or has at most 24 characters and doesn't begin with `#`. It goes wherever its record goes.
+- A pair with a malformed field is damaged even if its check digits are right. It's listed once, at its line 1.
+- Satellite numbers may be in Alpha-5 form (`A0001` is 100001), and are printed as plain numbers.
+- Records less than a minute apart are issues of one observation, and one of them is kept. If several fit, it's the latest.
+- A step under 20 m of altitude, 0.003° of inclination, 0.00003 of eccentricity, 0.005° of node or 0.05° of position is never a change at the default tolerance.
+- A drop has to be larger than a rise to count, since drag may be five times its usual rate for two days, and double for longer.
+- Strong thrust that raises a low orbit over days is one change, and the records during it are unsettled.
+- Without the neighbor's records, a run is a mix-up only if the satellite is back within 30 days, and the run is shorter than the records around it. Other jumps are listed as changes, with a caution.
+- If positions along the orbit don't follow from the mean motions, they're ignored, and the summary says so.
+- A maneuver explains the changes whose windows it overlaps, or else the next change within the lag. It never explains a change that ended before it began.
+- A change is not as planned if its altitude is off from `altitude_km` by more than half, plus the allowance. Maneuvers in one window are added up, and a change may be any part of a maneuver that spans several.
+- "First unexpected change" includes one that's not as planned.
+- A row of the log that can't be read stops the run, and nothing is written.
+- Each result file is replaced whole, but a run that fails or is killed midway can leave old ones beside new ones.
