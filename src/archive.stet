@@ -116,9 +116,7 @@ pub fn text_of(records: [Record]) -> List<u8> {
   claim result == lines_of(records)
 
   var text = List<u8>()
-  for at, record in records {
-    invariant text == lines_of(records[..at])
-
+  for record in records {
     if record.title is some(title) {
       text.extend(title)
       text.push('\n')

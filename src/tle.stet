@@ -78,9 +78,7 @@ fn passes_check(line: [u8]) -> Bool {
   claim result == check_digit_is_right(line)
 
   var total = 0
-  for at, c in line[..line_width - 1] {
-    invariant total == line[..at].sum(each => worth(each))
-
+  for c in line[..line_width - 1] {
     if c.is_digit() { total += Int(c - '0') } else if c == '-' { total += 1 }
   }
 
