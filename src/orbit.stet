@@ -1,5 +1,4 @@
 // Measures how far one element set is from where another would have coasted to.
-import arrays
 import math { tau }
 import ./tle { Elements }
 
@@ -33,7 +32,9 @@ const zero_characters = ascii_set("-0.")
 pub data Amounts { values: [F64; 5] }
 
 pub fn Amounts.by(amount: fn(Quantity) -> F64) -> Amounts {
-  Amounts { values: arrays.map(Quantity.all, quantity => amount(quantity)) }
+  var values = [0.0; 5]
+  for quantity in Quantity.all { values[Int(quantity)] = amount(quantity) }
+  Amounts { values }
 }
 
 pub fn Amounts.of(self, quantity: Quantity) -> F64 { @values[Int(quantity)] }
