@@ -122,8 +122,8 @@ test "compares each change with this satellite's maneuvers" with scenarios {
   })
 }
 
-fn column(name: Str) -> List<Text> {
-  rows = csv.rows(read_file("o/changes.csv") else panic("it was written"), ',')
+fn column(name: Str, sheet: Str = "changes") -> List<Text> {
+  rows = csv.rows(read_file("o/{sheet}.csv") else panic("it was written"), ',')
   at = rows[0].find(name) else panic("that's a column")
   rows[1..].map(row => row[at])
 }
@@ -139,5 +139,37 @@ test "summarizes the example" with scenarios {
     write_file("a", example_archive)
     write_file("log", example_log)
     expect run_command("a -m log -o o") == CommandResult { stdout: example_summary.utf8_lossy() }
+  })
+}
+
+const cases = embed "../test/cases/"
+
+fn case_file(name: Str) -> Text {
+  file = cases.first_where(each => each.0 == name) else panic("that's a case")
+  file.1.utf8_lossy()
+}
+
+test "beside a gap, one bad record is a stray and a real change keeps its window" with scenarios {
+  (name, options, has_stray, changes) = each(
+    ("low-before-gap", " -m log", true, 0),
+    ("position-after-gap", "", true, 0),
+    ("altitude-after-gap", " -m log", true, 0),
+    ("stray-then-burn", " -m log", true, 1),
+    ("burn-confirmed-across-gap", " -m log", false, 1),
+    ("burn-shown-before-gap", " -m log", false, 1),
+  )
+  text = case_file("{name}.tle")
+  record_at_25 = text.lines()[24..26].join("\n") + "\n"
+  with_tool(() => {
+    write_file("a", text)
+    write_file("log", "start\n")
+    expect run_command("a -o o{options}") == CommandResult { stdout: case_file("{name}.txt") }
+    expect column("verdict").size == changes
+    if has_stray {
+      expect column("line", "set-aside") == ["25"] and column("reason", "set-aside") == ["stray"]
+      expect read_file("o/cleaned.tle") == text.replace(record_at_25, "")
+    } else {
+      expect read_file("o/cleaned.tle") == text
+    }
   })
 }
