@@ -375,3 +375,79 @@ test "whatever happens, each record is accounted for once, and every change pers
     expect change.start < change.end
   }
 }
+
+// From `low` to `high` with either sign, and with each order of magnitude as likely as the next.
+fn any_size(edit rng: random.Rng, low: F64, high: F64) -> F64 {
+  size = low * (high / low).pow(rng.float())
+  if rng.below(2) == 0 { size } else { -size }
+}
+
+// Flies a plan, in which r is a record, R is twelve, _ is a gap of 2 to 14 days, and a storm lasts
+// from ( to ). At x one record is off by `amount`, and at | the orbit really changes by that much.
+fn flown(plan: Str, element: sky.Element, amount: F64, edit rng: random.Rng) -> Text {
+  var satellite = sky.Satellite { ..sky.launch(rng.below(1_000_000)), day: 27.0 * rng.float() }
+  var text = ""
+  for letter in plan.bytes {
+    match letter {
+      'r' => text += satellite.records(1)
+      'R' => text += satellite.records(12)
+      '_' => satellite.coast(2.0 + 11.0 * rng.float())
+      '(' => satellite.decay *= 3.0
+      ')' => satellite.decay /= 3.0
+      '|' => satellite.shift(element, amount)
+      'x' => {
+        satellite.coast(0.05 + 0.6 * rng.float())
+        text += satellite.bad_record(element, amount)
+      }
+      else => panic("that's not part of a plan")
+    }
+  }
+
+  text
+}
+
+test "one bad record never gives a change, wherever it is and whatever is wrong with it" (
+  seed: u8,
+) {
+  plan = each("RxR", "Rx_R", "R_xR", "R_x_R", "Rxr_R", "R_rxR", "x_R", "R_x", "R(rxr)R", "R(rx)_R")
+  var rng = random.new(seed)
+  for element in sky.Element.all {
+    text = flown(plan, element, element.slight * any_size(edit rng, 0.5, 100.0), edit rng)
+    settings = Settings { persist: 2 + rng.below(4), tolerance: 1.0 + rng.float() }
+    expect sifted(text, settings).changes.is_empty()
+  }
+}
+
+test "a bad record between a gap and a mix-up gives no change" (seed: u8) {
+  var satellite = sky.launch(seed)
+  var own = satellite.records(30)
+  satellite.coast(10.0)
+  var rest = satellite.stray(higher: -0.2)
+  var other = satellite.neighbor(higher: 2.0, ahead: 90.0)
+  rest += satellite.records_of(edit other, each(3, 8))
+  own += satellite.records(30)
+
+  history = sifted(own + rest)
+  expect archive.text_of(history.kept) == own.bytes and history.changes.is_empty()
+}
+
+test "a burn one record from a gap keeps its narrow window, if the far side confirms it" (
+  seed: u8,
+) {
+  (plan, step) = each(("R|r_R", 12), ("R_r|R", 13))
+  var rng = random.new(seed)
+  text = flown(plan, :altitude, any_size(edit rng, 1.5, 30.0), edit rng)
+  history = sifted(text, Settings { persist: 2 + rng.below(4) })
+  expect history.steps() == [step] and history.set_aside.is_empty()
+}
+
+test "a small drop is found where the records are always days apart" (seed: u8) {
+  var satellite = sky.Satellite { ..sky.launch(seed), decay: 0.0, noise: 0.1 }, text = ""
+  for at in 0..30 {
+    if at == 15 { satellite.altitude -= 0.035 }
+    satellite.coast(5.0)
+    text += satellite.record()
+  }
+
+  expect sifted(text).steps() == [15]
+}

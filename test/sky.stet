@@ -99,6 +99,35 @@ pub fn Satellite.stray(edit self, higher: F64) -> Text {
   text
 }
 
+// Each element, with an amount that's about the least that tracking can make out.
+pub table Element | slight: F64 {
+  altitude | 0.02
+  inclination | 0.003
+  eccentricity | 0.00003
+  node | 0.005
+  anomaly | 0.05
+  day | 0.00001
+}
+
+pub fn Satellite.shift(edit self, element: Element, amount: F64) {
+  match element {
+    :altitude => @altitude += amount
+    :inclination => @inclination += amount
+    :eccentricity => @eccentricity += amount
+    :node => @node += amount
+    :anomaly => @anomaly += amount
+    :day => @day += amount
+  }
+}
+
+// Returns a record for now, with one element wrong.
+pub fn Satellite.bad_record(edit self, element: Element, amount: F64) -> Text {
+  @shift(element, amount)
+  text = @record()
+  @shift(element, -amount)
+  text
+}
+
 fn Satellite.error(edit self, size: F64) -> F64 { @rng.normal() * size * @noise }
 
 fn nearest(value: F64) -> Int { value.round().to_int() else panic("an element is finite") }
