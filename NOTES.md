@@ -1,18 +1,17 @@
 # Notes
 
 ## Open questions about the spec
-- **What does the operators' log look like?** The spec doesn't say. It's read as a CSV file, whose columns README.md gives.
-- **How long is "persist", and how large is a step?** Three records on each side, and more than the archive's own scatter and drift allow. Both can be set on the command line.
-- **When two satellites trade numbers for good, which one is ours?** The elements can't say. The one that the number followed for more records is kept, and the report names the rest.
+None.
 
 ## Rules that must always hold
 1. Two lines are paired only when their satellite numbers match and both check digits are right.
-2. A single stray record never counts as an orbit change.
+2. One bad record, wherever it falls and whatever is wrong with it, never gives a change to a satellite that only drifted.
 3. Each change is dated as a window between two kept records, with no kept record inside it.
 4. Kept records stay character for character, and come out in order of time.
 5. No record vanishes: each is kept, or is listed with its place and the reason.
 6. A change is never called planned unless the log has a maneuver that could have caused it.
 7. The evidence is never overwritten.
+8. A step beyond the ordinary drift that enough records show on both sides is reported, dated between the two kept records around it.
 
 ## Other rules that a user would notice
 - Two-digit years mean 1957 to 2056. A day that isn't in its year makes the record damaged.
@@ -24,6 +23,9 @@
 - Records less than a minute apart are issues of one observation, and one of them is kept. If several fit, it's the latest.
 - A step under 20 m of altitude, 0.003° of inclination, 0.00003 of eccentricity, 0.005° of node or 0.05° of position is never a change at the default tolerance.
 - A drop has to be larger than a rise to count, since drag may be five times its usual rate for two days, and double for longer.
+- Where one record is all that shows a step, it's a stray, whatever the options. The next record shows the step too if it doesn't fit the old orbit, or if no gap comes before it and the records hold level on both sides of the step.
+- For that rule, a gap is a wait of over 36 hours that's also more than twice the shortest wait among the three records on each side of the step.
+- When two satellites trade numbers for good, the one that the number followed for more records is ours, and the report names the rest.
 - Strong thrust that raises a low orbit over days is one change, and the records during it are unsettled.
 - Without the neighbor's records, a run is a mix-up only if the satellite is back within 30 days, and the run is shorter than the records around it. Other jumps are listed as changes, with a caution.
 - If positions along the orbit don't follow from the mean motions, they're ignored, and the summary says so.

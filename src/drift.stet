@@ -202,9 +202,8 @@ pub fn Drift.compare(self, one: Orbit, other: Orbit) -> Comparison {
   undone = max(min(offset.of(:altitude), -rate.of(:altitude) * days), 0.0)
 
   allowance = Amounts.by(quantity => {
-    scatter = max(early.scatter.of(quantity), late.scatter.of(quantity))
     wander = max(early.wander.of(quantity), late.wander.of(quantity))
-    ordinary = max(least_step(quantity), scatters_allowed * scatter)
+    ordinary = scatter_allowance(early, late, quantity)
       + days * max(least_wander(quantity), max(wander, rate.of(quantity).abs() / 2.0))
     widened = match quantity {
       :altitude if offset.of(:altitude) < 0.0 =>
@@ -225,11 +224,22 @@ pub fn Drift.compare(self, one: Orbit, other: Orbit) -> Comparison {
   Comparison { offset, allowance }
 }
 
+fn scatter_allowance(early: Habit, late: Habit, quantity: Quantity) -> F64 {
+  scatter = max(early.scatter.of(quantity), late.scatter.of(quantity))
+  max(least_step(quantity), scatters_allowed * scatter)
+}
+
 // Drag can exceed its usual rate by more than it can fall short: a storm may strike, and while
 // nobody is tracking, the Sun may double it for weeks.
 fn extra_days_of_drag(days: F64) -> F64 { storm_strength * min(days, storm_days) + days / 2.0 }
 
 pub fn Drift.agree(self, one: Orbit, other: Orbit) -> Bool { @compare(one, other).is_ordinary() }
+
+// The part of an allowance that's for errors in the two records. It doesn't grow with the time
+// between them, or with the tolerance.
+pub fn Drift.noise(self, one: Orbit, other: Orbit, quantity: Quantity) -> F64 {
+  scatter_allowance(@habit_at(one.epoch), @habit_at(other.epoch), quantity)
+}
 
 pub fn Comparison.exceeds(self, quantity: Quantity) -> Bool {
   @offset.of(quantity).abs() > @allowance.of(quantity)

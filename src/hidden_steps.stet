@@ -5,6 +5,7 @@
 // change took less time.
 import ./drift { Drift }
 import ./orbit { Orbit }
+import ./strays { Sides }
 import ./track { Persist, Stretch }
 
 // Cuts a stretch at each such step, and puts back the records around it.
@@ -28,7 +29,13 @@ pub fn reveal_in(
 
       before = current.last_items(persist).map(each => orbits[each])
       after = stretch[index..].first_items(persist).map(each => orbits[each])
-      if is_borne_out(orbits[last_early], orbits[first_late], before, after, ordinary) {
+      sides = Sides {
+        before: (before + early.map(each => orbits[each])).reversed(),
+        after: late.reversed().map(each => orbits[each]) + after,
+      }
+
+      if is_borne_out(orbits[last_early], orbits[first_late], before, after, ordinary)
+          and sides.lone_witness(ordinary) is none {
         stretches.push(current + early)
         current = late.reversed()
       }

@@ -5,6 +5,7 @@ import ./hidden_steps
 import ./mix_ups
 import ./neighbors { Neighbors }
 import ./orbit { Orbit }
+import ./strays
 import ./track { Persist, Stretch }
 
 pub data Settings { persist: Persist = 3, tolerance: F64 = 1.0 }
@@ -87,7 +88,8 @@ fn judge(records: [Record], neighbors: Neighbors, settings: Settings) -> (List<R
   })
 
   lasting = mix_ups.without_excursions(stretches, orbits, ordinary)
-  path = mix_ups.without_swaps(lasting, orbits, ordinary, neighbors)
+  ours = mix_ups.without_swaps(lasting, orbits, ordinary, neighbors)
+  path = strays.without_lone_witnesses(ours, orbits, ordinary)
 
   var reasons = List<Reason?>.filled(records.size, :duplicate)
   for at in path { reasons[distinct[at]] = none }

@@ -101,12 +101,12 @@ pub fn Satellite.stray(edit self, higher: F64) -> Text {
 
 // Each element, with an amount that's about the least that tracking can make out.
 pub table Element | slight: F64 {
-  altitude | 0.02
-  inclination | 0.003
-  eccentricity | 0.00003
-  node | 0.005
-  anomaly | 0.05
-  day | 0.00001
+  altitude        | 0.02
+  inclination     | 0.003
+  eccentricity    | 0.00003
+  node            | 0.005
+  anomaly         | 0.05
+  day             | 0.00001
 }
 
 pub fn Satellite.shift(edit self, element: Element, amount: F64) {

@@ -1,0 +1,87 @@
+// Tells a step that several records show from one that rests on a single record.
+//
+// Allowances grow with time, so a bad record can agree with the good ones across a gap, or in a
+// storm. That doesn't put them on its orbit: they'd agree with the old orbit just as well.
+import ./drift { Drift }
+import ./orbit { Orbit, Quantity }
+
+// A longer wait between records is a gap, unless all the waits around are at least half as long.
+const longest_wait = 36h
+
+// How many records on each side of a step show what the tracking and the drag were like there.
+const reach = 3
+
+// The records on the two sides of a step, each with the nearest first.
+pub data Sides { before: List<Orbit>, after: List<Orbit> }
+
+pub type Side = before | after
+
+// Returns the side whose nearest record is all that shows the step, if there is one. The record
+// beyond it shows the step too if it disagrees with the other side, or if it follows with no gap
+// and at the same level.
+pub fn Sides.lone_witness(self, ordinary: Drift) -> Side? {
+  is_sharp = @is_sharp(ordinary)
+  Side.all.first_where(side => {
+    (own, other) = if side == :before { (@before, @after) } else { (@after, @before) }
+    is_seconded = is_sharp and @up_to_gap(own).size > 1
+    not is_seconded and own.get(1) is some(beyond) and ordinary.agree(other[0], beyond)
+  })
+}
+
+// Whether the records hold level on both sides. If they slide, as in a storm, one bad record can
+// gather the drift of two hops into one.
+fn Sides.is_sharp(self, ordinary: Drift) -> Bool {
+  ordinary.compare(@before[0], @after[0]).exceeded().any(quantity => {
+    @is_level(@before, quantity, ordinary) and @is_level(@after, quantity, ordinary)
+  })
+}
+
+fn Sides.is_level(self, side: [Orbit], quantity: Quantity, ordinary: Drift) -> Bool {
+  run = @up_to_gap(side).first_items(reach)
+  for at in 1..run.size {
+    offset = ordinary.compare(run[at - 1], run[at]).offset.of(quantity)
+    if offset.abs() > ordinary.noise(run[at - 1], run[at], quantity) { return false }
+  }
+
+  true
+}
+
+// Returns the records of one side that no gap parts from the step.
+pub fn Sides.up_to_gap(self, side: [Orbit]) -> [Orbit] {
+  around = @before.first_items(reach).reversed() + @after.first_items(reach)
+  shortest = waits(around).min() else panic("a step has a record on each side")
+  gap = waits(side).find_where(wait => wait > max(longest_wait, shortest * 2)) else return side
+  side[..gap + 1]
+}
+
+fn waits(run: [Orbit]) -> List<Duration> {
+  List.filled_by(run.size - 1, at => time_between(run[at], run[at + 1]))
+}
+
+fn time_between(one: Orbit, other: Orbit) -> Duration {
+  max(one.epoch, other.epoch) - min(one.epoch, other.epoch)
+}
+
+// Drops each record of a path that's all that shows a step, as one may be once the mix-up beside it
+// is gone.
+pub fn without_lone_witnesses(take path: List<Int>, orbits: [Orbit], ordinary: Drift) -> List<Int> {
+  var index = 1
+  while index < path.size {
+    if not ordinary.agree(orbits[path[index - 1]], orbits[path[index]])
+        and sides_at(index, path, orbits).lone_witness(ordinary) is some(side) {
+      path.remove(if side == :before { index - 1 } else { index })
+      index = max(index - reach, 1)  // It may have seconded the step before.
+    } else {
+      index += 1
+    }
+  }
+
+  path
+}
+
+fn sides_at(index: Int, path: [Int], orbits: [Orbit]) -> Sides {
+  Sides {
+    before: path[..index].last_items(reach).reversed().map(at => orbits[at]),
+    after: path[index..].first_items(reach).map(at => orbits[at]),
+  }
+}
