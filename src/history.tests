@@ -451,3 +451,15 @@ test "a small drop is found where the records are always days apart" (seed: u8) 
 
   expect sifted(text).steps() == [15]
 }
+
+test "a slightly low record before a gap is the stray, and not the good one before it" {
+  var satellite = sky.launch(1)
+  var own = satellite.records(12)
+  satellite.coast(0.2)
+  bad = satellite.stray(higher: -0.07)
+  satellite.coast(4.0)
+  own += satellite.records(12)
+
+  history = sifted(own + bad)
+  expect archive.text_of(history.kept) == own.bytes and history.reasons() == [:stray]
+}
