@@ -463,3 +463,14 @@ test "a slightly low record before a gap is the stray, and not the good one befo
   history = sifted(own + bad)
   expect archive.text_of(history.kept) == own.bytes and history.reasons() == [:stray]
 }
+
+test "one bad record never gets a good one set aside" (seed: u8) {
+  (plan, bad) = each(("RxR", 12), ("Rx_R", 12), ("R_xR", 12), ("Rxr_R", 12), ("R_rxR", 13))
+  var rng = random.new(seed)
+  for element in sky.Element.all {
+    text = flown(plan, element, element.slight * any_size(edit rng, 1.0, 8.0), edit rng)
+    expect sifted(text).set_aside.all(each => {
+      each.record.place.line == 2 * bad + 1 and each.reason == :stray
+    })
+  }
+}
