@@ -5,7 +5,7 @@
 // change took less time.
 import ./drift { Drift }
 import ./orbit { Orbit }
-import ./strays { Sides }
+import ./strays { Sides, follows_on }
 import ./track { Persist, Stretch }
 
 // Cuts a stretch at each such step, and puts back the records around it.
@@ -56,10 +56,6 @@ fn chain(start: Int, candidates: [Int], orbits: [Orbit], ordinary: Drift) -> Lis
   }
 
   links
-}
-
-fn follows_on(one: Orbit, other: Orbit, ordinary: Drift) -> Bool {
-  not track.is_same_epoch(one.epoch, other.epoch) and ordinary.agree(one, other)
 }
 
 // Whether there's a step between `from` and `to` that every record before and after them shows too.

@@ -83,9 +83,9 @@ fn judge(records: [Record], neighbors: Neighbors, settings: Settings) -> (List<R
   rough = drift.estimate(orbits, :raw, settings.tolerance)
   likely = follow(orbits, rough, settings.persist).flat_map(stretch => stretch)
   ordinary = drift.estimate(likely.map(at => orbits[at]), :cleaned, settings.tolerance)
-  stretches = follow(orbits, ordinary, settings.persist).flat_map(stretch => {
-    hidden_steps.reveal_in(stretch, orbits, ordinary, settings.persist)
-  })
+  stretches = follow(orbits, ordinary, settings.persist)
+    .flat_map(stretch => hidden_steps.reveal_in(stretch, orbits, ordinary, settings.persist))
+    .map(stretch => strays.with_better_rivals(stretch, orbits, ordinary))
 
   lasting = mix_ups.without_excursions(stretches, orbits, ordinary)
   ours = mix_ups.without_swaps(lasting, orbits, ordinary, neighbors)

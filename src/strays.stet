@@ -3,7 +3,8 @@
 // Allowances grow with time, so a bad record can agree with the good ones across a gap, or in a
 // storm. That doesn't put them on its orbit: they'd agree with the old orbit just as well.
 import ./drift { Drift }
-import ./orbit { Orbit, Quantity }
+import ./orbit { Amounts, Orbit, Quantity }
+import ./track { Stretch }
 
 // A longer wait between records is a gap, unless all the waits around are at least half as long.
 const longest_wait = 36h
@@ -84,4 +85,41 @@ fn sides_at(index: Int, path: [Int], orbits: [Orbit]) -> Sides {
     before: path[..index].last_items(reach).reversed().map(at => orbits[at]),
     after: path[index..].first_items(reach).map(at => orbits[at]),
   }
+}
+
+// Where two records disagree and the track could take either, its score can't tell which is the
+// stray. This keeps the one that's more like the record nearest to it.
+pub fn with_better_rivals(take stretch: Stretch, orbits: [Orbit], ordinary: Drift) -> Stretch {
+  for index in 1..stretch.size - 1 {
+    (previous, next) = (stretch[index - 1], stretch[index + 1])
+    around = [orbits[previous], orbits[next]]
+    for rival in previous + 1..next {
+      if fits_better(orbits[rival], orbits[stretch[index]], around, ordinary) {
+        stretch[index] = rival
+      }
+    }
+  }
+
+  stretch
+}
+
+fn fits_better(rival: Orbit, kept: Orbit, around: [Orbit; 2], ordinary: Drift) -> Bool {
+  if track.is_same_epoch(rival.epoch, kept.epoch) { return false }
+  if not around.all(each => follows_on(each, rival, ordinary)) { return false }
+
+  disputed = ordinary.compare(rival, kept).exceeded()
+  (rival_miss, kept_miss) = (miss(rival, around, ordinary), miss(kept, around, ordinary))
+  not disputed.is_empty()
+    and disputed.all(quantity => rival_miss.of(quantity).abs() < kept_miss.of(quantity).abs())
+}
+
+// How far a record is off from the nearer of the two around it.
+fn miss(record: Orbit, around: [Orbit; 2], ordinary: Drift) -> Amounts {
+  nearer = around.min_by(each => time_between(each, record)) else panic("there are two")
+  ordinary.compare(nearer, record).offset
+}
+
+// Whether two records could be next to each other in a stretch.
+pub fn follows_on(one: Orbit, other: Orbit, ordinary: Drift) -> Bool {
+  not track.is_same_epoch(one.epoch, other.epoch) and ordinary.agree(one, other)
 }
