@@ -474,3 +474,19 @@ test "one bad record never gets a good one set aside" (seed: u8) {
     })
   }
 }
+
+test "three records after a gap are enough to show the orbit before a drop" {
+  var satellite = sky.launch(1)
+  var text = satellite.records(12)
+  satellite.decay = 0.012
+  satellite.coast(10.0)
+  satellite.decay = 0.02
+  text += satellite.records(3)
+  satellite.altitude -= 0.14
+  satellite.coast(0.5)
+  text += satellite.record()
+  text += satellite.records(12)
+
+  history = sifted(text)
+  expect history.steps() == [15] and history.set_aside.is_empty()
+}
