@@ -490,3 +490,18 @@ test "three records after a gap are enough to show the orbit before a drop" {
   history = sifted(text)
   expect history.steps() == [15] and history.set_aside.is_empty()
 }
+
+test "a small step that enough records show is reported, whatever lies beyond them" (seed: u8) {
+  (start, end) = each(("R", "R"), ("R", "_R"), ("R_", "R"), ("R_", "_R"), ("", "R"), ("R", ""))
+  var rng = random.new(seed)
+  persist = 2 + rng.below(4)
+  enough = "r".repeat(persist)
+
+  // Each is a little more than drift could do between two records.
+  steps = [(sky.Element.altitude, -0.14), (:altitude, 0.06), (:inclination, 0.006), (:node, -0.009)]
+  for (element, least) in steps {
+    text = flown("{start}{enough}|{enough}{end}", element, least * (1.0 + rng.float()), edit rng)
+    history = sifted(text, Settings { persist })
+    expect history.steps() == [12 * start.count("R") + persist] and history.set_aside.is_empty()
+  }
+}
