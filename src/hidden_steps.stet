@@ -3,10 +3,13 @@
 // Allowances grow with time, so by skipping a record or two the track can pass a small step off as
 // drift. The skipped records give it away, because they agree with one side and so show that the
 // change took less time.
-import ./drift { Drift }
-import ./orbit { Orbit }
-import ./strays { Sides, follows_on }
+import ./drift { Comparison, Drift }
+import ./orbit { Orbit, Quantity }
+import ./strays { Sides, follows_on, holds_level }
 import ./track { Persist, Stretch }
+
+// Records hold their level if no hop between them is more than this share of the step.
+const level_share = 1.0 / 3.0
 
 // Cuts a stretch at each such step, and puts back the records around it.
 pub fn reveal_in(
@@ -17,25 +20,18 @@ pub fn reveal_in(
 ) -> List<Stretch> {
   var stretches = List<Stretch>(), current = List<Int>()
   for index, at in stretch {
-    if current.last() is some(previous)
-        and previous + 1 < at
-        and current.size >= persist
-        and stretch.size - index >= persist {
+    if current.last() is some(previous) and previous + 1 < at {
       early =
         chain(previous, List.filled_by(at - previous - 1, n => previous + 1 + n), orbits, ordinary)
       last_early = early.last() else previous
       late = chain(at, List.filled_by(at - last_early - 1, n => at - 1 - n), orbits, ordinary)
-      first_late = late.last() else at
 
-      before = current.last_items(persist).map(each => orbits[each])
-      after = stretch[index..].first_items(persist).map(each => orbits[each])
       sides = Sides {
-        before: (before + early.map(each => orbits[each])).reversed(),
-        after: late.reversed().map(each => orbits[each]) + after,
+        before: (current.last_items(persist) + early).reversed().map(each => orbits[each]),
+        after: (late.reversed() + stretch[index..].first_items(persist)).map(each => orbits[each]),
       }
 
-      if is_borne_out(orbits[last_early], orbits[first_late], before, after, ordinary)
-          and sides.lone_witness(ordinary) is none {
+      if is_borne_out(sides, ordinary, persist) and sides.lone_witness(ordinary) is none {
         stretches.push(current + early)
         current = late.reversed()
       }
@@ -58,15 +54,39 @@ fn chain(start: Int, candidates: [Int], orbits: [Orbit], ordinary: Drift) -> Lis
   links
 }
 
-// Whether there's a step between `from` and `to` that every record before and after them shows too.
-fn is_borne_out(from: Orbit, to: Orbit, before: [Orbit], after: [Orbit], ordinary: Drift) -> Bool {
-  if track.is_same_epoch(from.epoch, to.epoch) { return false }
+// Whether there's a step between the two sides that `persist` records on each of them show.
+fn is_borne_out(sides: Sides, ordinary: Drift, persist: Persist) -> Bool {
+  Sides { before, after } = sides
+  if track.is_same_epoch(before[0].epoch, after[0].epoch) { return false }
+  if min(before.size, after.size) < persist { return false }
 
-  step = ordinary.compare(from, to)
+  step = ordinary.compare(before[0], after[0])
   step.exceeded().any(quantity => {
-    direction = if step.offset.of(quantity) < 0.0 { -1.0 } else { 1.0 }
-    before.all(early => after.all(late => {
-      direction * ordinary.compare(early, late).offset.of(quantity) > step.allowance.of(quantity)
-    }))
+    if all_show(step, quantity, before.last_items(persist), after.last_items(persist), ordinary) {
+      return true
+    }
+
+    // Drift can mask the step in the further records, most of all across a gap. So it's enough that
+    // the nearest two show it, and the rest hold their level, unless the step is itself in a gap.
+    slack = step.offset.of(quantity).abs() * level_share
+    not sides.are_parted_by_gap()
+      and all_show(step, quantity, before[..2], after[..1], ordinary)
+      and all_show(step, quantity, before[..1], after[..2], ordinary)
+      and holds_level(before[..persist], quantity, slack, ordinary)
+      and holds_level(after[..persist], quantity, slack, ordinary)
   })
+}
+
+// Whether every record before a step differs from every one after it, as the step does.
+fn all_show(
+  step: Comparison,
+  quantity: Quantity,
+  before: [Orbit],
+  after: [Orbit],
+  ordinary: Drift,
+) -> Bool {
+  direction = if step.offset.of(quantity) < 0.0 { -1.0 } else { 1.0 }
+  before.all(early => after.all(late => {
+    direction * ordinary.compare(early, late).offset.of(quantity) > step.allowance.of(quantity)
+  }))
 }

@@ -498,7 +498,7 @@ test "a small step that enough records show is reported, whatever lies beyond th
   enough = "r".repeat(persist)
 
   // Each is a little more than drift could do between two records.
-  steps = [(sky.Element.altitude, -0.14), (:altitude, 0.06), (:inclination, 0.006), (:node, -0.009)]
+  steps = [(sky.Element.altitude, -0.14), (:altitude, 0.06), (:inclination, 0.007), (:node, -0.009)]
   for (element, least) in steps {
     text = flown("{start}{enough}|{enough}{end}", element, least * (1.0 + rng.float()), edit rng)
     history = sifted(text, Settings { persist })

@@ -24,7 +24,7 @@ pub fn Sides.lone_witness(self, ordinary: Drift) -> Side? {
   is_sharp = @is_sharp(ordinary)
   Side.all.first_where(side => {
     (own, other) = if side == :before { (@before, @after) } else { (@after, @before) }
-    is_seconded = is_sharp and @up_to_gap(own).size > 1
+    is_seconded = is_sharp and @near(own).size > 1
     not is_seconded and own.get(1) is some(beyond) and ordinary.agree(other[0], beyond)
   })
 }
@@ -33,26 +33,33 @@ pub fn Sides.lone_witness(self, ordinary: Drift) -> Side? {
 // gather the drift of two hops into one.
 fn Sides.is_sharp(self, ordinary: Drift) -> Bool {
   ordinary.compare(@before[0], @after[0]).exceeded().any(quantity => {
-    @is_level(@before, quantity, ordinary) and @is_level(@after, quantity, ordinary)
+    noise = ordinary.noise(@before[0], @after[0], quantity)
+    holds_level(@near(@before), quantity, noise, ordinary)
+      and holds_level(@near(@after), quantity, noise, ordinary)
   })
 }
 
-fn Sides.is_level(self, side: [Orbit], quantity: Quantity, ordinary: Drift) -> Bool {
-  run = @up_to_gap(side).first_items(reach)
+// Whether each record is within `slack` of where drift would have taken the one beside it.
+pub fn holds_level(run: [Orbit], quantity: Quantity, slack: F64, ordinary: Drift) -> Bool {
   for at in 1..run.size {
-    offset = ordinary.compare(run[at - 1], run[at]).offset.of(quantity)
-    if offset.abs() > ordinary.noise(run[at - 1], run[at], quantity) { return false }
+    if ordinary.compare(run[at - 1], run[at]).offset.of(quantity).abs() > slack { return false }
   }
 
   true
 }
 
-// Returns the records of one side that no gap parts from the step.
-pub fn Sides.up_to_gap(self, side: [Orbit]) -> [Orbit] {
+// Returns the records of one side that are within reach of the step, with no gap in between.
+fn Sides.near(self, side: [Orbit]) -> [Orbit] {
+  within_reach = side.first_items(reach)
+  gap = waits(within_reach).find_where(wait => @is_gap(wait)) else return within_reach
+  within_reach[..gap + 1]
+}
+
+pub fn Sides.are_parted_by_gap(self) -> Bool { @is_gap(time_between(@before[0], @after[0])) }
+
+fn Sides.is_gap(self, wait: Duration) -> Bool {
   around = @before.first_items(reach).reversed() + @after.first_items(reach)
-  shortest = waits(around).min() else panic("a step has a record on each side")
-  gap = waits(side).find_where(wait => wait > max(longest_wait, shortest * 2)) else return side
-  side[..gap + 1]
+  wait > longest_wait and waits(around).any(other => wait > other * 2)
 }
 
 fn waits(run: [Orbit]) -> List<Duration> {
