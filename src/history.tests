@@ -505,3 +505,18 @@ test "a small step that enough records show is reported, whatever lies beyond th
     expect history.steps() == [12 * start.count("R") + persist] and history.set_aside.is_empty()
   }
 }
+
+test "a bad record doesn't pass for the drift of a very short history" {
+  var satellite = sky.launch(1), own = "", bad = ""
+  for at, days in [0.1, 0.1, 4.0, 0.1, 0.1] {
+    satellite.coast(days)
+    if at == 2 {
+      bad = satellite.bad_record(:inclination, -0.01)
+    } else {
+      own += satellite.record()
+    }
+  }
+
+  history = sifted(own + bad, Settings { persist: 2 })
+  expect history.changes.is_empty() and archive.text_of(history.kept) == own.bytes
+}
