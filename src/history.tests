@@ -520,3 +520,19 @@ test "a bad record doesn't pass for the drift of a very short history" {
   history = sifted(own + bad, Settings { persist: 2 })
   expect history.changes.is_empty() and archive.text_of(history.kept) == own.bytes
 }
+
+test "one bad record gives no change to two brief spells of tracking" (seed: u8) {
+  var rng = random.new(seed)
+  count = each(3, 4)
+  for element in sky.Element.all {
+    var satellite = sky.launch(rng.below(1_000_000)), text = ""
+    bad = rng.below(2 * count)
+    for at in 0..2 * count {
+      satellite.coast(if at == count { 2.0 + 12.0 * rng.float() } else { 0.07 })
+      amount = if at == bad { element.slight * any_size(edit rng, 0.5, 100.0) } else { 0.0 }
+      text += satellite.bad_record(element, amount)
+    }
+
+    expect sifted(text, Settings { persist: 2 + rng.below(2) }).changes.is_empty()
+  }
+}
