@@ -26,6 +26,7 @@ None.
 - Where one record is all that shows a step, it's a stray, whatever the options. The next record shows the step too if it doesn't fit the old orbit, or if no gap comes before it and the records hold level on both sides of the step.
 - For that rule, a gap is a wait of over 36 hours that's also more than twice the shortest wait among the three records on each side of the step.
 - If two records disagree and either would fit the records on both sides, the one that's more like its nearest neighbor in time is kept.
+- In a history of up to 50 records with fewer than four hops of 6 hours, the drift is also estimated without each record in turn. If the rest then fit with no step and no more scatter, that record is a stray.
 - When two satellites trade numbers for good, the one that the number followed for more records is ours, and the report names the rest.
 - Strong thrust that raises a low orbit over days is one change, and the records during it are unsettled.
 - Without the neighbor's records, a run is a mix-up only if the satellite is back within 30 days, and the run is shorter than the records around it. Other jumps are listed as changes, with a caution.

@@ -179,6 +179,9 @@ pub fn median(values: [F64]) -> F64 {
   (ordered[(values.size - 1) / 2] + ordered[values.size / 2]) / 2.0
 }
 
+// Whether the other hops are at least a match for the two that a bad record can spoil.
+pub fn Drift.is_sturdy(self) -> Bool { @habits.size >= 4 }
+
 pub fn Drift.habit_at(self, epoch: Moment) -> Habit {
   @habits[@starts.partition_point(start => start <= epoch)]
 }

@@ -4,9 +4,12 @@ import ./drift { Comparison, Drift }
 import ./hidden_steps
 import ./mix_ups
 import ./neighbors { Neighbors }
-import ./orbit { Orbit }
+import ./orbit { Orbit, Quantity }
 import ./strays
 import ./track { Persist, Stretch }
+
+// Suspecting each record in turn is slow. A history with too few hops seldom has more than this.
+const most_suspects = 50
 
 pub data Settings { persist: Persist = 3, tolerance: F64 = 1.0 }
 
@@ -79,17 +82,7 @@ fn judge(records: [Record], neighbors: Neighbors, settings: Settings) -> (List<R
 
   orbits = distinct.map(at => Orbit.of(records[at].set.elements))
 
-  // Bad records blur the first estimate, so it only serves to find the records for a second.
-  rough = drift.estimate(orbits, :raw, settings.tolerance)
-  likely = follow(orbits, rough, settings.persist).flat_map(stretch => stretch)
-  ordinary = drift.estimate(likely.map(at => orbits[at]), :cleaned, settings.tolerance)
-  stretches = follow(orbits, ordinary, settings.persist)
-    .flat_map(stretch => hidden_steps.reveal_in(stretch, orbits, ordinary, settings.persist))
-    .map(stretch => strays.with_better_rivals(stretch, orbits, ordinary))
-
-  lasting = mix_ups.without_excursions(stretches, orbits, ordinary)
-  ours = mix_ups.without_swaps(lasting, orbits, ordinary, neighbors)
-  path = strays.without_lone_witnesses(ours, orbits, ordinary)
+  Reading { path, ordinary } = best_reading(orbits, neighbors, settings)
 
   var reasons = List<Reason?>.filled(records.size, :duplicate)
   for at in path { reasons[distinct[at]] = none }
@@ -108,6 +101,65 @@ fn judge(records: [Record], neighbors: Neighbors, settings: Settings) -> (List<R
   }
 
   (reasons, ordinary)
+}
+
+// The positions of the records to keep, and the drift that they were chosen by.
+data Reading { path: List<Int>, ordinary: Drift }
+
+fn best_reading(orbits: [Orbit], neighbors: Neighbors, settings: Settings) -> Reading {
+  // Bad records blur the first estimate, so it only serves to find the records for a second.
+  rough = drift.estimate(orbits, :raw, settings.tolerance)
+  likely = follow(orbits, rough, settings.persist).flat_map(stretch => stretch)
+  reading = Reading.trusting(likely, orbits, neighbors, settings)
+  if reading.ordinary.is_sturdy()
+      or orbits.size > most_suspects
+      or reading.stepped(orbits).is_empty() {
+    return reading
+  }
+
+  // One bad record may have set the drift, and so have made a step out of the good ones.
+  everyone = List.filled_by(orbits.size, at => at)
+  for suspect in everyone {
+    others = everyone.filter(at => at != suspect)
+    second = Reading.trusting(others, orbits, neighbors, settings)
+    if second.path == others and second.explains_away(reading, orbits) { return second }
+  }
+
+  reading
+}
+
+// Judges all of the records by the drift of the `trusted` ones.
+fn Reading.trusting(
+  trusted: [Int],
+  orbits: [Orbit],
+  neighbors: Neighbors,
+  settings: Settings,
+) -> Reading {
+  ordinary = drift.estimate(trusted.map(at => orbits[at]), :cleaned, settings.tolerance)
+  stretches = follow(orbits, ordinary, settings.persist)
+    .flat_map(stretch => hidden_steps.reveal_in(stretch, orbits, ordinary, settings.persist))
+    .map(stretch => strays.with_better_rivals(stretch, orbits, ordinary))
+  lasting = mix_ups.without_excursions(stretches, orbits, ordinary)
+  ours = mix_ups.without_swaps(lasting, orbits, ordinary, neighbors)
+  Reading { path: strays.without_lone_witnesses(ours, orbits, ordinary), ordinary }
+}
+
+// Returns the quantities that step somewhere along the path.
+fn Reading.stepped(self, orbits: [Orbit]) -> List<Quantity> {
+  var found = List<Quantity>()
+  for index in 1..@path.size {
+    found += @ordinary.compare(orbits[@path[index - 1]], orbits[@path[index]]).exceeded()
+  }
+
+  found
+}
+
+// Whether this reading has no step, and hasn't just taken the other's steps for scatter.
+fn Reading.explains_away(self, other: Reading, orbits: [Orbit]) -> Bool {
+  (first, last) = (orbits[0], orbits[orbits.size - 1])
+  @stepped(orbits).is_empty() and other.stepped(orbits).all(quantity => {
+    @ordinary.noise(first, last, quantity) <= other.ordinary.noise(first, last, quantity)
+  })
 }
 
 fn follow(orbits: [Orbit], ordinary: Drift, persist: Persist) -> List<Stretch> {
