@@ -536,3 +536,28 @@ test "one bad record gives no change to two brief spells of tracking" (seed: u8)
     expect sifted(text, Settings { persist: 2 + rng.below(2) }).changes.is_empty()
   }
 }
+
+test "a bad record of any kind, between a gap and a mix-up, doesn't hide the return" (seed: u8) {
+  is_gap_first = each(true, false)
+  var rng = random.new(seed)
+  for element in sky.Element.all {
+    var satellite = sky.launch(rng.below(1_000_000)), rest = ""
+    amount = element.slight * any_size(edit rng, 1.0, 50.0)
+    var own = satellite.records(30)
+    if is_gap_first {
+      satellite.coast(10.0)
+      rest += satellite.bad_record(element, amount)
+    }
+
+    var other = satellite.neighbor(higher: 2.0, ahead: 90.0)
+    rest += satellite.records_of(edit other, 8)
+    if not is_gap_first {
+      satellite.coast(0.5)
+      rest += satellite.bad_record(element, amount)
+      satellite.coast(10.0)
+    }
+
+    own += satellite.records(30)
+    expect sifted(own + rest).changes.is_empty()
+  }
+}
