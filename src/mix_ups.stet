@@ -2,6 +2,7 @@
 import ./drift { Comparison, Drift }
 import ./neighbors { Neighbors }
 import ./orbit { Orbit, Quantity }
+import ./strays { Sides }
 import ./track { Stretch }
 
 // After longer than this, drift is too uncertain to tell that an old orbit has come back.
@@ -76,7 +77,7 @@ fn find_return(
     trip = Trip {
       departure,
       arrival: ordinary.compare(orbits[last_of(later[at - 1])], back),
-      across: ordinary.compare(left, back),
+      across: Sides.between(home, later[at], orbits).compare(ordinary),
     }
 
     is_return = match evidence {

@@ -2,7 +2,7 @@
 //
 // Allowances grow with time, so a bad record can agree with the good ones across a gap, or in a
 // storm. That doesn't put them on its orbit: they'd agree with the old orbit just as well.
-import ./drift { Drift }
+import ./drift { Comparison, Drift }
 import ./orbit { Amounts, Orbit, Quantity }
 import ./track { Stretch }
 
@@ -14,6 +14,13 @@ const reach = 3
 
 // The records on the two sides of a step, each with the nearest first.
 pub data Sides { before: List<Orbit>, after: List<Orbit> }
+
+pub fn Sides.between(earlier: [Int], later: [Int], orbits: [Orbit]) -> Sides {
+  Sides {
+    before: earlier.last_items(reach).reversed().map(at => orbits[at]),
+    after: later.first_items(reach).map(at => orbits[at]),
+  }
+}
 
 pub type Side = before | after
 
@@ -27,6 +34,18 @@ pub fn Sides.lone_witness(self, ordinary: Drift) -> Side? {
     is_seconded = is_sharp and @near(own).size > 1
     not is_seconded and own.get(1) is some(beyond) and ordinary.agree(other[0], beyond)
   })
+}
+
+// Compares the two sides, passing over a record that's all that would part them.
+pub fn Sides.compare(self, ordinary: Drift) -> Comparison {
+  direct = ordinary.compare(@before[0], @after[0])
+  if direct.is_ordinary() { return direct }
+
+  match @lone_witness(ordinary) {
+    some(:before) => ordinary.compare(@before[1], @after[0])
+    some(:after) => ordinary.compare(@before[0], @after[1])
+    none => direct
+  }
 }
 
 // Whether the records hold level on both sides. If they slide, as in a storm, one bad record can
@@ -76,7 +95,8 @@ pub fn without_lone_witnesses(take path: List<Int>, orbits: [Orbit], ordinary: D
   var index = 1
   while index < path.size {
     if not ordinary.agree(orbits[path[index - 1]], orbits[path[index]])
-        and sides_at(index, path, orbits).lone_witness(ordinary) is some(side) {
+        and Sides.between(path[..index], path[index..], orbits).lone_witness(ordinary)
+          is some(side) {
       path.remove(if side == :before { index - 1 } else { index })
       index = max(index - reach, 1)  // It may have seconded the step before.
     } else {
@@ -85,13 +105,6 @@ pub fn without_lone_witnesses(take path: List<Int>, orbits: [Orbit], ordinary: D
   }
 
   path
-}
-
-fn sides_at(index: Int, path: [Int], orbits: [Orbit]) -> Sides {
-  Sides {
-    before: path[..index].last_items(reach).reversed().map(at => orbits[at]),
-    after: path[index..].first_items(reach).map(at => orbits[at]),
-  }
 }
 
 // Where two records disagree and the track could take either, its score can't tell which is the
