@@ -20,7 +20,9 @@ pub fn reveal_in(
 ) -> List<Stretch> {
   var stretches = List<Stretch>(), current = List<Int>()
   for index, at in stretch {
-    if current.last() is some(previous) and previous + 1 < at {
+    if current.last() is some(previous)
+        and previous + 1 < at
+        and min(current.size, stretch.size - index) + (at - previous - 1) >= persist {
       early =
         chain(previous, List.filled_by(at - previous - 1, n => previous + 1 + n), orbits, ordinary)
       last_early = early.last() else previous
