@@ -561,3 +561,18 @@ test "a bad record of any kind, between a gap and a mix-up, doesn't hide the ret
     expect sifted(own + rest).changes.is_empty()
   }
 }
+
+test "a small burn that just one record shows is a stray, whatever the options" (seed: u8) {
+  settings = Settings { persist: each(2, 3, 6), tolerance: each(1.0, 1.5) }
+  is_gap_first = each(true, false)
+  var satellite = sky.launch(seed)
+  var rest = satellite.records(12)
+  if is_gap_first { satellite.coast(12.0) } else { satellite.altitude -= 0.2 }
+  lone = satellite.records(1)
+  if is_gap_first { satellite.altitude -= 0.2 } else { satellite.coast(12.0) }
+  rest += satellite.records(12)
+
+  history = sifted(rest + lone, settings)
+  expect history.changes.is_empty() and history.reasons() == [:stray]
+  expect archive.text_of(history.kept) == rest.bytes
+}
