@@ -1,7 +1,7 @@
 # Notes
 
 ## Open questions about the spec
-None.
+- **Which wins where rules 2 and 8 describe the same records?** A bad record that's just as low as a brief storm leaves the next ones looks exactly like a small drop that they all show. It's reported as a change.
 
 ## Rules that must always hold
 1. Two lines are paired only when their satellite numbers match and both check digits are right.
