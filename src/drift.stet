@@ -23,6 +23,11 @@ const noisiest_spell = 5.0
 // A record may be off by this many standard deviations.
 const scatters_allowed = 6.0
 
+// Fewer hops than this can look smooth by luck, so their scatter is given the benefit of the doubt,
+// up to this many times the least step. Without that limit, large burns would pass for noise.
+const enough_hops = 15.0
+const doubted_steps = 3.0
+
 // A magnetic storm can add this many times the usual drag, for this long.
 const storm_strength = 4.0
 const storm_days = 2.0
@@ -206,7 +211,7 @@ pub fn Drift.compare(self, one: Orbit, other: Orbit) -> Comparison {
 
   allowance = Amounts.by(quantity => {
     wander = max(early.wander.of(quantity), late.wander.of(quantity))
-    ordinary = scatter_allowance(early, late, quantity)
+    ordinary = @scatter_allowance(early, late, quantity)
       + days * max(least_wander(quantity), max(wander, rate.of(quantity).abs() / 2.0))
     widened = match quantity {
       :altitude if offset.of(:altitude) < 0.0 =>
@@ -227,9 +232,13 @@ pub fn Drift.compare(self, one: Orbit, other: Orbit) -> Comparison {
   Comparison { offset, allowance }
 }
 
-fn scatter_allowance(early: Habit, late: Habit, quantity: Quantity) -> F64 {
-  scatter = max(early.scatter.of(quantity), late.scatter.of(quantity))
-  max(least_step(quantity), scatters_allowed * scatter)
+fn Drift.scatter_allowance(self, early: Habit, late: Habit, quantity: Quantity) -> F64 {
+  measured = scatters_allowed * max(early.scatter.of(quantity), late.scatter.of(quantity))
+
+  // There's a habit for each hop. The power was chosen by trials like test/short_histories.stet.
+  doubt = (enough_hops / F64(@habits.size)).powi(4)
+  doubted = min(measured * doubt, doubted_steps * least_step(quantity))
+  max(least_step(quantity), max(measured, doubted))
 }
 
 // Drag can exceed its usual rate by more than it can fall short: a storm may strike, and while
@@ -241,7 +250,7 @@ pub fn Drift.agree(self, one: Orbit, other: Orbit) -> Bool { @compare(one, other
 // The part of an allowance that's for errors in the two records. It doesn't grow with the time
 // between them, or with the tolerance.
 pub fn Drift.noise(self, one: Orbit, other: Orbit, quantity: Quantity) -> F64 {
-  scatter_allowance(@habit_at(one.epoch), @habit_at(other.epoch), quantity)
+  @scatter_allowance(@habit_at(one.epoch), @habit_at(other.epoch), quantity)
 }
 
 pub fn Comparison.exceeds(self, quantity: Quantity) -> Bool {

@@ -576,3 +576,17 @@ test "a small burn that just one record shows is a stray, whatever the options" 
   expect history.changes.is_empty() and history.reasons() == [:stray]
   expect archive.text_of(history.kept) == rest.bytes
 }
+
+test "a short history that looks smooth by luck has no change" {
+  seed = each(7664, 8448, 8760, 13_034, 24_012, 24_962)
+  expect sifted(sky.short_history_with_stray(seed)).changes.is_empty()
+}
+
+test "the doubt about a short history doesn't hide a modest rise" (seed: u8) {
+  (count, raised) = each((3, 0.2), (4, 0.1), (6, 0.1))
+  var satellite = sky.launch(seed)
+  var text = satellite.records(count)
+  satellite.altitude += raised
+  text += satellite.records(count)
+  expect sifted(text).steps() == [count]
+}

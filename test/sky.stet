@@ -13,12 +13,28 @@ pub data Satellite {
   node: F64 = 80.0,
   perigee: F64 = 10.0,
   anomaly: F64 = 0.0,
-  decay: F64 = 0.02,  // in km a day, which the Sun's rotation raises and lowers
-  noise: F64 = 1.0,   // scales the errors of the tracking
+  decay: F64 = 0.02,            // in km a day, which the Sun's rotation raises and lowers
+  noise: F64 = 1.0,             // scales the errors of the tracking
+  altitude_error: F64 = 0.002,  // a record's standard deviation in km, before that scaling
   rng: random.Rng,
 }
 
 pub fn launch(seed: Int) -> Satellite { Satellite { rng: random.new(seed) } }
+
+// A satellite whose records scatter by 8 m in altitude.
+pub fn launch_noisy(seed: Int) -> Satellite { Satellite { ..launch(seed), altitude_error: 0.008 } }
+
+// Returns 7 to 13 records of a noisy satellite that only drifts, of which one is 20 m to 2 km off.
+pub fn short_history_with_stray(seed: Int) -> Text {
+  var satellite = launch_noisy(seed)
+  good = 6 + satellite.rng.below(7)
+  before = satellite.rng.below(good + 1)
+  meters = 20.0 * 100.0.pow(satellite.rng.float()) * if seed % 2 == 0 { 1.0 } else { -1.0 }
+  var text = satellite.records(before)
+  satellite.coast(0.3)
+  text += satellite.stray(higher: meters / 1000.0)
+  text + satellite.records(good - before)
+}
 
 // A satellite of the same launch, a little higher and further along.
 pub fn Satellite.neighbor(self, higher: F64 = 0.4, ahead: F64 = 25.0) -> Satellite {
@@ -63,7 +79,7 @@ pub fn Satellite.record(edit self) -> Text {
   eccentricity = nearest((@eccentricity + @error(3e-6)).abs() * 1e7).zero_pad(7)
   perigee = angle(@perigee + perigee_error)
   anomaly = angle(@anomaly - perigee_error + @error(0.004))
-  motion = revolutions_a_day(@altitude + @error(0.002)).to_fixed(8).pad_start(11)
+  motion = revolutions_a_day(@altitude + @error(@altitude_error)).to_fixed(8).pad_start(11)
   number = @number.zero_pad(5)
   signed("1 {number}U 18099A   {epoch(@day)}  .00001200  00000-0  62000-4 0  999")
     + signed("2 {number} {inclination} {node} {eccentricity} {perigee} {anomaly} {motion} 1234")
