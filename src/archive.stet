@@ -87,6 +87,7 @@ fn damage_of_lone_line(text: [u8]) -> Damage {
 // last, so that the order of the files doesn't matter.
 pub fn in_order(take records: List<Record>) -> List<Record> {
   claim is_in_order(result) and result.size == (old records).size
+  claim is_permutation(result, old records)
 
   var ordered = records
   ordered.sort_by(

@@ -58,6 +58,7 @@ pub data History {
 
 pub fn sift(records: [Record], neighbors: Neighbors, settings: Settings) -> History {
   claim result.kept.size + result.set_aside.size == records.size
+  claim is_shared_out(records, result.kept, result.set_aside)
   claim archive.is_in_order(result.kept)
   claim every change in result.changes { is_window_in(result.kept, change) }
   claim steps_persist(result.changes, result.kept.size, settings.persist)
@@ -213,6 +214,7 @@ fn Gap.is_reissue(self, skipped: Orbit) -> Bool {
 
 fn separate(records: [Record], reasons: [Reason?]) -> (List<Record>, List<SetAside>) {
   claim result.0.size + result.1.size == records.size
+  claim is_shared_out(records, result.0, result.1)
   claim if archive.is_in_order(records) { archive.is_in_order(result.0) }
 
   var kept = List<Record>(), set_aside = List<SetAside>()
@@ -224,6 +226,11 @@ fn separate(records: [Record], reasons: [Reason?]) -> (List<Record>, List<SetAsi
   }
 
   (kept, set_aside)
+}
+
+// Each record is either kept or set aside, just as it was read, and nothing else is.
+pub spec fn is_shared_out(records: [Record], kept: [Record], set_aside: [SetAside]) -> Bool {
+  is_permutation(kept + set_aside.map(each => each.record), records)
 }
 
 fn find_changes(kept: [Record], ordinary: Drift, neighbors: Neighbors) -> List<Change> {
