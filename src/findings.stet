@@ -1,5 +1,5 @@
 // All that one run finds out, from the bytes of its files.
-import ./archive { Record, Reject }
+import ./archive { Archive, Record, Reject }
 import ./history { Change, History, Settings }
 import ./maneuvers { Assessment, Lag, Maneuver }
 import ./neighbors { Neighbors }
@@ -42,13 +42,21 @@ pub fn NoSubject.message(self) -> Text {
 }
 
 pub fn examine(files: [File], wanted: Int?, plans: Plans?, settings: Settings) -> Findings {
-  var records = List<Record>(), rejects = List<Reject>()
-  for file in files {
-    found = archive.read(file.name, file.contents)
-    records.extend(found.records)
-    rejects.extend(found.rejects)
+  // All that was read is kept or is listed, just once, and nothing else is.
+  claim if succeeds {
+    if read_all(files) returns all {
+      is_permutation(result.records(), all.records) and identical(result.rejects, all.rejects)
+    }
   }
 
+  // The cleaned history is all of one satellite's, and it's the one that was asked for.
+  claim if succeeds {
+    (wanted is none or wanted == result.satellite)
+      and every record in result.history.kept { record.set.satellite == result.satellite }
+      and every record in result.others { record.set.satellite != result.satellite }
+  }
+
+  Archive { records, rejects } = read_all(files)
   if records.is_empty() {
     fail NoSubject.no_records(rejects.first().map(reject => {
       "{reject.place.file}, line {reject.place.line}: {reject.damage.message()}"
@@ -71,6 +79,28 @@ pub fn examine(files: [File], wanted: Int?, plans: Plans?, settings: Settings) -
     rejects,
   }
 }
+
+spec fn Findings.records(self) -> [Record] {
+  @history.kept + @history.set_aside.map(each => each.record) + @others
+}
+
+fn read_all(files: [File]) -> Archive {
+  claim if every file in files { file.read() returns _ } {
+    identical(result.records, files.flat_map(file => file.read().records))
+      and identical(result.rejects, files.flat_map(file => file.read().rejects))
+  }
+
+  var all = Archive {}
+  for file in files {
+    found = file.read()
+    all.records.extend(found.records)
+    all.rejects.extend(found.rejects)
+  }
+
+  all
+}
+
+fn File.read(self) -> Archive { archive.read(@name, @contents) }
 
 fn compare_with(
   plans: Plans?,
