@@ -173,3 +173,66 @@ test "beside a gap, one bad record is a stray and a real change keeps its window
     }
   })
 }
+
+// What may come next in an archive.
+type Piece =
+  | records
+  | stray
+  | burn
+  | repeat
+  | neighbor
+  | miscopied
+  | first_line
+  | second_line
+  | junk
+
+type Pieces = List<Piece> where it.size <= 14
+
+test "each record of each file is in just one of the results" (pieces: Pieces) with scenarios {
+  var satellite = sky.launch(1)
+  var other = satellite.neighbor()
+  var texts = [satellite.records(3), ""]
+  for at, piece in pieces {
+    texts[at % 2] += match piece {
+      :records => satellite.records(3)
+      :stray => satellite.stray(higher: 2.0)
+      :burn => {
+        satellite.altitude += 1.0
+        "\n"
+      }
+      :repeat => texts[0][..140]
+      :neighbor => other.records(1)
+      :miscopied => satellite.records(1).replace("62000-4", "63000-4")
+      :first_line => satellite.records(1)[..70] + "# lost\n"
+      :second_line => satellite.records(1)[70..]
+      :junk => "# the end of a tape\n"
+    }
+  }
+
+  with_tool(() => {
+    write_file("0", texts[0])
+    write_file("1", texts[1])
+    expect run_command("0 1 -s 44001 -o o").exit_code == 0
+
+    (files, numbers) = (column("file", "set-aside"), column("line", "set-aside"))
+    var listed = List.filled_by(files.size, at => "{files[at]}:{numbers[at]}"), kept = List<Text>()
+    for file, text in texts {
+      lines = text.lines()
+      for at, line in lines {
+        if line.is_empty()
+            or (line.starts_with("2") and at > 0 and lines[at - 1].starts_with("1")) {
+          continue
+        }
+
+        if listed.find("{file}:{at + 1}") is some(row) {
+          listed.remove(row)
+        } else {
+          kept.push("{line}\n{lines[at + 1]}\n")
+        }
+      }
+    }
+
+    // These records first differ in their epochs, so their text sorts in order of time.
+    expect listed.is_empty() and read_file("o/cleaned.tle") == kept.sorted().join("")
+  })
+}

@@ -39,40 +39,45 @@ pub fn changes(findings: Findings) -> Text {
 
 data Omission { place: Place, epoch: Moment?, reason: Str, detail: Text }
 
-pub fn set_aside(findings: Findings) -> Text {
-  var omissions = List<Omission>()
-  for reject in findings.rejects {
-    omissions.push(Omission {
-      place: reject.place,
-      epoch: none,
-      reason: "damaged",
-      detail: reject.damage.message(),
-    })
-  }
+fn omissions_of(findings: Findings) -> List<Omission> {
+  // Each thing that was left out is listed once, by its place.
+  claim is_permutation(
+    result.map(omission => omission.place),
+    findings.rejects.map(reject => reject.place)
+      + findings.history.set_aside.map(each => each.record.place)
+      + findings.others.map(record => record.place),
+  )
 
-  for each in findings.history.set_aside {
-    omissions.push(Omission {
-      place: each.record.place,
-      epoch: each.record.epoch(),
-      reason: each.reason.label(),
-      detail: each.reason.explanation(),
-    })
-  }
+  damaged = findings.rejects.map(reject => Omission {
+    place: reject.place,
+    epoch: none,
+    reason: "damaged",
+    detail: reject.damage.message(),
+  })
 
-  for record in findings.others {
-    omissions.push(Omission {
-      place: record.place,
-      epoch: record.epoch(),
-      reason: "other-satellite",
-      detail: "it's a record of satellite {record.set.satellite}",
-    })
-  }
+  sifted_out = findings.history.set_aside.map(each => Omission {
+    place: each.record.place,
+    epoch: each.record.epoch(),
+    reason: each.reason.label(),
+    detail: each.reason.explanation(),
+  })
 
+  others = findings.others.map(record => Omission {
+    place: record.place,
+    epoch: record.epoch(),
+    reason: "other-satellite",
+    detail: "it's a record of satellite {record.set.satellite}",
+  })
+
+  var omissions = damaged + sifted_out + others
   omissions.sort_by(omission => (omission.place.file, omission.place.line))
+  omissions
+}
 
+pub fn set_aside(findings: Findings) -> Text {
   var sheet = csv.Writer.for_programs(',', line_ending: :lf)
   sheet.write_row(["file", "line", "epoch", "reason", "detail"])
-  for omission in omissions {
+  for omission in omissions_of(findings) {
     epoch = omission.epoch.map(moment => exact_time(moment)) else ""
     sheet.write_row([
       omission.place.file,
