@@ -261,7 +261,18 @@ pub fn Comparison.exceeded(self) -> List<Quantity> {
   Quantity.all.filter(quantity => @exceeds(quantity))
 }
 
-pub fn Comparison.is_ordinary(self) -> Bool { not Quantity.all.any(quantity => @exceeds(quantity)) }
+pub fn Comparison.is_ordinary(self) -> Bool {
+  claim result == not is_step(self)
+
+  not Quantity.all.any(quantity => @exceeds(quantity))
+}
+
+// Some quantity is off, up or down, by more than it may be.
+pub spec fn is_step(comparison: Comparison) -> Bool {
+  any at in 0..5 {
+    comparison.offset.values[at].abs() > comparison.allowance.values[at]
+  }
+}
 
 // Whether no burn between the two records could have put the satellite where the later one has it.
 pub fn Comparison.is_jump(self) -> Bool { @exceeds(:position) }

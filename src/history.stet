@@ -61,6 +61,7 @@ pub fn sift(records: [Record], neighbors: Neighbors, settings: Settings) -> Hist
   claim is_shared_out(records, result.kept, result.set_aside)
   claim archive.is_in_order(result.kept)
   claim every change in result.changes { is_window_in(result.kept, change) }
+  claim are_the_steps_of(result.kept, result.changes, result.drift)
   claim steps_persist(result.changes, result.kept.size, settings.persist)
 
   ordered = archive.in_order(records)
@@ -235,11 +236,23 @@ pub spec fn is_shared_out(records: [Record], kept: [Record], set_aside: [SetAsid
 
 fn find_changes(kept: [Record], ordinary: Drift, neighbors: Neighbors) -> List<Change> {
   claim every change in result { is_window_in(kept, change) }
+  claim are_the_steps_of(kept, result, ordinary)
 
   orbits = kept.map(record => Orbit.of(record.set.elements))
   var changes = List<Change>()
   for at in 1..kept.size {
+    invariant every done in 1..at {
+      if drift.is_step(hop_to(kept, done, ordinary)) {
+        any change in changes { change.at == done }
+      }
+    }
+
+    invariant every change in changes { change.at < at and is_step_of(kept, change, ordinary) }
+
     step = ordinary.compare(orbits[at - 1], orbits[at])
+    prove identical(orbits[at - 1], Orbit.of(kept[at - 1].set.elements))
+    prove identical(orbits[at], Orbit.of(kept[at].set.elements))
+    prove identical(step, hop_to(kept, at, ordinary))
     if step.is_ordinary() { continue }
     lookalike = neighbors.owner_while_at(orbits[at - 1], orbits[at], ordinary)
     changes.push(Change { at, start: kept[at - 1].epoch(), end: kept[at].epoch(), step, lookalike })
@@ -252,6 +265,30 @@ spec fn is_window_in(kept: [Record], change: Change) -> Bool {
   1 <= change.at < kept.size
     and change.start == kept[change.at - 1].epoch()
     and change.end == kept[change.at].epoch()
+}
+
+// There's one change for each two kept records in a row that differ by more than the ordinary
+// drift, with the size of that difference, and there's no other.
+spec fn are_the_steps_of(kept: [Record], changes: [Change], ordinary: Drift) -> Bool {
+  (every at in 1..kept.size {
+    if drift.is_step(hop_to(kept, at, ordinary)) {
+      any change in changes { change.at == at }
+    }
+  })
+    and (every change in changes { is_step_of(kept, change, ordinary) })
+    and (every at in 1..changes.size { changes[at - 1].at < changes[at].at })
+}
+
+spec fn is_step_of(kept: [Record], change: Change, ordinary: Drift) -> Bool {
+  1 <= change.at < kept.size
+    and identical(change.step, hop_to(kept, change.at, ordinary))
+    and drift.is_step(change.step)
+}
+
+spec fn hop_to(kept: [Record], at: Int, ordinary: Drift) -> Comparison {
+  require 1 <= at < kept.size
+
+  ordinary.compare(Orbit.of(kept[at - 1].set.elements), Orbit.of(kept[at].set.elements))
 }
 
 // Whether the orbit holds for `persist` records on both sides of every change.
