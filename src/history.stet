@@ -5,7 +5,7 @@ import ./hidden_steps
 import ./mix_ups
 import ./neighbors { Neighbors }
 import ./orbit { Orbit, Quantity }
-import ./strays
+import ./strays { Sides }
 import ./track { Persist, Stretch }
 
 // Suspecting each record in turn is slow. A history with too few hops seldom has more than this.
@@ -63,6 +63,9 @@ pub fn sift(records: [Record], neighbors: Neighbors, settings: Settings) -> Hist
   claim every change in result.changes { is_window_in(result.kept, change) }
   claim are_the_steps_of(result.kept, result.changes, result.drift)
   claim steps_persist(result.changes, result.kept.size, settings.persist)
+  claim every change in result.changes {
+    sides_of(result.kept, change).show_step_twice(result.drift)
+  }
 
   ordered = archive.in_order(records)
   (reasons, ordinary) = judge(ordered, neighbors, settings)
@@ -70,6 +73,10 @@ pub fn sift(records: [Record], neighbors: Neighbors, settings: Settings) -> Hist
   changes = find_changes(kept, ordinary, neighbors)
   if not steps_persist(changes, kept.size, settings.persist) {
     panic("a change rests on too few records")
+  }
+
+  if not steps_are_seconded(kept, changes, ordinary) {
+    panic("one record is all that shows a change")
   }
 
   History { kept, set_aside, changes, drift: ordinary }
@@ -293,6 +300,11 @@ spec fn hop_to(kept: [Record], at: Int, ordinary: Drift) -> Comparison {
 
 // Whether the orbit holds for `persist` records on both sides of every change.
 fn steps_persist(changes: [Change], record_count: Size, persist: Persist) -> Bool {
+  claim result == every at, change in changes {
+    change.at - (if at == 0 { 0 } else { changes[at - 1].at }) >= persist
+      and record_count - change.at >= persist
+  }
+
   var previous: Size = 0
   for change in changes {
     if change.at - previous < persist or record_count - change.at < persist { return false }
@@ -300,4 +312,37 @@ fn steps_persist(changes: [Change], record_count: Size, persist: Persist) -> Boo
   }
 
   true
+}
+
+// Whether more than one record shows every change, on both of its sides.
+fn steps_are_seconded(kept: [Record], changes: [Change], ordinary: Drift) -> Bool {
+  claim if result {
+    every change in changes { sides_of(kept, change).show_step_twice(ordinary) }
+  }
+
+  for change in changes {
+    sides = sides_of(kept, change)
+    if min(sides.before.size, sides.after.size) < 2 or sides.lone_witness(ordinary) is not none {
+      return false
+    }
+  }
+
+  true
+}
+
+fn sides_of(kept: [Record], change: Change) -> Sides {
+  claim every n, side in result.before {
+    n < change.at and identical(side, Orbit.of(kept[change.at - 1 - n].set.elements))
+  }
+
+  claim every n, side in result.after {
+    change.at + n < kept.size and identical(side, Orbit.of(kept[change.at + n].set.elements))
+  }
+
+  Sides {
+    before: kept[..change.at].last_items(strays.reach)
+      .reversed()
+      .map(record => Orbit.of(record.set.elements)),
+    after: kept[change.at..].first_items(strays.reach).map(record => Orbit.of(record.set.elements)),
+  }
 }

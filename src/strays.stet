@@ -10,7 +10,7 @@ import ./track { Stretch }
 const longest_wait = 36h
 
 // How many records on each side of a step show what the tracking and the drag were like there.
-const reach = 3
+pub const reach = 3
 
 // The records on the two sides of a step, each with the nearest first.
 pub data Sides { before: List<Orbit>, after: List<Orbit> }
@@ -28,12 +28,42 @@ pub type Side = before | after
 // beyond it shows the step too if it disagrees with the other side, or if it follows with no gap
 // and at the same level.
 pub fn Sides.lone_witness(self, ordinary: Drift) -> Side? {
+  claim if result is none and @before.size >= 2 and @after.size >= 2 { @show_step_twice(ordinary) }
+
   is_sharp = @is_sharp(ordinary)
   Side.all.first_where(side => {
     (own, other) = if side == :before { (@before, @after) } else { (@after, @before) }
     is_seconded = is_sharp and @near(own).size > 1
     not is_seconded and own.get(1) is some(beyond) and ordinary.agree(other[0], beyond)
   })
+}
+
+// On each side, the second record shows the step as well as the nearest.
+pub spec fn Sides.show_step_twice(self, ordinary: Drift) -> Bool {
+  @before.size >= 2
+    and @after.size >= 2
+    and @is_seconded(@before[0], @before[1], @after[0], ordinary)
+    and @is_seconded(@after[0], @after[1], @before[0], ordinary)
+}
+
+// The second record doesn't fit the orbit across the step. Or else it follows the nearest with no
+// gap, and is level with it in a quantity that steps.
+spec fn Sides.is_seconded(
+  self,
+  nearest: Orbit,
+  second: Orbit,
+  across: Orbit,
+  ordinary: Drift,
+) -> Bool {
+  require @before.size >= 1, @after.size >= 1
+
+  step = ordinary.compare(@before[0], @after[0])
+  hop = ordinary.compare(nearest, second)
+  drift.is_step(ordinary.compare(across, second))
+    or (not @is_gap(time_between(nearest, second)) and any quantity in Quantity.all {
+      step.exceeds(quantity)
+        and not (hop.offset.of(quantity).abs() > ordinary.noise(@before[0], @after[0], quantity))
+    })
 }
 
 // Compares the two sides, passing over a record that's all that would part them.
@@ -60,6 +90,10 @@ fn Sides.is_sharp(self, ordinary: Drift) -> Bool {
 
 // Whether each record is within `slack` of where drift would have taken the one beside it.
 pub fn holds_level(run: [Orbit], quantity: Quantity, slack: F64, ordinary: Drift) -> Bool {
+  claim if result and run.size >= 2 {
+    not (ordinary.compare(run[0], run[1]).offset.of(quantity).abs() > slack)
+  }
+
   for at in 1..run.size {
     if ordinary.compare(run[at - 1], run[at]).offset.of(quantity).abs() > slack { return false }
   }
