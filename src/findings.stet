@@ -56,6 +56,23 @@ pub fn examine(files: [File], wanted: Int?, plans: Plans?, settings: Settings) -
       and every record in result.others { record.set.satellite != result.satellite }
   }
 
+  claim if succeeds {
+    are_assessed(result.changes, result.history.changes, plans, result.satellite)
+  }
+
+  // Another satellite's maneuver never excuses a change, and nor does one that isn't in the log.
+  claim if succeeds {
+    every each in result.changes {
+      if each.assessment.verdict == :planned {
+        plans is some(given) and any maneuver in given.log {
+          (maneuver.satellite is none or maneuver.satellite == result.satellite)
+            and maneuver.start <= each.change.end
+            and each.change.start - given.lag <= maneuver.end
+        }
+      }
+    }
+  }
+
   Archive { records, rejects } = read_all(files)
   if records.is_empty() {
     fail NoSubject.no_records(rejects.first().map(reject => {
@@ -107,6 +124,8 @@ fn compare_with(
   satellite: Int,
   changes: [Change],
 ) -> (List<Assessed>, List<Maneuver>) {
+  claim are_assessed(result.0, changes, plans, satellite)
+
   some(Plans { log, lag }) = plans
     else return (
       changes.map(change => Assessed { change, assessment: Assessment { verdict: :unchecked } }),
@@ -120,6 +139,27 @@ fn compare_with(
 
   seen = Set.of(assessed.flat_map(each => each.assessment.causes.map(cause => cause.line)))
   (assessed, own.filter(maneuver => not seen.has(maneuver.line)))
+}
+
+// Each change is there, with the verdict that this satellite's rows of the log give it.
+spec fn are_assessed(
+  assessed: [Assessed],
+  changes: [Change],
+  plans: Plans?,
+  satellite: Int,
+) -> Bool {
+  assessed.size == changes.size and every at, each in assessed {
+    identical(each.change, changes[at]) and match plans {
+      none => each.assessment.verdict == :unchecked
+      some(given) => maneuvers.follows_from_log(
+        each.assessment,
+        changes,
+        at,
+        given.log.filter(maneuver => (maneuver.satellite else satellite) == satellite),
+        given.lag,
+      )
+    }
+  }
 }
 
 fn majority(records: [Record]) -> Int? {

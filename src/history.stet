@@ -61,6 +61,7 @@ pub fn sift(records: [Record], neighbors: Neighbors, settings: Settings) -> Hist
   claim is_shared_out(records, result.kept, result.set_aside)
   claim archive.is_in_order(result.kept)
   claim every change in result.changes { is_window_in(result.kept, change) }
+  claim are_in_order(result.changes)
   claim are_the_steps_of(result.kept, result.changes, result.drift)
   claim steps_persist(result.changes, result.kept.size, settings.persist)
   claim every change in result.changes {
@@ -274,6 +275,12 @@ spec fn is_window_in(kept: [Record], change: Change) -> Bool {
     and change.end == kept[change.at].epoch()
 }
 
+pub spec fn are_in_order(changes: [Change]) -> Bool {
+  every late in 0..changes.size {
+    every early in 0..late { changes[early].end <= changes[late].start }
+  }
+}
+
 // There's one change for each two kept records in a row that differ by more than the ordinary
 // drift, with the size of that difference, and there's no other.
 spec fn are_the_steps_of(kept: [Record], changes: [Change], ordinary: Drift) -> Bool {
@@ -283,7 +290,9 @@ spec fn are_the_steps_of(kept: [Record], changes: [Change], ordinary: Drift) -> 
     }
   })
     and (every change in changes { is_step_of(kept, change, ordinary) })
-    and (every at in 1..changes.size { changes[at - 1].at < changes[at].at })
+    and (every late in 0..changes.size {
+      every early in 0..late { changes[early].at < changes[late].at }
+    })
 }
 
 spec fn is_step_of(kept: [Record], change: Change, ordinary: Drift) -> Bool {

@@ -120,6 +120,15 @@ pub fn assess(changes: [Change], at: Size, log: [Maneuver], lag: Lag) -> Assessm
     }
   }
 
+  // A burn up never excuses a fall, nor a burn down a rise, unless drift could make the difference.
+  claim if result.verdict == :planned and result.causes is [cause] and cause.altitude is some(km) {
+    seen = changes[at].step.offset.of(:altitude)
+    slack = changes[at].step.allowance.of(:altitude)
+    not (km >= 0.0 and seen < -slack) and not (km <= 0.0 and seen > slack)
+  }
+
+  claim follows_from_log(result, changes, at, log, lag)
+
   causes = log.filter(maneuver => maneuver.explains(changes, at, lag))
   if causes.is_empty() { return Assessment { verdict: :unexpected } }
 
@@ -132,10 +141,71 @@ pub fn assess(changes: [Change], at: Size, log: [Maneuver], lag: Lag) -> Assessm
   }
 }
 
+// The causes are the log's maneuvers that could have caused the change, and the verdict is
+// `planned` just when there are some and they have its size.
+pub spec fn follows_from_log(
+  assessment: Assessment,
+  changes: [Change],
+  at: Int,
+  log: [Maneuver],
+  lag: Lag,
+) -> Bool {
+  change = changes.get(at) else return false
+  causes = assessment.causes
+  is_shared = any cause in causes {
+    could_cause(cause, changes, at - 1, lag) or could_cause(cause, changes, at + 1, lag)
+  }
+
+  identical(causes, log.filter(maneuver => could_cause(maneuver, changes, at, lag)))
+    and match assessment.verdict {
+      :planned => causes.size > 0 and has_planned_size(change, causes, is_shared)
+      :not_as_planned => causes.size > 0 and not has_planned_size(change, causes, is_shared)
+      :unexpected => causes.size == 0
+      :unchecked => false
+    }
+}
+
+// It overlaps the change's window, or else it came within the lag before that, and wholly after the
+// change before.
+pub spec fn could_cause(maneuver: Maneuver, changes: [Change], at: Int, lag: Lag) -> Bool {
+  0 <= at < changes.size
+    and maneuver.start <= changes[at].end
+    and (changes[at].start <= maneuver.end
+      or (changes[at].start - lag <= maneuver.end
+        and (at == 0 or changes[at - 1].end < maneuver.start)))
+}
+
+// One maneuver is never the cause of two changes, unless it was still going on at the second.
+pub proof fn is_used_up(maneuver: Maneuver, changes: [Change], first: Int, second: Int, lag: Lag) {
+  require first < second
+  require history.are_in_order(changes), every change in changes { change.start <= change.end }
+  require could_cause(maneuver, changes, first, lag), could_cause(maneuver, changes, second, lag)
+  claim maneuver.start <= changes[first].end and changes[second].start <= maneuver.end
+}
+
+// The altitude changed by half to one and a half times the plan, give or take the allowance. Of a
+// shared plan, it may be less. If the log leaves out a size, any will do.
+spec fn has_planned_size(change: Change, causes: [Maneuver], is_shared: Bool) -> Bool {
+  if any cause in causes { cause.altitude is none } { return true }
+
+  planned = total_planned(causes)
+  seen = change.step.offset.of(:altitude)
+  slack = change.step.allowance.of(:altitude)
+  least = if is_shared { 0.0 } else { 0.5 * planned }
+  min(least, 1.5 * planned) - slack <= seen <= max(least, 1.5 * planned) + slack
+}
+
+spec fn total_planned(causes: [Maneuver]) -> F64 {
+  last = causes.last() else return 0.0
+  total_planned(causes[..causes.size - 1]) + (last.altitude else 0.0)
+}
+
 // A maneuver explains the changes whose windows it overlaps. Failing that, it explains the next
 // one, if that's within the lag. So a burn that's already been seen can't cover for what follows
 // it.
 pub fn Maneuver.explains(self, changes: [Change], at: Int, lag: Lag) -> Bool {
+  claim result == could_cause(self, changes, at, lag)
+
   change = changes.get(at) else return false
   if @start > change.end { return false }
   if @end >= change.start { return true }
@@ -147,8 +217,15 @@ pub fn Maneuver.explains(self, changes: [Change], at: Int, lag: Lag) -> Bool {
 // A change fits if it's within half of what was planned. If the maneuvers are shared with other
 // changes, it may be any part of that.
 fn fits_plan(change: Change, causes: [Maneuver], is_shared: Bool) -> Bool {
+  claim result == has_planned_size(change, causes, is_shared)
+
   var planned = 0.0
-  for cause in causes { planned += cause.altitude else return true }
+  for at, cause in causes {
+    invariant identical(planned, total_planned(causes[..at]))
+    invariant every done in causes[..at] { done.altitude is not none }
+
+    planned += cause.altitude else return true
+  }
 
   (least, most) = (if is_shared { 0.0 } else { 0.5 * planned }, 1.5 * planned)
   slack = change.step.allowance.of(:altitude)
