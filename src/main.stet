@@ -10,6 +10,10 @@ import ./report
 import ./sheets
 import ./tle
 
+// Only `run` writes, and only in the ways that its claims cover.
+claim never uses files except [files.read, io.make_folders, io.save]
+claim never uses io.save except [run]
+
 // Separates a satellite's lasting orbit changes from bad records and mix-ups with its neighbors.
 data Options {
   archives: Archives,           // files of two-line element sets, in any order
@@ -69,6 +73,12 @@ fn load_plans(file: cli.File, lag: maneuvers.Lag) -> Plans {
 }
 
 fn refuse_to_overwrite(inputs: [cli.File], folder: cli.File) {
+  claim if succeeds {
+    every output in Output.all {
+      every input in inputs { is_apart(output.path(folder), input) }
+    }
+  }
+
   for output in Output.all {
     for input in inputs {
       is_input = io.is_same_file(output.path(folder), input.path()) catch e {
@@ -87,8 +97,19 @@ fn save(found: Findings, folder: cli.File) {
   for output in Output.all { io.save(output.path(folder), output.contents(found)) }
 }
 
+// The system has said that the path doesn't lead to this input.
+spec fn is_apart(path: Path, input: cli.File) -> Bool {
+  any io.is_same_file(first, second) returned false {
+    identical(first, path) and identical(second, input.path())
+  }
+}
+
 fn run(options: Options) {
-  claim before io.save(_, _, _) { refuse_to_overwrite returned _ }
+  // Each file that's saved was first compared with each archive, and with the log.
+  claim before io.save(path, _, _) {
+    (every input in options.archives { is_apart(path, input) })
+      and (if options.maneuvers is some(log) { is_apart(path, log) })
+  }
 
   files = options.archives.map(file => load(file))
   refuse_to_overwrite(options.archives, options.out)

@@ -68,6 +68,8 @@ test "never overwrites its evidence" with scenarios {
     expect read_file(name) == text
 
     write_file("a", text)
+    expect run_command("a {name} a -o .").exit_code == 2 and read_file(name) == text
+
     write_file(name, "start\n")
     expect run_command("a -m {name} -o .").exit_code == 2 and read_file(name) == "start\n"
   })

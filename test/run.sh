@@ -32,6 +32,29 @@ ln -s results/cleaned.tle link.tle
 expect_exit 2 "$PROGRAM" link.tle --out results
 expect_text err 'would be overwritten'
 
+cp "$example/archive.tle" evidence.tle
+mkdir hard leaving
+ln -s evidence.tle changes.csv
+ln evidence.tle hard/set-aside.csv
+ln -s hard alias
+for folder in . hard alias results/../hard; do
+  expect_exit 2 "$PROGRAM" evidence.tle --out "$folder"
+  expect_text err 'would be overwritten'
+done
+
+expect_exit 2 "$PROGRAM" /dev/stdin --out hard < evidence.tle
+expect_text err 'would be overwritten'
+
+# The limits in package.stet don't let a link lead out of the results' folder.
+ln -s ../evidence.tle leaving/changes.csv
+expect_exit 3 "$PROGRAM" evidence.tle --out leaving
+expect_text err 'access is denied'
+
+# This path leads nowhere when it's checked, but would lead to the evidence once `new` was made.
+expect_exit 3 "$PROGRAM" hard/set-aside.csv --out new/../hard
+cmp "$example/archive.tle" evidence.tle
+cmp "$example/archive.tle" hard/set-aside.csv
+
 expect_exit 2 "$PROGRAM" missing --out results
 expect_text err 'no such file or folder'
 
