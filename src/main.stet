@@ -93,8 +93,18 @@ fn refuse_to_overwrite(inputs: [cli.File], folder: cli.File) {
 }
 
 fn save(found: Findings, folder: cli.File) {
+  claim if succeeds {
+    is_saved(Output.cleaned.path(folder), archive.text_of(found.history.kept))
+      and is_saved(Output.changes.path(folder), sheets.changes(found).bytes)
+      and is_saved(Output.set_aside.path(folder), sheets.set_aside(found).bytes)
+  }
+
   io.make_folders(folder.path())
   for output in Output.all { io.save(output.path(folder), output.contents(found)) }
+}
+
+spec fn is_saved(path: Path, contents: [u8]) -> Bool {
+  any io.save(to, written, _) returned _ { identical(to, path) and written == contents }
 }
 
 // The system has said that the path doesn't lead to this input.
