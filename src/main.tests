@@ -238,3 +238,55 @@ test "each record of each file is in just one of the results" (pieces: Pieces) w
     expect listed.is_empty() and read_file("o/cleaned.tle") == kept.sorted().join("")
   })
 }
+
+test "--persist and --tolerance decide what counts as a change" with scenarios {
+  (options, changes) =
+    each(("", 1), (" --persist 4", 1), (" --persist 5", 0), (" --tolerance 100", 0))
+  var satellite = sky.launch(1)
+  var text = satellite.records(20)
+  satellite.altitude += 1.0
+  text += satellite.records(4)
+  with_tool(() => {
+    write_file("a", text)
+    expect run_command("a -o o{options}").exit_code == 0 and column("verdict").size == changes
+  })
+}
+
+test "set-aside.csv gives each record its own reason" with scenarios {
+  var satellite = sky.launch(1)
+  var other = satellite.neighbor()
+  var text = satellite.records(20)
+  text += satellite.stray(higher: 2.0)
+  text += satellite.records(10)
+  text += satellite.records(1).repeat(2)
+  satellite.coast(0.0001)
+  text += satellite.record()
+  text += satellite.records(10)
+  text += satellite.records_of(edit other, 3)
+  text += satellite.records(10)
+  text += satellite.stray(higher: 0.5)
+  satellite.altitude += 1.0
+  text += satellite.records(20)
+  text += satellite.stray(higher: 2.0)
+  with_tool(() => {
+    write_file("a", text)
+    expect run_command("a -o o").exit_code == 0
+    expect column("line", "set-aside") == ["41", "63", "65", "89", "91", "93", "115", "157"]
+    expect column("reason", "set-aside") == [
+      "stray", "superseded", "duplicate", "mix-up", "mix-up", "mix-up", "unsettled", "unconfirmed",
+    ]
+  })
+}
+
+test "a change onto a neighbor's orbit has a caution" with scenarios {
+  var satellite = sky.launch(1)
+  var text = satellite.records(60)
+  var other = satellite.neighbor(higher: 1.0, ahead: 0.0)
+  text += other.record()
+  text += satellite.records_of(edit other, 30)
+  with_tool(() => {
+    write_file("a", text)
+    expect run_command("a -o o").exit_code == 0
+    expect column("caution") == ["satellite 44002 was already on the new orbit"]
+  })
+}
