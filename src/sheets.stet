@@ -70,7 +70,19 @@ fn omissions_of(findings: Findings) -> List<Omission> {
   })
 
   var omissions = damaged + sifted_out + others
+  spec unsorted = omissions
+
+  // The proof is found without these two steps, but only just.
+  prove identical(
+    unsorted.map(omission => omission.place),
+    findings.rejects.map(reject => reject.place)
+      + findings.history.set_aside.map(each => each.record.place)
+      + findings.others.map(record => record.place),
+  )
   omissions.sort_by(omission => (omission.place.file, omission.place.line))
+
+  // Sorting the rows only reorders their places.
+  proof permutation_map(omissions, unsorted, omission => omission.place)
   omissions
 }
 

@@ -126,19 +126,35 @@ fn time_between(one: Orbit, other: Orbit) -> Duration {
 // Drops each record of a path that's all that shows a step, as one may be once the mix-up beside it
 // is gone.
 pub fn without_lone_witnesses(take path: List<Int>, orbits: [Orbit], ordinary: Drift) -> List<Int> {
+  claim every index in 1..result.size { lone_witness_at(result, index, orbits, ordinary) is none }
+
   var index = 1
   while index < path.size {
-    if not ordinary.agree(orbits[path[index - 1]], orbits[path[index]])
-        and Sides.between(path[..index], path[index..], orbits).lone_witness(ordinary)
-          is some(side) {
+    invariant index >= 1
+    invariant every done in 1..min(index, path.size) {
+      lone_witness_at(path, done, orbits, ordinary) is none
+    }
+
+    if lone_witness_at(path, index, orbits, ordinary) is some(side) {
+      spec longer = path
       path.remove(if side == :before { index - 1 } else { index })
       index = max(index - reach, 1)  // It may have seconded the step before.
+      prove every done in 1..index {
+        path[..done].last_items(reach) == longer[..done].last_items(reach)
+          and path[done..].first_items(reach) == longer[done..].first_items(reach)
+      }
     } else {
       index += 1
     }
   }
 
   path
+}
+
+// Returns the side of the hop to `path[index]` whose record is all that makes it a step.
+fn lone_witness_at(path: [Int], index: Int, orbits: [Orbit], ordinary: Drift) -> Side? {
+  if ordinary.agree(orbits[path[index - 1]], orbits[path[index]]) { return none }
+  Sides.between(path[..index], path[index..], orbits).lone_witness(ordinary)
 }
 
 // Where two records disagree and the track could take either, its score can't tell which is the
