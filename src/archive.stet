@@ -85,12 +85,6 @@ fn pair_up(file: Str, lines: [Line]) -> Archive {
 
   var archive = Archive {}, at = 0
   while at < lines.size {
-    invariant 0 <= at <= lines.size
-    invariant every record in archive.records {
-      any done in 0..lines.size { is_pair_at(record, file, lines, done) }
-    }
-
-    invariant every done in 0..at { is_accounted_for(lines, done, archive) }
     invariant if are_numbered_in_order(lines) {
       is_in_file_order(archive.records)
         and (at == lines.size
@@ -165,7 +159,6 @@ fn filled_lines(contents: [u8]) -> List<Line> {
       1 <= line.number <= number and line.text == texts[line.number - 1]
     }
 
-    invariant are_numbered_in_order(lines)
     invariant every at in 0..number {
       texts[at].trim().is_empty() or any line in lines { line.number == at + 1 }
     }

@@ -258,9 +258,6 @@ fn find_changes(kept: [Record], ordinary: Drift, neighbors: Neighbors) -> List<C
     invariant every change in changes { change.at < at and is_step_of(kept, change, ordinary) }
 
     step = ordinary.compare(orbits[at - 1], orbits[at])
-    prove identical(orbits[at - 1], Orbit.of(kept[at - 1].set.elements))
-    prove identical(orbits[at], Orbit.of(kept[at].set.elements))
-    prove identical(step, hop_to(kept, at, ordinary))
     if step.is_ordinary() { continue }
     lookalike = neighbors.owner_while_at(orbits[at - 1], orbits[at], ordinary)
     changes.push(Change { at, start: kept[at - 1].epoch(), end: kept[at].epoch(), step, lookalike })

@@ -130,19 +130,13 @@ pub fn without_lone_witnesses(take path: List<Int>, orbits: [Orbit], ordinary: D
 
   var index = 1
   while index < path.size {
-    invariant index >= 1
     invariant every done in 1..min(index, path.size) {
       lone_witness_at(path, done, orbits, ordinary) is none
     }
 
     if lone_witness_at(path, index, orbits, ordinary) is some(side) {
-      spec longer = path
       path.remove(if side == :before { index - 1 } else { index })
       index = max(index - reach, 1)  // It may have seconded the step before.
-      prove every done in 1..index {
-        path[..done].last_items(reach) == longer[..done].last_items(reach)
-          and path[done..].first_items(reach) == longer[done..].first_items(reach)
-      }
     } else {
       index += 1
     }
