@@ -56,6 +56,19 @@ pub fn examine(files: [File], wanted: Int?, plans: Plans?, settings: Settings) -
       and every record in result.others { record.set.satellite != result.satellite }
   }
 
+  // A satellite that's asked for is sifted if it has any record at all.
+  claim if read_all(files) returns all {
+    if any record in all.records { wanted == record.set.satellite } { succeeds }
+  }
+
+  // What `sift` promises still holds of the history that's reported.
+  claim if succeeds {
+    found = result.history
+    archive.is_in_order(found.kept)
+      and history.are_the_steps_of(found.kept, found.changes, found.drift)
+      and every change in found.changes { history.is_window_in(found.kept, change) }
+  }
+
   claim if succeeds {
     are_assessed(result.changes, result.history.changes, plans, result.satellite)
   }

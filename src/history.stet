@@ -266,7 +266,7 @@ fn find_changes(kept: [Record], ordinary: Drift, neighbors: Neighbors) -> List<C
   changes
 }
 
-spec fn is_window_in(kept: [Record], change: Change) -> Bool {
+pub spec fn is_window_in(kept: [Record], change: Change) -> Bool {
   1 <= change.at < kept.size
     and change.start == kept[change.at - 1].epoch()
     and change.end == kept[change.at].epoch()
@@ -280,7 +280,7 @@ pub spec fn are_in_order(changes: [Change]) -> Bool {
 
 // There's one change for each two kept records in a row that differ by more than the ordinary
 // drift, with the size of that difference, and there's no other.
-spec fn are_the_steps_of(kept: [Record], changes: [Change], ordinary: Drift) -> Bool {
+pub spec fn are_the_steps_of(kept: [Record], changes: [Change], ordinary: Drift) -> Bool {
   (every at in 1..kept.size {
     if drift.is_step(hop_to(kept, at, ordinary)) {
       any change in changes { change.at == at }
