@@ -255,6 +255,7 @@ fn find_changes(kept: [Record], ordinary: Drift, neighbors: Neighbors) -> List<C
       }
     }
 
+    // The converse: all that's been listed so far is a step.
     invariant every change in changes { change.at < at and is_step_of(kept, change, ordinary) }
 
     step = ordinary.compare(orbits[at - 1], orbits[at])
