@@ -121,6 +121,15 @@ test "other kinds of orbit work too" {
   expect history.steps() == [40] and history.set_aside.is_empty()
 }
 
+test "a quiet orbit right over the poles is kept whole" {
+  var satellite = sky.Satellite { ..sky.launch(1), inclination: 89.995 }
+  text = satellite.records(100)
+  expect satellite.inclination > 90.0
+
+  history = sifted(text)
+  expect history.changes.is_empty() and history.set_aside.is_empty()
+}
+
 test "an empty archive has an empty history" { expect sifted("").kept.is_empty() }
 
 test "a run of another satellite's records is set aside, and is no change" (seed: u8) {
