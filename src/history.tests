@@ -130,6 +130,18 @@ test "a quiet orbit right over the poles is kept whole" {
   expect history.changes.is_empty() and history.set_aside.is_empty()
 }
 
+test "a tilt through any inclination changes the inclination and nothing else" {
+  degrees = each(1..180)
+  var satellite = sky.Satellite { ..sky.launch(degrees), inclination: F64(degrees) - 0.01 }
+  var text = satellite.records(20)
+  satellite.inclination += 0.02
+  text += satellite.records(20)
+
+  history = sifted(text)
+  expect history.steps() == [20] and history.set_aside.is_empty()
+  expect history.changes[0].step.exceeded() == [:inclination]
+}
+
 test "an empty archive has an empty history" { expect sifted("").kept.is_empty() }
 
 test "a run of another satellite's records is set aside, and is no change" (seed: u8) {
