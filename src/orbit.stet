@@ -41,7 +41,7 @@ pub fn Amounts.of(self, quantity: Quantity) -> F64 { @values[Int(quantity)] }
 
 pub data Orbit {
   epoch: Moment,
-  state: Amounts,
+  state: Amounts,  // with the position counted from the node
   // The daily change of an undisturbed orbit around a bulging Earth.
   rates: Amounts,
 }
@@ -56,9 +56,6 @@ pub fn Orbit.of(elements: Elements) -> Orbit {
   node_rate = -1.5 * bulge * cosine
   perigee_rate = 0.75 * bulge * (5.0 * cosine * cosine - 1.0)
 
-  // The perigee of a round orbit and the node of an equatorial one are ill defined, but the sum of
-  // the three angles isn't.
-  direction = if cosine < 0.0 { -1.0 } else { 1.0 }
   Orbit {
     epoch: elements.epoch,
     state: Amounts.by(quantity => match quantity {
@@ -66,12 +63,12 @@ pub fn Orbit.of(elements: Elements) -> Orbit {
       :inclination => elements.inclination
       :eccentricity => elements.eccentricity
       :node => elements.node
-      :position => elements.mean_anomaly + elements.perigee + direction * elements.node
+      :position => elements.mean_anomaly + elements.perigee
     }),
     rates: Amounts.by(quantity => match quantity {
       :altitude | :inclination | :eccentricity => 0.0
       :node => node_rate
-      :position => turn + perigee_rate + direction * node_rate
+      :position => turn + perigee_rate
     }),
   }
 }
@@ -80,10 +77,22 @@ pub fn Orbit.days_until(self, later: Orbit) -> F64 {
   (later.epoch - @epoch).float_seconds() / 86_400.0
 }
 
+// Picks a quantity out of a state or its rates, to compare with this orbit's.
+//
+// The perigee of a round orbit and the node of an equatorial one are ill defined, but the sum of
+// the three angles isn't. The node counts backward in a retrograde orbit. One orbit decides that
+// for both, since two records of a polar satellite can lie on either side of 90 degrees.
+fn Orbit.pick(self, amounts: Amounts, quantity: Quantity) -> F64 {
+  if quantity != :position { return amounts.of(quantity) }
+
+  direction = if @state.of(:inclination) > 90.0 { -1.0 } else { 1.0 }
+  amounts.of(:position) + direction * amounts.of(:node)
+}
+
 // How far `later` is from where this orbit would be, if it also drifted by `drift` a day.
 pub fn Orbit.offset(self, later: Orbit, quantity: Quantity, drift: F64 = 0.0) -> F64 {
-  rate = (@rates.of(quantity) + later.rates.of(quantity)) / 2.0 + drift
-  offset = later.state.of(quantity) - @state.of(quantity) - rate * @days_until(later)
+  rate = (@pick(@rates, quantity) + @pick(later.rates, quantity)) / 2.0 + drift
+  offset = @pick(later.state, quantity) - @pick(@state, quantity) - rate * @days_until(later)
   match quantity {
     :altitude | :inclination | :eccentricity => offset
     :node | :position => offset - 360.0 * (offset / 360.0).round()
@@ -93,10 +102,11 @@ pub fn Orbit.offset(self, later: Orbit, quantity: Quantity, drift: F64 = 0.0) ->
 // `offset` supposes that a rate changed halfway between the two epochs. This is how much it would
 // be off if the rate changed at another time.
 pub fn Orbit.timing_leeway(self, later: Orbit, quantity: Quantity) -> F64 {
-  (later.rates.of(quantity) - @rates.of(quantity)).abs() * (@days_until(later) / 2.0 + fit_lag_days)
+  change = @pick(later.rates, quantity) - @pick(@rates, quantity)
+  change.abs() * (@days_until(later) / 2.0 + fit_lag_days)
 }
 
 // How many degrees a day a satellite falls behind for each kilometer that it's higher.
 pub fn Orbit.lag_per_km(self) -> F64 {
-  1.5 * @rates.of(:position).abs() / (earth_radius + @state.of(:altitude))
+  1.5 * @pick(@rates, :position).abs() / (earth_radius + @state.of(:altitude))
 }
