@@ -281,6 +281,33 @@ test "a burn onto a neighbor's orbit is a change, with a warning" {
   expect history.steps() == [60] and history.changes[0].lookalike == 44_002
 }
 
+// Adds a copy of each record under a second number, as a docked or hosted payload has.
+fn with_passenger(edit satellite: sky.Satellite, count: Int) -> Text {
+  var text = ""
+  for _ in 0..count {
+    text += satellite.records(1)
+    satellite.number = 44_002
+    text += satellite.record()
+    satellite.number = 44_001
+  }
+
+  text
+}
+
+test "a passenger's records don't turn the history before a dodge into a mix-up" {
+  var satellite = sky.launch(1)
+  var text = with_passenger(edit satellite, 30)
+  satellite.altitude -= 1.0
+  text += with_passenger(edit satellite, 30)
+  satellite.altitude += 0.3
+  satellite.coast(0.4)
+  satellite.altitude -= 0.3
+  text += with_passenger(edit satellite, 100)
+
+  history = sifted(text)
+  expect history.steps() == [30, 60] and history.set_aside.is_empty()
+}
+
 test "a small drop isn't passed off as a storm by skipping the records around it" (seed: u8) {
   var satellite = sky.Satellite { ..sky.launch(seed), decay: 0.1 }
   var text = satellite.records(40)
