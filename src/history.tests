@@ -308,6 +308,21 @@ test "a passenger's records don't turn the history before a dodge into a mix-up"
   expect history.steps() == [30, 60] and history.set_aside.is_empty()
 }
 
+test "a passenger's records never alter what's found, whatever the satellite does" (seed: u8) {
+  var rng = random.new(seed)
+  for element in [sky.Element.altitude, :inclination, :eccentricity, :node, :anomaly] {
+    var satellite = sky.launch(rng.below(1_000_000))
+    var text = with_passenger(edit satellite, 8 + rng.below(8))
+    satellite.shift(element, element.slight * any_size(edit rng, 1.0, 30.0))
+    text += with_passenger(edit satellite, 8 + rng.below(8))
+
+    own = archive.read("a", text).records.filter(record => record.set.satellite == 44_001)
+    (history, alone) = (sifted(text), sift(own, Neighbors.of([]), Settings {}))
+    expect history.steps() == alone.steps() and history.kept == alone.kept
+    expect history.changes.all(change => change.lookalike is none)
+  }
+}
+
 test "a small drop isn't passed off as a storm by skipping the records around it" (seed: u8) {
   var satellite = sky.Satellite { ..sky.launch(seed), decay: 0.1 }
   var text = satellite.records(40)
