@@ -23,26 +23,31 @@ pub fn Neighbors.of(records: [Record]) -> Neighbors {
 
 // Returns the neighbor that was on this orbit at about its epoch.
 pub fn Neighbors.owner(self, orbit: Orbit, ordinary: Drift) -> Int? {
-  @closest(orbit, orbit.epoch - reach, orbit.epoch + reach, ordinary)
+  closest(@between(orbit.epoch - reach, orbit.epoch + reach), orbit, ordinary)
 }
 
 // Returns the neighbor that was on this orbit while our satellite was known to be at `home`.
 // Records from the far side of `home` are the only fair witnesses: after a real burn, it's often
-// our own new orbit that's filed under a neighbor's number.
+// our own new orbit that's filed under a neighbor's number. A record that fits `home` too, as a
+// docked payload's does, can't tell the two orbits apart.
 pub fn Neighbors.owner_while_at(self, home: Orbit, orbit: Orbit, ordinary: Drift) -> Int? {
-  if home.epoch < orbit.epoch {
-    @closest(orbit, home.epoch - reach, home.epoch, ordinary)
+  far_side = if home.epoch < orbit.epoch {
+    @between(max(home.epoch - reach, orbit.epoch - longest_match), home.epoch)
   } else {
-    @closest(orbit, home.epoch, home.epoch + reach, ordinary)
+    @between(home.epoch, min(home.epoch + reach, orbit.epoch + longest_match))
   }
+
+  closest(far_side.filter(sighting => not ordinary.agree(sighting.orbit, home)), orbit, ordinary)
 }
 
-fn Neighbors.closest(self, orbit: Orbit, from: Moment, through: Moment, ordinary: Drift) -> Int? {
-  first =
-    @sightings.partition_point(each => each.orbit.epoch < max(from, orbit.epoch - longest_match))
+fn Neighbors.between(self, from: Moment, through: Moment) -> [Sighting] {
+  later = @sightings[@sightings.partition_point(each => each.orbit.epoch < from)..]
+  later[..later.partition_point(each => each.orbit.epoch <= through)]
+}
+
+fn closest(sightings: [Sighting], orbit: Orbit, ordinary: Drift) -> Int? {
   var matches = List<(Int, F64)>()
-  for sighting in @sightings[first..] {
-    if sighting.orbit.epoch > min(through, orbit.epoch + longest_match) { break }
+  for sighting in sightings {
     comparison = ordinary.compare(sighting.orbit, orbit)
     if comparison.is_ordinary() {
       matches.push((sighting.satellite, comparison.offset.of(:position).abs()))
