@@ -221,28 +221,47 @@ test "a jump that never comes back stays in the history, as a jump" {
   expect history.steps() == [50] and history.changes[0].step.is_jump()
 }
 
-// Two satellites' records, three times over: filed rightly, then with the neighbor's orbit under
-// our number, and then rightly again. In a trade, our orbit is under its number meanwhile.
-fn with_mix_up(seed: u8, counts: (Int, Int, Int), is_trade: Bool) -> (Text, Text) {
-  var satellite = sky.launch(seed)
-  var other = satellite.neighbor()
-  var third = sky.Satellite { ..satellite.neighbor(ahead: 50.0), number: 44_003 }
+// What a neighbor's own number has while its orbit is filed under ours.
+type Meanwhile = its_orbit | nothing | our_orbit
+
+// For `count` records, our number has the orbit of satellite 0 (ours), 1 or 2.
+data Spell { of: Int, count: Int }
+
+// Reads a plan such as "o50 a4 o50", in which o is our satellite, and a and b are its neighbors.
+fn spells(plan: Str) -> List<Spell> {
+  plan.words().map(word => Spell {
+    of: "oab".find(word[0]) else panic("that's a satellite"),
+    count: word[1..].to_int() else panic("that's a count"),
+  })
+}
+
+// Flies three satellites, with a record of each twice a day. Returns our satellite's own records
+// under its number, and all the rest. The first neighbor is alongside it at record `passing`, and
+// a burn changes its eccentricity before record `burn`.
+fn with_mix_ups(
+  seed: Int,
+  plan: Str,
+  meanwhile: Meanwhile,
+  passing: Int = 105,
+  burn: Int? = none,
+) -> (Text, Text) {
+  ours = sky.launch(seed)
+  var fleet = [
+    ours,
+    ours.neighbor(higher: 0.4, ahead: 0.2372 * F64(passing)),
+    sky.Satellite { ..ours.neighbor(ahead: 120.0), number: 44_003 },
+  ]
   var own = "", rest = ""
-  for at in 0..counts.0 + counts.1 + counts.2 {
-    is_mixed = counts.0 <= at < counts.0 + counts.1
-    satellite.number = if is_mixed { 44_002 } else { 44_001 }
-    other.number = if is_mixed { 44_001 } else { 44_002 }
-    satellite.coast(0.5)
-    other.coast(0.5)
-    third.coast(0.5)
-    rest += other.record() + third.record()
-    if not is_mixed {
-      own += satellite.record()
-    } else if is_trade {
-      rest += satellite.record()
-    } else {
-      other.number = 44_002
-      rest += other.record()
+  for at, shown in spells(plan).flat_map(spell => List.filled(spell.count, spell.of)) {
+    if at == burn { fleet[0].eccentricity += 0.0002 }
+    for edit satellite in fleet { satellite.coast(0.5) }
+    if shown == 0 { own += fleet[0].record() } else { rest += fleet[shown].record_as(44_001) }
+    for other in 1..fleet.size {
+      if other != shown or meanwhile == :its_orbit {
+        rest += fleet[other].record()
+      } else if meanwhile == :our_orbit {
+        rest += fleet[0].record_as(44_001 + other)
+      }
     }
   }
 
@@ -250,11 +269,11 @@ fn with_mix_up(seed: u8, counts: (Int, Int, Int), is_trade: Bool) -> (Text, Text
 }
 
 test "a mix-up of any length is set aside and named, if the archive has the neighbor" (seed: u8) {
-  counts = each((50, 1, 50), (50, 4, 50), (50, 20, 50), (100, 90, 30), (80, 30, 0), (0, 30, 80))
-  (own, rest) = with_mix_up(seed, counts, is_trade: each(false, true))
+  plan = each("o50 a1 o50", "o50 a4 o50", "o50 a20 o50", "o100 a90 o30", "o80 a30 o0", "o0 a30 o80")
+  (own, rest) = with_mix_ups(seed, plan, each(:its_orbit, :our_orbit))
   history = sifted(own + rest)
   expect archive.text_of(history.kept) == own.bytes and history.changes.is_empty()
-  expect history.reasons() == List.filled(counts.1, Reason.mix_up(44_002))
+  expect history.reasons() == List.filled(spells(plan)[1].count, Reason.mix_up(44_002))
 }
 
 test "a burn isn't explained away by our new orbit turning up under a neighbor's number" {
@@ -286,9 +305,7 @@ fn with_passenger(edit satellite: sky.Satellite, count: Int) -> Text {
   var text = ""
   for _ in 0..count {
     text += satellite.records(1)
-    satellite.number = 44_002
-    text += satellite.record()
-    satellite.number = 44_001
+    text += satellite.record_as(44_002)
   }
 
   text

@@ -85,6 +85,14 @@ pub fn Satellite.record(edit self) -> Text {
     + signed("2 {number} {inclination} {node} {eccentricity} {perigee} {anomaly} {motion} 1234")
 }
 
+// Returns a record for now, filed under another number.
+pub fn Satellite.record_as(edit self, number: Int) -> Text {
+  own_number = replace(edit @number, number)
+  text = @record()
+  @number = own_number
+  text
+}
+
 // Flies on, and returns about two records a day, at uneven times.
 pub fn Satellite.records(edit self, count: Int) -> Text {
   var text = ""
