@@ -276,6 +276,12 @@ test "a mix-up of any length is set aside and named, if the archive has the neig
   expect history.reasons() == List.filled(spells(plan)[1].count, Reason.mix_up(44_002))
 }
 
+test "a mix-up that begins as the neighbor passes doesn't take the history before it along" {
+  (own, rest) = with_mix_ups(1, "o200 a70 o300", :its_orbit, passing: 200, burn: 100)
+  history = sifted(own + rest)
+  expect history.steps() == [100] and archive.text_of(history.kept) == own.bytes
+}
+
 test "a burn isn't explained away by our new orbit turning up under a neighbor's number" {
   var satellite = sky.launch(1)
   var other = satellite.neighbor()
