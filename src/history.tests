@@ -282,6 +282,21 @@ test "a mix-up that begins as the neighbor passes doesn't take the history befor
   expect history.steps() == [100] and archive.text_of(history.kept) == own.bytes
 }
 
+test "just the mix-up is set aside, wherever the neighbor passes" (seed: u8) {
+  var rng = random.new(seed)
+  count = 20 + rng.below(60)
+  (before, after) = (count + 1 + rng.below(40), count + 1 + rng.below(40))
+  (own, rest) = with_mix_ups(
+    seed,
+    "o{before} a{count} o{after}",
+    Meanwhile.all[rng.below(3)],
+    passing: before + each(0, rng.below(count), count),
+    burn: 10,
+  )
+  history = sifted(own + rest)
+  expect history.steps() == [10] and archive.text_of(history.kept) == own.bytes
+}
+
 test "a burn isn't explained away by our new orbit turning up under a neighbor's number" {
   var satellite = sky.launch(1)
   var other = satellite.neighbor()
