@@ -6,6 +6,7 @@ import ./mix_ups
 import ./neighbors { Neighbors }
 import ./orbit { Orbit, Quantity }
 import ./strays { Sides }
+import ./swaps
 import ./track { Persist, Stretch }
 
 // Suspecting each record in turn is slow. A history with too few hops seldom has more than this.
@@ -150,7 +151,7 @@ fn Reading.trusting(
     .flat_map(stretch => hidden_steps.reveal_in(stretch, orbits, ordinary, settings.persist))
     .map(stretch => strays.with_better_rivals(stretch, orbits, ordinary))
   lasting = mix_ups.without_excursions(stretches, orbits, ordinary)
-  ours = mix_ups.without_swaps(lasting, orbits, ordinary, neighbors)
+  ours = swaps.without_swaps(lasting, orbits, ordinary, neighbors)
   Reading { path: strays.without_lone_witnesses(ours, orbits, ordinary), ordinary }
 }
 

@@ -1,6 +1,5 @@
 // Finds the stretches of a track that persist, but that this satellite never flew.
 import ./drift { Comparison, Drift }
-import ./neighbors { Neighbors }
 import ./orbit { Orbit, Quantity }
 import ./strays { Sides }
 import ./track { Stretch }
@@ -135,41 +134,4 @@ fn records_at_home(
 pub fn flights(stretches: [Stretch], orbits: [Orbit], ordinary: Drift) -> List<List<Int>> {
   path = stretches.flat_map(stretch => stretch)
   track.split(path, (a, b) => not ordinary.compare(orbits[a], orbits[b]).is_jump())
-}
-
-// Drops each flight that a neighbor was flying, however long it lasts, and returns the path that's
-// left. When two satellites trade numbers, each side of the jump looks like the neighbor's from the
-// other, so the longer flight is taken to be ours.
-pub fn without_swaps(
-  stretches: [Stretch],
-  orbits: [Orbit],
-  ordinary: Drift,
-  neighbors: Neighbors,
-) -> List<Int> {
-  all_flights = flights(stretches, orbits, ordinary)
-  var is_ours = List.filled(all_flights.size, true)
-  longest_first = List.filled_by(all_flights.size, at => at).sorted_by(at => -all_flights[at].size)
-  var is_settled = List.filled(all_flights.size, false)
-  for at in longest_first {
-    is_settled[at] = true
-    if not is_ours[at] { continue }
-
-    home = all_flights[at]
-    if at > 0 and not is_settled[at - 1] {
-      (edge, beyond) = (orbits[first_of(home)], orbits[last_of(all_flights[at - 1])])
-      if neighbors.owner_while_at(edge, beyond, ordinary) is not none { is_ours[at - 1] = false }
-    }
-
-    if at + 1 < all_flights.size and not is_settled[at + 1] {
-      (edge, beyond) = (orbits[last_of(home)], orbits[first_of(all_flights[at + 1])])
-      if neighbors.owner_while_at(edge, beyond, ordinary) is not none { is_ours[at + 1] = false }
-    }
-  }
-
-  var path = List<Int>()
-  for at, flight in all_flights {
-    if is_ours[at] { path.extend(flight) }
-  }
-
-  path
 }
