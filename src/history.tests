@@ -297,6 +297,12 @@ test "just the mix-up is set aside, wherever the neighbor passes" (seed: u8) {
   expect history.steps() == [10] and archive.text_of(history.kept) == own.bytes
 }
 
+test "a burn isn't undone just because weeks of drift could almost account for it" {
+  (own, rest) = with_mix_ups(220, "o35 a22 o56", :its_orbit, passing: 35, burn: 10)
+  history = sifted(own + rest)
+  expect history.steps() == [10] and archive.text_of(history.kept) == own.bytes
+}
+
 test "a burn isn't explained away by our new orbit turning up under a neighbor's number" {
   var satellite = sky.launch(1)
   var other = satellite.neighbor()
