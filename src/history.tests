@@ -303,6 +303,23 @@ test "a burn isn't undone just because weeks of drift could almost account for i
   expect history.steps() == [10] and archive.text_of(history.kept) == own.bytes
 }
 
+test "a later mix-up never takes a burn with it, whatever the burn's size" (seed: u8) {
+  var rng = random.new(seed)
+  for element in [sky.Element.altitude, :inclination, :eccentricity] {
+    var satellite = sky.launch(rng.below(1_000_000))
+    var own = satellite.records(30)
+    satellite.shift(element, element.slight * (6.0 + 4.0 * rng.float()))
+    own += satellite.records(10 + rng.below(20))
+
+    var other = satellite.neighbor(higher: 2.0, ahead: 0.0)
+    mixed = satellite.records_of(edit other, 10)
+    own += satellite.records(30)
+
+    history = sifted(own + mixed)
+    expect history.steps() == [30] and archive.text_of(history.kept) == own.bytes
+  }
+}
+
 test "a burn isn't explained away by our new orbit turning up under a neighbor's number" {
   var satellite = sky.launch(1)
   var other = satellite.neighbor()
