@@ -95,10 +95,12 @@ fn find_return(
 // The step away from an orbit, the step back, and the comparison that skips all that's in between.
 data Trip { departure: Comparison, arrival: Comparison, across: Comparison }
 
-// Allowances grow with time, so agreeing only counts if the departure would still have shown.
+// Allowances grow with time, so agreeing only counts if the departure would still have shown, and
+// most of it is gone.
 fn Trip.is_undone(self) -> Bool {
   @across.is_ordinary() and Quantity.all.any(quantity => {
-    @departure.offset.of(quantity).abs() > @across.allowance.of(quantity)
+    departed = @departure.offset.of(quantity).abs()
+    departed > @across.allowance.of(quantity) and @across.offset.of(quantity).abs() < departed / 2.0
   })
 }
 
