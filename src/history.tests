@@ -320,6 +320,12 @@ test "a later mix-up never takes a burn with it, whatever the burn's size" (seed
   }
 }
 
+test "a mix-up can be longer than the records on each side of it" {
+  (own, rest) = with_mix_ups(1, "o50 a70 o50", each(:our_orbit, :its_orbit), burn: 20)
+  history = sifted(own + rest)
+  expect history.steps() == [20] and archive.text_of(history.kept) == own.bytes
+}
+
 test "a burn isn't explained away by our new orbit turning up under a neighbor's number" {
   var satellite = sky.launch(1)
   var other = satellite.neighbor()
