@@ -326,6 +326,20 @@ test "a mix-up can be longer than the records on each side of it" {
   expect history.steps() == [20] and archive.text_of(history.kept) == own.bytes
 }
 
+test "a mix-up that's put right again is set aside, however long it lasted" (seed: u8) {
+  meanwhile = each(Meanwhile.all)
+  var rng = random.new(seed)
+  (before, after) = (20 + rng.below(40), 20 + rng.below(40))
+
+  // After a trade, all that tells the two apart is which of them the number followed for longer.
+  count = 1 + rng.below(if meanwhile == :our_orbit { before + after - 1 } else { 150 })
+  (own, rest) =
+    with_mix_ups(seed, "o{before} a{count} o{after}", meanwhile, passing: -100, burn: 10)
+  history = sifted(own + rest)
+  expect history.steps() == [10] and archive.text_of(history.kept) == own.bytes
+  expect history.reasons() == List.filled(count, Reason.mix_up(44_002))
+}
+
 test "a burn isn't explained away by our new orbit turning up under a neighbor's number" {
   var satellite = sky.launch(1)
   var other = satellite.neighbor()
