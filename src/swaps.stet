@@ -25,6 +25,15 @@ fn Seam.between(earlier: Orbit, later: Orbit, ordinary: Drift, neighbors: Neighb
 // Records in a row with no sign that the number passed to another satellite.
 data Leg { records: List<Int>, start: Seam, end: Seam = Seam {} }
 
+// Whether one neighbor had this leg's orbit both before and after it.
+fn Leg.is_on_loan(self) -> Bool { @start.lender is not none and @start.lender == @end.heir }
+
+// Whether the satellite that was left for this leg is the one that comes back after it.
+fn Leg.is_interlude(self) -> Bool { @is_on_loan() and @start.heir == @end.lender }
+
+// Whether it's on loan with nothing given in exchange, so that it can only be the neighbor's.
+fn Leg.is_borrowed(self) -> Bool { @is_interlude() and @start.heir is none }
+
 // A leg ends at a jump, and also at a step that a neighbor has a part in, since a neighbor that's
 // just passing can take the number over with no jump.
 fn legs_of(path: [Int], orbits: [Orbit], ordinary: Drift, neighbors: Neighbors) -> List<Leg> {
@@ -47,9 +56,20 @@ fn legs_of(path: [Int], orbits: [Orbit], ordinary: Drift, neighbors: Neighbors) 
   legs
 }
 
+// Returns, for each leg, how many records its satellite has in all of its legs.
+fn standings(legs: [Leg]) -> List<Int> {
+  var satellites = List<Int>(), totals = List.filled(legs.size, 0)
+  for at, leg in legs {
+    satellites.push(if at >= 2 and legs[at - 1].is_interlude() { satellites[at - 2] } else { at })
+    totals[satellites[at]] += leg.records.size
+  }
+
+  satellites.map(satellite => totals[satellite])
+}
+
 // Drops each leg that a neighbor was flying, however long it lasts, and returns the path that's
 // left. When two satellites trade numbers, each side of the jump looks like the neighbor's from the
-// other, so the longer leg is taken to be ours.
+// other, so the one with more records is taken to be ours.
 pub fn without_swaps(
   stretches: [Stretch],
   orbits: [Orbit],
@@ -58,7 +78,10 @@ pub fn without_swaps(
 ) -> List<Int> {
   legs = legs_of(stretches.flat_map(stretch => stretch), orbits, ordinary, neighbors)
   var is_ours = List<Bool?>.filled(legs.size, none)
-  for at in List.filled_by(legs.size, at => at).sorted_by(at => -legs[at].records.size) {
+  standing = standings(legs)
+  surest_first =
+    List.filled_by(legs.size, at => at).sorted_by(at => (legs[at].is_borrowed(), -standing[at]))
+  for at in surest_first {
     if is_ours[at] is not none { continue }
 
     is_ours[at] = true
