@@ -340,6 +340,12 @@ test "a mix-up that's put right again is set aside, however long it lasted" (see
   expect history.reasons() == List.filled(count, Reason.mix_up(44_002))
 }
 
+test "the satellite's own records between two mix-ups are kept" {
+  (own, rest) = with_mix_ups(1, "a10 o15 a10 o200", :its_orbit, passing: -100, burn: 17)
+  history = sifted(own + rest)
+  expect history.steps() == [7] and archive.text_of(history.kept) == own.bytes
+}
+
 test "a burn isn't explained away by our new orbit turning up under a neighbor's number" {
   var satellite = sky.launch(1)
   var other = satellite.neighbor()
