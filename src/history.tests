@@ -346,6 +346,29 @@ test "the satellite's own records between two mix-ups are kept" {
   expect history.steps() == [7] and archive.text_of(history.kept) == own.bytes
 }
 
+test "when two satellites take turns at the number, the one with more records keeps them all" (
+  seed: u8,
+) {
+  meanwhile = each(Meanwhile.all)
+  var rng = random.new(seed)
+  var words = List<Text>(), lead = 0
+  for turn in 0..2 + rng.below(4) {
+    count = 3 + rng.below(40)
+    is_ours = (turn + Int(seed)) % 2 == 0
+    words.push(if is_ours { "o{count}" } else { "a{count}" })
+    lead += if is_ours { count } else { -count }
+  }
+
+  // One of our turns is made long enough to put our satellite ahead.
+  turns = List.filled_by(words.size, at => at).filter(at => words[at].starts_with("o"))
+  longer = rng.choice(turns) else panic("we have a turn")
+  words[longer] += " o{max(-lead, 0) + 1 + rng.below(20)}"
+
+  (own, rest) = with_mix_ups(seed, words.join(" "), meanwhile, passing: -100)
+  history = sifted(own + rest)
+  expect archive.text_of(history.kept) == own.bytes and history.changes.is_empty()
+}
+
 test "a burn isn't explained away by our new orbit turning up under a neighbor's number" {
   var satellite = sky.launch(1)
   var other = satellite.neighbor()
