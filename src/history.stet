@@ -6,7 +6,6 @@ import ./mix_ups
 import ./neighbors { Neighbors }
 import ./orbit { Orbit, Quantity }
 import ./strays { Sides }
-import ./swaps
 import ./track { Persist, Stretch }
 
 // Suspecting each record in turn is slow. A history with too few hops seldom has more than this.
@@ -150,8 +149,8 @@ fn Reading.trusting(
   stretches = follow(orbits, ordinary, settings.persist)
     .flat_map(stretch => hidden_steps.reveal_in(stretch, orbits, ordinary, settings.persist))
     .map(stretch => strays.with_better_rivals(stretch, orbits, ordinary))
-  lasting = mix_ups.without_excursions(stretches, orbits, ordinary)
-  ours = swaps.without_swaps(lasting, orbits, ordinary, neighbors)
+  lasting = mix_ups.without_excursions(stretches, orbits, ordinary, neighbors)
+  ours = mix_ups.without_swaps(lasting, orbits, ordinary, neighbors)
   Reading { path: strays.without_lone_witnesses(ours, orbits, ordinary), ordinary }
 }
 

@@ -1,11 +1,10 @@
 // Finds the stretches of a track that persist, but that this satellite never flew.
 import ./drift { Comparison, Drift }
+import ./legs { Legs, longest_absence }
+import ./neighbors { Neighbors }
 import ./orbit { Orbit, Quantity }
 import ./strays { Sides }
 import ./track { Stretch }
-
-// After longer than this, drift is too uncertain to tell that an old orbit has come back.
-const longest_excursion = 30 * 24h
 
 fn first_of(stretch: Stretch) -> Int { stretch[0] }
 fn last_of(stretch: Stretch) -> Int { stretch[stretch.size - 1] }
@@ -17,23 +16,31 @@ type Evidence =
 
 // Drops the stretches between a departure and a return. A real trip up and down again isn't one,
 // since it leaves the satellite early or late along its orbit.
-pub fn without_excursions(stretches: [Stretch], orbits: [Orbit], ordinary: Drift) -> List<Stretch> {
+pub fn without_excursions(
+  stretches: [Stretch],
+  orbits: [Orbit],
+  ordinary: Drift,
+  neighbors: Neighbors,
+) -> List<Stretch> {
+  flown = Legs.of(stretches, orbits, ordinary, neighbors)
+
   // The surer evidence goes first. Otherwise a neighbor that's near an orbit which the satellite
   // has really left could pass for its return.
-  plausible = drop_excursions(stretches, :jumps_both_ways, orbits, ordinary)
-  drop_excursions(plausible, :back_on_schedule, orbits, ordinary)
+  plausible = drop_excursions(stretches, :jumps_both_ways, flown, orbits, ordinary)
+  drop_excursions(plausible, :back_on_schedule, flown, orbits, ordinary)
 }
 
 fn drop_excursions(
   stretches: [Stretch],
   evidence: Evidence,
+  flown: Legs,
   orbits: [Orbit],
   ordinary: Drift,
 ) -> List<Stretch> {
   var kept = List<Stretch>(), at = 0
   while at < stretches.size {
     if edit kept.last() is some(home)
-        and find_return(home, stretches[at..], evidence, orbits, ordinary) is some(away) {
+        and find_return(home, stretches[at..], evidence, flown, orbits, ordinary) is some(away) {
       back = stretches[at + away]
       if ordinary.agree(orbits[last_of(home)], orbits[first_of(back)]) {
         home.append(
@@ -59,19 +66,16 @@ fn find_return(
   home: Stretch,
   later: [Stretch],
   evidence: Evidence,
+  flown: Legs,
   orbits: [Orbit],
   ordinary: Drift,
 ) -> Int? {
   left = orbits[last_of(home)]
   departure = ordinary.compare(left, orbits[first_of(later[0])])
-  var records_away = 0
   for at in 1..later.size {
     back = orbits[first_of(later[at])]
-    if back.epoch - left.epoch > longest_excursion { break }
-
-    // If most of the records are "away", the two ends are the likelier mix-ups.
-    records_away += later[at - 1].size
-    if records_away >= home.size + later[at].size { continue }
+    if back.epoch - left.epoch > longest_absence { break }
+    if is_outnumbered(home, later[..at], later[at], flown) { continue }
 
     trip = Trip {
       departure,
@@ -90,6 +94,18 @@ fn find_return(
   }
 
   none
+}
+
+// If most of the records are "away", the two ends are the likelier mix-ups. Where it's clear that
+// other satellites are away, each side counts all of its records, and not just these.
+fn is_outnumbered(home: Stretch, away: [Stretch], back: Stretch, flown: Legs) -> Bool {
+  ends = flown.satellites_of([last_of(home), first_of(back)])
+  others = flown.satellites_of(away.map(stretch => first_of(stretch)))
+  if ends.has_any(others) {
+    return away.sum(stretch => stretch.size) >= home.size + back.size
+  }
+
+  flown.standing(others) >= flown.standing(ends)
 }
 
 // The step away from an orbit, the step back, and the comparison that skips all that's in between.
@@ -136,4 +152,37 @@ fn records_at_home(
 pub fn flights(stretches: [Stretch], orbits: [Orbit], ordinary: Drift) -> List<List<Int>> {
   path = stretches.flat_map(stretch => stretch)
   track.split(path, (a, b) => not ordinary.compare(orbits[a], orbits[b]).is_jump())
+}
+
+// Drops each leg that a neighbor was flying, however long it lasts, and returns the path that's
+// left. When two satellites trade numbers, each side of the jump looks like the neighbor's from the
+// other, so the one with more records is taken to be ours.
+pub fn without_swaps(
+  stretches: [Stretch],
+  orbits: [Orbit],
+  ordinary: Drift,
+  neighbors: Neighbors,
+) -> List<Int> {
+  flown = Legs.of(stretches, orbits, ordinary, neighbors)
+  surest_first = List.filled_by(flown.all.size, at => at).sorted_by(at => {
+    leg = flown.all[at]
+    (leg.is_borrowed(), -flown.standing(flown.satellites_of(leg.records[..1])))
+  })
+
+  var is_ours = List<Bool?>.filled(flown.all.size, none)
+  for at in surest_first {
+    if is_ours[at] is not none { continue }
+
+    is_ours[at] = true
+    (start, end) = (flown.all[at].start, flown.all[at].end)
+    if start.is_jump and start.heir is not none { is_ours[at - 1] = is_ours[at - 1] else false }
+    if end.is_jump and end.lender is not none { is_ours[at + 1] = is_ours[at + 1] else false }
+  }
+
+  var path = List<Int>()
+  for at, leg in flown.all {
+    if is_ours[at] == true { path.extend(leg.records) }
+  }
+
+  path
 }
