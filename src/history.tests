@@ -369,6 +369,19 @@ test "when two satellites take turns at the number, the one with more records ke
   expect archive.text_of(history.kept) == own.bytes and history.changes.is_empty()
 }
 
+test "a burn is found in the records that are mingled with a long mix-up" {
+  plan = "o60 {"a2 o1 ".repeat(40)}o60"
+  (own, rest) = with_mix_ups(1, plan, :its_orbit, passing: -100, burn: 120)
+  history = sifted(own + rest)
+  expect history.steps() == [80] and archive.text_of(history.kept) == own.bytes
+}
+
+test "a mix-up with one neighbor and then another is no change" {
+  (own, rest) = with_mix_ups(1, each("a5 b5 o60", "o60 a5 b5"), :its_orbit, passing: -100)
+  history = sifted(own + rest)
+  expect history.changes.is_empty() and archive.text_of(history.kept) == own.bytes
+}
+
 test "a burn isn't explained away by our new orbit turning up under a neighbor's number" {
   var satellite = sky.launch(1)
   var other = satellite.neighbor()
