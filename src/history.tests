@@ -382,6 +382,19 @@ test "a mix-up with one neighbor and then another is no change" {
   expect history.changes.is_empty() and archive.text_of(history.kept) == own.bytes
 }
 
+test "at an end of the history, our records are picked out from among two neighbors'" (seed: u8) {
+  is_start = each(true, false)
+  var rng = random.new(seed)
+  var words =
+    List.filled_by(1 + rng.below(5), _ => { "{["o", "a", "b"][rng.below(3)]}{1 + rng.below(5)}" })
+  words.insert(if is_start { words.size } else { 0 }, "o60")
+
+  meanwhile = Meanwhile.all[rng.below(3)]
+  (own, rest) = with_mix_ups(seed, words.join(" "), meanwhile, passing: -100)
+  history = sifted(own + rest)
+  expect history.changes.is_empty() and archive.text_of(history.kept) == own.bytes
+}
+
 test "a burn isn't explained away by our new orbit turning up under a neighbor's number" {
   var satellite = sky.launch(1)
   var other = satellite.neighbor()
