@@ -146,12 +146,24 @@ fn Reading.trusting(
   settings: Settings,
 ) -> Reading {
   ordinary = drift.estimate(trusted.map(at => orbits[at]), :cleaned, settings.tolerance)
-  stretches = follow(orbits, ordinary, settings.persist)
-    .flat_map(stretch => hidden_steps.reveal_in(stretch, orbits, ordinary, settings.persist))
-    .map(stretch => strays.with_better_rivals(stretch, orbits, ordinary))
-  lasting = mix_ups.without_excursions(stretches, orbits, ordinary, neighbors)
-  ours = mix_ups.without_swaps(lasting, orbits, ordinary, neighbors)
+  ours = own_path(orbits, ordinary, neighbors, settings.persist)
   Reading { path: strays.without_lone_witnesses(ours, orbits, ordinary), ordinary }
+}
+
+// Follows the track, and does so again without a neighbor's records for as long as it has any.
+fn own_path(orbits: [Orbit], ordinary: Drift, neighbors: Neighbors, persist: Persist) -> List<Int> {
+  var left = List.filled_by(orbits.size, at => at)
+  loop {
+    rest = left.map(at => orbits[at])
+    stretches = follow(rest, ordinary, persist)
+      .flat_map(stretch => hidden_steps.reveal_in(stretch, rest, ordinary, persist))
+      .map(stretch => strays.with_better_rivals(stretch, rest, ordinary))
+    lasting = mix_ups.without_excursions(stretches, rest, ordinary, neighbors)
+    shares = mix_ups.share_out(lasting, rest, ordinary, neighbors)
+    if shares.theirs.is_empty() { return shares.ours.map(at => left[at]) }
+
+    left = shares.remainder(rest, ordinary).map(at => left[at])
+  }
 }
 
 // Returns the quantities that step somewhere along the path.

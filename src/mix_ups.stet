@@ -154,15 +154,18 @@ pub fn flights(stretches: [Stretch], orbits: [Orbit], ordinary: Drift) -> List<L
   track.split(path, (a, b) => not ordinary.compare(orbits[a], orbits[b]).is_jump())
 }
 
-// Drops each leg that a neighbor was flying, however long it lasts, and returns the path that's
-// left. When two satellites trade numbers, each side of the jump looks like the neighbor's from the
-// other, so the one with more records is taken to be ours.
-pub fn without_swaps(
+// The records of a track, in order, by whose they are.
+pub data Shares { ours: List<Int> = [], theirs: List<Int> = [] }
+
+// Gives up each leg beside ours that a neighbor was flying, however long it lasts. When two
+// satellites trade numbers, each side of the jump looks like the neighbor's from the other, so the
+// one with more records is taken to be ours.
+pub fn share_out(
   stretches: [Stretch],
   orbits: [Orbit],
   ordinary: Drift,
   neighbors: Neighbors,
-) -> List<Int> {
+) -> Shares {
   flown = Legs.of(stretches, orbits, ordinary, neighbors)
   surest_first = List.filled_by(flown.all.size, at => at).sorted_by(at => {
     leg = flown.all[at]
@@ -179,10 +182,55 @@ pub fn without_swaps(
     if end.is_jump and end.lender is not none { is_ours[at + 1] = is_ours[at + 1] else false }
   }
 
-  var path = List<Int>()
+  var shares = Shares {}
   for at, leg in flown.all {
-    if is_ours[at] == true { path.extend(leg.records) }
+    if is_ours[at] == true { shares.ours += leg.records } else { shares.theirs += leg.records }
   }
 
-  path
+  shares
+}
+
+// Returns all of the records that may still be ours, on the track or off it.
+pub fn Shares.remainder(self, orbits: [Orbit], ordinary: Drift) -> List<Int> {
+  var remainder = List<Int>()
+  for index in 0..=@ours.size {
+    (before, after) = (@ours.get(index - 1), @ours.get(index))
+    (from, to) = ((before else -1) + 1, after else orbits.size)
+    between = List.filled_by(to - from, n => from + n)
+    if @theirs.partition_point(at => at < from) == @theirs.partition_point(at => at < to) {
+      remainder += between
+    } else {
+      // The track passed over our records while it followed the neighbor's.
+      spare = between.filter(at => not @is_like_theirs(at, orbits, ordinary))
+      found =
+        trail(before, spare, orbits, ordinary) + trail(after, spare.reversed(), orbits, ordinary)
+      remainder += Set.of(found).keys().sorted()
+    }
+
+    if after is some(at) { remainder.push(at) }
+  }
+
+  remainder
+}
+
+fn Shares.is_like_theirs(self, at: Int, orbits: [Orbit], ordinary: Drift) -> Bool {
+  next = @theirs.partition_point(each => each < at)
+  [@theirs.get(next - 1), @theirs.get(next)].any(
+    side => side is some(each) and ordinary.agree(orbits[each], orbits[at])
+  )
+}
+
+// Returns the candidates that carry on from a record of ours, each from the one before.
+fn trail(start: Int?, candidates: [Int], orbits: [Orbit], ordinary: Drift) -> List<Int> {
+  var last = start else return []
+  var found = List<Int>()
+  for at in candidates {
+    if strays.time_between(orbits[last], orbits[at]) > longest_absence { break }
+    if not ordinary.agree(orbits[last], orbits[at]) { continue }
+
+    found.push(at)
+    last = at
+  }
+
+  found
 }

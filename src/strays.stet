@@ -119,7 +119,7 @@ fn waits(run: [Orbit]) -> List<Duration> {
   List.filled_by(run.size - 1, at => time_between(run[at], run[at + 1]))
 }
 
-fn time_between(one: Orbit, other: Orbit) -> Duration {
+pub fn time_between(one: Orbit, other: Orbit) -> Duration {
   max(one.epoch, other.epoch) - min(one.epoch, other.epoch)
 }
 
