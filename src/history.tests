@@ -395,6 +395,13 @@ test "at an end of the history, our records are picked out from among two neighb
   expect history.changes.is_empty() and archive.text_of(history.kept) == own.bytes
 }
 
+test "our satellite is known again after several neighbors, or as one of them passes" {
+  (plan, passing) = each(("o100 a80 o20 a15 o60", 205), ("o30 a70 o30 a35 b35 o100", -100))
+  (own, rest) = with_mix_ups(1, plan, :our_orbit, passing)
+  history = sifted(own + rest)
+  expect archive.text_of(history.kept) == own.bytes and history.changes.is_empty()
+}
+
 test "a burn isn't explained away by our new orbit turning up under a neighbor's number" {
   var satellite = sky.launch(1)
   var other = satellite.neighbor()
