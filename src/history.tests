@@ -402,6 +402,26 @@ test "our satellite is known again after several neighbors, or as one of them pa
   expect archive.text_of(history.kept) == own.bytes and history.changes.is_empty()
 }
 
+test "none of our records is lost to two neighbors, if it has more than both together" (seed: u8) {
+  var rng = random.new(seed)
+  var words: List<Text> = [], lead = 0
+  for _ in 0..1 + rng.below(3) {
+    count = 10 + rng.below(20)
+    words.push("o{count}")
+    lead += count
+    for neighbor in ["a", "b", "a b", "b a"][rng.below(4)].words() {
+      lent = 5 + rng.below(60)
+      words.push("{neighbor}{lent}")
+      lead -= lent
+    }
+  }
+
+  words.push("o{max(-lead, 0) + 10}")
+  (own, rest) = with_mix_ups(seed, words.join(" "), Meanwhile.all[rng.below(3)], passing: -100)
+  history = sifted(own + rest)
+  expect archive.text_of(history.kept) == own.bytes and history.changes.is_empty()
+}
+
 test "a burn isn't explained away by our new orbit turning up under a neighbor's number" {
   var satellite = sky.launch(1)
   var other = satellite.neighbor()
