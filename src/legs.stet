@@ -26,17 +26,23 @@ fn Seam.between(earlier: Orbit, later: Orbit, ordinary: Drift, neighbors: Neighb
   }
 }
 
+fn Seam.is_trade(self) -> Bool { @heir is not none and @heir == @lender }
+
+// Whether the number passes from one neighbor's orbit to another's.
+fn Seam.is_handover(self) -> Bool {
+  @heir is not none and @lender is not none and @heir != @lender
+}
+
 // Records in a row with no sign that the number passed to another satellite.
 pub data Leg { records: List<Int>, start: Seam, end: Seam = Seam {} }
 
 // Whether one neighbor had this leg's orbit both before and after it.
 fn Leg.is_on_loan(self) -> Bool { @start.lender is not none and @start.lender == @end.heir }
 
-// Whether the satellite that was left for this leg is the one that comes back after it.
-fn Leg.is_interlude(self) -> Bool { @is_on_loan() and @start.heir == @end.lender }
-
 // Whether it's on loan with nothing given in exchange, so that it can only be the neighbor's.
-pub fn Leg.is_borrowed(self) -> Bool { @is_interlude() and @start.heir is none }
+pub fn Leg.is_borrowed(self) -> Bool {
+  @is_on_loan() and @start.heir is none and @end.lender is none
+}
 
 // A leg ends at a jump, and also at a step that a neighbor has a part in, since a neighbor that's
 // just passing can take the number over with no jump.
@@ -76,23 +82,56 @@ pub fn Legs.of(
   all = cut(stretches.flat_map(stretch => stretch), orbits, ordinary, neighbors)
   var satellites = List<Int>(), totals = List.filled(all.size, 0)
   for at, leg in all {
-    is_back = at >= 2 and (all[at - 1].is_interlude() or leg.resumes(all[at - 2], orbits, ordinary))
-    satellites.push(if is_back { satellites[at - 2] } else { at })
+    earlier = leg.resumed(all[..at], orbits, ordinary) else leg_before_loans(all[..at])
+    satellites.push(earlier.map(each => satellites[each]) else at)
     totals[satellites[at]] += leg.records.size
   }
 
   Legs { all, satellites, totals }
 }
 
-// Whether this leg takes up where an earlier one left off.
-fn Leg.resumes(self, earlier: Leg, orbits: [Orbit], ordinary: Drift) -> Bool {
-  (left, back) = (orbits[earlier.records[earlier.records.size - 1]], orbits[@records[0]])
-  back.epoch - left.epoch <= longest_absence and not ordinary.compare(left, back).is_jump()
+// If these legs end with loans, after which the satellite that was left for them comes back,
+// returns the leg at which it was left.
+fn leg_before_loans(legs: [Leg]) -> Int? {
+  back = (try legs.last()).end
+  for at in reverse 1..legs.size {
+    if not legs[at].is_on_loan() { return none }
+
+    left = legs[at].start
+    if left.heir == back.lender or (left.is_trade() and back.is_trade()) { return at - 1 }
+    if not left.is_handover() { return none }
+  }
+
+  none
+}
+
+// Returns the earlier leg whose orbit this one carries on.
+fn Leg.resumed(self, earlier: [Leg], orbits: [Orbit], ordinary: Drift) -> Int? {
+  back = orbits[@records[0]]
+  for at, leg in reverse earlier {
+    left = orbits[leg.records[leg.records.size - 1]]
+    if back.epoch - left.epoch > longest_absence { break }
+    if ordinary.agree(left, back) { return at }
+  }
+
+  none
+}
+
+fn Legs.leg_of(self, record: Int) -> Int {
+  @all.partition_point(leg => leg.records[0] <= record) - 1
+}
+
+// Whether two records of the track may be one satellite's. Two satellites can only turn out to be
+// one if the first is never seen again, and the second was never seen before.
+pub fn Legs.may_be_one(self, earlier: Int, later: Int) -> Bool {
+  (left, back) = (@leg_of(earlier), @leg_of(later))
+  @satellites[left] == @satellites[back]
+    or (@satellites[back] == back and not @satellites[left + 1..].has(@satellites[left]))
 }
 
 // Returns the satellites that these records of the track are of.
 pub fn Legs.satellites_of(self, records: [Int]) -> Set<Int> {
-  Set.of(records.map(at => @satellites[@all.partition_point(leg => leg.records[0] <= at) - 1]))
+  Set.of(records.map(at => @satellites[@leg_of(at)]))
 }
 
 // Returns how many records of the track these satellites have in all.

@@ -75,6 +75,7 @@ fn find_return(
   for at in 1..later.size {
     back = orbits[first_of(later[at])]
     if back.epoch - left.epoch > longest_absence { break }
+    if not flown.may_be_one(last_of(home), first_of(later[at])) { continue }
     if is_outnumbered(home, later[..at], later[at], flown) { continue }
 
     trip = Trip {
@@ -100,8 +101,8 @@ fn find_return(
 // other satellites are away, each side counts all of its records, and not just these.
 fn is_outnumbered(home: Stretch, away: [Stretch], back: Stretch, flown: Legs) -> Bool {
   ends = flown.satellites_of([last_of(home), first_of(back)])
-  others = flown.satellites_of(away.map(stretch => first_of(stretch)))
-  if ends.has_any(others) {
+  others = flown.satellites_of(away.map(stretch => first_of(stretch))).difference(ends)
+  if others.is_empty() {
     return away.sum(stretch => stretch.size) >= home.size + back.size
   }
 

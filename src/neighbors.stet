@@ -31,13 +31,18 @@ pub fn Neighbors.owner(self, orbit: Orbit, ordinary: Drift) -> Int? {
 // our own new orbit that's filed under a neighbor's number. A record that fits `home` too, as a
 // docked payload's does, can't tell the two orbits apart.
 pub fn Neighbors.owner_while_at(self, home: Orbit, orbit: Orbit, ordinary: Drift) -> Int? {
-  far_side = if home.epoch < orbit.epoch {
-    @between(max(home.epoch - reach, orbit.epoch - longest_match), home.epoch)
+  nearest_last = if home.epoch < orbit.epoch {
+    copy @between(max(home.epoch - reach, orbit.epoch - longest_match), home.epoch)
   } else {
-    @between(home.epoch, min(home.epoch + reach, orbit.epoch + longest_match))
+    @between(home.epoch, min(home.epoch + reach, orbit.epoch + longest_match)).reversed()
   }
 
-  closest(far_side.filter(sighting => not ordinary.agree(sighting.orbit, home)), orbit, ordinary)
+  witnesses = nearest_last.filter(sighting => not ordinary.agree(sighting.orbit, home))
+
+  // The orbit may have been under two numbers within reach, and the one that has it now comes
+  // first.
+  current = Map.of(witnesses, sighting => (sighting.satellite, sighting)).values()
+  closest(current, orbit, ordinary) else closest(witnesses, orbit, ordinary)
 }
 
 fn Neighbors.between(self, from: Moment, through: Moment) -> [Sighting] {
