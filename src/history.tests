@@ -93,6 +93,19 @@ test "ten days of thrust are one change" {
   expect history.changes[0].step.exceeds(:altitude) and not history.changes[0].step.is_jump()
 }
 
+test "a steep fall over ten days is one change, and so is a climb over two months" {
+  (decay, count) = each((2.0, 20), (-0.5, 120))
+  var satellite = sky.launch(1)
+  var text = satellite.records(300)
+  satellite.decay = decay
+  text += satellite.records(count)
+  satellite.decay = 0.02
+  text += satellite.records(150)
+
+  history = sifted(text)
+  expect history.steps() == [300] and history.changes[0].step.offset.of(:altitude).abs() > 15.0
+}
+
 test "the plunge before reentry isn't a change" (seed: u8) {
   var satellite = sky.Satellite { ..sky.launch(seed), altitude: 330.0 }, text = ""
   while satellite.altitude > 190.0 {
