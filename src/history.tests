@@ -106,6 +106,32 @@ test "a steep fall over ten days is one change, and so is a climb over two month
   expect history.steps() == [300] and history.changes[0].step.offset.of(:altitude).abs() > 15.0
 }
 
+test "strong thrust of any kind and length is a change, in a window that holds it" (seed: u8) {
+  (element, altitude) = each(
+    (sky.Element.altitude, 800.0),
+    (:altitude, 20_200.0),
+    (:inclination, 800.0),
+    (:eccentricity, 800.0),
+  )
+  var rng = random.new(seed)
+  var satellite = sky.Satellite { ..sky.launch(seed), altitude, eccentricity: 0.05, decay: 0.005 }
+  var text = satellite.records(120)
+  start = sky.moment(satellite.day)
+  each_record = element.slight * any_size(edit rng, 5.0, 20.0)
+  for _ in 0..1 + rng.below(150) {
+    satellite.coast(0.25)
+    satellite.shift(element, each_record)
+    satellite.coast(0.25)
+    text += satellite.record()
+  }
+
+  end = sky.moment(satellite.day)
+  text += satellite.records(120)
+
+  [change] = sifted(text).changes else panic("there's one change")
+  expect start - 1s <= change.start < start + 1s and end - 1s <= change.end < end + 24h
+}
+
 test "the plunge before reentry isn't a change" (seed: u8) {
   var satellite = sky.Satellite { ..sky.launch(seed), altitude: 330.0 }, text = ""
   while satellite.altitude > 190.0 {
