@@ -32,8 +32,18 @@ const doubted_steps = 3.0
 const storm_strength = 4.0
 const storm_days = 2.0
 
-// Below this altitude, in km, drag rules and an orbit doesn't climb by itself.
+// Below this altitude, in km, drag rules and an orbit doesn't climb by itself. Noise can make it
+// seem to, by this many km a day.
 const low_orbit = 2000.0
+const steepest_climb = 0.02
+
+// A rate is thrust if it's this many times what it was both before and after, and at least this
+// many least steps a day.
+const thrust_factor = 10.0
+const least_thrust = 5.0
+
+// The Sun's cycle can double the drag in this many days.
+const doubling_days = 90.0
 
 // Positions that drift by more degrees a day than this don't follow from the mean motions.
 const wildest_position_drift = 10.0
@@ -90,11 +100,15 @@ pub fn estimate(orbits: [Orbit], source: Source, tolerance: F64) -> Drift {
 
   rates = List.filled_by(hops.size, at => local_rate(hops, at))
   is_low = median(orbits.map(each => each.state.of(:altitude))) < low_orbit
+  coasting = without_thrust(hops, rates).map(rate => {
+    if is_low { without_climb(rate, steepest_climb) } else { rate }
+  })
+
   var habits = List<Habit>()
   for first in 0..hops.size by block_size {
     end = min(first + block_size, hops.size)
     (from, to) = (max(first - scatter_reach, 0), min(end + scatter_reach, hops.size))
-    usual = usual_habit(hops[from..to], rates[from..to], source)
+    usual = usual_habit(coasting[from..to], scatter_of(hops[from..to], rates[from..to], source))
     (near_from, near_to) = (max(first - block_size, 0), min(end + block_size, hops.size))
     lately = scatter_of(hops[near_from..near_to], rates[near_from..near_to], source)
     scatter = Amounts.by(quantity => {
@@ -102,8 +116,8 @@ pub fn estimate(orbits: [Orbit], source: Source, tolerance: F64) -> Drift {
         .clamp(usual.scatter.of(quantity), noisiest_spell * usual.scatter.of(quantity))
     })
 
-    for rate in rates[first..end] {
-      natural = if is_low { without_climb(rate, usual.rate) } else { rate }
+    for rate in coasting[first..end] {
+      natural = if is_low { without_climb(rate, usual.rate.of(:altitude)) } else { rate }
       habits.push(Habit { rate: natural, scatter, wander: usual.wander })
     }
   }
@@ -137,11 +151,11 @@ fn local_rate(hops: [Hop], at: Int) -> Amounts {
   Amounts.by(quantity => median(nearby.map(hop => hop.offset.of(quantity) / hop.days)))
 }
 
-fn usual_habit(hops: [Hop], rates: [Amounts], source: Source) -> Habit {
+fn usual_habit(rates: [Amounts], scatter: Amounts) -> Habit {
   usual = Amounts.by(quantity => median(rates.map(rate => rate.of(quantity))))
   Habit {
     rate: usual,
-    scatter: scatter_of(hops, rates, source),
+    scatter,
     wander: Amounts.by(quantity => {
       3.0 * median(rates.map(rate => (rate.of(quantity) - usual.of(quantity)).abs()))
     }),
@@ -158,14 +172,53 @@ fn scatter_of(hops: [Hop], rates: [Amounts], source: Source) -> Amounts {
   })
 }
 
-// Weeks of steady thrust would otherwise pass for drift.
-fn without_climb(rate: Amounts, usual: Amounts) -> Amounts {
+// A running median follows thrust that lasts for a week as readily as it follows drag. This puts
+// the calm rate back wherever the rate is far above it. A rate that lasts to an end of the history
+// is left alone, since drag does that too, after a low launch or before reentry.
+fn without_thrust(hops: [Hop], rates: [Amounts]) -> List<Amounts> {
+  calm = Quantity.all.map(quantity => {
+    calm_rates(hops, rates.map(rate => max(rate.of(quantity).abs(), least_wander(quantity))))
+  })
+
+  List.filled_by(rates.size, at => Amounts.by(quantity => {
+    (rate, most) = (rates[at].of(quantity), calm[Int(quantity)][at])
+    is_thrust = rate.abs() > max(thrust_factor * most, least_thrust * least_step(quantity))
+    if is_thrust { rate.clamp(-most, most) } else { rate }
+  }))
+}
+
+// Returns how fast each hop could drift, going by the hops before it or else by those after it.
+fn calm_rates(hops: [Hop], speeds: [F64]) -> List<F64> {
+  // A brief lull is no guide to the months around it.
+  var floored = List<F64>()
+  for first in 0..speeds.size by block_size {
+    end = min(first + block_size, speeds.size)
+    around = speeds[max(first - scatter_reach, 0)..min(end + scatter_reach, speeds.size)]
+    floor = quantile(around, 0.25)
+    floored += speeds[first..end].map(speed => max(speed, floor))
+  }
+
+  days = hops.map(hop => hop.days)
+  forward = slow_to_rise(floored, days)
+  backward = slow_to_rise(floored.reversed(), days.reversed()).reversed()
+  List.filled_by(speeds.size, at => max(forward[at], backward[at]))
+}
+
+// Follows the speeds down at once, but up only as fast as the Sun's cycle could take them.
+fn slow_to_rise(speeds: [F64], days: [F64]) -> List<F64> {
+  var levels = List<F64>(), level = F64.infinity()
+  for at, speed in speeds {
+    level = min(speed, level * 2.0.pow(days[at] / doubling_days))
+    levels.push(level)
+  }
+
+  levels
+}
+
+// Even a slow climb is thrust, in a low orbit.
+fn without_climb(rate: Amounts, most: F64) -> Amounts {
   Amounts.by(quantity => {
-    if quantity == :altitude {
-      min(rate.of(quantity), max(usual.of(quantity), 0.0))
-    } else {
-      rate.of(quantity)
-    }
+    if quantity == :altitude { min(rate.of(quantity), max(most, 0.0)) } else { rate.of(quantity) }
   })
 }
 

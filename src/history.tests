@@ -97,13 +97,16 @@ test "a steep fall over ten days is one change, and so is a climb over two month
   (decay, count) = each((2.0, 20), (-0.5, 120))
   var satellite = sky.launch(1)
   var text = satellite.records(300)
+  before = satellite.altitude
   satellite.decay = decay
   text += satellite.records(count)
+  moved = satellite.altitude - before
   satellite.decay = 0.02
   text += satellite.records(150)
 
   history = sifted(text)
-  expect history.steps() == [300] and history.changes[0].step.offset.of(:altitude).abs() > 15.0
+  expect history.steps() == [300]
+  expect (history.changes[0].step.offset.of(:altitude) / moved - 1.0).abs() < 0.05
 }
 
 test "strong thrust of any kind and length is a change, in a window that holds it" (seed: u8) {
@@ -111,10 +114,11 @@ test "strong thrust of any kind and length is a change, in a window that holds i
     (sky.Element.altitude, 800.0),
     (:altitude, 20_200.0),
     (:inclination, 800.0),
-    (:eccentricity, 800.0),
+    (:eccentricity, 1500.0),
   )
   var rng = random.new(seed)
-  var satellite = sky.Satellite { ..sky.launch(seed), altitude, eccentricity: 0.05, decay: 0.005 }
+  var satellite = sky.Satellite { ..sky.launch(seed), altitude, decay: 0.005 }
+  if element == :eccentricity { satellite.eccentricity = 0.1 }
   var text = satellite.records(120)
   start = sky.moment(satellite.day)
   each_record = element.slight * any_size(edit rng, 5.0, 20.0)
