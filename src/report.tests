@@ -49,6 +49,17 @@ test "mentions last records that may be the start of a change" {
   expect summary_of(text, none).contains("2 records off the track at an end of the history")
 }
 
+test "doesn't give the all-clear when the history ends in a climb" {
+  var satellite = sky.launch(1)
+  var text = satellite.records(60)
+  satellite.decay = -0.5
+  text += satellite.records(30)
+
+  summary = summary_of(text, [])
+  expect summary.contains("\nThe orbit may have been changing from 2019-01-3")
+  expect not summary.contains("too few")
+}
+
 test "a printed window holds the exact one" {
   expect window(Moment.from_ms(1999), Moment.from_ms(2001))
     == "1970-01-01 00:00:01 to 1970-01-01 00:00:03"
