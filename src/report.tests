@@ -60,6 +60,22 @@ test "doesn't give the all-clear when the history ends in a climb" {
   expect not summary.contains("too few")
 }
 
+test "the answer tells of a climb at either end, whatever else it says" (seed: u8) {
+  (is_first, has_burn) = (each(true, false), each(true, false))
+  var satellite = sky.launch(seed), text = ""
+  for is_climbing in [is_first, not is_first] {
+    satellite.decay = if is_climbing { -0.5 } else { 0.02 }
+    text += satellite.records(if is_climbing { 4 + Int(seed) % 40 } else { 30 })
+    if is_climbing { continue }
+
+    if has_burn { satellite.altitude += 1.0 }
+    text += satellite.records(30)
+  }
+
+  opening = summary_of(text, []).split_text("\n\n").get(1) else panic("it follows the heading")
+  expect opening.contains("may have been changing")
+}
+
 test "a printed window holds the exact one" {
   expect window(Moment.from_ms(1999), Moment.from_ms(2001))
     == "1970-01-01 00:00:01 to 1970-01-01 00:00:03"
