@@ -12,16 +12,17 @@ const notable_gap = 7 * 24h
 const most_gaps = 5
 
 pub fn of(found: Findings) -> Text {
+  unused = spells(found.history)
   sections = [
     heading(found),
-    answer(found),
+    answer(found) + doubts(unused, found.persist),
     section("Changes", found.changes.flat_map(each => change_lines(each))),
     section(
       "Planned maneuvers with no change seen",
       found.unseen.map(each => unseen_line(each, found.history)),
     ),
     section("Set aside", counts(found)),
-    section("Spells of records that weren't used", spells(found.history)),
+    section("Spells of records that weren't used", unused.map(spell => spell.line(found.persist))),
     section(
       "Longest gaps between kept records, where a small change could pass for drift",
       gaps(found.history),
@@ -117,7 +118,7 @@ fn counts(found: Findings) -> List<Text> {
 data Spell { reason: Reason, start: Moment, end: Moment, count: Int }
 
 // Mix-ups and unconfirmed records are spelled out, because a real change could be hiding in them.
-fn spells(sifted: History) -> List<Text> {
+fn spells(sifted: History) -> List<Spell> {
   var found = List<Spell>()
   for each in sifted.set_aside {
     if each.reason is not :mix_up(_) | :unconfirmed { continue }
@@ -133,15 +134,31 @@ fn spells(sifted: History) -> List<Text> {
     }
   }
 
-  found.map(spell => {
-    what = match spell.reason {
-      :mix_up(some(neighbor)) => "on the orbit of satellite {neighbor}"
-      :mix_up(none) => "on another orbit, probably a neighbor's"
-      else => "off the track at an end of the history, too few to confirm a change"
-    }
+  found
+}
 
-    "{window(spell.start, spell.end)}  {spell.count.with_noun("record", "records")} {what}"
-  })
+// Whether there were enough records to confirm a new orbit, if they had held one. Thrust that
+// lasts to an end of the history looks like this.
+fn Spell.is_restless(self, persist: Int) -> Bool { @reason == :unconfirmed and @count >= persist }
+
+fn Spell.line(self, persist: Int) -> Text {
+  what = match @reason {
+    :mix_up(some(neighbor)) => "on the orbit of satellite {neighbor}"
+    :mix_up(none) => "on another orbit, probably a neighbor's"
+    _ if @is_restless(persist) => "off the track at an end of the history, on no one orbit"
+    else => "off the track at an end of the history, too few to confirm a change"
+  }
+
+  "{window(@start, @end)}  {@count.with_noun("record", "records")} {what}"
+}
+
+fn doubts(unused: [Spell], persist: Int) -> Text {
+  restless = unused.filter(spell => spell.is_restless(persist))
+  restless
+    .map(spell => {
+      "The orbit may have been changing from {window(spell.start, spell.end)}, where {spell.count} records don't settle.\n"
+    })
+    .join("")
 }
 
 fn kept_before(sifted: History, epoch: Moment) -> Int {
