@@ -3,7 +3,10 @@
 ## Open questions about the spec
 - **Which wins where rules 2 and 8 describe the same records?** A bad record that's just as low as a brief storm leaves the next ones looks exactly like a small drop that they all show. It's reported as a change.
 - **How small a step should a short history be trusted to show?** A few noisy records can line up by luck so that they look like a small step, and no threshold keeps both rules 2 and 8 there. Up to about 15 records, rule 2 is favored, so a rise under about 70 m or a drop under about 120 m may pass as drift. In longer histories, rule 8 is favored. README.md gives the odds of a false change.
-- **Should the changes that share one long maneuver have to add up to it?** Each is compared with the plan by itself, so a month's campaign of 1 km excuses two rises of 1 km in that month.
+- **Should the changes that share one long maneuver have to add up to it?** Each is compared with the plan by itself, so a month's campaign of 1 km excuses any number of rises of up to 1.5 km in that month.
+- **Should a planned maneuver excuse more than its altitude?** The log gives no other size, so a planned rise of 1 km also excuses a tilt of 1° in its window. A row with no size excuses any change in its window, even beside a row that has one.
+- **Is a lasting change in the rate of decay a change?** A deorbit burn, a drag sail or a tumble that lasts to the end of the history has no step, and looks like the start of a reentry. It passes as drift.
+- **Whose is the history when the number spent longer on a neighbor's orbit?** After a trade, the satellite with more records is taken for ours, and the rest are named in the summary. Without a trade, a longer run at an end of the history is kept, as a change with a caution.
 
 ## Rules that must always hold
 1. Two lines are paired only when their satellite numbers match and both check digits are right.
@@ -30,9 +33,13 @@
 - For that rule, a gap is a wait of over 36 hours that's also more than twice the shortest wait among the three records on each side of the step.
 - If two records disagree and either would fit the records on both sides, the one that's more like its nearest neighbor in time is kept.
 - In a history of up to 50 records with fewer than four hops of 6 hours, the drift is also estimated without each record in turn. If the rest then fit with no step and no more scatter, that record is a stray.
-- When two satellites trade numbers for good, the one that the number followed for more records is ours, and the report names the rest.
-- Strong thrust that raises a low orbit over days is one change, and the records during it are unsettled.
-- Without the neighbor's records, a run is a mix-up only if the satellite is back within 30 days, and the run is shorter than the records around it. Other jumps are listed as changes, with a caution.
+- When two satellites trade numbers, once or many times, the one that the number followed for more records in all is ours, and the report names the rest.
+- A run that a neighbor had both before and after, with no trade, is a mix-up however long it is.
+- A neighbor's record that fits both sides of a step, as a docked payload's does, is no evidence of a mix-up.
+- Strong thrust is one change, and the records during it are unsettled. Weaker thrust may be several.
+- A rate is thrust if it's over ten times what it was both before and after, allowing for drag to double in 90 days, and is at least five least steps a day. So is any climb of over 20 m a day below 2,000 km.
+- If `--persist` or more records at an end of the history are unconfirmed, the answer says that the orbit may have been changing then.
+- Without the neighbor's records, a run is a mix-up only if the satellite is back within 30 days, and has more records than the run's satellite does. Other jumps are listed as changes, with a caution.
 - If positions along the orbit don't follow from the mean motions, they're ignored, and the summary says so.
 - A maneuver explains the changes whose windows it overlaps, or else the next change within the lag. It never explains a change that ended before it began.
 - A change is not as planned if its altitude is off from `altitude_km` by more than half, plus the allowance. Maneuvers in one window are added up, and a change may be any part of a maneuver that spans several.
