@@ -176,6 +176,22 @@ test "beside a gap, one bad record is a stray and a real change keeps its window
   })
 }
 
+// Sifts a case's archive against its log, and compares the whole summary.
+fn expect_summary(name: Str) {
+  write_file("a", case_file("{name}.tle"))
+  write_file("log", case_file("{name}.csv"))
+  expect run_command("a -m log -o o") == CommandResult { stdout: case_file("{name}.txt") }
+}
+
+test "a steep fall at the end gets a warning, and a step there doesn't" with scenarios {
+  (name, verdicts) = each(("fall-at-end", ""), ("planned-drop-at-end", "planned"))
+  with_tool(() => {
+    expect_summary(name)
+    expect column("verdict").join(" ") == verdicts
+    expect read_file("o/cleaned.tle") == case_file("{name}.tle")
+  })
+}
+
 // What may come next in an archive.
 type Piece =
   | records
