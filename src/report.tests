@@ -6,6 +6,13 @@ fn summary_of(text: Str, log: List<Maneuver>?) -> Text {
   of(findings.examine([File { name: "a", contents: text.bytes }], none, plans, history.Settings {}))
 }
 
+// The lines between the heading and the first section.
+fn answer_of(text: Str, log: List<Maneuver>?) -> List<Text> {
+  summary = summary_of(text, log)
+  opening = summary.split_text("\n\n").get(1) else panic("it follows the heading")
+  opening.lines().map(line => copy line)
+}
+
 test "says when there's nothing to report, and when it can't tell" {
   var satellite = sky.launch(1)
   expect summary_of(satellite.records(each(1, 5)), none).contains("too few records to show")
@@ -72,8 +79,26 @@ test "the answer tells of a climb at either end, whatever else it says" (seed: u
     text += satellite.records(30)
   }
 
-  opening = summary_of(text, []).split_text("\n\n").get(1) else panic("it follows the heading")
-  expect opening.contains("may have been changing")
+  expect answer_of(text, []).any(line => line.contains("may have been changing"))
+}
+
+test "the answer tells of a steep fall at the end, whatever else it says" (seed: u8) {
+  (is_falling, has_burn) = (each(true, false), each(true, false))
+  var satellite = sky.launch(seed)
+  var text = satellite.records(40)
+  if has_burn { satellite.altitude -= 1.0 }
+  text += satellite.records(40)
+  if is_falling { satellite.decay = 0.6 + 2.0 * satellite.rng.float() }
+  text += satellite.records(14 + satellite.rng.below(20))
+
+  lines = answer_of(text, [])
+  expect lines.count(line => line.starts_with("At the end")) == if is_falling { 1 } else { 0 }
+  if has_burn { expect lines[0].starts_with("First unexpected change") }
+  if is_falling {
+    // The simulated Sun moves the rate by up to 40%.
+    rate = lines[lines.size - 1].words().get(7)?.to_float() else panic("it gives the rate")
+    expect 0.55 * satellite.decay < rate < 1.45 * satellite.decay
+  }
 }
 
 test "a printed window holds the exact one" {
