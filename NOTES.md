@@ -5,7 +5,6 @@
 - **How small a step should a short history be trusted to show?** A few noisy records can line up by luck so that they look like a small step, and no threshold keeps both rules 2 and 8 there. Up to about 15 records, rule 2 is favored, so a rise under about 70 m or a drop under about 120 m may pass as drift. In longer histories, rule 8 is favored. README.md gives the odds of a false change.
 - **Should the changes that share one long maneuver have to add up to it?** Each is compared with the plan by itself, so a month's campaign of 1 km excuses any number of rises of up to 1.5 km in that month.
 - **Should a planned maneuver excuse more than its altitude?** The log gives no other size, so a planned rise of 1 km also excuses a tilt of 1° in its window. A row with no size excuses any change in its window, even beside a row that has one.
-- **Is a lasting change in the rate of decay a change?** A deorbit burn, a drag sail or a tumble that lasts to the end of the history has no step, and looks like the start of a reentry. It passes as drift.
 - **Whose is the history when the number spent longer on a neighbor's orbit?** After a trade, the satellite with more records is taken for ours, and the rest are named in the summary. Without a trade, a longer run at an end of the history is kept, as a change with a caution.
 
 ## Rules that must always hold
@@ -17,6 +16,7 @@
 6. A change is never called planned unless the log has a maneuver that could have caused it.
 7. The evidence is never overwritten.
 8. A step beyond the ordinary drift that enough records show on both sides is reported, dated between the two kept records around it.
+9. The answer's warnings never alter which records are kept or which changes are found.
 
 ## Other rules that a user would notice
 - Two-digit years mean 1957 to 2056. A day that isn't in its year makes the record damaged.

@@ -34,7 +34,7 @@ const storm_days = 2.0
 
 // Below this altitude, in km, drag rules and an orbit doesn't climb by itself. Noise can make it
 // seem to, by this many km a day.
-const low_orbit = 2000.0
+pub const low_orbit = 2000.0
 const steepest_climb = 0.02
 
 // A rate is thrust if it's this many times what it was both before and after, and at least this

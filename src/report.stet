@@ -3,6 +3,7 @@ import printf
 import time
 import unicode
 import ./drift
+import ./falls
 import ./findings { Assessed, Findings }
 import ./history { History, Reason }
 import ./maneuvers { Maneuver }
@@ -15,7 +16,7 @@ pub fn of(found: Findings) -> Text {
   unused = spells(found.history)
   sections = [
     heading(found),
-    answer(found) + doubts(unused, found.persist),
+    answer(found) + doubts(unused, found.persist) + fall_warning(found.history),
     section("Changes", found.changes.flat_map(each => change_lines(each))),
     section(
       "Planned maneuvers with no change seen",
@@ -159,6 +160,12 @@ fn doubts(unused: [Spell], persist: Int) -> Text {
       "The orbit may have been changing from {window(spell.start, spell.end)}, where {spell.count} records don't settle.\n"
     })
     .join("")
+}
+
+fn fall_warning(sifted: History) -> Text {
+  fall = falls.at_end(sifted) else return ""
+  (lately, before) = (Quantity.altitude.digits(fall.lately), Quantity.altitude.digits(fall.before))
+  "At the end the orbit was falling {lately} km a day, against {before} before: thrust, extra drag or a reentry.\n"
 }
 
 fn kept_before(sifted: History, epoch: Moment) -> Int {
