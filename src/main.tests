@@ -192,6 +192,17 @@ test "a steep fall at the end gets a warning, and a step there doesn't" with sce
   })
 }
 
+test "a campaign's rises are added up, apart from its drops" with scenarios {
+  (name, verdicts) = each(
+    ("campaign-exceeded", "planned not-as-planned not-as-planned"),
+    ("drop-in-campaign", "planned planned planned"),
+  )
+  with_tool(() => {
+    expect_summary(name)
+    expect column("verdict").join(" ") == verdicts
+  })
+}
+
 // What may come next in an archive.
 type Piece =
   | records

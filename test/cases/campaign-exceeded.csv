@@ -1,0 +1,2 @@
+start,end,altitude_km
+2018-06-05,2018-07-05,1
