@@ -1,3 +1,4 @@
+import random
 import ./drift { Comparison }
 import ./orbit { Amounts }
 
@@ -79,4 +80,110 @@ test "a row that can't be read fails the log" {
     "2021-03-04",
   )
   expect read("start,end,satellite,altitude_km\n{row}\n") fails BadLog { line: 2, .. }
+}
+
+// A small world of changes a day apart, and rows that each span some of them. Its sizes are in
+// eighths of a km, so that sums are exact and often tie with their limits.
+data World { moves: List<Int>, rows: List<Row> }
+data Row { first: Int, last: Int, size: Int? }
+
+const slack = 1
+
+fn draw_world(seed: Int) -> World {
+  var rng = random.new(seed), world = World { moves: [], rows: [] }
+  for _ in 0..2 + rng.below(5) { world.moves.push(rng.below(25) - 8) }
+  for _ in 0..1 + rng.below(5) {
+    first = rng.below(world.moves.size)
+    last = if rng.below(3) == 0 { first } else { first + rng.below(world.moves.size - first) }
+    size: Int? = match rng.below(12) {
+      0 => none
+      1 | 2 => 40
+      else => 2 * rng.below(12) - 8
+    }
+
+    world.rows.push(Row { first, last, size })
+  }
+
+  world
+}
+
+fn World.verdicts(self) -> List<Verdict> {
+  changes = List.filled_by(@moves.size, at => Change {
+    ..rise(24 * at, 24 * at + 1),
+    step: Comparison {
+      offset: Amounts.by(quantity => if quantity == :altitude { km(@moves[at]) } else { 0.0 }),
+      allowance: Amounts.by(_ => km(slack)),
+    },
+  })
+
+  log = @rows.map(row => Maneuver {
+    line: 0,
+    start: hour(24 * row.first),
+    end: hour(24 * row.last),
+    altitude: row.size.map(size => km(size)),
+  })
+
+  List.filled_by(changes.size, at => assess(changes, at, log, 0s).verdict)
+}
+
+fn km(eighths: Int) -> F64 { F64(eighths) / 8.0 }
+
+fn Row.spans(self, at: Int) -> Bool { @first <= at <= @last }
+
+// The rises, if `sign` is 1, or the drops, that no row without a size excuses.
+fn World.counted(self, sign: Int) -> List<Int> {
+  List.filled_by(@moves.size, at => at).filter(at => {
+    @moves[at].sign() == sign and @rows.all(row => row.size is not none or not row.spans(at))
+  })
+}
+
+fn World.is_beyond_plan(self, group: [Int], sign: Int) -> Bool {
+  rows = @rows.filter(row => group.any(at => row.spans(at)))
+  planned = rows.sum(row => max(sign * (row.size else 0), 0))
+  2 * group.sum(at => sign * @moves[at] - slack) > 3 * planned
+}
+
+test "changes that share a row are never all planned if together they go beyond their rows" {
+  for seed in 0..5000 {
+    world = draw_world(seed)
+    found = world.verdicts()
+    for row in world.rows {
+      for sign in [1, -1] {
+        group = world.counted(sign).filter(at => row.spans(at))
+        if row.last > row.first and world.is_beyond_plan(group, sign) {
+          expect group.any(at => found[at] == :not_as_planned)
+        }
+      }
+    }
+  }
+}
+
+fn World.expected(self, at: Int) -> Verdict {
+  own = @rows.filter(row => row.spans(at))
+  if own.is_empty() { return :unexpected }
+  if own.any(row => row.size is none) { return :planned }
+  if own.all(row => row.first == row.last) {
+    planned = own.sum(row => row.size else 0)
+    is_near = 2 * ((@moves[at] - planned).abs() - slack) <= planned.abs()
+    return if is_near { :planned } else { :not_as_planned }
+  }
+
+  sign = @moves[at].sign()
+  so_far = @counted(sign).filter(other => other <= at)
+  is_beyond = @is_beyond_plan([at], sign)
+    or @is_beyond_plan(so_far.filter(other => own.any(row => row.spans(other))), sign)
+    or own.any(row => @is_beyond_plan(so_far.filter(other => row.spans(other)), sign))
+  if is_beyond { :not_as_planned } else { :planned }
+}
+
+test "the verdicts on sizes agree with a plain model" {
+  for seed in 0..5000 {
+    world = draw_world(seed)
+    expect world.verdicts() == List.filled_by(world.moves.size, at => world.expected(at))
+  }
+}
+
+test "an earlier shortfall doesn't cover for changes that go beyond the rows that they share" {
+  rows = [(0, 0, 80), (0, 2, 4), (1, 2, 4)].map(((first, last, size)) => Row { first, last, size })
+  expect World { moves: [8, 10, 10], rows }.verdicts() == [:planned, :planned, :not_as_planned]
 }
