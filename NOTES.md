@@ -3,7 +3,7 @@
 ## Open questions about the spec
 - **Which wins where rules 2 and 8 describe the same records?** A bad record that's just as low as a brief storm leaves the next ones looks exactly like a small drop that they all show. It's reported as a change.
 - **How small a step should a short history be trusted to show?** A few noisy records can line up by luck so that they look like a small step, and no threshold keeps both rules 2 and 8 there. Up to about 15 records, rule 2 is favored, so a rise under about 70 m or a drop under about 120 m may pass as drift. In longer histories, rule 8 is favored. README.md gives the odds of a false change.
-- **Should the changes that share one long maneuver have to add up to it?** Each is compared with the plan by itself, so a month's campaign of 1 km excuses any number of rises of up to 1.5 km in that month.
+- **Which changes does rule 10 take together?** It's read as all those that one row explains. The ticket's one sum can break even that, where a short campaign lies inside a long one, so each row's own changes are added up too. Other groups aren't, so what an earlier change left of its own row can excuse later ones in its campaign, and in a chain of overlapping rows, one row can serve two sums.
 - **Should a planned maneuver excuse more than its altitude?** The log gives no other size, so a planned rise of 1 km also excuses a tilt of 1° in its window. A row with no size excuses any change in its window, even beside a row that has one.
 - **Whose is the history when the number spent longer on a neighbor's orbit?** After a trade, the satellite with more records is taken for ours, and the rest are named in the summary. Without a trade, a longer run at an end of the history is kept, as a change with a caution.
 
@@ -17,6 +17,7 @@
 7. The evidence is never overwritten.
 8. A step beyond the ordinary drift that enough records show on both sides is reported, dated between the two kept records around it.
 9. The answer's warnings never alter which records are kept or which changes are found.
+10. Changes that share a row of the log are never all planned if together they go beyond what their rows allow.
 
 ## Other rules that a user would notice
 - Two-digit years mean 1957 to 2056. A day that isn't in its year makes the record damaged.
@@ -42,7 +43,7 @@
 - Without the neighbor's records, a run is a mix-up only if the satellite is back within 30 days, and has more records than the run's satellite does. Other jumps are listed as changes, with a caution.
 - If positions along the orbit don't follow from the mean motions, they're ignored, and the summary says so.
 - A maneuver explains the changes whose windows it overlaps, or else the next change within the lag. It never explains a change that ended before it began.
-- A change is not as planned if its altitude is off from `altitude_km` by more than half, plus the allowance. Maneuvers in one window are added up, and a change may be any part of a maneuver that spans several.
+- A change is a rise or a drop by the sign of its altitude after drift, however small. One that's not as planned still counts in later sums.
 - "First unexpected change" includes one that's not as planned.
 - A row of the log that can't be read stops the run, and nothing is written.
 - Each result file is replaced whole, but a run that fails or is killed midway can leave old ones beside new ones.

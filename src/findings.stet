@@ -1,7 +1,7 @@
 // All that one run finds out, from the bytes of its files.
 import ./archive { Archive, Record, Reject }
 import ./history { Change, History, Settings }
-import ./maneuvers { Assessment, Lag, Maneuver }
+import ./maneuvers { Assessment, Lag, Maneuver, Matching }
 import ./neighbors { Neighbors }
 
 pub data File { name: Text, contents: List<u8> }
@@ -146,8 +146,9 @@ fn compare_with(
     )
 
   own = log.filter(maneuver => maneuver.satellite is none or maneuver.satellite == satellite)
+  matching = Matching(changes, own, lag)
   assessed = List.filled_by(changes.size, at => {
-    Assessed { change: changes[at], assessment: maneuvers.assess(changes, at, own, lag) }
+    Assessed { change: changes[at], assessment: matching.assess(at) }
   })
 
   seen = Set.of(assessed.flat_map(each => each.assessment.causes.map(cause => cause.line)))

@@ -1,4 +1,6 @@
 // The operators' log of planned maneuvers, and how the changes compare with it.
+part campaigns
+
 import csv
 import time
 import ./history { Change }
@@ -102,43 +104,66 @@ pub data Assessment { verdict: Verdict, causes: List<Maneuver> = [] }
 // How late a burn may show in the records.
 pub type Lag = Duration where it >= 0s
 
-// Compares one of `changes`, which are in order of time, with the log.
-pub fn assess(changes: [Change], at: Size, log: [Maneuver], lag: Lag) -> Assessment {
-  require at < changes.size
+// The changes, which are in order of time, and the rows of the log that explain each one.
+pub type Matching {
+  pub readonly changes: [Change],
+  pub readonly log: [Maneuver],
+  pub readonly lag: Lag,
+  rows: List<List<Int>>,  // for each change, positions in the log
+}
+  claim @rows.size == @changes.size
+    and every at, rows in @rows { are_rows_of(rows, @changes, at, @log, @lag) }
+
+pub fn Matching.new(changes: [Change], log: [Maneuver], lag: Lag) -> Matching {
+  positions = List.filled_by(log.size, row => row)
+  rows = List.filled_by(changes.size, at => {
+    positions.filter(row => log[row].explains(changes, at, lag))
+  })
+
+  Matching { changes, log, lag, rows }
+}
+
+spec fn are_rows_of(rows: [Int], changes: [Change], at: Int, log: [Maneuver], lag: Lag) -> Bool {
+  (every row in rows {
+    0 <= row < log.size and could_cause(log[row], changes, at, lag)
+  })
+    and every row, maneuver in log {
+      if could_cause(maneuver, changes, at, lag) { rows.has(row) }
+    }
+}
+
+// Compares one of the changes with the log.
+pub fn Matching.assess(self, at: Size) -> Assessment {
+  require at < @changes.size
 
   // A maneuver that's planned for after a change, or for long before it, never excuses it.
   claim if result.verdict == :planned {
-    any maneuver in log {
-      maneuver.start <= changes[at].end and changes[at].start - lag <= maneuver.end
+    any maneuver in @log {
+      maneuver.start <= @changes[at].end and @changes[at].start - @lag <= maneuver.end
     }
   }
 
   // The operators are never said to have planned nothing for a window when they had.
-  claim every maneuver in log {
-    if maneuver.start <= changes[at].end and changes[at].start <= maneuver.end {
+  claim every maneuver in @log {
+    if maneuver.start <= @changes[at].end and @changes[at].start <= maneuver.end {
       result.verdict is :planned | :not_as_planned
     }
   }
 
   // A burn up never excuses a fall, nor a burn down a rise, unless drift could make the difference.
   claim if result.verdict == :planned and result.causes is [cause] and cause.altitude is some(km) {
-    seen = changes[at].step.offset.of(:altitude)
-    slack = changes[at].step.allowance.of(:altitude)
+    seen = @changes[at].step.offset.of(:altitude)
+    slack = @changes[at].step.allowance.of(:altitude)
     not (km >= 0.0 and seen < -slack) and not (km <= 0.0 and seen > slack)
   }
 
-  claim follows_from_log(result, changes, at, log, lag)
+  claim follows_from_log(result, @changes, at, @log, @lag)
 
-  causes = log.filter(maneuver => maneuver.explains(changes, at, lag))
+  causes = @log.filter(maneuver => maneuver.explains(@changes, at, @lag))
   if causes.is_empty() { return Assessment { verdict: :unexpected } }
 
-  is_shared = causes.any(
-    cause => cause.explains(changes, at - 1, lag) or cause.explains(changes, at + 1, lag)
-  )
-  Assessment {
-    verdict: if fits_plan(changes[at], causes, is_shared) { :planned } else { :not_as_planned },
-    causes,
-  }
+  proof keeps_its_way(causes, @changes, at, @log, @lag)
+  Assessment { verdict: if @fits_plan(at, causes) { :planned } else { :not_as_planned }, causes }
 }
 
 // The causes are the log's maneuvers that could have caused the change, and the verdict is
@@ -150,16 +175,12 @@ pub spec fn follows_from_log(
   log: [Maneuver],
   lag: Lag,
 ) -> Bool {
-  change = changes.get(at) else return false
   causes = assessment.causes
-  is_shared = any cause in causes {
-    could_cause(cause, changes, at - 1, lag) or could_cause(cause, changes, at + 1, lag)
-  }
-
-  identical(causes, log.filter(maneuver => could_cause(maneuver, changes, at, lag)))
+  0 <= at < changes.size
+    and identical(causes, log.filter(maneuver => could_cause(maneuver, changes, at, lag)))
     and match assessment.verdict {
-      :planned => causes.size > 0 and has_planned_size(change, causes, is_shared)
-      :not_as_planned => causes.size > 0 and not has_planned_size(change, causes, is_shared)
+      :planned => causes.size > 0 and is_as_planned(causes, changes, at, log, lag)
+      :not_as_planned => causes.size > 0 and not is_as_planned(causes, changes, at, log, lag)
       :unexpected => causes.size == 0
       :unchecked => false
     }
@@ -183,21 +204,61 @@ pub proof fn is_used_up(maneuver: Maneuver, changes: [Change], first: Int, secon
   claim maneuver.start <= changes[first].end and changes[second].start <= maneuver.end
 }
 
-// The altitude changed by half to one and a half times the plan, give or take the allowance. Of a
-// shared plan, it may be less. If the log leaves out a size, any will do.
-spec fn has_planned_size(change: Change, causes: [Maneuver], is_shared: Bool) -> Bool {
+// If the log leaves out a size, any change will do.
+spec fn is_as_planned(
+  causes: [Maneuver],
+  changes: [Change],
+  at: Int,
+  log: [Maneuver],
+  lag: Lag,
+) -> Bool {
+  change = changes.get(at) else return false
   if any cause in causes { cause.altitude is none } { return true }
 
-  planned = total_planned(causes)
-  seen = change.step.offset.of(:altitude)
-  slack = change.step.allowance.of(:altitude)
-  least = if is_shared { 0.0 } else { 0.5 * planned }
-  min(least, 1.5 * planned) - slack <= seen <= max(least, 1.5 * planned) + slack
+  is_shared = any cause in causes {
+    could_cause(cause, changes, at - 1, lag) or could_cause(cause, changes, at + 1, lag)
+  }
+
+  if not is_shared { return has_planned_size(change, causes) }
+
+  has_fair_share(changes, at, log, lag, :rise) and has_fair_share(changes, at, log, lag, :drop)
 }
 
-spec fn total_planned(causes: [Maneuver]) -> F64 {
-  last = causes.last() else return 0.0
-  total_planned(causes[..causes.size - 1]) + (last.altitude else 0.0)
+// The altitude changed by half to one and a half times the plan, give or take the allowance.
+spec fn has_planned_size(change: Change, causes: [Maneuver]) -> Bool {
+  planned = causes.sum(cause => cause.altitude else 0.0)
+  seen = change.step.offset.of(:altitude)
+  slack = change.step.allowance.of(:altitude)
+  min(0.5 * planned, 1.5 * planned) - slack <= seen <= max(0.5 * planned, 1.5 * planned) + slack
+}
+
+// A row that's a change's only cause excuses none the other way, whether or not it's shared.
+proof fn keeps_its_way(causes: [Maneuver], changes: [Change], at: Int, log: [Maneuver], lag: Lag) {
+  require 0 <= at < changes.size
+  require identical(causes, log.filter(maneuver => could_cause(maneuver, changes, at, lag)))
+  claim if is_as_planned(causes, changes, at, log, lag)
+      and causes is [cause]
+      and cause.altitude is some(km) {
+    seen = changes[at].step.offset.of(:altitude)
+    slack = changes[at].step.allowance.of(:altitude)
+    not (km >= 0.0 and seen < -slack) and not (km <= 0.0 and seen > slack)
+  }
+
+  if causes is [cause] and cause.altitude is some(km) {
+    seen = changes[at].step.offset.of(:altitude)
+    slack = changes[at].step.allowance.of(:altitude)
+    prove identical(causes, causes_of([at], changes, log, lag))
+    prove every way: Way {
+      identical(totals([at], changes, way), (0.0 + way.part_of(seen), 0.0 + slack))
+    }
+
+    prove every way: Way { identical(total_planned(causes, way), 0.0 + way.part_of(km)) }
+    prove if km >= 0.0 and is_within_plan([at], changes, log, lag, :drop) { not seen < -slack }
+    prove if km <= 0.0 and is_within_plan([at], changes, log, lag, :rise) { not seen > slack }
+    prove if has_planned_size(changes[at], causes) {
+      not (km >= 0.0 and seen < -slack) and not (km <= 0.0 and seen > slack)
+    }
+  }
 }
 
 // A maneuver explains the changes whose windows it overlaps. Failing that, it explains the next
@@ -214,20 +275,22 @@ pub fn Maneuver.explains(self, changes: [Change], at: Int, lag: Lag) -> Bool {
   @end >= change.start - lag and not is_spent
 }
 
-// A change fits if it's within half of what was planned. If the maneuvers are shared with other
-// changes, it may be any part of that.
-fn fits_plan(change: Change, causes: [Maneuver], is_shared: Bool) -> Bool {
-  claim result == has_planned_size(change, causes, is_shared)
+// A row with no size excuses any change. Otherwise a change has to be within half of what was
+// planned, or if it shares a row with another, no more than its share.
+fn Matching.fits_plan(self, at: Size, causes: [Maneuver]) -> Bool {
+  require at < @changes.size
+  claim result == is_as_planned(causes, @changes, at, @log, @lag)
 
-  var planned = 0.0
-  for at, cause in causes {
-    invariant identical(planned, total_planned(causes[..at]))
-    invariant every done in causes[..at] { done.altitude is not none }
+  if causes.any(cause => cause.altitude is none) { return true }
 
-    planned += cause.altitude else return true
-  }
+  is_shared = causes.any(
+    cause => cause.explains(@changes, at - 1, @lag) or cause.explains(@changes, at + 1, @lag)
+  )
+  if is_shared { return @fits_share(at, :rise) and @fits_share(at, :drop) }
 
-  (least, most) = (if is_shared { 0.0 } else { 0.5 * planned }, 1.5 * planned)
-  slack = change.step.allowance.of(:altitude)
-  min(least, most) - slack <= change.step.offset.of(:altitude) <= max(least, most) + slack
+  step = @changes[at].step
+  planned = causes.sum(cause => cause.altitude else 0.0)
+  (least, most) = (0.5 * planned, 1.5 * planned)
+  slack = step.allowance.of(:altitude)
+  min(least, most) - slack <= step.offset.of(:altitude) <= max(least, most) + slack
 }

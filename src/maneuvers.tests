@@ -19,7 +19,8 @@ fn verdicts(plans: [(Int, Int, F64?)]) -> (Verdict, Verdict) {
   })
 
   changes = [rise(100, 110), rise(120, 130)]
-  (assess(changes, 0, log, 24h).verdict, assess(changes, 1, log, 24h).verdict)
+  matching = Matching(changes, log, 24h)
+  (matching.assess(0).verdict, matching.assess(1).verdict)
 }
 
 test verdicts {
@@ -123,7 +124,8 @@ fn World.verdicts(self) -> List<Verdict> {
     altitude: row.size.map(size => km(size)),
   })
 
-  List.filled_by(changes.size, at => assess(changes, at, log, 0s).verdict)
+  matching = Matching(changes, log, 0s)
+  List.filled_by(changes.size, at => matching.assess(at).verdict)
 }
 
 fn km(eighths: Int) -> F64 { F64(eighths) / 8.0 }
