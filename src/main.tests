@@ -203,6 +203,14 @@ test "a campaign's rises are added up, apart from its drops" with scenarios {
   })
 }
 
+test "a planned rise excuses a slight turn, and only a row with no size excuses more"
+    with scenarios {
+  with_tool(() => {
+    expect_summary("turns")
+    expect column("verdict") == ["planned", "planned", "not-as-planned", "not-as-planned"]
+  })
+}
+
 // What may come next in an archive.
 type Piece =
   | records
