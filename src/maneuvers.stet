@@ -157,6 +157,12 @@ pub fn Matching.assess(self, at: Size) -> Assessment {
     not (km >= 0.0 and seen < -slack) and not (km <= 0.0 and seen > slack)
   }
 
+  // A planned rise or drop never excuses more of a turn than comes with it.
+  claim if result.verdict == :planned
+      and every cause in result.causes { cause.altitude is not none } {
+    not is_turned(@changes[at], result.causes)
+  }
+
   claim follows_from_log(result, @changes, at, @log, @lag)
 
   causes = @log.filter(maneuver => maneuver.explains(@changes, at, @lag))
@@ -230,6 +236,15 @@ spec fn has_planned_size(change: Change, causes: [Maneuver]) -> Bool {
   seen = change.step.offset.of(:altitude)
   slack = change.step.allowance.of(:altitude)
   min(0.5 * planned, 1.5 * planned) - slack <= seen <= max(0.5 * planned, 1.5 * planned) + slack
+}
+
+// The inclination or the node moved by more than its allowance, plus 0.01 degrees for each km
+// that's planned, up or down.
+spec fn is_turned(change: Change, causes: [Maneuver]) -> Bool {
+  excused = 0.01 * causes.sum(cause => (cause.altitude else 0.0).abs())
+  step = change.step
+  step.offset.of(:inclination).abs() > step.allowance.of(:inclination) + excused
+    or step.offset.of(:node).abs() > step.allowance.of(:node) + excused
 }
 
 // A row that's a change's only cause excuses none the other way, whether or not it's shared.

@@ -1,6 +1,6 @@
 import random
 import ./drift { Comparison }
-import ./orbit { Amounts }
+import ./orbit { Amounts, Quantity }
 
 fn hour(count: Int) -> Moment { Moment.epoch() + 1h * count }
 
@@ -37,6 +37,35 @@ test verdicts {
   [(104, 104, 0.5), (105, 105, 0.5)]   => (:planned, :unexpected)
   [(90, 140, 5.0)]                     => (:planned, :planned)
   [(90, 140, -2.0)]                    => (:not_as_planned, :not_as_planned)
+}
+
+test "each planned km, up or down, excuses 0.01 degrees of either turn" {
+  (element, sign, is_shared) =
+    (each(Quantity.inclination, :node), each(1.0, -1.0), each(true, false))
+  (sizes, degrees, verdict) = each(
+    ("1", 0.0129, Verdict.planned),
+    ("1", 0.0131, :not_as_planned),
+    ("3 -2", 0.0529, :planned),
+    ("3 -2", 0.0531, :not_as_planned),
+    ("1 unsized", 5.0, :planned),
+  )
+  step = Comparison {
+    offset: Amounts.by(quantity => match quantity {
+      :altitude | :eccentricity => 1.0
+      else => if quantity == element { sign * degrees } else { 0.0 }
+    }),
+    allowance: Amounts.by(quantity => if quantity == element { 0.003 } else { 0.02 }),
+  }
+
+  log = sizes.words().map(size => Maneuver {
+    line: 0,
+    start: hour(105),
+    end: hour(if is_shared { 125 } else { 105 }),
+    altitude: size.to_float(),
+  })
+
+  changes = [Change { ..rise(100, 110), step }, rise(120, 130)]
+  expect Matching(changes, log, 24h).assess(0).verdict == verdict
 }
 
 fn spelled(text: Str) -> Text? { span(text).map(((start, end)) => "{start} {end - start}") }
