@@ -4,7 +4,6 @@
 - **Which wins where rules 2 and 8 describe the same records?** A bad record that's just as low as a brief storm leaves the next ones looks exactly like a small drop that they all show. It's reported as a change.
 - **How small a step should a short history be trusted to show?** A few noisy records can line up by luck so that they look like a small step, and no threshold keeps both rules 2 and 8 there. Up to about 15 records, rule 2 is favored, so a rise under about 70 m or a drop under about 120 m may pass as drift. In longer histories, rule 8 is favored. README.md gives the odds of a false change.
 - **Which changes does rule 10 take together?** It's read as all those that one row explains. The ticket's one sum can break even that, where a short campaign lies inside a long one, so each row's own changes are added up too. Other groups aren't, so what an earlier change left of its own row can excuse later ones in its campaign, and in a chain of overlapping rows, one row can serve two sums.
-- **Should a planned maneuver excuse more than its altitude?** The log gives no other size, so a planned rise of 1 km also excuses a tilt of 1° in its window. A row with no size excuses any change in its window, even beside a row that has one.
 - **Whose is the history when the number spent longer on a neighbor's orbit?** After a trade, the satellite with more records is taken for ours, and the rest are named in the summary. Without a trade, a longer run at an end of the history is kept, as a change with a caution.
 
 ## Rules that must always hold
@@ -18,6 +17,7 @@
 8. A step beyond the ordinary drift that enough records show on both sides is reported, dated between the two kept records around it.
 9. The answer's warnings never alter which records are kept or which changes are found.
 10. Changes that share a row of the log are never all planned if together they go beyond what their rows allow.
+11. A planned rise or drop never excuses a turn of the plane beyond the allowance, plus 0.01° for each km that its rows plan.
 
 ## Other rules that a user would notice
 - Two-digit years mean 1957 to 2056. A day that isn't in its year makes the record damaged.

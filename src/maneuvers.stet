@@ -4,7 +4,11 @@ part campaigns
 import csv
 import time
 import ./history { Change }
+import ./orbit { Quantity }
 import ./tle
+
+// A burn that's meant to raise or lower the orbit may turn its plane by this many degrees a km.
+const turn_per_km = 0.01
 
 pub data Maneuver {
   line: Int,
@@ -94,7 +98,7 @@ fn span(text: Str) -> (Moment, Moment)? {
 
 pub table Verdict | label: Str {
   planned         | "planned"
-  not_as_planned  | "not-as-planned"  // a maneuver was planned, but of another size or direction
+  not_as_planned  | "not-as-planned"  // a maneuver was planned, but of another size or kind
   unexpected      | "unexpected"
   unchecked       | "unchecked"  // there's no log
 }
@@ -220,6 +224,7 @@ spec fn is_as_planned(
 ) -> Bool {
   change = changes.get(at) else return false
   if any cause in causes { cause.altitude is none } { return true }
+  if is_turned(change, causes) { return false }
 
   is_shared = any cause in causes {
     could_cause(cause, changes, at - 1, lag) or could_cause(cause, changes, at + 1, lag)
@@ -290,13 +295,14 @@ pub fn Maneuver.explains(self, changes: [Change], at: Int, lag: Lag) -> Bool {
   @end >= change.start - lag and not is_spent
 }
 
-// A row with no size excuses any change. Otherwise a change has to be within half of what was
-// planned, or if it shares a row with another, no more than its share.
+// A row with no size excuses any change. Otherwise a change has to keep to its plane, and be within
+// half of what was planned, or if it shares a row with another, no more than its share.
 fn Matching.fits_plan(self, at: Size, causes: [Maneuver]) -> Bool {
   require at < @changes.size
   claim result == is_as_planned(causes, @changes, at, @log, @lag)
 
   if causes.any(cause => cause.altitude is none) { return true }
+  if turns_too_far(@changes[at], causes) { return false }
 
   is_shared = causes.any(
     cause => cause.explains(@changes, at - 1, @lag) or cause.explains(@changes, at + 1, @lag)
@@ -308,4 +314,13 @@ fn Matching.fits_plan(self, at: Size, causes: [Maneuver]) -> Bool {
   (least, most) = (0.5 * planned, 1.5 * planned)
   slack = step.allowance.of(:altitude)
   min(least, most) - slack <= step.offset.of(:altitude) <= max(least, most) + slack
+}
+
+fn turns_too_far(change: Change, causes: [Maneuver]) -> Bool {
+  claim result == is_turned(change, causes)
+
+  turn = turn_per_km * causes.sum(cause => (cause.altitude else 0.0).abs())
+  [Quantity.inclination, :node].any(angle => {
+    change.step.offset.of(angle).abs() > change.step.allowance.of(angle) + turn
+  })
 }

@@ -5,7 +5,8 @@ import ./orbit { Amounts, Quantity }
 fn hour(count: Int) -> Moment { Moment.epoch() + 1h * count }
 
 fn rise(start: Int, end: Int) -> Change {
-  step = Comparison { offset: Amounts.by(_ => 1.0), allowance: Amounts.by(_ => 0.02) }
+  offset = Amounts.by(quantity => if quantity == :altitude { 1.0 } else { 0.0 })
+  step = Comparison { offset, allowance: Amounts.by(_ => 0.02) }
   Change { at: 0, start: hour(start), end: hour(end), step, lookalike: none }
 }
 
