@@ -177,10 +177,11 @@ test "beside a gap, one bad record is a stray and a real change keeps its window
 }
 
 // Sifts a case's archive against its log, and compares the whole summary.
-fn expect_summary(name: Str) {
+fn expect_summary(name: Str, more_arguments: Str = "") {
   write_file("a", case_file("{name}.tle"))
   write_file("log", case_file("{name}.csv"))
-  expect run_command("a -m log -o o") == CommandResult { stdout: case_file("{name}.txt") }
+  expect run_command("a{more_arguments} -m log -o o")
+    == CommandResult { stdout: case_file("{name}.txt") }
 }
 
 test "a steep fall at the end gets a warning, and a step there doesn't" with scenarios {
@@ -208,6 +209,15 @@ test "a planned rise excuses a slight turn, and only a row with no size excuses 
   with_tool(() => {
     expect_summary("turns")
     expect column("verdict") == ["planned", "planned", "not-as-planned", "not-as-planned"]
+  })
+}
+
+test "the answer names the ends that a trade hides, but no brief or inner mix-up" with scenarios {
+  name = each("trade-hides-ends", "mix-ups-hide-no-end")
+  with_tool(() => {
+    write_file("b", case_file("{name}-neighbor.tle"))
+    expect_summary(name, " b -s 43111")
+    expect column("verdict") == []
   })
 }
 
