@@ -7,8 +7,7 @@ fn summary_of(text: Str, log: List<Maneuver>?) -> Text {
 }
 
 // The lines between the heading and the first section.
-fn answer_of(text: Str, log: List<Maneuver>?) -> List<Text> {
-  summary = summary_of(text, log)
+fn answer_in(summary: Str) -> List<Text> {
   opening = summary.split_text("\n\n").get(1) else panic("it follows the heading")
   opening.lines().map(line => copy line)
 }
@@ -79,7 +78,7 @@ test "the answer tells of a climb at either end, whatever else it says" (seed: u
     text += satellite.records(30)
   }
 
-  expect answer_of(text, []).any(line => line.contains("may have been changing"))
+  expect answer_in(summary_of(text, [])).any(line => line.contains("may have been changing"))
 }
 
 test "the answer tells of a steep fall at the end, whatever else it says" (seed: u8) {
@@ -91,7 +90,7 @@ test "the answer tells of a steep fall at the end, whatever else it says" (seed:
   if is_falling { satellite.decay = 0.6 + 2.0 * satellite.rng.float() }
   text += satellite.records(14 + satellite.rng.below(20))
 
-  lines = answer_of(text, [])
+  lines = answer_in(summary_of(text, []))
   expect lines.count(line => line.starts_with("At the end")) == if is_falling { 1 } else { 0 }
   if has_burn { expect lines[0].starts_with("First unexpected change") }
   if is_falling {
@@ -99,6 +98,43 @@ test "the answer tells of a steep fall at the end, whatever else it says" (seed:
     rate = lines[lines.size - 1].words().get(7)?.to_float() else panic("it gives the rate")
     expect 0.55 * satellite.decay < rate < 1.45 * satellite.decay
   }
+}
+
+test "the answer names each end that follows another orbit for long enough, last of all" (
+  seed: u8,
+) {
+  var satellite = sky.launch(seed), text = "", expected = List<Text>()
+  var other = satellite.neighbor(higher: 1.0, ahead: 90.0)
+  (persist, has_fall) = (2 + satellite.rng.below(4), satellite.rng.below(2) == 0)
+  for (is_traded, is_end) in [
+    (true, true),
+    (false, false),
+    (true, false),
+    (false, false),
+    (true, true),
+  ] {
+    count = if is_traded { satellite.rng.below(9) } else { 40 }
+    var days = List<F64>()
+    for at in 0..count {
+      if has_fall and at == 28 and satellite.day > 30.0 { satellite.decay = 0.6 }
+      satellite.coast(0.5)
+      other.coast(0.5)
+      text += satellite.record_as(if is_traded { 44_002 } else { 44_001 })
+      text += other.record_as(if is_traded { 44_001 } else { 44_002 })
+      days.push(satellite.day)
+    }
+
+    if is_end and count >= persist {
+      period = window(sky.moment(days[0]), sky.moment(days[count - 1]))
+      expected.push("This doesn't cover {period}, where {count} records follow another orbit.")
+    }
+  }
+
+  files = [File { name: "a", contents: text.bytes }]
+  lines = answer_in(of(findings.examine(files, 44_001, none, history.Settings { persist })))
+  expect lines.filter(line => line.starts_with("This doesn't")) == expected
+  expect lines.ends_with(expected)
+  expect lines.any(line => line.starts_with("At the end")) == has_fall
 }
 
 test "a printed window holds the exact one" {
