@@ -4,7 +4,6 @@
 - **Which wins where rules 2 and 8 describe the same records?** A bad record that's just as low as a brief storm leaves the next ones looks exactly like a small drop that they all show. It's reported as a change.
 - **How small a step should a short history be trusted to show?** A few noisy records can line up by luck so that they look like a small step, and no threshold keeps both rules 2 and 8 there. Up to about 15 records, rule 2 is favored, so a rise under about 70 m or a drop under about 120 m may pass as drift. In longer histories, rule 8 is favored. README.md gives the odds of a false change.
 - **Which changes does rule 10 take together?** It's read as all those that one row explains. The ticket's one sum can break even that, where a short campaign lies inside a long one, so each row's own changes are added up too. Other groups aren't, so what an earlier change left of its own row can excuse later ones in its campaign, and in a chain of overlapping rows, one row can serve two sums.
-- **Whose is the history when the number spent longer on a neighbor's orbit?** After a trade, the satellite with more records is taken for ours, and the rest are named in the summary. Without a trade, a longer run at an end of the history is kept, as a change with a caution.
 
 ## Rules that must always hold
 1. Two lines are paired only when their satellite numbers match and both check digits are right.

@@ -16,7 +16,10 @@ pub fn of(found: Findings) -> Text {
   unused = spells(found.history)
   sections = [
     heading(found),
-    answer(found) + doubts(unused, found.persist) + fall_warning(found.history),
+    answer(found)
+      + doubts(unused, found.persist)
+      + fall_warning(found.history)
+      + hidden_ends(unused, found),
     section("Changes", found.changes.flat_map(each => change_lines(each))),
     section(
       "Planned maneuvers with no change seen",
@@ -166,6 +169,22 @@ fn fall_warning(sifted: History) -> Text {
   fall = falls.at_end(sifted) else return ""
   (lately, before) = (Quantity.altitude.digits(fall.lately), Quantity.altitude.digits(fall.before))
   "At the end the orbit was falling {lately} km a day, against {before} before: thrust, extra drag or a reentry.\n"
+}
+
+// A run at an end may be the satellite's own after all, if the number spent longer on a neighbor.
+fn hidden_ends(unused: [Spell], found: Findings) -> Text {
+  sifted = found.history
+  ends = unused.filter(spell => {
+    is_at_end =
+      kept_before(sifted, spell.end) == 0 or kept_before(sifted, spell.start) == sifted.kept.size
+    spell.reason is :mix_up(_) and spell.count >= found.persist and is_at_end
+  })
+
+  ends
+    .map(spell => {
+      "This doesn't cover {window(spell.start, spell.end)}, where {spell.count} records follow another orbit.\n"
+    })
+    .join("")
 }
 
 fn kept_before(sifted: History, epoch: Moment) -> Int {
