@@ -1,8 +1,6 @@
 # Notes
 
 ## Open questions about the spec
-- **Which wins where rules 2 and 8 describe the same records?** A bad record that's just as low as a brief storm leaves the next ones looks exactly like a small drop that they all show. It's reported as a change.
-- **How small a step should a short history be trusted to show?** A few noisy records can line up by luck so that they look like a small step, and no threshold keeps both rules 2 and 8 there. Up to about 15 records, rule 2 is favored, so a rise under about 70 m or a drop under about 120 m may pass as drift. In longer histories, rule 8 is favored. README.md gives the odds of a false change.
 - **Which changes does rule 10 take together?** It's read as all those that one row explains. The ticket's one sum can break even that, where a short campaign lies inside a long one, so each row's own changes are added up too. Other groups aren't, so what an earlier change left of its own row can excuse later ones in its campaign, and in a chain of overlapping rows, one row can serve two sums.
 
 ## Rules that must always hold
@@ -28,6 +26,8 @@
 - Records less than a minute apart are issues of one observation, and one of them is kept. If several fit, it's the latest.
 - A step under 20 m of altitude, 0.003° of inclination, 0.00003 of eccentricity, 0.005° of node or 0.05° of position is never a change at the default tolerance.
 - In a history with fewer than 15 hops of 6 hours, the scatter is taken to be larger than it looks, the more so the fewer there are. That can raise those least steps up to three times.
+- Where rules 2 and 8 describe the same records, as when a bad record is just as low as a brief storm leaves the next ones, it's reported as a change.
+- Up to about 15 records, rule 2 is favored over rule 8, so a small step may pass as drift. In longer histories, rule 8 is favored.
 - A drop has to be larger than a rise to count, since drag may be five times its usual rate for two days, and double for longer.
 - Where one record is all that shows a step, it's a stray, whatever the options. The next record shows the step too if it doesn't fit the old orbit, or if no gap comes before it and the records hold level on both sides of the step.
 - For that rule, a gap is a wait of over 36 hours that's also more than twice the shortest wait among the three records on each side of the step.
