@@ -9,6 +9,10 @@ import ./sky
 const first_day = -22_600.0
 const last_day = 13_700.0
 
+fn burn_size(at: Int) -> F64 {
+  if at % 2 == 0 { 0.8 } else { -0.3 }
+}
+
 fn main() {
   var satellite = sky.Satellite { ..sky.launch(1), day: first_day, altitude: 800.0, decay: 0.003 }
   var other = satellite.neighbor(higher: 3.0)
@@ -26,15 +30,21 @@ fn main() {
     satellite.coast(10.0)
     own += satellite.records(30)
     satellite.coast(0.1)
-    satellite.altitude += if burns.size % 2 == 0 { 0.8 } else { -0.3 }
+    satellite.altitude += burn_size(burns.size)
     burns.push(sky.moment(satellite.day))
   }
 
   own += satellite.records(10)
   io.save("own.tle", own)
   io.save("rest.tle", rest)
+
+  // Every burn is in one long campaign, and has a row of its own too.
+  var log = "start,end,altitude_km\n1957-01-01,2056-12-31,0.01\n"
+  for at, burn in burns { log += "{burn},,{burn_size(at)}\n" }
+  io.save("log.csv", log)
+
   program = Env.get("PROGRAM") else panic("PROGRAM isn't set")
-  summary = exec.output("{program} rest.tle own.tle --out results", timeout: 2m)
+  summary = exec.output("{program} rest.tle own.tle -m log.csv --out results", timeout: 2m)
   Console.print(summary.lines()[0])
 
   if io.read_text("results/cleaned.tle") != own { panic("the cleaned history is wrong") }
@@ -44,5 +54,6 @@ fn main() {
     start = time.parse(change[0]) else panic("a window has a start")
     end = time.parse(change[1]) else panic("a window has an end")
     if not start < burns[at] < end { panic("burn {at} is outside its window") }
+    if change[2] != "planned" { panic("burn {at} is {change[2]}") }
   }
 }
