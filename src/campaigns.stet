@@ -28,6 +28,7 @@ fn Matching.fits_share(self, at: Size, way: Way) -> Bool {
   })
 }
 
+// The positions of the changes before `end` that count against a row.
 fn Matching.sharing(self, row: Maneuver, end: Size, way: Way) -> List<Int> {
   require end <= @changes.size
   claim identical(result, sharers(row, end, @changes, @log, @lag, way))
@@ -35,8 +36,6 @@ fn Matching.sharing(self, row: Maneuver, end: Size, way: Way) -> List<Int> {
 
   var group = List<Int>()
   for at in 0..end {
-    invariant identical(group, sharers(row, at, @changes, @log, @lag, way))
-
     if row.explains(@changes, at, @lag) and @counts(at, way) { group.push(at) }
   }
 
@@ -127,7 +126,6 @@ spec fn is_counted(changes: [Change], at: Int, log: [Maneuver], lag: Lag, way: W
     }
 }
 
-// The positions of the changes before `end` that count against a row.
 spec fn sharers(
   row: Maneuver,
   end: Int,

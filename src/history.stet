@@ -261,6 +261,7 @@ fn find_changes(kept: [Record], ordinary: Drift, neighbors: Neighbors) -> List<C
   orbits = kept.map(record => Orbit.of(record.set.elements))
   var changes = List<Change>()
   for at in 1..kept.size {
+    // Each step so far has been listed.
     invariant every done in 1..at {
       if drift.is_step(hop_to(kept, done, ordinary)) {
         any change in changes { change.at == done }
