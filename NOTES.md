@@ -1,7 +1,9 @@
 # Notes
 
 ## Open questions about the spec
-- **Which changes does rule 10 take together?** It's read as all those that one row explains. The ticket's one sum can break even that, where a short campaign lies inside a long one, so each row's own changes are added up too. Other groups aren't, so what an earlier change left of its own row can excuse later ones in its campaign, and in a chain of overlapping rows, one row can serve two sums.
+- **Does a skipped week's time count toward a shift's window?** It's read as not counting, in the running losses or in the 3 days on each side, so a window beside a skipped week reaches across it.
+- **Is "the next" shift that a row excuses the next undisputed one?** It's read so. Otherwise a reference's own trouble, during a planned spell of high drag, would make the return from it unexpected.
+- **Does a shift's line that goes "last" follow the answer's warnings?** It's read as the very last line, and so is the one on too few weeks.
 
 ## Rules that must always hold
 1. Two lines are paired only when their satellite numbers match and both check digits are right.
@@ -15,6 +17,9 @@
 9. The answer's warnings never alter which records are kept or which changes are found.
 10. Changes that share a row of the log are never all planned if together they go beyond what their rows allow.
 11. A planned rise or drop never excuses a turn of the plane beyond the allowance, plus 0.01° for each km that its rows plan.
+12. Drag that both satellites share never gives a shift in decay, and nor does one burn or one bad record of either.
+13. References never alter a satellite's kept records, its changes or their verdicts.
+14. A shift is never planned unless a row plans it, in its window.
 
 ## Other rules that a user would notice
 - Two-digit years mean 1957 to 2056. A day that isn't in its year makes the record damaged.
@@ -41,8 +46,12 @@
 - If `--persist` or more records at an end of the history are unconfirmed, the answer says that the orbit may have been changing then.
 - Without the neighbor's records, a run is a mix-up only if the satellite is back within 30 days, and has more records than the run's satellite does. Other jumps are listed as changes, with a caution.
 - If positions along the orbit don't follow from the mean motions, they're ignored, and the summary says so.
-- A maneuver explains the changes whose windows it overlaps, or else the next change within the lag. It never explains a change that ended before it began.
+- A maneuver explains the changes whose windows it overlaps, or else the next change within the lag. It never explains a change that ended before it began, and a row with `decay` but no `altitude_km` explains none.
 - A change is a rise or a drop by the sign of its altitude after drift, however small. One that's not as planned still counts in later sums.
 - "First unexpected change" includes one that's not as planned.
+- A reference that's named twice, however its number is spelled, is compared once. Its records are still a neighbor's, and are listed as `other-satellite`.
+- `--lag` doesn't apply to shifts, and nor do rows that are marked as another satellite's, even a reference's.
+- `decay` is in lower case. Blanks around it are ignored.
+- A shift is disputed with or without a log, and a disputed one lists no rows.
 - A row of the log that can't be read stops the run, and nothing is written.
 - Each result file is replaced whole, but a run that fails or is killed midway can leave old ones beside new ones.
