@@ -6,6 +6,9 @@ import ./neighbors { Neighbors }
 
 pub data File { name: Text, contents: List<u8> }
 
+// The satellite to sift, if one was asked for, and those to compare its decay with.
+pub data Subjects { wanted: Int? = none, references: List<Int> = [] }
+
 pub data Plans { log: List<Maneuver>, lag: Lag }
 
 pub data Assessed { change: Change, assessment: Assessment }
@@ -41,7 +44,7 @@ pub fn NoSubject.message(self) -> Text {
   }
 }
 
-pub fn examine(files: [File], wanted: Int?, plans: Plans?, settings: Settings) -> Findings {
+pub fn examine(files: [File], subjects: Subjects, plans: Plans?, settings: Settings) -> Findings {
   // All that was read is kept or is listed, just once, and nothing else is.
   claim if succeeds {
     if read_all(files) returns all {
@@ -51,14 +54,18 @@ pub fn examine(files: [File], wanted: Int?, plans: Plans?, settings: Settings) -
 
   // The cleaned history is all of one satellite's, and it's the one that was asked for.
   claim if succeeds {
-    (wanted is none or wanted == result.satellite)
+    (subjects.wanted is none or subjects.wanted == result.satellite)
       and every record in result.history.kept { record.set.satellite == result.satellite }
       and every record in result.others { record.set.satellite != result.satellite }
   }
 
-  // A satellite that's asked for is sifted if it has any record at all.
+  // A satellite that's asked for is sifted if it has any record at all, and each reference does.
   claim if read_all(files) returns all {
-    if any record in all.records { wanted == record.set.satellite } { succeeds }
+    if subjects.wanted is some(satellite)
+        and has_record(all.records, satellite)
+        and every reference in subjects.references { has_record(all.records, reference) } {
+      succeeds
+    }
   }
 
   // What `sift` promises still holds of the history that's reported.
@@ -93,7 +100,14 @@ pub fn examine(files: [File], wanted: Int?, plans: Plans?, settings: Settings) -
     }))
   }
 
-  satellite = wanted else majority(records) else fail NoSubject.no_majority
+  for reference in subjects.references {
+    if not records.any(record => record.set.satellite == reference) {
+      fail NoSubject.not_found(reference)
+    }
+  }
+
+  satellite =
+    subjects.wanted else majority(records, subjects.references) else fail NoSubject.no_majority
   own = records.filter(record => record.set.satellite == satellite)
   if own.is_empty() { fail NoSubject.not_found(satellite) }
   others = records.filter(record => record.set.satellite != satellite)
@@ -108,6 +122,10 @@ pub fn examine(files: [File], wanted: Int?, plans: Plans?, settings: Settings) -
     others,
     rejects,
   }
+}
+
+spec fn has_record(records: [Record], satellite: Int) -> Bool {
+  any record in records { record.set.satellite == satellite }
 }
 
 spec fn Findings.records(self) -> [Record] {
@@ -176,11 +194,12 @@ spec fn are_assessed(
   }
 }
 
-fn majority(records: [Record]) -> Int? {
+fn majority(records: [Record], references: [Int]) -> Int? {
+  votes = records.map(record => record.set.satellite).filter(number => not references.has(number))
   var counts = Map<Int, Int>()
-  for record in records { counts.increment(record.set.satellite) }
+  for satellite in votes { counts.increment(satellite) }
   for satellite, count in counts {
-    if count > records.size / 2 { return satellite }
+    if count > votes.size / 2 { return satellite }
   }
 
   none

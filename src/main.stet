@@ -3,7 +3,7 @@ import cli
 import io
 import system
 import ./archive
-import ./findings { File, Findings, Plans }
+import ./findings { File, Findings, Plans, Subjects }
 import ./history
 import ./maneuvers
 import ./report
@@ -16,13 +16,14 @@ claim never uses io.save except [run]
 
 // Separates a satellite's lasting orbit changes from bad records and mix-ups with its neighbors.
 data Options {
-  archives: Archives,           // files of two-line element sets, in any order
-  out: cli.File,                // the folder for cleaned.tle, changes.csv and set-aside.csv
-  maneuvers: cli.File?,         // the operators' log, as CSV: start,end,satellite,altitude_km,note
-  lag: maneuvers.Lag = 24h,     // how late a maneuver may show in the records
+  archives: Archives,  // files of two-line element sets, in any order
+  out: cli.File,  // the folder for cleaned.tle, changes.csv and set-aside.csv
+  maneuvers: cli.File?,  // the operators' log, as CSV: start,end,satellite,altitude_km,note
+  lag: maneuvers.Lag = 24h,  // how late a maneuver may show in the records
   satellite: SatelliteNumber?,  // the one to sift, if not the one with most of the records
-  persist: Persist = 3,         // how many records a new orbit has to hold for
-  tolerance: Tolerance = 1.0,   // multiplies how far a record may be from the ordinary drift
+  references: List<SatelliteNumber>,  // a nearby satellite to compare decay with
+  persist: Persist = 3,  // how many records a new orbit has to hold for
+  tolerance: Tolerance = 1.0,  // multiplies how far a record may be from the ordinary drift
 }
 
 Options is cli.Cli {
@@ -30,6 +31,7 @@ Options is cli.Cli {
   out as "-o --out FOLDER",
   maneuvers as "-m --maneuvers LOG",
   satellite as "-s --satellite NUMBER",
+  references as "--reference NUMBER",
   persist as "--persist RECORDS",
   tolerance as "--tolerance FACTOR"
 }
@@ -56,6 +58,20 @@ fn Output.contents(self, found: Findings) -> List<u8> {
     :changes => sheets.changes(found).into_bytes()
     :set_aside => sheets.set_aside(found).into_bytes()
   }
+}
+
+fn Options.subjects(self) -> Subjects {
+  wanted = @satellite.map(text => catalog_number(text))
+  references = Set.of(@references.map(text => catalog_number(text))).keys()
+  if wanted is some(satellite) and references.has(satellite) {
+    fail Failure.bad_input("satellite {satellite} can't be its own --reference")
+  }
+
+  Subjects { wanted, references }
+}
+
+fn catalog_number(text: SatelliteNumber) -> Int {
+  tle.satellite_number(text) else panic("its type says that it's one")
 }
 
 fn load(file: cli.File) -> File {
@@ -121,6 +137,7 @@ fn run(options: Options) {
       and (if options.maneuvers is some(log) { is_apart(path, log) })
   }
 
+  subjects = options.subjects()
   files = options.archives.map(file => load(file))
   refuse_to_overwrite(options.archives, options.out)
   var plans: Plans? = none
@@ -129,9 +146,8 @@ fn run(options: Options) {
     refuse_to_overwrite([log], options.out)
   }
 
-  wanted = if options.satellite is some(number) { tle.satellite_number(number) } else { none }
   settings = history.Settings { persist: options.persist, tolerance: options.tolerance }
-  found = findings.examine(files, wanted, plans, settings) catch e {
+  found = findings.examine(files, subjects, plans, settings) catch e {
     fail Failure.nothing_to_sift(e.message())
   }
 

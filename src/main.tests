@@ -57,6 +57,23 @@ test "sifts the satellite that's asked for, or else the one with most of the rec
   })
 }
 
+test "a reference's records don't count in choosing the satellite" with scenarios {
+  var satellite = sky.launch(1)
+  var other = satellite.neighbor()
+  (own, others) = (satellite.records(5), other.records(9))
+  with_tool(() => {
+    write_file("a", own + others)
+    expect run_command("a -o o --reference 44001 --reference 44002")
+      == refusal(1, "no satellite has most of the records, so choose one with --satellite")
+    expect run_command("a -o o -s 44002 --reference 044002")
+      == refusal(2, "satellite 44002 can't be its own --reference")
+    expect run_command("a -o o --reference ISS").exit_code == 2
+    expect read_file("o/cleaned.tle") is none
+    expect run_command("a -o o --reference 44002").exit_code == 0
+    expect read_file("o/cleaned.tle") == own
+  })
+}
+
 test "never overwrites its evidence" with scenarios {
   var satellite = sky.launch(1)
   text = satellite.records(5) + "junk\n"
@@ -218,6 +235,22 @@ test "the answer names the ends that a trade hides, but no brief or inner mix-up
     write_file("b", case_file("{name}-neighbor.tle"))
     expect_summary(name, " b -s 43111")
     expect column("verdict") == []
+  })
+}
+
+// Sifts a case's archive together with its neighbors'.
+fn run_with_neighbors(name: Str, options: Str) -> CommandResult {
+  write_file("a", case_file("{name}.tle"))
+  write_file("b", case_file("{name}-neighbor.tle"))
+  if options.contains("-m log") { write_file("log", case_file("{name}.csv")) }
+  run_command("a b -o o {options}")
+}
+
+test "a reference has to have a valid record" with scenarios {
+  with_tool(() => {
+    expect run_with_neighbors("missing-reference", "--reference 43119")
+      == refusal(1, "the archive has no valid record of satellite 43119")
+    expect read_file("o/cleaned.tle") is none
   })
 }
 

@@ -1,9 +1,10 @@
 import /test/sky
-import ./findings { File, Plans }
+import ./findings { File, Plans, Subjects }
 
 fn summary_of(text: Str, log: List<Maneuver>?) -> Text {
   plans = log.map(entries => Plans { log: entries, lag: 24h })
-  of(findings.examine([File { name: "a", contents: text.bytes }], none, plans, history.Settings {}))
+  files = [File { name: "a", contents: text.bytes }]
+  of(findings.examine(files, Subjects {}, plans, history.Settings {}))
 }
 
 // The lines between the heading and the first section.
@@ -131,7 +132,7 @@ test "the answer names each end that follows another orbit for long enough, last
   }
 
   files = [File { name: "a", contents: text.bytes }]
-  found = findings.examine(files, 44_001, none, history.Settings { persist })
+  found = findings.examine(files, Subjects { wanted: 44_001 }, none, history.Settings { persist })
   lines = answer_in(of(found))
 
   // Judged by a fall's drift, a short run may not agree with itself, and so isn't listed as a
