@@ -1,8 +1,10 @@
 // All that one run finds out, from the bytes of its files.
 import ./archive { Archive, Record, Reject }
+import ./decay { Decay, Reference }
 import ./history { Change, History, Settings }
 import ./maneuvers { Assessment, Lag, Maneuver, Matching }
 import ./neighbors { Neighbors }
+import ./weeks
 
 pub data File { name: Text, contents: List<u8> }
 
@@ -18,6 +20,7 @@ pub data Findings {
   persist: Int,
   history: History,
   changes: List<Assessed>,
+  decays: List<Decay>,     // one for each reference
   unseen: List<Maneuver>,  // the maneuvers that explain no change
   others: List<Record>,    // the records of every other satellite
   rejects: List<Reject>,
@@ -100,28 +103,33 @@ pub fn examine(files: [File], subjects: Subjects, plans: Plans?, settings: Setti
     }))
   }
 
-  for reference in subjects.references {
-    if not records.any(record => record.set.satellite == reference) {
-      fail NoSubject.not_found(reference)
-    }
-  }
-
   satellite =
     subjects.wanted else majority(records, subjects.references) else fail NoSubject.no_majority
-  own = records.filter(record => record.set.satellite == satellite)
-  if own.is_empty() { fail NoSubject.not_found(satellite) }
-  others = records.filter(record => record.set.satellite != satellite)
-  sifted = history.sift(own, Neighbors.of(others), settings)
+  sifted = history_of(satellite, records, settings)
+  references = subjects.references.map(number => Reference {
+    satellite: number,
+    points: weeks.points_of(history_of(number, records, settings)),
+  })
+
   (changes, unseen) = compare_with(plans, satellite, sifted.changes)
   Findings {
     satellite,
     persist: settings.persist,
     history: sifted,
     changes,
+    decays: decay.compare(weeks.points_of(sifted), references),
     unseen,
-    others,
+    others: records.filter(record => record.set.satellite != satellite),
     rejects,
   }
+}
+
+// Every other satellite is a neighbor, whether or not it's a reference.
+fn history_of(satellite: Int, records: [Record], settings: Settings) -> History {
+  own = records.filter(record => record.set.satellite == satellite)
+  if own.is_empty() { fail NoSubject.not_found(satellite) }
+  others = records.filter(record => record.set.satellite != satellite)
+  history.sift(own, Neighbors.of(others), settings)
 }
 
 spec fn has_record(records: [Record], satellite: Int) -> Bool {

@@ -17,7 +17,7 @@ claim never uses io.save except [run]
 // Separates a satellite's lasting orbit changes from bad records and mix-ups with its neighbors.
 data Options {
   archives: Archives,  // files of two-line element sets, in any order
-  out: cli.File,  // the folder for cleaned.tle, changes.csv and set-aside.csv
+  out: cli.File,  // the folder for cleaned.tle, changes.csv, set-aside.csv and decay.csv
   maneuvers: cli.File?,  // the operators' log, as CSV: start,end,satellite,altitude_km,note
   lag: maneuvers.Lag = 24h,  // how late a maneuver may show in the records
   satellite: SatelliteNumber?,  // the one to sift, if not the one with most of the records
@@ -48,6 +48,7 @@ table Output | file_name: Str {
   cleaned    | "cleaned.tle"
   changes    | "changes.csv"
   set_aside  | "set-aside.csv"
+  decay      | "decay.csv"
 }
 
 fn Output.path(self, folder: cli.File) -> Path { "{folder.path()}/{@file_name}" }
@@ -57,6 +58,7 @@ fn Output.contents(self, found: Findings) -> List<u8> {
     :cleaned => archive.text_of(found.history.kept)
     :changes => sheets.changes(found).into_bytes()
     :set_aside => sheets.set_aside(found).into_bytes()
+    :decay => sheets.decay(found).into_bytes()
   }
 }
 
@@ -113,6 +115,7 @@ fn save(found: Findings, folder: cli.File) {
     is_saved(Output.cleaned.path(folder), archive.text_of(found.history.kept))
       and is_saved(Output.changes.path(folder), sheets.changes(found).bytes)
       and is_saved(Output.set_aside.path(folder), sheets.set_aside(found).bytes)
+      and is_saved(Output.decay.path(folder), sheets.decay(found).bytes)
   }
 
   io.make_folders(folder.path())

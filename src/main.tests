@@ -38,6 +38,7 @@ test "writes the cleaned history, the changes and what was set aside" with scena
       b,42,,damaged,the check digit of line 1 is wrong
 
       """
+    expect read_file("o/decay.csv") == "reference,week,lost_km,scaled_km,ratio\n"
   })
 }
 
@@ -77,7 +78,7 @@ test "a reference's records don't count in choosing the satellite" with scenario
 test "never overwrites its evidence" with scenarios {
   var satellite = sky.launch(1)
   text = satellite.records(5) + "junk\n"
-  name = each("cleaned.tle", "changes.csv", "set-aside.csv")
+  name = each("cleaned.tle", "changes.csv", "set-aside.csv", "decay.csv")
   with_tool(() => {
     write_file(name, text)
     expect run_command("{name} -o .")
@@ -251,6 +252,28 @@ test "a reference has to have a valid record" with scenarios {
     expect run_with_neighbors("missing-reference", "--reference 43119")
       == refusal(1, "the archive has no valid record of satellite 43119")
     expect read_file("o/cleaned.tle") is none
+  })
+}
+
+test "decay.csv has a row for each week" with scenarios {
+  with_tool(() => {
+    expect run_with_neighbors("drag-quadruples", "--reference 43112").exit_code == 0
+    rows = (read_file("o/decay.csv") else "").lines().map(line => copy line)
+    expect rows.size == 1 + 10 and rows[1] == "43112,2018-06-04,0.158,0.154,1.02"
+  })
+}
+
+test "decay.csv goes by reference as named, once each, and then by week" with scenarios {
+  var satellite = sky.launch(1)
+  var near = satellite.neighbor()
+  var far = near.neighbor(ahead: 90.0)
+  text = satellite.records(26) + near.records(26) + far.records(26)
+  with_tool(() => {
+    write_file("a", text)
+    expect run_command("a -o o --reference 44003 --reference 44002 --reference 044003").exit_code
+      == 0
+    expect column("reference", "decay") == ["44003", "44003", "44002", "44002"]
+    expect column("week", "decay") == ["2018-12-31", "2019-01-07", "2018-12-31", "2019-01-07"]
   })
 }
 

@@ -20,10 +20,13 @@ pub table Quantity | unit: Str | places: Int {
   position         | " deg"    | 3
 }
 
-// Rounds an amount to the places that mean something, with no sign on a zero.
-pub fn Quantity.digits(self, amount: F64) -> Text {
-  digits = amount.to_fixed(@places)
-  if digits.trim_chars(zero_characters).is_empty() { 0.0.to_fixed(@places) } else { digits }
+// Rounds an amount to the places that mean something.
+pub fn Quantity.digits(self, amount: F64) -> Text { rounded(amount, @places) }
+
+// A zero gets no sign.
+pub fn rounded(amount: F64, places: Int) -> Text {
+  digits = amount.to_fixed(places)
+  if digits.trim_chars(zero_characters).is_empty() { 0.0.to_fixed(places) } else { digits }
 }
 
 const zero_characters = ascii_set("-0.")

@@ -1,9 +1,10 @@
-// The two CSV files: the changes, and all that was left out of the cleaned history.
+// The CSV files: the changes, all that was left out of the cleaned history, and each week's decay.
 import csv
 import time
 import ./archive { Place }
 import ./findings { Findings }
 import ./orbit { Quantity }
+import ./weeks
 
 pub fn changes(findings: Findings) -> Text {
   var sheet = csv.Writer.for_programs(',', line_ending: :lf)
@@ -98,6 +99,24 @@ pub fn set_aside(findings: Findings) -> Text {
       omission.reason,
       omission.detail,
     ])
+  }
+
+  sheet.take_text()
+}
+
+pub fn decay(findings: Findings) -> Text {
+  var sheet = csv.Writer.for_programs(',', line_ending: :lf)
+  sheet.write_row(["reference", "week", "lost_km", "scaled_km", "ratio"])
+  for each in findings.decays {
+    for week in each.weeks {
+      sheet.write_row([
+        "{each.reference}",
+        "{time.date(week.start)}",
+        Quantity.altitude.digits(week.lost),
+        Quantity.altitude.digits(week.scaled),
+        weeks.ratio_digits(week.ratio()),
+      ])
+    }
   }
 
   sheet.take_text()
