@@ -1,13 +1,25 @@
 // How our satellite's decay compares with that of each reference.
+import ./shifts { Shift }
 import ./weeks { Point, Week }
 
 pub data Reference { satellite: Int, points: List<Point> }
 
-pub data Decay { reference: Int, weeks: List<Week> }
+pub table Verdict | label: Str {
+  unexpected      | "unexpected"
+  unchecked       | "unchecked"  // there's no log
+}
 
-pub fn compare(ours: [Point], references: [Reference]) -> List<Decay> {
-  references.map(reference => Decay {
-    reference: reference.satellite,
-    weeks: weeks.compare(ours, reference.points),
+pub data Judged { shift: Shift, verdict: Verdict }
+
+pub data Decay { reference: Int, weeks: List<Week>, shifts: List<Judged> }
+
+pub fn Decay.has_enough_weeks(self) -> Bool { @weeks.size >= shifts.fewest_weeks }
+
+pub fn compare(ours: [Point], references: [Reference], has_log: Bool) -> List<Decay> {
+  references.map(reference => {
+    compared = weeks.compare(ours, reference.points)
+    verdict: Verdict = if has_log { :unexpected } else { :unchecked }
+    judged = shifts.find(compared, ours).map(shift => Judged { shift, verdict })
+    Decay { reference: reference.satellite, weeks: compared, shifts: judged }
   })
 }

@@ -117,7 +117,7 @@ pub fn examine(files: [File], subjects: Subjects, plans: Plans?, settings: Setti
     persist: settings.persist,
     history: sifted,
     changes,
-    decays: decay.compare(weeks.points_of(sifted), references),
+    decays: decay.compare(weeks.points_of(sifted), references, plans is not none),
     unseen,
     others: records.filter(record => record.set.satellite != satellite),
     rejects,

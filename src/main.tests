@@ -255,6 +255,16 @@ test "a reference has to have a valid record" with scenarios {
   })
 }
 
+test "the summary has a section for each reference" with scenarios {
+  (name, options) = each(
+    ("shared-drag", "--reference 43112 -m log"),
+    ("too-few-weeks", "--reference 43113 --reference 43112"),
+  )
+  with_tool(() => {
+    expect run_with_neighbors(name, options) == CommandResult { stdout: case_file("{name}.txt") }
+  })
+}
+
 test "decay.csv has a row for each week" with scenarios {
   with_tool(() => {
     expect run_with_neighbors("drag-quadruples", "--reference 43112").exit_code == 0

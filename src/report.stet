@@ -2,15 +2,19 @@
 import printf
 import time
 import unicode
+import ./decay { Decay, Judged }
 import ./drift
 import ./falls
 import ./findings { Assessed, Findings }
 import ./history { History, Reason }
 import ./maneuvers { Maneuver }
 import ./orbit { Orbit, Quantity }
+import ./shifts { Shift }
+import ./weeks
 
 const notable_gap = 7 * 24h
 const most_gaps = 5
+const verdict_width = "not-as-planned".size
 
 pub fn of(found: Findings) -> Text {
   unused = spells(found.history)
@@ -19,8 +23,10 @@ pub fn of(found: Findings) -> Text {
     answer(found)
       + doubts(unused, found.persist)
       + fall_warning(found.history)
-      + hidden_ends(unused, found),
+      + hidden_ends(unused, found)
+      + too_few_weeks(found.decays),
     section("Changes", found.changes.flat_map(each => change_lines(each))),
+    found.decays.map(each => decay_section(each)).join("\n"),
     section(
       "Planned maneuvers with no change seen",
       found.unseen.map(each => unseen_line(each, found.history)),
@@ -87,11 +93,40 @@ fn sizes(each: Assessed) -> Text {
 }
 
 fn change_lines(each: Assessed) -> List<Text> {
-  verdict = each.assessment.verdict.label.pad_end("not-as-planned".size)
+  verdict = each.assessment.verdict.label.pad_end(verdict_width)
   var lines: List<Text> = ["{window(each.change.start, each.change.end)}  {verdict}  {sizes(each)}"]
   for cause in each.assessment.causes { lines.push("    {log_entry(cause)}") }
   if each.caution() is some(caution) { lines.push("    may be a mix-up: {caution}") }
   lines
+}
+
+fn decay_section(each: Decay) -> Text {
+  lines: List<Text> = if not each.has_enough_weeks() {
+    ["too few weeks"]
+  } else if each.shifts.is_empty() {
+    ["no shift"]
+  } else {
+    each.shifts.flat_map(judged => shift_lines(judged))
+  }
+
+  count = each.weeks.size.with_noun("week", "weeks")
+  section("Decay against satellite {each.reference}, over {count}", lines)
+}
+
+fn shift_lines(each: Judged) -> List<Text> {
+  verdict = each.verdict.label.pad_end(verdict_width)
+  ["{window(each.shift.start, each.shift.end)}  {verdict}  {ratios(each.shift)}"]
+}
+
+fn ratios(shift: Shift) -> Text {
+  (from, to) = (weeks.ratio_digits(shift.old_ratio), weeks.ratio_digits(shift.new_ratio))
+  "{shift.turn.trend.name}, ratio {from} to {to}"
+}
+
+fn too_few_weeks(decays: [Decay]) -> Text {
+  if decays.is_empty() or decays.any(each => each.has_enough_weeks()) { return "" }
+
+  "There are too few weeks to compare decay.\n"
 }
 
 fn log_entry(maneuver: Maneuver) -> Text {
