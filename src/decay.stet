@@ -23,3 +23,12 @@ pub fn compare(ours: [Point], references: [Reference], has_log: Bool) -> List<De
     Decay { reference: reference.satellite, weeks: compared, shifts: judged }
   })
 }
+
+// The unexpected or unchecked shift that starts first, with its reference. A tie goes to the
+// reference that was named first.
+pub fn first_suspect(decays: [Decay]) -> (Int, Judged)? {
+  decays
+    .flat_map(each => each.shifts.map(judged => (each.reference, judged)))
+    .filter(((_, judged)) => judged.verdict is :unexpected | :unchecked)
+    .min_by(((_, judged)) => judged.shift.start)
+}

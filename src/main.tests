@@ -257,6 +257,7 @@ test "a reference has to have a valid record" with scenarios {
 
 test "the summary has a section for each reference" with scenarios {
   (name, options) = each(
+    ("drag-quadruples", "--reference 43112"),
     ("shared-drag", "--reference 43112 -m log"),
     ("too-few-weeks", "--reference 43113 --reference 43112"),
   )

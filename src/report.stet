@@ -20,11 +20,7 @@ pub fn of(found: Findings) -> Text {
   unused = spells(found.history)
   sections = [
     heading(found),
-    answer(found)
-      + doubts(unused, found.persist)
-      + fall_warning(found.history)
-      + hidden_ends(unused, found)
-      + too_few_weeks(found.decays),
+    answer(found, unused) + too_few_weeks(found.decays),
     section("Changes", found.changes.flat_map(each => change_lines(each))),
     found.decays.map(each => decay_section(each)).join("\n"),
     section(
@@ -52,8 +48,28 @@ fn heading(found: Findings) -> Text {
   "Satellite {found.satellite}: kept {kept.size.with_noun("record", "records")}, {period}. Times are UTC.\n"
 }
 
-fn answer(found: Findings) -> Text {
+fn answer(found: Findings, unused: [Spell]) -> Text {
   suspects = found.changes.filter(each => each.assessment.verdict != :planned)
+  on_changes = change_answer(found, suspects)
+  warnings =
+    doubts(unused, found.persist) + fall_warning(found.history) + hidden_ends(unused, found)
+  (reference, judged) = decay.first_suspect(found.decays) else return on_changes + warnings
+
+  on_decay = shift_answer(reference, judged)
+  match suspects.first() {
+    none => on_decay + warnings
+    some(first) if judged.shift.start < first.change.start => on_decay + on_changes + warnings
+    some(_) => on_changes + warnings + on_decay
+  }
+}
+
+fn shift_answer(reference: Int, each: Judged) -> Text {
+  kind = if each.verdict == :unchecked { "shift" } else { "unexpected shift" }
+  period = window(each.shift.start, each.shift.end)
+  "First {kind} in decay: {period}, {ratios(each.shift)} against satellite {reference}.\n"
+}
+
+fn change_answer(found: Findings, suspects: [Assessed]) -> Text {
   first = suspects.first() else return no_suspect(found)
 
   kind = if first.assessment.verdict == :unchecked { "change" } else { "unexpected change" }

@@ -1,5 +1,6 @@
 import /test/sky
 import ./findings { File, Plans, Subjects }
+import ./shifts { Turn }
 
 fn summary_of(text: Str, log: List<Maneuver>?) -> Text {
   plans = log.map(entries => Plans { log: entries, lag: 24h })
@@ -148,6 +149,62 @@ test "the answer names each end that follows another orbit for long enough, last
   // The fall is measured on kept records, and a mix-up just after it can make strays of them all.
   is_fall_lost = has_fall and found.history.kept.size == 40 + 28
   expect lines.any(line => line.starts_with("At the end")) == (has_fall and not is_fall_lost)
+}
+
+// A comparison with no weeks, but with a shift that starts at this time.
+fn shifted(reference: Int, start: Moment, verdict: decay.Verdict = :unexpected) -> Decay {
+  turn = Turn { trend: :faster, first: 3, last: 3 }
+  shift = Shift { turn, old_ratio: -0.001, new_ratio: 2.0, start, end: start + 6 * 24h }
+  Decay { reference, weeks: [], shifts: [Judged { shift, verdict }] }
+}
+
+test "a shift replaces an all-clear, or goes before a later change, or else last" {
+  var satellite = sky.launch(1)
+  var text = satellite.records(40)
+  satellite.altitude += 1.0
+  text += satellite.records(40)
+  satellite.decay = 1.0
+  text += satellite.records(20)
+
+  files = [File { name: "a", contents: text.bytes }]
+  var found = findings.examine(files, Subjects {}, Plans { log: [], lag: 24h }, history.Settings {})
+  start = found.changes[0].change.start
+  (verdict, since, expected) = each<(maneuvers.Verdict, Duration, Str)>(
+    (:unexpected, -1us, "shift change fall"),
+    (:not_as_planned, 0s, "change fall shift"),
+    (:planned, 9h, "shift fall"),
+  )
+  found.changes[0].assessment.verdict = verdict
+  found.decays = [shifted(7, start + since)]
+  topics = answer(found, []).lines().map(line => {
+    ["shift", "change", "fall"].first_where(topic => line.contains(topic)) else "other"
+  })
+
+  expect topics.join(" ") == expected
+}
+
+test "the answer gives the shift that starts first, and the first reference's on a tie" {
+  var satellite = sky.launch(1)
+  files = [File { name: "a", contents: satellite.records(10).into_bytes() }]
+  var found = findings.examine(files, Subjects {}, none, history.Settings {})
+  found.decays = [
+    shifted(7, sky.moment(2.0)),
+    shifted(9, sky.moment(1.0)),
+    shifted(8, sky.moment(1.0)),
+  ]
+  expect answer(found, [])
+    == "First unexpected shift in decay: 2019-01-02 00:00:00 to 2019-01-08 00:00:00, faster, ratio 0.00 to 2.00 against satellite 9.\n"
+}
+
+test "there are too few weeks only if no reference has seven" {
+  week = weeks.Week { start: sky.moment(6.0), spans: [], scale: 1.0, lost: 1.0, scaled: 1.0 }
+  most = each(6, 7)
+  decays =
+    [1, most].map(count => Decay { reference: count, weeks: List.filled(count, week), shifts: [] })
+  expect too_few_weeks(decays).is_empty() == (most == 7)
+  expect decay_section(decays[0]) == "Decay against satellite 1, over 1 week\n  too few weeks\n"
+  expect decay_section(decays[1])
+    .ends_with(if most == 7 { "no shift\n" } else { "too few weeks\n" })
 }
 
 test "a printed window holds the exact one" {
