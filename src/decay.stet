@@ -7,6 +7,7 @@ pub data Reference { satellite: Int, points: List<Point> }
 pub table Verdict | label: Str {
   unexpected      | "unexpected"
   unchecked       | "unchecked"  // there's no log
+  disputed        | "disputed"   // another reference doesn't show it
 }
 
 pub data Judged { shift: Shift, verdict: Verdict }
@@ -16,11 +17,35 @@ pub data Decay { reference: Int, weeks: List<Week>, shifts: List<Judged> }
 pub fn Decay.has_enough_weeks(self) -> Bool { @weeks.size >= shifts.fewest_weeks }
 
 pub fn compare(ours: [Point], references: [Reference], has_log: Bool) -> List<Decay> {
-  references.map(reference => {
-    compared = weeks.compare(ours, reference.points)
-    verdict: Verdict = if has_log { :unexpected } else { :unchecked }
-    judged = shifts.find(compared, ours).map(shift => Judged { shift, verdict })
-    Decay { reference: reference.satellite, weeks: compared, shifts: judged }
+  all_weeks = references.map(reference => weeks.compare(ours, reference.points))
+  List.filled_by(references.size, at => {
+    judged = candidates(ours, all_weeks, at).map(each => {
+      verdict: Verdict = if each.is_disputed {
+        :disputed
+      } else if has_log {
+        :unexpected
+      } else {
+        :unchecked
+      }
+
+      Judged { shift: each.shift, verdict }
+    })
+
+    Decay { reference: references[at].satellite, weeks: all_weeks[at], shifts: judged }
+  })
+}
+
+// A shift that hasn't been compared with the log yet.
+data Candidate { shift: Shift, is_disputed: Bool }
+
+// `all_weeks` has each reference's weeks, and the shifts are those against the one at `own`.
+fn candidates(ours: [Point], all_weeks: [List<Week>], own: Int) -> List<Candidate> {
+  shifts.find(all_weeks[own], ours).map(shift => {
+    is_disputed = [all_weeks[..own], all_weeks[own + 1..]].any(references => {
+      references.any(others => shifts.is_disputed_by(others, shift.turn, all_weeks[own]))
+    })
+
+    Candidate { shift, is_disputed }
   })
 }
 

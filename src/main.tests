@@ -259,6 +259,7 @@ test "the summary has a section for each reference" with scenarios {
   (name, options) = each(
     ("drag-quadruples", "--reference 43112"),
     ("shared-drag", "--reference 43112 -m log"),
+    ("reference-tumbles", "-s 43111 --reference 43112 --reference 43113 -m log"),
     ("too-few-weeks", "--reference 43113 --reference 43112"),
   )
   with_tool(() => {

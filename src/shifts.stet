@@ -10,6 +10,9 @@ pub const fewest_weeks = 2 * side + 1
 const least_factor = 1.5
 const least_excess = 0.03
 
+// Another reference disputes a shift if its own ratio moved by less than this factor.
+const least_support = 1.25
+
 // A window reaches this much counted time to each side of the likeliest record.
 const margin = 3 * 24h
 
@@ -102,6 +105,21 @@ fn dated(turn: Turn, compared: [Week], totals: [Total]) -> Shift {
   before = totals.partition_point(total => total.counted <= likeliest.counted - margin) - 1
   after = totals.partition_point(total => total.counted < likeliest.counted + margin)
   Shift { turn, old_ratio, new_ratio, start: totals[before].epoch, end: totals[after].epoch }
+}
+
+// Whether another reference's weeks around the turn show too little of it.
+pub fn is_disputed_by(others: [Week], turn: Turn, compared: [Week]) -> Bool {
+  (first, last) = (compared[turn.first].start, compared[turn.last].start)
+  before = others[..others.partition_point(week => week.start < first)].last_items(side)
+  after = others[others.partition_point(week => week.start <= last)..].first_items(side)
+  if before.size < side or after.size < side { return false }
+
+  (high, low) = match turn.trend {
+    :faster => (after, before)
+    :slower => (before, after)
+  }
+
+  median_ratio(high) < least_support * median_ratio(low)
 }
 
 fn median_ratio(compared: [Week]) -> F64 { drift.median(compared.map(week => week.ratio())) }

@@ -22,6 +22,29 @@ test turns_in {
   [], 1.0                                    => ""
 }
 
+// Whether weeks with these ratios dispute a turn in weeks 4 and 5. A ratio of 0 is a skipped week.
+fn disputes(ratios: [F64], trend: Trend) -> Bool {
+  all = List.filled_by(ratios.size, at => Week {
+    start: monday + weeks.week_length * at,
+    spans: [],
+    scale: 1.0,
+    lost: ratios[at],
+    scaled: 1.0,
+  })
+
+  is_disputed_by(all.filter(week => week.lost != 0.0), Turn { trend, first: 4, last: 5 }, all)
+}
+
+test disputes {
+  [9.0, 1.0, 1.0, 9.0, 9.0, 0.1, 0.1, 1.25, 1.25, 0.1], :faster   => false
+  [0.1, 1.0, 1.0, 0.1, 0.1, 9.0, 9.0, 1.249, 1.249, 9.0], :faster => true
+  [1.25, 1.25, 1.25, 1.25, 1.0, 1.0, 1.0, 1.0, 1.0], :slower      => false
+  [1.0, 1.0, 1.0, 1.0, 1.0, 1.0, 2.0, 2.0, 2.0], :slower          => true
+  [1.0, 0.0, 1.0, 1.0, 0.0, 0.0, 1.0, 0.0, 1.0, 1.0], :faster     => true
+  [0.0, 0.0, 1.0, 1.0, 1.0, 1.0, 1.0, 1.0, 1.0], :faster          => false
+  [1.0, 1.0, 1.0, 1.0, 1.0, 1.0, 1.0, 1.0], :faster               => false
+}
+
 // A record at each midnight for twelve weeks, apart from those in the gap, of a satellite that
 // loses 0.02 km a day, and `factor` times that from day 40.
 fn flight(factor: F64, gap: (Int, Int) = (0, 0)) -> List<Point> {

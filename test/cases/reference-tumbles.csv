@@ -1,0 +1,1 @@
+start,end,altitude_km,decay,note
