@@ -83,12 +83,14 @@ pub fn examine(files: [File], subjects: Subjects, plans: Plans?, settings: Setti
     are_assessed(result.changes, result.history.changes, plans, result.satellite)
   }
 
-  // Another satellite's maneuver never excuses a change, and nor does one that isn't in the log.
+  // Another satellite's maneuver never excuses a change, and nor does one that isn't in the log,
+  // or one that only plans a shift in decay.
   claim if succeeds {
     every each in result.changes {
       if each.assessment.verdict == :planned {
         plans is some(given) and any maneuver in given.log {
           (maneuver.satellite is none or maneuver.satellite == result.satellite)
+            and (maneuver.decay is none or maneuver.altitude is not none)
             and maneuver.start <= each.change.end
             and each.change.start - given.lag <= maneuver.end
         }
@@ -172,7 +174,8 @@ fn compare_with(
     )
 
   own = log.filter(maneuver => maneuver.satellite is none or maneuver.satellite == satellite)
-  matching = Matching(changes, own, lag)
+  burns = own.filter(maneuver => maneuver.is_burn())
+  matching = Matching(changes, burns, lag)
   assessed = List.filled_by(changes.size, at => {
     Assessed { change: changes[at], assessment: matching.assess(at) }
   })
@@ -181,7 +184,8 @@ fn compare_with(
   (assessed, own.filter(maneuver => not seen.has(maneuver.line)))
 }
 
-// Each change is there, with the verdict that this satellite's rows of the log give it.
+// Each change is there, with the verdict that this satellite's rows of the log give it, apart from
+// those that plan a shift in decay and no altitude.
 spec fn are_assessed(
   assessed: [Assessed],
   changes: [Change],
@@ -195,7 +199,9 @@ spec fn are_assessed(
         each.assessment,
         changes,
         at,
-        given.log.filter(maneuver => (maneuver.satellite else satellite) == satellite),
+        given.log
+          .filter(maneuver => (maneuver.satellite else satellite) == satellite)
+          .filter(maneuver => not (maneuver.decay is not none and maneuver.altitude is none)),
         given.lag,
       )
     }

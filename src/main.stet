@@ -18,7 +18,7 @@ claim never uses io.save except [run]
 data Options {
   archives: Archives,  // files of two-line element sets, in any order
   out: cli.File,  // the folder for cleaned.tle, changes.csv, set-aside.csv and decay.csv
-  maneuvers: cli.File?,  // the operators' log, as CSV: start,end,satellite,altitude_km,note
+  maneuvers: cli.File?,  // the operators' log, as CSV: start,end,satellite,altitude_km,decay,note
   lag: maneuvers.Lag = 24h,  // how late a maneuver may show in the records
   satellite: SatelliteNumber?,  // the one to sift, if not the one with most of the records
   references: List<SatelliteNumber>,  // a nearby satellite to compare decay with

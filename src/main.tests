@@ -255,6 +255,30 @@ test "a reference has to have a valid record" with scenarios {
   })
 }
 
+test "a row with an unknown decay stops the run" with scenarios {
+  with_tool(() => {
+    expect run_with_neighbors("unreadable-decay", "--reference 43112 -m log")
+      == refusal(2, "log, line 3: decay isn't faster or slower")
+    expect read_file("o/decay.csv") is none
+  })
+}
+
+test "a row that fills decay only explains a change if it has an altitude too" with scenarios {
+  (altitude, verdict) = each(("", "unexpected"), ("1", "planned"))
+  var satellite = sky.launch(1)
+  var text = satellite.records(12)
+  burn = sky.moment(satellite.day)
+  satellite.altitude += 1.0
+  text += satellite.records(12)
+  with_tool(() => {
+    write_file("a", text)
+    write_file("log", "start,decay,altitude_km\n{burn + 1h},slower,{altitude}\n")
+    summary = run_command("a -m log -o o").stdout
+    expect column("verdict") == [verdict] and summary.count(", decay slower\n") == 1
+    expect summary.contains("with no change seen") == (verdict == "unexpected")
+  })
+}
+
 test "the summary has a section for each reference" with scenarios {
   (name, options) = each(
     ("drag-quadruples", "--reference 43112"),

@@ -5,6 +5,7 @@ import csv
 import time
 import ./history { Change }
 import ./orbit { Quantity }
+import ./shifts { Trend }
 import ./tle
 
 // A burn that's meant to raise or lower the orbit may turn its plane by this many degrees a km.
@@ -16,8 +17,12 @@ pub data Maneuver {
   end: Moment,
   satellite: Int? = none,  // none if the log doesn't say
   altitude: F64? = none,   // the planned change in mean altitude, in km
+  decay: Trend? = none,    // the planned shift in decay
   note: Text = "",
 }
+
+// A row that only plans a shift in decay is no burn, and explains no change.
+pub fn Maneuver.is_burn(self) -> Bool { @decay is none or @altitude is not none }
 
 pub data BadLog { line: Int, problem: Text }
 
@@ -68,6 +73,13 @@ fn read_row(row: csv.Reader) -> Maneuver {
     maneuver.altitude = cell(row, "altitude_km").to_float()
     if not (maneuver.altitude is some(km) and km.is_finite()) {
       fail BadLog { line, problem: "altitude_km isn't a number" }
+    }
+  }
+
+  if not cell(row, "decay").is_empty() {
+    maneuver.decay = Trend.from_name(cell(row, "decay"))
+    if maneuver.decay is none {
+      fail BadLog { line, problem: "decay isn't faster or slower" }
     }
   }
 

@@ -113,6 +113,15 @@ test "a row that can't be read fails the log" {
   expect read("start,end,satellite,altitude_km\n{row}\n") fails BadLog { line: 2, .. }
 }
 
+test "decay is faster, slower or empty" {
+  log = read("start,Decay\n1970-01-01,faster\n1970-01-01, slower \n1970-01-01,\n")
+  expect log.map(row => row.decay?.name else "none") == ["faster", "slower", "none"]
+  expect read("start,decay\n1970-01-01,{each("Faster", "fast", "1")}\n") fails BadLog {
+    line: 2,
+    ..,
+  }
+}
+
 // A small world of changes a day apart, and rows that each span some of them. Its sizes are in
 // eighths of a km, so that sums are exact and often tie with their limits.
 data World { moves: List<Int>, rows: List<Row> }

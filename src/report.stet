@@ -149,6 +149,7 @@ fn log_entry(maneuver: Maneuver) -> Text {
   var text = "log line {maneuver.line}: {clock(maneuver.start)}"
   if maneuver.end > maneuver.start { text += " to {clock(maneuver.end)}" }
   if maneuver.altitude is some(km) { text += ", altitude {signed(:altitude, km)}" }
+  if maneuver.decay is some(trend) { text += ", decay {trend.name}" }
   if not maneuver.note.is_empty() {
     text += ", {printf.replace_control_chars(maneuver.note.words().list().join(" "))}"
   }

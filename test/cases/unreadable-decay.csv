@@ -1,0 +1,3 @@
+start,decay
+2018-06-05,faster
+2018-06-07,more
