@@ -1,37 +1,30 @@
-// How our satellite's decay compares with that of each reference.
+// How our satellite's decay compares with that of each reference, and its shifts with the log.
+import ./maneuvers { Maneuver }
 import ./shifts { Shift }
 import ./weeks { Point, Week }
 
 pub data Reference { satellite: Int, points: List<Point> }
 
 pub table Verdict | label: Str {
+  planned         | "planned"
   unexpected      | "unexpected"
   unchecked       | "unchecked"  // there's no log
   disputed        | "disputed"   // another reference doesn't show it
 }
 
-pub data Judged { shift: Shift, verdict: Verdict }
+pub data Judged { shift: Shift, verdict: Verdict, causes: List<Maneuver> = [] }
 
 pub data Decay { reference: Int, weeks: List<Week>, shifts: List<Judged> }
 
 pub fn Decay.has_enough_weeks(self) -> Bool { @weeks.size >= shifts.fewest_weeks }
 
-pub fn compare(ours: [Point], references: [Reference], has_log: Bool) -> List<Decay> {
+// `log` has only our satellite's rows.
+pub fn compare(ours: [Point], references: [Reference], log: List<Maneuver>?) -> List<Decay> {
   all_weeks = references.map(reference => weeks.compare(ours, reference.points))
-  List.filled_by(references.size, at => {
-    judged = candidates(ours, all_weeks, at).map(each => {
-      verdict: Verdict = if each.is_disputed {
-        :disputed
-      } else if has_log {
-        :unexpected
-      } else {
-        :unchecked
-      }
-
-      Judged { shift: each.shift, verdict }
-    })
-
-    Decay { reference: references[at].satellite, weeks: all_weeks[at], shifts: judged }
+  List.filled_by(references.size, own => {
+    found = candidates(ours, all_weeks, own)
+    judged = List.filled_by(found.size, at => judge(found, at, log))
+    Decay { reference: references[own].satellite, weeks: all_weeks[own], shifts: judged }
   })
 }
 
@@ -47,6 +40,45 @@ fn candidates(ours: [Point], all_weeks: [List<Week>], own: Int) -> List<Candidat
 
     Candidate { shift, is_disputed }
   })
+}
+
+fn judge(found: [Candidate], at: Size, log: List<Maneuver>?) -> Judged {
+  require at < found.size
+
+  shift = found[at].shift
+  if found[at].is_disputed { return Judged { shift, verdict: :disputed } }
+
+  rows = log else return Judged { shift, verdict: :unchecked }
+  causes = rows.filter(row => excuses(row, found, at))
+  Judged { shift, verdict: if causes.is_empty() { :unexpected } else { :planned }, causes }
+}
+
+// A row excuses the first shift that it plans, and the next if that goes back as the row ends.
+// Disputed shifts are passed over.
+fn excuses(row: Maneuver, found: [Candidate], at: Size) -> Bool {
+  require at < found.size and not found[at].is_disputed
+
+  if is_first_planned(row, found, at) { return true }
+
+  shift = found[at].shift
+  if row.decay == shift.turn.trend or not shift.start <= row.end <= shift.end { return false }
+
+  found[..at].find_last_where(each => not each.is_disputed) is some(previous)
+    and is_first_planned(row, found, previous)
+}
+
+fn is_first_planned(row: Maneuver, found: [Candidate], at: Size) -> Bool {
+  require at < found.size
+
+  plans(row, found[at]) and not found[..at].any(earlier => plans(row, earlier))
+}
+
+fn plans(row: Maneuver, candidate: Candidate) -> Bool {
+  shift = candidate.shift
+  not candidate.is_disputed
+    and row.decay == shift.turn.trend
+    and row.start <= shift.end
+    and shift.start <= row.end
 }
 
 // The unexpected or unchecked shift that starts first, with its reference. A tie goes to the

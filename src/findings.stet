@@ -21,7 +21,7 @@ pub data Findings {
   history: History,
   changes: List<Assessed>,
   decays: List<Decay>,     // one for each reference
-  unseen: List<Maneuver>,  // the maneuvers that explain no change
+  unseen: List<Maneuver>,  // the maneuvers that explain no change and no shift
   others: List<Record>,    // the records of every other satellite
   rejects: List<Reject>,
 }
@@ -113,13 +113,16 @@ pub fn examine(files: [File], subjects: Subjects, plans: Plans?, settings: Setti
     points: weeks.points_of(history_of(number, records, settings)),
   })
 
-  (changes, unseen) = compare_with(plans, satellite, sifted.changes)
+  own_plans = plans.map(given => given.of_satellite(satellite))
+  changes = assess(sifted.changes, own_plans)
+  decays = decay.compare(weeks.points_of(sifted), references, own_plans?.log)
+  unseen = if own_plans is some(own) { unseen_in(own.log, changes, decays) } else { [] }
   Findings {
     satellite,
     persist: settings.persist,
     history: sifted,
     changes,
-    decays: decay.compare(weeks.points_of(sifted), references, plans is not none),
+    decays,
     unseen,
     others: records.filter(record => record.set.satellite != satellite),
     rejects,
@@ -160,28 +163,31 @@ fn read_all(files: [File]) -> Archive {
 
 fn File.read(self) -> Archive { archive.read(@name, @contents) }
 
-fn compare_with(
-  plans: Plans?,
-  satellite: Int,
-  changes: [Change],
-) -> (List<Assessed>, List<Maneuver>) {
-  claim are_assessed(result.0, changes, plans, satellite)
+// The plans without the rows that are marked as another satellite's.
+fn Plans.of_satellite(self, satellite: Int) -> Plans {
+  log = @log.filter(maneuver => maneuver.satellite is none or maneuver.satellite == satellite)
+  Plans { log, lag: @lag }
+}
 
-  some(Plans { log, lag }) = plans
-    else return (
-      changes.map(change => Assessed { change, assessment: Assessment { verdict: :unchecked } }),
-      [],
-    )
-
-  own = log.filter(maneuver => maneuver.satellite is none or maneuver.satellite == satellite)
-  burns = own.filter(maneuver => maneuver.is_burn())
-  matching = Matching(changes, burns, lag)
-  assessed = List.filled_by(changes.size, at => {
-    Assessed { change: changes[at], assessment: matching.assess(at) }
+fn assess(changes: [Change], plans: Plans?) -> List<Assessed> {
+  some(Plans { log, lag }) = plans else return changes.map(change => Assessed {
+    change,
+    assessment: Assessment { verdict: :unchecked },
   })
 
-  seen = Set.of(assessed.flat_map(each => each.assessment.causes.map(cause => cause.line)))
-  (assessed, own.filter(maneuver => not seen.has(maneuver.line)))
+  burns = log.filter(maneuver => maneuver.is_burn())
+  matching = Matching(changes, burns, lag)
+  List.filled_by(changes.size, at => Assessed {
+    change: changes[at],
+    assessment: matching.assess(at),
+  })
+}
+
+fn unseen_in(log: [Maneuver], changes: [Assessed], decays: [Decay]) -> List<Maneuver> {
+  causes = changes.flat_map(each => each.assessment.causes)
+    + decays.flat_map(each => each.shifts).flat_map(each => each.causes)
+  seen = Set.of(causes.map(cause => cause.line))
+  log.filter(maneuver => not seen.has(maneuver.line))
 }
 
 // Each change is there, with the verdict that this satellite's rows of the log give it, apart from

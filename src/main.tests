@@ -283,11 +283,25 @@ test "the summary has a section for each reference" with scenarios {
   (name, options) = each(
     ("drag-quadruples", "--reference 43112"),
     ("shared-drag", "--reference 43112 -m log"),
+    ("shift-at-a-burn", "--reference 43112 -m log"),
+    ("high-drag-spell", "--reference 43112 -m log"),
     ("reference-tumbles", "-s 43111 --reference 43112 --reference 43113 -m log"),
     ("too-few-weeks", "--reference 43113 --reference 43112"),
   )
   with_tool(() => {
     expect run_with_neighbors(name, options) == CommandResult { stdout: case_file("{name}.txt") }
+  })
+}
+
+test "a row excuses a shift unless it's another satellite's, and isn't unseen if it does"
+    with scenarios {
+  (satellite, is_planned) = each(("", true), ("43111", true), ("43112", false))
+  with_tool(() => {
+    write_file("plans", "start,satellite,decay,altitude_km\n2018-07-05,{satellite},faster,1\n")
+    summary = run_with_neighbors("drag-quadruples", "--reference 43112 -m plans").stdout
+    expect summary.contains("  planned  ") == is_planned
+    expect summary.contains("\nFirst unexpected shift") == not is_planned
+    expect not summary.contains("with no change seen")
   })
 }
 

@@ -131,7 +131,11 @@ fn decay_section(each: Decay) -> Text {
 
 fn shift_lines(each: Judged) -> List<Text> {
   verdict = each.verdict.label.pad_end(verdict_width)
-  ["{window(each.shift.start, each.shift.end)}  {verdict}  {ratios(each.shift)}"]
+  var lines: List<Text> = [
+    "{window(each.shift.start, each.shift.end)}  {verdict}  {ratios(each.shift)}",
+  ]
+  for cause in each.causes { lines.push("    {log_entry(cause)}") }
+  lines
 }
 
 fn ratios(shift: Shift) -> Text {
