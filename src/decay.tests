@@ -1,3 +1,4 @@
+import ./decay_model
 import ./shifts { Trend, Turn }
 
 fn day(count: Int) -> Moment { Moment.epoch() + 24h * count }
@@ -46,4 +47,57 @@ test verdicts {
   "f f s", :faster, 12, 32  => "planned unexpected unexpected"
   "f s? s", :faster, 12, 32 => "planned disputed planned"
   "f? s", :faster, 12, 22   => "disputed unexpected"
+}
+
+// The model's hours are counted from a Monday in 1969, so that its weeks are on both sides of 1970.
+fn hour(count: Int) -> Moment { day(-101) + 1h * count }
+
+fn hours_to(moment: Moment) -> Int { (moment - hour(0)) / 1h }
+
+fn points(records: [decay_model.Record]) -> List<Point> {
+  records.map(each => Point {
+    epoch: hour(each.hour),
+    altitude: each.km,
+    ends_change: each.ends_change,
+  })
+}
+
+fn Decay.lines(self) -> List<Text> {
+  week_lines = @weeks.map(week => {
+    "week {hours_to(week.start) / 168} {week.lost.to_fixed(5)} {week.scaled.to_fixed(5)}"
+  })
+
+  week_lines + @shifts.map(each => {
+    shift = each.shift
+    ratios = "{shift.old_ratio.to_fixed(4)} {shift.new_ratio.to_fixed(4)}"
+    window = "{hours_to(shift.start)} {hours_to(shift.end)}"
+    causes = each.causes.map(row => hours_to(row.start))
+    "{each.verdict.label} {shift.turn.trend.name} {ratios} {window} {causes}"
+  })
+}
+
+test "weeks, shifts, windows and verdicts agree with a plain model" {
+  var seen = Set<Text>()
+  for seed in 0..200 {
+    world = decay_model.draw(seed)
+    references =
+      world.references.map(records => Reference { satellite: 0, points: points(records) })
+    log = world.log.map(rows => rows.map(row => Maneuver {
+      line: 0,
+      start: hour(row.start),
+      end: hour(row.end),
+      decay: Trend.from_name(row.way),
+    }))
+
+    for own, found in compare(points(world.ours), references, log) {
+      expect found.lines() == world.expected(own)
+      for each in found.shifts {
+        goes_back = each.causes.any(row => row.decay != each.shift.turn.trend)
+        seen.add("{each.verdict.label} {each.shift.turn.trend.name} {goes_back}")
+      }
+    }
+  }
+
+  // Each verdict was given each way, and so was a planned return.
+  expect seen.size == 10
 }
