@@ -1,0 +1,86 @@
+// These tests fly a satellite and a reference, and try the rules on shifts that must always hold.
+import random
+import /test/air { Event, Flight }
+import /test/sky { Element }
+import ./sheets
+import ./shifts
+
+fn shifts_in(flight: Flight, seed: Int) -> List<shifts.Shift> {
+  files = [File { name: "a", contents: flight.archive(seed).into_bytes() }]
+  found = examine(files, Subjects { references: [44_002] }, none, Settings {})
+  found.decays[0].shifts.map(each => each.shift)
+}
+
+// A burn of 20 m to 20 km, or a record that's as far off in one element.
+fn draw_mishap(edit rng: random.Rng, is_burn: Bool) -> Event {
+  size = 1000.0.pow(rng.float()) * if rng.below(2) == 0 { 1.0 } else { -1.0 }
+  element = Element.all[rng.below(Element.all.size)]
+  if is_burn { :burn(0.02 * size) } else { :bad_record(element, element.slight * size) }
+}
+
+test "shared drag gives no shift, and nor does one burn or one bad record of either" (seed: u8) {
+  set_time_limit(120s)
+  var rng = random.new(1000 + Int(seed))
+  (decay, altitude_error) = [(0.002, 0.002), (0.006, 0.002), (0.02, 0.002), (0.02, 0.008)][seed % 4]
+  calm = Flight { decay, altitude_error, day: 140.0 * rng.float() }
+  expect shifts_in(calm, seed) == []
+  for is_burn in [true, false] {
+    mishap = draw_mishap(edit rng, is_burn)
+    expect shifts_in(Flight { ..calm, ours: mishap }, seed) == []
+    expect shifts_in(Flight { ..calm, theirs: mishap }, seed) == []
+  }
+}
+
+// This is the ticket's rule at odds with its own aim. See the first question in NOTES.md.
+test "where drag is faint, noisy tracking can pass for a shift that good tracking doesn't show" {
+  (altitude_error, count) = each((0.008, 1), (0.002, 0))
+  expect shifts_in(Flight { decay: 0.004, altitude_error, day: 0.0 }, 534).size == count
+}
+
+test "a tumble is one shift, whose window holds it" (seed: u8) {
+  set_time_limit(120s)
+  (factor, trend) = each((3.0, shifts.Trend.faster), (0.3, shifts.Trend.slower))
+  day = 50.0 + F64(seed % 40)
+  found = shifts_in(Flight { decay: 0.02, altitude_error: 0.002, day, ours: :tumble(factor) }, seed)
+  expect found is [shift]
+    and shift.turn.trend == trend
+    and shift.start < sky.moment(day) < shift.end
+}
+
+test "references alter no record, change or verdict, and are sifted as ours is" (seed: u8) {
+  set_time_limit(120s)
+  var rng = random.new(seed), satellite = sky.launch(seed), text = "", log = List<Maneuver>()
+  var other = satellite.neighbor(higher: 1.0, ahead: 90.0)
+  for line in 0..4 {
+    text += satellite.records(20)
+    other.coast(satellite.day - other.day)
+    text += other.records(12)
+    text += satellite.records(12)
+    if rng.below(2) == 0 { text += satellite.records_of(edit other, 1 + rng.below(6)) }
+    now = sky.moment(satellite.day)
+    trend = [shifts.Trend.faster, :slower].get(rng.below(3))
+    log.push(Maneuver {
+      line,
+      start: now,
+      end: now,
+      altitude: [1.0].get(rng.below(2)),
+      decay: trend,
+    })
+
+    satellite.altitude += F64(rng.below(2))
+    other.altitude += F64(rng.below(2))
+  }
+
+  files = [File { name: "a", contents: text.bytes }]
+  plans = Plans { log, lag: 24h }
+  settings = Settings { persist: 2 + rng.below(14), tolerance: 0.5 + 20.0 * rng.float() }
+  alone = examine(files, Subjects { wanted: 44_001 }, plans, settings)
+  beside = examine(files, Subjects { wanted: 44_001, references: [44_002] }, plans, settings)
+  expect archive.text_of(beside.history.kept) == archive.text_of(alone.history.kept)
+  expect sheets.changes(beside) == sheets.changes(alone)
+  expect sheets.set_aside(beside) == sheets.set_aside(alone)
+
+  reference = examine(files, Subjects { wanted: 44_002 }, none, settings).history
+  expect beside.decays[0].weeks
+    == weeks.compare(weeks.points_of(alone.history), weeks.points_of(reference))
+}
