@@ -1,5 +1,6 @@
 // Runs the built program on the longest history that two-digit years allow: two satellites from
-// 1957 to 2056, with strays, mix-ups, gaps and burns all the way through.
+// 1957 to 2056, with strays, mix-ups, gaps and burns all the way through. Then it compares
+// three satellites' decay over as long.
 import csv
 import exec
 import io
@@ -14,6 +15,12 @@ fn burn_size(at: Int) -> F64 {
 }
 
 fn main() {
+  program = Env.get("PROGRAM") else panic("PROGRAM isn't set")
+  sift_burns("{program}")
+  compare_decay("{program}")
+}
+
+fn sift_burns(program: Path) {
   var satellite = sky.Satellite { ..sky.launch(1), day: first_day, altitude: 800.0, decay: 0.003 }
   var other = satellite.neighbor(higher: 3.0)
   var own = "", rest = "", burns = List<Moment>()
@@ -43,7 +50,6 @@ fn main() {
   for at, burn in burns { log += "{burn},,{burn_size(at)}\n" }
   io.save("log.csv", log)
 
-  program = Env.get("PROGRAM") else panic("PROGRAM isn't set")
   summary = exec.output("{program} rest.tle own.tle -m log.csv --out results", timeout: 2m)
   Console.print(summary.lines()[0])
 
@@ -55,5 +61,40 @@ fn main() {
     end = time.parse(change[1]) else panic("a window has an end")
     if not start < burns[at] < end { panic("burn {at} is outside its window") }
     if change[2] != "planned" { panic("burn {at} is {change[2]}") }
+  }
+}
+
+// Ours spends every other ten weeks in a high-drag attitude, and the log has a row for each spell.
+fn compare_decay(program: Path) {
+  var satellite = sky.Satellite { ..sky.launch(1), day: first_day, altitude: 1000.0, decay: 0.012 }
+  var near = satellite.neighbor(higher: 3.0)
+  var far = near.neighbor(higher: 10.0)
+  var text = "", log = "start,end,decay\n", spells = 0
+  while satellite.day < last_day - 200.0 {
+    satellite.decay = 0.004
+    text += satellite.records(140)
+    start = sky.moment(satellite.day)
+    satellite.decay = 0.02
+    text += satellite.records(140)
+    log += "{start},{sky.moment(satellite.day)},faster\n"
+    spells += 1
+  }
+
+  satellite.decay = 0.004
+  text += satellite.records(140)
+  while near.day < satellite.day { text += near.records(1) + far.records(1) }
+  io.save("three.tle", text)
+  io.save("spells.csv", log)
+
+  summary = exec.output(
+    "{program} three.tle -m spells.csv --reference 44002 --reference 44003 --out results",
+    timeout: 2m,
+  )
+  if summary.lines()[2] != "No lasting change was found." { panic("the answer is wrong") }
+  for trend in ["faster", "slower"] {
+    planned = summary.count("  planned         {trend}")
+    if planned != 2 * spells {
+      panic("{planned} of {2 * spells} shifts are planned and {trend}")
+    }
   }
 }

@@ -42,6 +42,11 @@ for folder in . hard alias results/../hard; do
   expect_text err 'would be overwritten'
 done
 
+mkdir weekly
+ln evidence.tle weekly/decay.csv
+expect_exit 2 "$PROGRAM" evidence.tle --out weekly
+expect_text err 'would be overwritten'
+
 expect_exit 2 "$PROGRAM" /dev/stdin --out hard < evidence.tle
 expect_text err 'would be overwritten'
 
