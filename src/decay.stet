@@ -20,12 +20,33 @@ pub fn Decay.has_enough_weeks(self) -> Bool { @weeks.size >= shifts.fewest_weeks
 
 // `log` has only our satellite's rows.
 pub fn compare(ours: [Point], references: [Reference], log: List<Maneuver>?) -> List<Decay> {
+  claim result.size == references.size
+  claim every each in result {
+    every judged in each.shifts { has_grounds(judged, log) }
+  }
+
   all_weeks = references.map(reference => weeks.compare(ours, reference.points))
   List.filled_by(references.size, own => {
     found = candidates(ours, all_weeks, own)
     judged = List.filled_by(found.size, at => judge(found, at, log))
     Decay { reference: references[own].satellite, weeks: all_weeks[own], shifts: judged }
   })
+}
+
+spec fn has_grounds(judged: Judged, log: List<Maneuver>?) -> Bool {
+  if judged.verdict == :planned {
+    log is some(rows) and any row in rows { is_planned_by(judged.shift, row) }
+  }
+}
+
+// The row goes the shift's way and overlaps its window, or goes the other way and ends in it.
+pub spec fn is_planned_by(shift: Shift, row: Maneuver) -> Bool {
+  row.decay is some(trend)
+    and if trend == shift.turn.trend {
+      row.start <= shift.end and shift.start <= row.end
+    } else {
+      shift.start <= row.end <= shift.end
+    }
 }
 
 // A shift that hasn't been compared with the log yet.
@@ -44,6 +65,16 @@ fn candidates(ours: [Point], all_weeks: [List<Week>], own: Int) -> List<Candidat
 
 fn judge(found: [Candidate], at: Size, log: List<Maneuver>?) -> Judged {
   require at < found.size
+  claim has_grounds(result, log)
+  claim identical(result.shift, found[at].shift)
+  claim match result.verdict {
+    :disputed => found[at].is_disputed
+    :unchecked => not found[at].is_disputed and log is none
+    :planned => log is some(rows) and any row in rows { is_excused(row, found, at) }
+    :unexpected => not found[at].is_disputed
+      and log is some(rows)
+      and every row in rows { not is_excused(row, found, at) }
+  }
 
   shift = found[at].shift
   if found[at].is_disputed { return Judged { shift, verdict: :disputed } }
@@ -53,10 +84,36 @@ fn judge(found: [Candidate], at: Size, log: List<Maneuver>?) -> Judged {
   Judged { shift, verdict: if causes.is_empty() { :unexpected } else { :planned }, causes }
 }
 
+// Among the undisputed shifts, it's the first that goes the row's way and overlaps it. Or else it's
+// the next after that one, goes back, and holds the row's end.
+spec fn is_excused(row: Maneuver, found: [Candidate], at: Int) -> Bool {
+  0 <= at < found.size
+    and not found[at].is_disputed
+    and (is_first_match(row, found, at)
+      or (found[at].shift.start <= row.end <= found[at].shift.end and any first in 0..at {
+        is_first_match(row, found, first)
+          and found[first].shift.turn.trend != found[at].shift.turn.trend
+          and every between in first + 1..at { found[between].is_disputed }
+      }))
+}
+
+spec fn is_first_match(row: Maneuver, found: [Candidate], at: Int) -> Bool {
+  0 <= at < found.size
+    and is_match(row, found[at])
+    and every earlier in 0..at { not is_match(row, found[earlier]) }
+}
+
+spec fn is_match(row: Maneuver, each: Candidate) -> Bool {
+  not each.is_disputed
+    and row.decay == each.shift.turn.trend
+    and not (row.end < each.shift.start or each.shift.end < row.start)
+}
+
 // A row excuses the first shift that it plans, and the next if that goes back as the row ends.
 // Disputed shifts are passed over.
 fn excuses(row: Maneuver, found: [Candidate], at: Size) -> Bool {
   require at < found.size and not found[at].is_disputed
+  claim result == is_excused(row, found, at)
 
   if is_first_planned(row, found, at) { return true }
 

@@ -83,18 +83,28 @@ pub fn examine(files: [File], subjects: Subjects, plans: Plans?, settings: Setti
     are_assessed(result.changes, result.history.changes, plans, result.satellite)
   }
 
-  // Another satellite's maneuver never excuses a change, and nor does one that isn't in the log,
-  // or one that only plans a shift in decay.
   claim if succeeds {
-    every each in result.changes {
-      if each.assessment.verdict == :planned {
-        plans is some(given) and any maneuver in given.log {
-          (maneuver.satellite is none or maneuver.satellite == result.satellite)
-            and (maneuver.decay is none or maneuver.altitude is not none)
-            and maneuver.start <= each.change.end
-            and each.change.start - given.lag <= maneuver.end
+    every each in result.changes { has_grounds(each, plans, result.satellite) }
+  }
+
+  // A shift is never planned unless one of this satellite's rows plans it, in its window.
+  claim if succeeds {
+    every each in result.decays {
+      every judged in each.shifts {
+        if judged.verdict == :planned {
+          plans is some(given) and any row in given.log {
+            (row.satellite is none or row.satellite == result.satellite)
+              and decay.is_planned_by(judged.shift, row)
+          }
         }
       }
+    }
+  }
+
+  // The history depends on the records and the settings, and not on which are references.
+  claim if succeeds and read_all(files) returns all {
+    if history_of(result.satellite, all.records, settings) returns alone {
+      identical(result.history, alone)
     }
   }
 
@@ -113,10 +123,10 @@ pub fn examine(files: [File], subjects: Subjects, plans: Plans?, settings: Setti
     points: weeks.points_of(history_of(number, records, settings)),
   })
 
-  own_plans = plans.map(given => given.of_satellite(satellite))
-  changes = assess(sifted.changes, own_plans)
-  decays = decay.compare(weeks.points_of(sifted), references, own_plans?.log)
-  unseen = if own_plans is some(own) { unseen_in(own.log, changes, decays) } else { [] }
+  changes = compare_with(plans, satellite, sifted.changes)
+  log = plans.map(given => given.rows_of(satellite))
+  decays = decay.compare(weeks.points_of(sifted), references, log)
+  unseen = unseen_in(log else [], changes, decays)
   Findings {
     satellite,
     persist: settings.persist,
@@ -131,6 +141,8 @@ pub fn examine(files: [File], subjects: Subjects, plans: Plans?, settings: Setti
 
 // Every other satellite is a neighbor, whether or not it's a reference.
 fn history_of(satellite: Int, records: [Record], settings: Settings) -> History {
+  claim succeeds == has_record(records, satellite)
+
   own = records.filter(record => record.set.satellite == satellite)
   if own.is_empty() { fail NoSubject.not_found(satellite) }
   others = records.filter(record => record.set.satellite != satellite)
@@ -163,23 +175,24 @@ fn read_all(files: [File]) -> Archive {
 
 fn File.read(self) -> Archive { archive.read(@name, @contents) }
 
-// The plans without the rows that are marked as another satellite's.
-fn Plans.of_satellite(self, satellite: Int) -> Plans {
-  log = @log.filter(maneuver => maneuver.satellite is none or maneuver.satellite == satellite)
-  Plans { log, lag: @lag }
+// The rows that aren't marked as another satellite's.
+fn Plans.rows_of(self, satellite: Int) -> List<Maneuver> {
+  @log.filter(maneuver => maneuver.satellite is none or maneuver.satellite == satellite)
 }
 
-fn assess(changes: [Change], plans: Plans?) -> List<Assessed> {
-  some(Plans { log, lag }) = plans else return changes.map(change => Assessed {
+fn compare_with(plans: Plans?, satellite: Int, changes: [Change]) -> List<Assessed> {
+  claim are_assessed(result, changes, plans, satellite)
+  claim every each in result { has_grounds(each, plans, satellite) }
+
+  given = plans else return changes.map(change => Assessed {
     change,
     assessment: Assessment { verdict: :unchecked },
   })
 
-  burns = log.filter(maneuver => maneuver.is_burn())
-  matching = Matching(changes, burns, lag)
-  List.filled_by(changes.size, at => Assessed {
-    change: changes[at],
-    assessment: matching.assess(at),
+  burns = given.rows_of(satellite).filter(maneuver => maneuver.is_burn())
+  matching = Matching(changes, burns, given.lag)
+  List.filled_by(changes.size, at => {
+    Assessed { change: changes[at], assessment: matching.assess(at) }
   })
 }
 
@@ -188,6 +201,19 @@ fn unseen_in(log: [Maneuver], changes: [Assessed], decays: [Decay]) -> List<Mane
     + decays.flat_map(each => each.shifts).flat_map(each => each.causes)
   seen = Set.of(causes.map(cause => cause.line))
   log.filter(maneuver => not seen.has(maneuver.line))
+}
+
+// Another satellite's maneuver never excuses a change, and nor does one that isn't in the log, or
+// one that only plans a shift in decay.
+spec fn has_grounds(each: Assessed, plans: Plans?, satellite: Int) -> Bool {
+  if each.assessment.verdict == :planned {
+    plans is some(given) and any maneuver in given.log {
+      (maneuver.satellite is none or maneuver.satellite == satellite)
+        and (maneuver.decay is none or maneuver.altitude is not none)
+        and maneuver.start <= each.change.end
+        and each.change.start - given.lag <= maneuver.end
+    }
+  }
 }
 
 // Each change is there, with the verdict that this satellite's rows of the log give it, apart from

@@ -26,11 +26,91 @@ pub data Shift { turn: Turn, old_ratio: F64, new_ratio: F64, start: Moment, end:
 
 // `compared` are the weeks that weren't skipped, and `ours` are the kept records that they're from.
 pub fn find(compared: [Week], ours: [Point]) -> List<Shift> {
+  claim result.map(shift => shift.turn) == turns(compared)
+
+  // One or two odd weeks, which is all that a burn or a bad record can spoil, never give a shift.
+  claim every odd: Int {
+    every also_odd: Int {
+      if is_steady_without(compared, odd, also_odd) { result.is_empty() }
+    }
+  }
+
   totals = running_totals(compared, ours)
-  turns(compared).map(turn => dated(turn, compared, totals))
+  found = turns(compared)
+  prove every odd: Int {
+    every also_odd: Int {
+      if found.size > 0 { not is_steady_without(compared, odd, also_odd) }
+    }
+  } by {
+    if found.size > 0 {
+      takes_three_weeks(compared, found[0].first, found[0].trend, odd, also_odd)
+    }
+  }
+
+  found.map(turn => dated(turn, compared, totals))
+}
+
+// Whichever two weeks are left out, a turn still has one on each side.
+proof fn takes_three_weeks(compared: [Week], at: Int, trend: Trend, odd: Int, also_odd: Int) {
+  require does_turn(compared, at, trend)
+  claim not is_steady_without(compared, odd, also_odd)
+
+  before = spared(at - 3, odd, also_odd)
+  after = spared(at + 1, odd, also_odd)
+  prove exceeds(compared[after], compared[before]) or exceeds(compared[before], compared[after])
+}
+
+// One of the three positions from `first` that isn't odd.
+spec fn spared(first: Int, odd: Int, also_odd: Int) -> Int {
+  if first != odd and first != also_odd { return first }
+  if first + 1 != odd and first + 1 != also_odd { first + 1 } else { first + 2 }
+}
+
+// Apart from two weeks, none has 1.5 times the ratio of another.
+spec fn is_steady_without(compared: [Week], odd: Int, also_odd: Int) -> Bool {
+  every at, week in compared {
+    every other_at, other in compared {
+      if at != odd
+          and at != also_odd
+          and other_at != odd
+          and other_at != also_odd
+          and at != other_at {
+        week.lost / week.scaled < 1.5 * (other.lost / other.scaled)
+      }
+    }
+  }
+}
+
+// Each of the three weeks after this one is above each of the three before, or the reverse.
+spec fn does_turn(compared: [Week], at: Int, trend: Trend) -> Bool {
+  3 <= at < compared.size - 3 and every before in at - 3..at {
+    every after in at + 1..at + 4 {
+      match trend {
+        :faster => exceeds(compared[after], compared[before])
+        :slower => exceeds(compared[before], compared[after])
+      }
+    }
+  }
+}
+
+spec fn exceeds(week: Week, other: Week) -> Bool {
+  ratio = other.lost / other.scaled
+  week.lost / week.scaled >= 1.5 * ratio and week.lost - max(ratio, 0.0) * week.scaled >= 0.03
 }
 
 fn turns(compared: [Week]) -> List<Turn> {
+  claim every turn in result {
+    turn.first <= turn.last
+      and every at in turn.first..=turn.last { does_turn(compared, at, turn.trend) }
+  }
+
+  // No week that turns is missed.
+  claim every at in 0..compared.size {
+    if does_turn(compared, at, :faster) or does_turn(compared, at, :slower) {
+      any turn in result { turn.first <= at <= turn.last }
+    }
+  }
+
   var found = List<Turn>()
   for at in side..compared.size - side {
     trend = trend_at(compared, at) else continue
@@ -46,6 +126,10 @@ fn turns(compared: [Week]) -> List<Turn> {
 
 fn trend_at(compared: [Week], at: Int) -> Trend? {
   require side <= at < compared.size - side
+  claim match result {
+    some(trend) => does_turn(compared, at, trend)
+    none => not does_turn(compared, at, :faster) and not does_turn(compared, at, :slower)
+  }
 
   (before, after) = (compared[at - side..at], compared[at + 1..at + 1 + side])
   if are_above(after, before) { :faster } else if are_above(before, after) { :slower } else { none }
