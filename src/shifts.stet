@@ -170,19 +170,15 @@ fn dated(turn: Turn, compared: [Week], totals: [Total]) -> Shift {
   old_ratio = median_ratio(compared[..turn.first].last_items(side))
   new_ratio = median_ratio(compared[turn.last + 1..].first_items(side))
   mean = (old_ratio + new_ratio) / 2.0
-  (from, until) =
-    (compared[turn.first - 1].start, compared[turn.last + 1].start + weeks.week_length)
-  nearby = totals[
-    totals.partition_point(total => total.epoch < from)..totals.partition_point(
-      total => total.epoch < until
-    )
-  ]
+  (week_before, week_after) = (compared[turn.first - 1], compared[turn.last + 1])
+  from = totals.partition_point(total => total.epoch < week_before.start)
+  until = totals.partition_point(total => total.epoch < week_after.start + weeks.week_length)
   sign = match turn.trend {
     :faster => 1.0
     :slower => -1.0
   }
 
-  likeliest = nearby.min_by(total => sign * (total.lost - mean * total.scaled))
+  likeliest = totals[from..until].min_by(total => sign * (total.lost - mean * total.scaled))
     else panic("a week with counted time has a kept record")
 
   // There are two more weeks on each side, so there are always records that far away.
