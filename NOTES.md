@@ -1,6 +1,7 @@
 # Notes
 
 ## Open questions about the spec
+- **Should the 0.03 km limits grow with the records' scatter?** As the ticket gives them, and as built, rule 12 can fail where drag is faint and tracking is noisy: a week's loss is then no larger than the noise, which can line up as a shift. README.md gives the odds. Higher limits would make that rarer, but would hide real shifts that the ticket's method finds.
 - **Does a skipped week's time count toward a shift's window?** It's read as not counting, in the running losses or in the 3 days on each side, so a window beside a skipped week reaches across it.
 - **Is "the next" shift that a row excuses the next undisputed one?** It's read so. Otherwise a reference's own trouble, during a planned spell of high drag, would make the return from it unexpected.
 - **Does a shift's line that goes "last" follow the answer's warnings?** It's read as the very last line, and so is the one on too few weeks.
