@@ -1,10 +1,8 @@
 # Notes
 
 ## Open questions about the spec
-- **Should the 0.03 km limits grow with the records' scatter?** As the ticket gives them, and as built, rule 12 can fail where drag is faint and tracking is noisy: a week's loss is then no larger than the noise, which can line up as a shift. README.md gives the odds. Higher limits would make that rarer, but would hide real shifts that the ticket's method finds.
-- **Does a skipped week's time count toward a shift's window?** It's read as not counting, in the running losses or in the 3 days on each side, so a window beside a skipped week reaches across it.
-- **Is "the next" shift that a row excuses the next undisputed one?** It's read so. Otherwise a reference's own trouble, during a planned spell of high drag, would make the return from it unexpected.
-- **Does a shift's line that goes "last" follow the answer's warnings?** It's read as the very last line, and so is the one on too few weeks.
+- **What of a change whose window holds the time that `--since` gives?** It wasn't over by then, and may have happened after. The ticket sets aside every earlier record, but rule 8 has the change reported, and rule 3 has it dated between two kept records. Those rules outrank the ticket, so the one record that opens its window is kept, and the cleaned history starts there. To start at that time in every case, one of the two rules would need an exception.
+- **Is a change whose window ends at exactly that time over before it?** It's read so, since the record at that time is already on the new orbit. So giving a window's end to `--since` always gets past that change.
 
 ## Rules that must always hold
 1. Two lines are paired only when their satellite numbers match and both check digits are right.
@@ -18,9 +16,11 @@
 9. The answer's warnings never alter which records are kept or which changes are found.
 10. Changes that share a row of the log are never all planned if together they go beyond what their rows allow.
 11. A planned rise or drop never excuses a turn of the plane beyond the allowance, plus 0.01° for each km that its rows plan.
-12. Drag that both satellites share never gives a shift in decay, and nor does one burn or one bad record of either.
+12. Drag that both satellites share never gives a shift in decay, and nor does one burn or one bad record of either. The exception is faint drag with noisy records, where a week's loss is no larger than the noise, which can line up as a shift.
 13. References never alter a satellite's kept records, its changes or their verdicts.
 14. A shift is never planned unless a row plans it, in its window.
+15. Without `--since`, no record is too early, and no change or row of the log is left out for its date.
+16. A change that was over before `--since` is never the answer.
 
 ## Other rules that a user would notice
 - Two-digit years mean 1957 to 2056. A day that isn't in its year makes the record damaged.
@@ -54,5 +54,9 @@
 - `--lag` doesn't apply to shifts, and nor do rows that are marked as another satellite's, even a reference's.
 - `decay` is in lower case. Blanks around it are ignored.
 - A shift is disputed with or without a log, and a disputed one lists no rows.
+- A skipped week's time doesn't count toward a shift's window, in the running losses or in the 3 days on each side, so a window beside a skipped week reaches across it.
+- The line on too few weeks is the answer's very last, after any warnings.
+- Records before `--since` are still evidence. They count toward the drift, `--persist` and whose orbit is ours, so the later records and changes are judged just as they are without it.
+- Changes and shifts from before `--since` still use up their rows of the log, and those changes count in a campaign's sums. A row that explains such a change isn't listed as having no change seen.
 - A row of the log that can't be read stops the run, and nothing is written.
 - Each result file is replaced whole, but a run that fails or is killed midway can leave old ones beside new ones.
