@@ -13,10 +13,18 @@ const most_suspects = 50
 
 pub data Settings { persist: Persist = 3, tolerance: F64 = 1.0 }
 
-pub type Reason = duplicate | superseded | stray | mix_up(neighbor: Int?) | unsettled | unconfirmed
+pub type Reason =
+  | too_early
+  | duplicate
+  | superseded
+  | stray
+  | mix_up(neighbor: Int?)
+  | unsettled
+  | unconfirmed
 
 pub fn Reason.label(self) -> Str {
   match self {
+    :too_early => "too-early"
     :duplicate => "duplicate"
     :superseded => "superseded"
     :stray => "stray"
@@ -28,6 +36,7 @@ pub fn Reason.label(self) -> Str {
 
 pub fn Reason.explanation(self) -> Text {
   match self {
+    :too_early => "it's from before the time that --since gives"
     :duplicate => "it has the same lines as another record"
     :superseded => "another record of the same epoch was kept"
     :stray => "it doesn't fit the records around it"
