@@ -1,5 +1,6 @@
 // All that one run finds out, from the bytes of its files.
 import ./archive { Archive, Record, Reject }
+import ./cutoff
 import ./decay { Decay, Reference }
 import ./history { Change, History, Settings }
 import ./maneuvers { Assessment, Lag, Maneuver, Matching }
@@ -18,7 +19,8 @@ pub data Assessed { change: Change, assessment: Assessment }
 pub data Findings {
   satellite: Int,
   persist: Int,
-  history: History,
+  whole: History,    // all of the satellite's records, sifted
+  history: History,  // the part of that which is under review
   changes: List<Assessed>,
   decays: List<Decay>,     // one for each reference
   unseen: List<Maneuver>,  // the maneuvers that explain no change and no shift
@@ -36,7 +38,11 @@ pub fn Assessed.caution(self) -> Text? {
 }
 
 // Why there's no history to sift.
-pub type NoSubject = no_records(first_reject: Text?) | not_found(Int) | no_majority
+pub type NoSubject =
+  | no_records(first_reject: Text?)
+  | not_found(Int)
+  | no_majority
+  | none_since(satellite: Int)
 
 pub fn NoSubject.message(self) -> Text {
   match self {
@@ -44,10 +50,17 @@ pub fn NoSubject.message(self) -> Text {
     :no_records(some(reject)) => "the archive has no valid record ({reject})"
     :not_found(satellite) => "the archive has no valid record of satellite {satellite}"
     :no_majority => "no satellite has most of the records, so choose one with --satellite"
+    :none_since(satellite) => "no record of satellite {satellite} from --since on can be kept"
   }
 }
 
-pub fn examine(files: [File], subjects: Subjects, plans: Plans?, settings: Settings) -> Findings {
+pub fn examine(
+  files: [File],
+  subjects: Subjects,
+  plans: Plans?,
+  settings: Settings,
+  since: Moment? = none,
+) -> Findings {
   // All that was read is kept or is listed, just once, and nothing else is.
   claim if succeeds {
     if read_all(files) returns all {
@@ -117,19 +130,27 @@ pub fn examine(files: [File], subjects: Subjects, plans: Plans?, settings: Setti
 
   satellite =
     subjects.wanted else majority(records, subjects.references) else fail NoSubject.no_majority
-  sifted = history_of(satellite, records, settings)
+  whole = history_of(satellite, records, settings)
+  sifted = match since {
+    some(start) => cutoff.start_at(whole, start) else fail NoSubject.none_since(satellite)
+    none => whole
+  }
+
   references = subjects.references.map(number => Reference {
     satellite: number,
     points: weeks.points_of(history_of(number, records, settings)),
   })
 
-  changes = compare_with(plans, satellite, sifted.changes)
+  // The changes that were cut off still use up their rows, and count in a campaign's sums.
+  all_changes = compare_with(plans, satellite, whole.changes)
+  changes = with_last_verdicts(sifted.changes, all_changes)
   log = plans.map(given => given.rows_of(satellite))
   decays = decay.compare(weeks.points_of(sifted), references, log)
-  unseen = unseen_in(log else [], changes, decays)
+  unseen = unseen_in(log else [], all_changes, decays)
   Findings {
     satellite,
     persist: settings.persist,
+    whole,
     history: sifted,
     changes,
     decays,
@@ -193,6 +214,14 @@ fn compare_with(plans: Plans?, satellite: Int, changes: [Change]) -> List<Assess
   matching = Matching(changes, burns, given.lag)
   List.filled_by(changes.size, at => {
     Assessed { change: changes[at], assessment: matching.assess(at) }
+  })
+}
+
+// `changes` are the last of those that were assessed, with their places in a shorter history.
+fn with_last_verdicts(changes: [Change], assessed: [Assessed]) -> List<Assessed> {
+  last = assessed[assessed.size - changes.size..]
+  List.filled_by(changes.size, at => {
+    Assessed { change: changes[at], assessment: last[at].assessment }
   })
 }
 

@@ -22,6 +22,7 @@ data Options {
   lag: maneuvers.Lag = 24h,  // how late a maneuver may show in the records
   satellite: SatelliteNumber?,  // the one to sift, if not the one with most of the records
   references: List<SatelliteNumber>,  // a nearby satellite to compare decay with
+  since: Time?,  // start the review at this date or time, in UTC
   persist: Persist = 3,  // how many records a new orbit has to hold for
   tolerance: Tolerance = 1.0,  // multiplies how far a record may be from the ordinary drift
 }
@@ -32,12 +33,17 @@ Options is cli.Cli {
   maneuvers as "-m --maneuvers LOG",
   satellite as "-s --satellite NUMBER",
   references as "--reference NUMBER",
+  since as "--since TIME",
   persist as "--persist RECORDS",
   tolerance as "--tolerance FACTOR"
 }
 
 type Archives = List<cli.File> where it.size > 0, "name at least one"
 type SatelliteNumber = Text where tle.satellite_number(it) is not none, "isn't a catalog number"
+
+type Time = Text
+  where maneuvers.span(it) is not none, "isn't a time such as 2021-03-04 or 2021-03-04T05:06:07Z"
+
 type Persist = Int where it >= 2, "has to be at least 2, since one record is never a change"
 type Tolerance = F64 where 0.0 < it < F64.infinity(), "has to be a number above 0"
 
@@ -74,6 +80,10 @@ fn Options.subjects(self) -> Subjects {
 
 fn catalog_number(text: SatelliteNumber) -> Int {
   tle.satellite_number(text) else panic("its type says that it's one")
+}
+
+fn first_moment(text: Time) -> Moment {
+  (maneuvers.span(text) else panic("its type says that it's one")).0
 }
 
 fn load(file: cli.File) -> File {
@@ -150,7 +160,8 @@ fn run(options: Options) {
   }
 
   settings = history.Settings { persist: options.persist, tolerance: options.tolerance }
-  found = findings.examine(files, subjects, plans, settings) catch e {
+  since = options.since.map(text => first_moment(text))
+  found = findings.examine(files, subjects, plans, settings, since) catch e {
     fail Failure.nothing_to_sift(e.message())
   }
 

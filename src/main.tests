@@ -327,6 +327,92 @@ test "decay.csv goes by reference as named, once each, and then by week" with sc
   })
 }
 
+// Sifts a case's archive, and any neighbor's or log that it has, from a time on.
+fn run_since(name: Str, since: Str, options: Str = "") -> CommandResult {
+  for (suffix, file) in [(".tle", "a"), ("-neighbor.tle", "b"), (".csv", "log")] {
+    if cases.any(each => each.0 == "{name}{suffix}") {
+      write_file(file, case_file("{name}{suffix}"))
+    }
+  }
+
+  run_command("a -o o{options} --since '{since}'")
+}
+
+test "--since starts the review at a time" with scenarios {
+  (name, since, options) = each(
+    ("since-a-date", "2018-06-13", " -m log"),
+    ("since-a-record", "2018-06-11T12:00:00Z", " b"),
+    ("since-before-launch", "2018-01-01", ""),
+    ("since-a-shift", "2018-08-13", " b --reference 43112"),
+  )
+  with_tool(() => {
+    expect run_since(name, since, options) == CommandResult { stdout: case_file("{name}.txt") }
+  })
+}
+
+test "the files start at --since too" with scenarios {
+  with_tool(() => {
+    expect run_since("since-a-date", "2018-06-13", " -m log").exit_code == 0
+    expect read_file("o/cleaned.tle") == case_file("since-a-date.tle")[23 * 140..]
+    expect column("record_before") == ["a:87"] and column("record_after") == ["a:89"]
+    expect column("line", "set-aside") == List.filled_by(23, at => "{2 * at + 1}")
+    expect column("reason", "set-aside").all(reason => reason == "too-early")
+
+    expect run_since("since-a-shift", "2018-08-13", " b --reference 43112").exit_code == 0
+    expect column("week", "decay").size == 10 and column("week", "decay")[0] == "2018-08-13"
+  })
+}
+
+test "the satellite is chosen from all the records, however early" with scenarios {
+  var satellite = sky.launch(1)
+  var other = satellite.neighbor()
+  other.coast(10.0)
+  text = satellite.records(30) + other.records(25)
+  with_tool(() => {
+    write_file("a", text)
+    expect run_command("a -o o --since 2019-01-12").stdout.starts_with("Satellite 44001: ")
+  })
+}
+
+test "--since has to be a time, with a record to keep from then on" with scenarios {
+  with_tool(() => {
+    expect run_since("since-too-late", "2018-07-01")
+      == refusal(1, "no record of satellite 43111 from --since on can be kept")
+    for wrong in ["2018-06-31", "", "2018", "soon", "2018-06-02 6:00", "2018-06-02T24:30"] {
+      result = run_since("since-too-late", wrong)
+      expect result.exit_code == 2 and result.stdout == "" and result.stderr.contains("--since")
+    }
+
+    for output in Output.all { expect read_file("o/{output.file_name}") is none }
+  })
+}
+
+test "a change from before --since still counts in its campaign's sum" with scenarios {
+  with_tool(() => {
+    expect run_since("campaign-exceeded", "2018-06-12", " -m log").exit_code == 0
+    expect column("verdict") == ["not-as-planned", "not-as-planned"]
+  })
+}
+
+test "a row from before --since explains a later change, unless an earlier one used it up"
+    with scenarios {
+  (first_burn, verdict) = each((0.0, "planned"), (1.0, "unexpected"))
+  var satellite = sky.launch(1)
+  var text = satellite.records(20)
+  burn = sky.moment(satellite.day) + 1h
+  satellite.altitude += first_burn
+  text += satellite.records(4)
+  since = sky.moment(satellite.day)
+  satellite.altitude += 1.0
+  text += satellite.records(20)
+  with_tool(() => {
+    write_file("a", text)
+    write_file("log", "start,altitude_km\n{burn},1\n")
+    expect run_command("a -m log -o o --lag 96h --since {since}").exit_code == 0
+    expect column("verdict") == [verdict]
+  })
+}
+
 // What may come next in an archive.
 type Piece =
   | records

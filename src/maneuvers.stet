@@ -94,7 +94,7 @@ fn not_a_time(column: Str) -> Text {
 
 // Returns the first and last moments that the text can mean. A date is a whole day, the seconds may
 // be left out, and a time with no zone is in UTC.
-fn span(text: Str) -> (Moment, Moment)? {
+pub fn span(text: Str) -> (Moment, Moment)? {
   if time.Date.parse(text) is some(date) {
     return (date.start_of_day(), date.start_of_day() + 24h - 1us)
   }

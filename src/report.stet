@@ -33,7 +33,7 @@ pub fn of(found: Findings) -> Text {
       "Longest gaps between kept records, where a small change could pass for drift",
       gaps(found.history),
     ),
-    section("Ordinary drift, as the median over the history", drift_table(found.history)),
+    section("Ordinary drift, as the median over the history", drift_table(found.whole)),
   ]
   sections.filter(text => not text.is_empty()).join("\n")
 }
