@@ -23,7 +23,7 @@ pub data Findings {
   history: History,  // the part of that which is under review
   changes: List<Assessed>,
   decays: List<Decay>,     // one for each reference
-  unseen: List<Maneuver>,  // the maneuvers that explain no change and no shift
+  unseen: List<Maneuver>,  // the maneuvers under review that explain no change and no shift
   others: List<Record>,    // the records of every other satellite
   rejects: List<Reject>,
 }
@@ -147,6 +147,7 @@ pub fn examine(
   log = plans.map(given => given.rows_of(satellite))
   decays = decay.compare(weeks.points_of(sifted), references, log)
   unseen = unseen_in(log else [], all_changes, decays)
+    .filter(maneuver => not (since is some(start) and maneuver.end < start))
   Findings {
     satellite,
     persist: settings.persist,

@@ -341,6 +341,7 @@ fn run_since(name: Str, since: Str, options: Str = "") -> CommandResult {
 test "--since starts the review at a time" with scenarios {
   (name, since, options) = each(
     ("since-a-date", "2018-06-13", " -m log"),
+    ("since-with-plans", "2018-06-13 06:00", " -m log"),
     ("since-a-record", "2018-06-11T12:00:00Z", " b"),
     ("since-before-launch", "2018-01-01", ""),
     ("since-a-shift", "2018-08-13", " b --reference 43112"),
@@ -410,6 +411,23 @@ test "a row from before --since explains a later change, unless an earlier one u
     write_file("log", "start,altitude_km\n{burn},1\n")
     expect run_command("a -m log -o o --lag 96h --since {since}").exit_code == 0
     expect column("verdict") == [verdict]
+  })
+}
+
+// The case has a change on June 5, and none after it until June 23.
+test "a row isn't listed as unseen if it ended before --since, or explains an earlier change"
+    with scenarios {
+  (row, is_listed) = each(
+    ("2018-06-12,", false),
+    ("2018-06-10,2018-06-12 23:59:59", false),
+    ("2018-06-10,2018-06-13 00:00", true),
+    ("2018-06-13,", true),
+    ("2018-06-04,2018-06-14", false),
+  )
+  with_tool(() => {
+    write_file("plans", "start,end\n{row}\n")
+    result = run_since("since-a-date", "2018-06-13", " -m plans")
+    expect result.exit_code == 0 and result.stdout.contains("with no change seen") == is_listed
   })
 }
 
