@@ -58,6 +58,6 @@
 - A skipped week's time doesn't count toward a shift's window, in the running losses or in the 3 days on each side, so a window beside a skipped week reaches across it.
 - The line on too few weeks is the answer's very last, after any warnings.
 - Records before `--since` are still evidence. They count toward the drift, `--persist` and whose orbit is ours, so the later records and changes are judged just as they are without it.
-- Changes and shifts from before `--since` still use up their rows of the log, and those changes count in a campaign's sums. A row that explains such a change isn't listed as having no change seen.
+- Changes and shifts from before `--since` still use up their rows of the log, and those changes count in a campaign's sums. A row that explains such a change isn't listed as having no change seen, but one whose only shift was missed is.
 - A row of the log that can't be read stops the run, and nothing is written.
 - Each result file is replaced whole, but a run that fails or is killed midway can leave old ones beside new ones.

@@ -18,17 +18,27 @@ pub data Decay { reference: Int, weeks: List<Week>, shifts: List<Judged> }
 
 pub fn Decay.has_enough_weeks(self) -> Bool { @weeks.size >= shifts.fewest_weeks }
 
-// `log` has only our satellite's rows.
-pub fn compare(ours: [Point], references: [Reference], log: List<Maneuver>?) -> List<Decay> {
+// `log` has only our satellite's rows. If `ours` was cut from a longer history, `uncut` is that.
+// Its earlier shifts aren't returned, but they still use up their rows, or begin a planned spell.
+pub fn compare(
+  ours: [Point],
+  references: [Reference],
+  log: List<Maneuver>?,
+  uncut: [Point] = [],
+) -> List<Decay> {
   claim result.size == references.size
   claim every each in result {
     every judged in each.shifts { has_grounds(judged, log) }
   }
 
   all_weeks = references.map(reference => weeks.compare(ours, reference.points))
+  uncut_weeks = references.map(reference => weeks.compare(uncut, reference.points))
   List.filled_by(references.size, own => {
     found = candidates(ours, all_weeks, own)
-    judged = List.filled_by(found.size, at => judge(found, at, log))
+    earlier = candidates(uncut, uncut_weeks, own)
+      .filter(each => found.first() is some(first) and each.shift.end <= first.shift.start)
+    all = earlier + found
+    judged = List.filled_by(found.size, at => judge(all, earlier.size + at, log))
     Decay { reference: references[own].satellite, weeks: all_weeks[own], shifts: judged }
   })
 }

@@ -76,20 +76,51 @@ fn Decay.lines(self) -> List<Text> {
   })
 }
 
+test "a shift that's still found after a cut keeps its verdict" {
+  var compared = 0
+  for seed in 0..200 {
+    world = decay_model.draw(seed)
+    (uncut, references, log) = inputs_of(world)
+    before = compare(uncut, references, log)
+    for quarter in 0..3 {
+      for own, after in compare(uncut[quarter * uncut.size / 4..], references, log, uncut) {
+        for each in after.shifts {
+          same =
+            before[own].shifts.first_where(other => other.window() == each.window()) else continue
+
+          // Another reference may have too few weeks left to dispute it.
+          if same.verdict == :disputed or each.verdict == :disputed { continue }
+
+          expect (seed, quarter, each.verdict) == (seed, quarter, same.verdict)
+          compared += 1
+        }
+      }
+    }
+  }
+
+  expect compared > 500
+}
+
+fn Judged.window(self) -> (Moment, Moment) { (@shift.start, @shift.end) }
+
+fn inputs_of(world: decay_model.World) -> (List<Point>, List<Reference>, List<Maneuver>?) {
+  references = world.references.map(records => Reference { satellite: 0, points: points(records) })
+  log = world.log.map(rows => rows.map(row => Maneuver {
+    line: 0,
+    start: hour(row.start),
+    end: hour(row.end),
+    decay: Trend.from_name(row.way),
+  }))
+
+  (points(world.ours), references, log)
+}
+
 test "weeks, shifts, windows and verdicts agree with a plain model" {
   var seen = Set<Text>()
   for seed in 0..200 {
     world = decay_model.draw(seed)
-    references =
-      world.references.map(records => Reference { satellite: 0, points: points(records) })
-    log = world.log.map(rows => rows.map(row => Maneuver {
-      line: 0,
-      start: hour(row.start),
-      end: hour(row.end),
-      decay: Trend.from_name(row.way),
-    }))
-
-    for own, found in compare(points(world.ours), references, log) {
+    (ours, references, log) = inputs_of(world)
+    for own, found in compare(ours, references, log) {
       expect found.lines() == world.expected(own)
       for each in found.shifts {
         goes_back = each.causes.any(row => row.decay != each.shift.turn.trend)

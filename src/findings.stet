@@ -5,7 +5,7 @@ import ./decay { Decay, Reference }
 import ./history { Change, History, Settings }
 import ./maneuvers { Assessment, Lag, Maneuver, Matching }
 import ./neighbors { Neighbors }
-import ./weeks
+import ./weeks { Point }
 
 pub data File { name: Text, contents: List<u8> }
 
@@ -145,7 +145,8 @@ pub fn examine(
   all_changes = compare_with(plans, satellite, whole.changes)
   changes = with_last_verdicts(sifted.changes, all_changes)
   log = plans.map(given => given.rows_of(satellite))
-  decays = decay.compare(weeks.points_of(sifted), references, log)
+  uncut: List<Point> = if since is none { [] } else { weeks.points_of(whole) }
+  decays = decay.compare(weeks.points_of(sifted), references, log, uncut)
   unseen = unseen_in(log else [], all_changes, decays)
     .filter(maneuver => not (since is some(start) and maneuver.end < start))
   Findings {

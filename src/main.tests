@@ -431,6 +431,19 @@ test "a row isn't listed as unseen if it ended before --since, or explains an ea
   })
 }
 
+// The spell runs from July 5 to August 9, and the weeks from each of these dates miss its start.
+test "the return from a spell that began before --since is planned, if the spell was"
+    with scenarios {
+  since = each("2018-06-20", "2018-07-09", "2018-07-23")
+  (start, verdict) = each(("2018-07-05", "planned   "), ("2018-07-20", "unexpected"))
+  with_tool(() => {
+    write_file("plans", "start,end,decay\n{start},2018-08-09,faster\n")
+    summary = run_since("high-drag-spell", since, " b --reference 43112 -m plans").stdout
+    expect summary.contains("  {verdict}      slower, ratio 2.99 to 1.00\n")
+    expect not summary.contains("faster, ratio")
+  })
+}
+
 // What may come next in an archive.
 type Piece =
   | records
