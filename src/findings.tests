@@ -1,7 +1,10 @@
 // These tests fly a satellite and a reference, and try the rules on shifts that must always hold.
+import csv
 import random
+import time
 import /test/air { Event, Flight }
 import /test/sky { Element }
+import ./report
 import ./sheets
 import ./shifts
 
@@ -31,7 +34,7 @@ test "shared drag gives no shift, and nor does one burn or one bad record of eit
   }
 }
 
-// This is the ticket's rule at odds with its own aim. See the first question in NOTES.md.
+// This is the exception that rule 12 of NOTES.md names.
 test "where drag is faint, noisy tracking can pass for a shift that good tracking doesn't show" {
   (altitude_error, count) = each((0.008, 1), (0.002, 0))
   expect shifts_in(Flight { decay: 0.004, altitude_error, day: 0.0 }, 534).size == count
@@ -83,4 +86,78 @@ test "references alter no record, change or verdict, and are sifted as ours is" 
   reference = examine(files, Subjects { wanted: 44_002 }, none, settings).history
   expect beside.decays[0].weeks
     == weeks.compare(weeks.points_of(alone.history), weeks.points_of(reference))
+}
+
+// Bursts of records with burns, strays, repeats, mix-ups and gaps between them, and a log whose
+// rows may be late, wrong or long.
+fn draw_life(edit rng: random.Rng, seed: Int) -> (Text, List<Maneuver>) {
+  var satellite = sky.launch(seed), log = List<Maneuver>()
+  var text = satellite.records(8)
+  for line in 0..10 {
+    start = sky.moment(satellite.day - 2.0 * rng.float())
+    if rng.below(2) == 0 {
+      end = start + [0h, 30h, 300h][rng.below(3)]
+      log.push(Maneuver { line, start, end, altitude: [1.0, -1.0].get(rng.below(3)) })
+    }
+
+    var other = satellite.neighbor(higher: 1.0, ahead: 90.0)
+    match rng.below(7) {
+      0 => text += satellite.stray(higher: 2.0)
+      1 => text += satellite.records(1).repeat(2)
+      2 => text += satellite.records_of(edit other, 4)
+      3 => satellite.coast(5.0)
+      else => {
+        if rng.below(3) == 0 { text += satellite.stray(higher: 0.5) }
+        satellite.altitude += [1.0, -1.0][rng.below(2)]
+      }
+    }
+
+    text += satellite.records(1 + rng.below(8))
+  }
+
+  (text, log)
+}
+
+fn rows_of(sheet: Str) -> List<List<Text>> { csv.rows(sheet, ',')[1..] }
+
+// The files that a run without --since writes are cut by hand, going by the times in their rows.
+test "--since only takes away what came before it" (seed: u8) {
+  set_time_limit(120s)
+  var rng = random.new(seed)
+  (text, log) = draw_life(edit rng, seed)
+  files = [File { name: "a", contents: text.bytes }]
+  plans = Plans { log, lag: 48h }
+  all = examine(files, Subjects {}, plans, Settings {})
+  epochs = archive.read("a", text).records.map(record => record.epoch())
+  for _ in 0..6 {
+    since = epochs[rng.below(epochs.size)] + [-1us, 0us, 1us][rng.below(3)]
+    stamp = time.Timestamp.of(since).format_fixed(6)
+    if all.history.kept.all(record => record.epoch() < since) {
+      expect examine(files, Subjects {}, plans, Settings {}, since) fails NoSubject.none_since(_)
+      continue
+    }
+
+    found = examine(files, Subjects {}, plans, Settings {}, since)
+    changes = rows_of(sheets.changes(all)).filter(row => row[1] > stamp)
+    expect rows_of(sheets.changes(found)) == changes
+
+    kept = all.history.kept.filter(record => {
+      record.epoch() >= since or changes.any(row => row[9] == "a:{record.place.line}")
+    })
+
+    expect archive.text_of(found.history.kept) == archive.text_of(kept)
+
+    (before, after) = (rows_of(sheets.set_aside(all)), rows_of(sheets.set_aside(found)))
+    expect after.filter(row => row[2] >= stamp) == before.filter(row => row[2] >= stamp)
+    expect after.all(row => (row[2] < stamp) == (row[3] == "too-early"))
+    expect after.size + kept.size == epochs.size
+    expect found.unseen == all.unseen.filter(row => row.end >= since)
+
+    summary = report.of(found)
+    suspects = changes.filter(row => row[2] != "planned")
+    expect summary.contains("\nFirst unexpected change: ") == not suspects.is_empty()
+    if suspects.first() is some(row) {
+      expect summary.contains("\nFirst unexpected change: {row[0][..19].replace("T", " ")} to ")
+    }
+  }
 }

@@ -62,6 +62,16 @@ fn sift_burns(program: Path) {
     if not start < burns[at] < end { panic("burn {at} is outside its window") }
     if change[2] != "planned" { panic("burn {at} is {change[2]}") }
   }
+
+  // A review of the second half has the same rows for its changes.
+  _ = exec.output(
+    "{program} rest.tle own.tle -m log.csv --since 2007-01-01 --out results",
+    timeout: 2m,
+  )
+  later = csv.rows(io.read_text("results/changes.csv"), ',')[1..]
+  if later != changes.filter(change => change[1] > "2007") {
+    panic("the changes since 2007 are wrong")
+  }
 }
 
 // Ours spends every other ten weeks in a high-drag attitude, and the log has a row for each spell.
