@@ -1,7 +1,7 @@
 // All that one run finds out, from the bytes of its files.
 import ./archive { Archive, Record, Reject }
 import ./cutoff
-import ./decay { Decay, Reference }
+import ./decay { Decay, Judged, Reference }
 import ./history { Change, History, Settings }
 import ./maneuvers { Assessment, Lag, Maneuver, Matching }
 import ./neighbors { Neighbors }
@@ -76,24 +76,44 @@ pub fn examine(
   }
 
   // A satellite that's asked for is sifted if it has any record at all, and each reference does.
+  // With `since`, one of its kept records has to be that late.
   claim if read_all(files) returns all {
     if subjects.wanted is some(satellite)
         and has_record(all.records, satellite)
+        and (if since is some(start) {
+          history_of(satellite, all.records, settings) returns alone
+            and any record in alone.kept { start <= record.epoch() }
+        })
         and every reference in subjects.references { has_record(all.records, reference) } {
       succeeds
     }
   }
 
   // What `sift` promises still holds of the history that's reported.
+  claim if succeeds { result.history.is_coherent() }
+
+  // The whole history is under review, or else the part of it from `since` on.
   claim if succeeds {
-    found = result.history
-    archive.is_in_order(found.kept)
-      and history.are_the_steps_of(found.kept, found.changes, found.drift)
-      and every change in found.changes { history.is_window_in(found.kept, change) }
+    match since {
+      none => identical(result.history, result.whole)
+      some(start) => cutoff.has_records_since(result.history, result.whole, start)
+        and cutoff.has_changes_since(result.history.changes, result.whole.changes, start)
+    }
   }
 
+  // Nothing that was over before `since` is left to be the answer, or to be listed as unseen.
+  claim if succeeds and since is some(start) {
+    (every each in result.changes { start <= each.change.end })
+      and every maneuver in result.unseen { start <= maneuver.end }
+  }
+
+  // Each change under review is there, with the verdict that it has in the whole history.
   claim if succeeds {
-    are_assessed(result.changes, result.history.changes, plans, result.satellite)
+    past = result.whole.changes.size - result.changes.size
+    result.changes.size == result.history.changes.size and every at, each in result.changes {
+      identical(each.change, result.history.changes[at])
+        and is_assessed(each.assessment, result.whole.changes, past + at, plans, result.satellite)
+    }
   }
 
   claim if succeeds {
@@ -103,21 +123,14 @@ pub fn examine(
   // A shift is never planned unless one of this satellite's rows plans it, in its window.
   claim if succeeds {
     every each in result.decays {
-      every judged in each.shifts {
-        if judged.verdict == :planned {
-          plans is some(given) and any row in given.log {
-            (row.satellite is none or row.satellite == result.satellite)
-              and decay.is_planned_by(judged.shift, row)
-          }
-        }
-      }
+      every judged in each.shifts { has_row(judged, plans, result.satellite) }
     }
   }
 
   // The history depends on the records and the settings, and not on which are references.
   claim if succeeds and read_all(files) returns all {
     if history_of(result.satellite, all.records, settings) returns alone {
-      identical(result.history, alone)
+      identical(result.whole, alone)
     }
   }
 
@@ -136,17 +149,38 @@ pub fn examine(
     none => whole
   }
 
-  references = subjects.references.map(number => Reference {
-    satellite: number,
-    points: weeks.points_of(history_of(number, records, settings)),
-  })
+  prove every record in sifted.kept { record.set.satellite == satellite }
+  prove if since is some(start) {
+    every change in sifted.changes { start <= change.end }
+  }
+
+  references = references_of(subjects.references, records, settings)
 
   // The changes that were cut off still use up their rows, and count in a campaign's sums.
   all_changes = compare_with(plans, satellite, whole.changes)
   changes = with_last_verdicts(sifted.changes, all_changes)
+  spec past = whole.changes.size - changes.size
+  prove every at, each in changes {
+    each.change.start == all_changes[past + at].change.start
+      and each.change.end == all_changes[past + at].change.end
+  }
+
+  prove every at in 0..changes.size { has_grounds(all_changes[past + at], plans, satellite) }
+  prove every each in changes { has_grounds(each, plans, satellite) }
   log = plans.map(given => given.rows_of(satellite))
   uncut: List<Point> = if since is none { [] } else { weeks.points_of(whole) }
   decays = decay.compare(weeks.points_of(sifted), references, log, uncut)
+  prove every each in decays {
+    every judged in each.shifts { has_row(judged, plans, satellite) }
+  } by {
+    prove if log is some(rows) {
+      plans is some(given) and every row in rows {
+        (row.satellite is none or row.satellite == satellite)
+          and any other in given.log { identical(other, row) }
+      }
+    }
+  }
+
   unseen = unseen_in(log else [], all_changes, decays)
     .filter(maneuver => not (since is some(start) and maneuver.end < start))
   Findings {
@@ -165,6 +199,10 @@ pub fn examine(
 // Every other satellite is a neighbor, whether or not it's a reference.
 fn history_of(satellite: Int, records: [Record], settings: Settings) -> History {
   claim succeeds == has_record(records, satellite)
+  claim if succeeds { result.is_coherent() }
+  claim if succeeds {
+    every record in result.kept { record.set.satellite == satellite }
+  }
 
   own = records.filter(record => record.set.satellite == satellite)
   if own.is_empty() { fail NoSubject.not_found(satellite) }
@@ -172,13 +210,23 @@ fn history_of(satellite: Int, records: [Record], settings: Settings) -> History 
   history.sift(own, Neighbors.of(others), settings)
 }
 
+fn references_of(satellites: [Int], records: [Record], settings: Settings) -> List<Reference> {
+  claim if every satellite in satellites { has_record(records, satellite) } { succeeds }
+
+  var references = List<Reference>()
+  for satellite in satellites {
+    sifted = history_of(satellite, records, settings)
+    references.push(Reference { satellite, points: weeks.points_of(sifted) })
+  }
+
+  references
+}
+
 spec fn has_record(records: [Record], satellite: Int) -> Bool {
   any record in records { record.set.satellite == satellite }
 }
 
-spec fn Findings.records(self) -> [Record] {
-  @history.kept + @history.set_aside.map(each => each.record) + @others
-}
+spec fn Findings.records(self) -> [Record] { @history.records() + @others }
 
 fn read_all(files: [File]) -> Archive {
   claim if every file in files { file.read() returns _ } {
@@ -204,7 +252,11 @@ fn Plans.rows_of(self, satellite: Int) -> List<Maneuver> {
 }
 
 fn compare_with(plans: Plans?, satellite: Int, changes: [Change]) -> List<Assessed> {
-  claim are_assessed(result, changes, plans, satellite)
+  claim result.size == changes.size and every at, each in result {
+    identical(each.change, changes[at])
+      and is_assessed(each.assessment, changes, at, plans, satellite)
+  }
+
   claim every each in result { has_grounds(each, plans, satellite) }
 
   given = plans else return changes.map(change => Assessed {
@@ -221,6 +273,11 @@ fn compare_with(plans: Plans?, satellite: Int, changes: [Change]) -> List<Assess
 
 // `changes` are the last of those that were assessed, with their places in a shorter history.
 fn with_last_verdicts(changes: [Change], assessed: [Assessed]) -> List<Assessed> {
+  claim result.size == changes.size <= assessed.size and every at, each in result {
+    identical(each.change, changes[at])
+      and identical(each.assessment, assessed[assessed.size - changes.size + at].assessment)
+  }
+
   last = assessed[assessed.size - changes.size..]
   List.filled_by(changes.size, at => {
     Assessed { change: changes[at], assessment: last[at].assessment }
@@ -247,27 +304,35 @@ spec fn has_grounds(each: Assessed, plans: Plans?, satellite: Int) -> Bool {
   }
 }
 
-// Each change is there, with the verdict that this satellite's rows of the log give it, apart from
+spec fn has_row(judged: Judged, plans: Plans?, satellite: Int) -> Bool {
+  if judged.verdict == :planned {
+    plans is some(given) and any row in given.log {
+      (row.satellite is none or row.satellite == satellite)
+        and decay.is_planned_by(judged.shift, row)
+    }
+  }
+}
+
+// The change at `at` has the verdict that this satellite's rows of the log give it, apart from
 // those that plan a shift in decay and no altitude.
-spec fn are_assessed(
-  assessed: [Assessed],
+spec fn is_assessed(
+  assessment: Assessment,
   changes: [Change],
+  at: Int,
   plans: Plans?,
   satellite: Int,
 ) -> Bool {
-  assessed.size == changes.size and every at, each in assessed {
-    identical(each.change, changes[at]) and match plans {
-      none => each.assessment.verdict == :unchecked
-      some(given) => maneuvers.follows_from_log(
-        each.assessment,
-        changes,
-        at,
-        given.log
-          .filter(maneuver => (maneuver.satellite else satellite) == satellite)
-          .filter(maneuver => not (maneuver.decay is not none and maneuver.altitude is none)),
-        given.lag,
-      )
-    }
+  match plans {
+    none => assessment.verdict == :unchecked
+    some(given) => maneuvers.follows_from_log(
+      assessment,
+      changes,
+      at,
+      given.log
+        .filter(maneuver => (maneuver.satellite else satellite) == satellite)
+        .filter(maneuver => not (maneuver.decay is not none and maneuver.altitude is none)),
+      given.lag,
+    )
   }
 }
 

@@ -65,6 +65,15 @@ pub data History {
   drift: Drift,
 }
 
+pub spec fn History.records(self) -> [Record] { @kept + @set_aside.map(each => each.record) }
+
+// The kept records are in order, and the changes are just the steps between them.
+pub spec fn History.is_coherent(self) -> Bool {
+  archive.is_in_order(@kept)
+    and are_the_steps_of(@kept, @changes, @drift)
+    and every change in @changes { is_window_in(@kept, change) }
+}
+
 pub fn sift(records: [Record], neighbors: Neighbors, settings: Settings) -> History {
   claim result.kept.size + result.set_aside.size == records.size
   claim is_shared_out(records, result.kept, result.set_aside)
