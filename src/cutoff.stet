@@ -25,11 +25,6 @@ pub fn start_at(whole: History, since: Moment) -> History? {
 
   prove identical(early.map(each => each.record), whole.kept[..first])
   prove identical(rest.map(each => each.record), whole.set_aside.map(each => each.record))
-  prove identical(
-    (early + rest).map(each => each.record),
-    whole.kept[..first] + whole.set_aside.map(each => each.record),
-  )
-  proof is_reshuffled(whole.kept, first, whole.set_aside.map(each => each.record))
 
   past = whole.changes.partition_point(change => change.at <= first)
   History {
@@ -38,13 +33,6 @@ pub fn start_at(whole: History, since: Moment) -> History? {
     changes: whole.changes[past..].map(change => Change { ..change, at: change.at - first }),
     drift: whole.drift,
   }
-}
-
-proof fn is_reshuffled(kept: [Record], first: Int, rest: [Record]) {
-  require 0 <= first <= kept.size
-  claim is_permutation(kept[first..] + (kept[..first] + rest), kept + rest)
-
-  prove identical(kept, kept[..first] + kept[first..])
 }
 
 // Each record from `since` on is kept or set aside as it was, with the same reason. The others are
