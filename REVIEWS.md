@@ -86,3 +86,109 @@ ours = records(days)
 ours[60:65] = records(days, km=lambda d: 1, u=37)[60:65]
 save('3.tle', ours + records(days, km=lambda d: 1, u=37, number=43112))
 ```
+
+## 2027-01-09, of 57c6e76
+A second review, of what the first didn't try. I ran the built program on simulated records only.
+Five more bugs, worst first. The script at the end writes their inputs.
+
+### Bugs
+1. **Burns that show two days late can hide an unexpected drop, even with `--lag 72h`.**
+   - Input: `4a.tle -m 4.csv --lag 72h -o out`. It has 120 daily records with no noise, an unlogged drop
+     of 2 km on 2018-02-10, and a logged rise of 10 km 15 days later. After each burn, two more records
+     stay on the old orbit. There's no neighbor.
+   - Right: the drop is the first unexpected change, by rule 8, as it is when the burns show at once
+     (`4b.tle`). Fifteen records show it, and `--lag` is "how late a maneuver may show in the records".
+   - Got: `No unexpected change: each one matches the log.` The 15 are set aside as `mix-up`, and there's
+     one `planned` change of +8.000 km, with no caution.
+   - With noise, a drop of 0.5 to 2 km, and a logged rise of 4 to 8 km 6 to 25 days later, 108 of 200
+     histories got that all-clear. With burns 36 hours late, 75 did, and with 22 hours, none.
+2. **A mix-up with a neighbor that decays faster gives a false rise, or hides a real drop.**
+   - Input: `5a.tle -s 43111 -o out`. Neither satellite maneuvers. 43112 decays four times as fast, and
+     has all its own records in the archive. For 20 days, its orbit is under our number too.
+   - Right: no change. That's the answer for our own records alone (`5a-own.tle`), which are just the
+     ones that the program keeps.
+   - Got: `First change: 2018-02-19 12:00:00 to 2018-03-12 00:00:00, altitude +0.615 km`, with no caution.
+   - In `5b.tle`, ours drops 2 km during the mix-up, and the answer is `No lasting change was found.`
+     With our own records alone (`5b-own.tle`), the drop is found.
+   - With noise and a mix-up of 10 to 28 days, three times the drag gave a false change in 30 of 200
+     histories, and five times in 128. They hid the drop in 18 and 112. Twice the drag did neither.
+3. **A drop that's partly made good three records later is taken for a mix-up.**
+   - Input: `6.tle -m 6.csv -o out`. It has 120 daily records with no noise, and drag of 0.08 km a day.
+     An unlogged drop of 1.5 km is followed, three days later, by a logged rise of 0.8 km.
+   - Right: `First unexpected change: 2018-02-20 00:00:00 to 2018-02-21 00:00:00, altitude -1.500 km`,
+     by rule 8. Three records show it, which is `--persist`, and it's the answer with `--persist 2`.
+     The old orbit never comes back, and the position never jumps.
+   - Got: `No lasting change was found.` The three records are "probably a neighbor's", and the rise is
+     under "Planned maneuvers with no change seen".
+   - With noise and drag of 0.02 km a day, 10 of 200 such histories had no change (drops of 0.3 to 2 km,
+     made good by 40% or more after three or four records).
+4. **A satellite that only ever went down gets an unexpected rise, just before a long descent.**
+   - Input: `7.tle -m 7.csv -o out`. It has four records a day with no noise, a logged drop of 2 km, and
+     four days later a logged descent of 1 km a day for 80 days.
+   - Right: no unexpected change. Each record is lower than the one before, and both burns are as logged.
+   - Got: `First unexpected change`, on 2018-04-10, of `altitude +0.500 km`, with no caution. The descent
+     itself is no change, and 94 good records are strays.
+   - With noise, 6 of 100 such histories had a rise, and none did without the first drop.
+5. **A short title that isn't ASCII is called damaged.**
+   - Input: `8.tle -o out`. Each of its 20 records has a Cyrillic title of 21 characters.
+   - Right: the titles are in cleaned.tle. NOTES.md allows a title "at most 24 characters".
+   - Got: `20 damaged`, and no titles in cleaned.tle. The element lines are kept.
+
+### For the owner to decide
+README.md or NOTES.md allows each of these, but they could hurt a user. I saw them all.
+- **A descent of 100 km can get `No lasting change was found.`** At 1 km a day for 100 days from 500 km,
+  with months of calm on both sides, that's the whole answer. The thrust is 50 times the drag before it,
+  but the air is thicker after it. README.md says that strong thrust for months is a change.
+- **Thrust that goes just as logged can be the first unexpected change.** Only a part of it is seen, and
+  that part is `not-as-planned` for falling short. A logged rise of 2.04 km over eight days gave +0.097 km,
+  and a logged descent of 41 km gave -0.337 km. It happened in up to 3 of 100 histories of each kind.
+- **A small turn that the operators undo is a mix-up.** An unlogged turn of 0.01°, with a logged turn
+  back ten days later, gets `No lasting change was found.` No neighbor is in the archive.
+- **A drop during a mix-up of over a month can pass for drift,** even where the numbers were traded and
+  the archive has all of our orbit under the other number. One of 0.7 km did, in 37 days.
+
+### Tried, with nothing else found
+- Quiet histories at 420 to 800 km, with storms, from one record in two weeks to 15 a day. One logged
+  burn, from one record a week to 100 a day. A burn before a reentry.
+- Trades and loans with a burn of either satellite, and with the two numbers switching on different days.
+  Up to 1 in 100 had a false change. Of the three that I read, two were bug 2, and one had a caution.
+- A reference beside burns, station keeping and mix-ups, with a tumble and without: 900 pairs, each with
+  the right number of shifts. Eight had a change too many or too few. The one that I read was a false
+  drop of 4.1 km, across a mix-up of 40 days just after a tumble, which is like README.md's storm in a gap.
+- 12,000 histories of three satellites that swap numbers, with reissued and bad records, gave no panic.
+- A record dated after the end of a steep fall, which left the warning as it was. Log dates in the years
+  0 and 9999, a leap second, and the largest `--lag`, `--persist` and `--tolerance`.
+- Ten years with 700 trades, and 300,000 records (under 2 s). A log of 1,200 burns whose rows all run to
+  the end of the history took over five minutes. I don't count it, since a real log is unlikely to do
+  that, and rows of 30 days took 0.4 s.
+
+### The inputs
+This uses `records` and `save` from the first review.
+
+```python
+days = range(120)
+ours = records(days, km=lambda d: -2 * (d > 40) + 10 * (d > 55))
+save('4b.tle', ours)
+ours[41:43] = records(days)[41:43]
+ours[56:58] = records(days, km=lambda d: -2 * (d > 40))[56:58]
+save('4a.tle', ours)
+save('4.csv', 'start,altitude_km\n2018-02-25,10\n')
+
+days, other = [i / 2 for i in range(240)], dict(km=lambda d: 1 - 0.06 * d, u=120)
+for name, drop in ('5a', 0), ('5b', 2):
+    ours = records(days, km=lambda d: -drop * (d > 60))
+    save(f'{name}-own.tle', ours[:100] + ours[140:])
+    ours[100:140] = records(days, **other)[100:140]
+    save(f'{name}.tle', ours + records(days, number=43112, **other))
+
+save('6.tle', records(range(120), km=lambda d: -0.06 * d - 1.5 * (d > 50) + 0.8 * (d > 53)))
+save('6.csv', 'start,altitude_km\n2018-02-23,0.8\n')
+
+days, lost = [i / 4 for i in range(1440)], [0]  # The air thickens by e every 60 km.
+for d in days:
+    lost.append(lost[-1] + (0.02 * 2.718 ** (lost[-1] / 60) + (100 <= d < 180)) / 4 + 2 * (d == 96))
+save('7.tle', records(days, km=lambda d: 0.02 * d - lost[int(d * 4)]))
+save('7.csv', 'start,end,altitude_km\n2018-04-07,,-2\n2018-04-11,2018-06-29,-80\n')
+
+save('8.tle', ['КОСМОС 2542 (Нивелир)\n' + record for record in records(range(20))])
+```
