@@ -327,15 +327,23 @@ test "decay.csv goes by reference as named, once each, and then by week" with sc
   })
 }
 
-// Sifts a case's archive, and any neighbor's or log that it has, from a time on.
-fn run_since(name: Str, since: Str, options: Str = "") -> CommandResult {
+// Sifts a case's archive. Any neighbor's archive that it has is in `b`, and any log in `log`.
+fn run_case(name: Str, options: Str = "") -> CommandResult {
   for (suffix, file) in [(".tle", "a"), ("-neighbor.tle", "b"), (".csv", "log")] {
     if cases.any(each => each.0 == "{name}{suffix}") {
       write_file(file, case_file("{name}{suffix}"))
     }
   }
 
-  run_command("a -o o{options} --since '{since}'")
+  run_command("a -o o{options}")
+}
+
+fn expect_case(name: Str, options: Str = "") {
+  expect run_case(name, options) == CommandResult { stdout: case_file("{name}.txt") }
+}
+
+fn run_since(name: Str, since: Str, options: Str = "") -> CommandResult {
+  run_case(name, "{options} --since '{since}'")
 }
 
 test "--since starts the review at a time" with scenarios {
@@ -556,5 +564,12 @@ test "a change onto a neighbor's orbit has a caution" with scenarios {
     write_file("a", text)
     expect run_command("a -o o").exit_code == 0
     expect column("caution") == ["satellite 44002 was already on the new orbit"]
+  })
+}
+
+test "a tab in line 2 is damage" with scenarios {
+  with_tool(() => {
+    expect_case("tab-in-line-2")
+    expect column("line", "set-aside") == ["11"] and column("reason", "set-aside") == ["damaged"]
   })
 }
