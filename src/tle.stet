@@ -43,6 +43,11 @@ pub type ElementSet {
   claim check_digit_is_right(@first) and check_digit_is_right(@second)
   claim @first[0] == '1' and @second[0] == '2'
   claim @first[2..7] == @second[2..7]
+  claim has_no_control_character(@first) and has_no_control_character(@second)
+
+spec fn has_no_control_character(line: [u8]) -> Bool {
+  line.size >= 69 and every at in 0..69 { line[at] >= 32 and line[at] != 127 }
+}
 
 // The format's rule: a digit counts as itself, a minus sign as 1, and anything else as 0.
 spec fn check_digit_is_right(line: [u8]) -> Bool {
