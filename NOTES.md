@@ -25,7 +25,7 @@
 
 ## Other rules that a user would notice
 - Two-digit years mean 1957 to 2056. A day that isn't in its year makes the record damaged.
-- An element line has 69 characters. Blanks and a carriage return may follow, and are kept.
+- An element line has 69 characters, and a tab or any other control character among them makes the pair damaged. Blanks and a carriage return may follow, and are kept.
 - A line 1 pairs only with the next line that isn't blank. Blank lines and a byte-order mark are dropped, and a last line gets its line feed.
 - A title is the line before a line 1, if it begins with `0 `, or has at most 24 characters and doesn't begin with `#`. It goes wherever its record goes.
 - A pair with a malformed field is damaged even if its check digits are right. It's listed once, at its line 1.

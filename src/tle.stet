@@ -109,7 +109,12 @@ fn read_elements(first: [u8], second: [u8]) -> Elements {
 // A check digit can't see a letter in place of a zero, or a shifted field, so the parts that
 // nothing reads have to be well formed too.
 fn check_unused_fields(first: [u8], second: [u8]) {
-  is_laid_out = first[..line_width].all(c => c is ' '..='~')
+  claim if succeeds {
+    has_no_control_character(first) and has_no_control_character(second)
+  }
+
+  is_laid_out = is_printable(first[..line_width])
+    and is_printable(second[..line_width])
     and [2, 9, 18, 33, 44, 53, 62, 64].all(column => first[column - 1] == ' ')
     and [2, 8, 17, 26, 34, 43, 52].all(column => second[column - 1] == ' ')
   if not is_laid_out { fail Fault.layout }
@@ -121,6 +126,8 @@ fn check_unused_fields(first: [u8], second: [u8]) {
   if not has_drag_terms { fail Fault.drag }
   if counter(columns(second, 64, 68)) is none { fail Fault.counter }
 }
+
+fn is_printable(text: [u8]) -> Bool { text.all(c => c is ' '..='~') }
 
 fn columns(line: [u8], from: Int, through: Int) -> [u8] { line[from - 1..through] }
 
