@@ -573,3 +573,7 @@ test "a tab in line 2 is damage" with scenarios {
     expect column("line", "set-aside") == ["11"] and column("reason", "set-aside") == ["damaged"]
   })
 }
+
+test "a history of under 48 hours doesn't get the all-clear" with scenarios {
+  with_tool(() => expect_case("very-short"))
+}
