@@ -2,10 +2,10 @@ import /test/sky
 import ./findings { File, Plans, Subjects }
 import ./shifts { Turn }
 
-fn summary_of(text: Str, log: List<Maneuver>?) -> Text {
+fn summary_of(text: Str, log: List<Maneuver>?, since: Moment? = none) -> Text {
   plans = log.map(entries => Plans { log: entries, lag: 24h })
   files = [File { name: "a", contents: text.bytes }]
-  of(findings.examine(files, Subjects {}, plans, history.Settings {}))
+  of(findings.examine(files, Subjects {}, plans, history.Settings {}, since))
 }
 
 // The lines between the heading and the first section.
@@ -18,6 +18,37 @@ test "says when there's nothing to report, and when it can't tell" {
   var satellite = sky.launch(1)
   expect summary_of(satellite.records(each(1, 5)), none).contains("too few records to show")
   expect summary_of(satellite.records(6), none).contains("\nNo lasting change was found.\n")
+}
+
+// Returns records that are evenly spread over so many days, with a drop before the middle one.
+fn spread_over(days: F64, count: Int, dropped: F64, seed: Int) -> Text {
+  var satellite = sky.launch(seed)
+  var text = satellite.record()
+  for at in 1..count {
+    if at == count / 2 { satellite.altitude -= dropped }
+    satellite.coast(days / F64(count - 1))
+    text += satellite.record()
+  }
+
+  text
+}
+
+test "a large drop never gets the all-clear, however brief the history" (seed: u8) {
+  days = each(0.1, 0.4, 0.7, 1.0, 1.5, 2.0, 3.0)
+  summary = summary_of(spread_over(days, 6 + Int(seed) % 30, 3.0, seed), none)
+  expect not summary.contains("No lasting change")
+}
+
+test "the all-clear takes 48 hours of kept records, counting those before --since" {
+  (days, count, since, expected) = each<(F64, Int, F64, Str)>(
+    (1.99999999, 12, 0.0, "The records span too short a time to show a lasting change."),
+    (2.0, 12, 0.0, "No lasting change was found."),
+    (2.0, 12, 1.0, "No lasting change was found."),
+    (1.0, 5, 0.0, "There are too few records to show a lasting change."),
+    (1.0, 12, 0.9, "There are too few records to show a lasting change."),
+  )
+  summary = summary_of(spread_over(days, count, 0.0, 1), none, sky.moment(since))
+  expect answer_in(summary) == [expected]
 }
 
 test "doesn't call a change unexpected without a log, or planned without a maneuver" {
