@@ -16,6 +16,9 @@ const notable_gap = 7 * 24h
 const most_gaps = 5
 const verdict_width = "not-as-planned".size
 
+// In less time than this, a burn can't be told from drift.
+const least_span = 48h
+
 pub fn of(found: Findings) -> Text {
   unused = spells(found.history)
   sections = [
@@ -92,6 +95,11 @@ fn no_suspect(found: Findings) -> Text {
   if not found.changes.is_empty() { return "No unexpected change: each one matches the log.\n" }
   if found.history.kept.size / 2 < found.persist {
     return "There are too few records to show a lasting change.\n"
+  }
+
+  kept = found.whole.kept
+  if kept[kept.size - 1].epoch() - kept[0].epoch() < least_span {
+    return "The records span too short a time to show a lasting change.\n"
   }
 
   "No lasting change was found.\n"
