@@ -577,3 +577,7 @@ test "a tab in line 2 is damage" with scenarios {
 test "a history of under 48 hours doesn't get the all-clear" with scenarios {
   with_tool(() => expect_case("very-short"))
 }
+
+test "--since doesn't silence the warning of a final fall" with scenarios {
+  with_tool(() => expect_case("since-before-a-fall", " --since 2018-07-27"))
+}
