@@ -133,6 +133,23 @@ test "the answer tells of a steep fall at the end, whatever else it says" (seed:
   }
 }
 
+test "the warning of a fall is the same wherever the review starts" (seed: u8) {
+  var satellite = sky.launch(seed)
+  var text = satellite.records(60)
+  satellite.decay = each(0.02, 0.7)
+  text += satellite.records(14 + satellite.rng.below(20))
+
+  expected = fall_warnings(summary_of(text, []))
+  expect expected.size == if satellite.decay > 0.1 { 1 } else { 0 }
+  for days_left in [2.0, 8.0, satellite.day * (0.1 + 0.9 * satellite.rng.float())] {
+    expect fall_warnings(summary_of(text, [], sky.moment(satellite.day - days_left))) == expected
+  }
+}
+
+fn fall_warnings(summary: Str) -> List<Text> {
+  answer_in(summary).filter(line => line.starts_with("At the end"))
+}
+
 test "the answer names each end that follows another orbit for long enough, last of all" (
   seed: u8,
 ) {
