@@ -54,8 +54,7 @@ fn heading(found: Findings) -> Text {
 fn answer(found: Findings, unused: [Spell]) -> Text {
   suspects = found.changes.filter(each => each.assessment.verdict != :planned)
   on_changes = change_answer(found, suspects)
-  warnings =
-    doubts(unused, found.persist) + fall_warning(found.history) + hidden_ends(unused, found)
+  warnings = doubts(unused, found.persist) + fall_warning(found.whole) + hidden_ends(unused, found)
   (reference, judged) = decay.first_suspect(found.decays) else return on_changes + warnings
 
   on_decay = shift_answer(reference, judged)
