@@ -1,9 +1,7 @@
 # Notes
 
 ## Open questions about the spec
-- **What of a change whose window holds the time that `--since` gives?** It wasn't over by then, and may have happened after. The ticket sets aside every earlier record, but rule 8 has the change reported, and rule 3 has it dated between two kept records. Those rules outrank the ticket, so the one record that opens its window is kept, and the cleaned history starts there. To start at that time in every case, one of the two rules would need an exception.
-- **Is a change whose window ends at exactly that time over before it?** It's read so, since the record at that time is already on the new orbit. So giving a window's end to `--since` always gets past that change.
-- **Should the table of ordinary drift start at `--since`?** The ticket doesn't list it among what follows from the kept records, so it's left as it is without `--since`: the median over the whole history, which is the drift that the records were judged by. If drag was very different before that time, the table says less about the reviewed part.
+None.
 
 ## Rules that must always hold
 1. Two lines are paired only when their satellite numbers match and both check digits are right.
