@@ -581,3 +581,7 @@ test "a history of under 48 hours doesn't get the all-clear" with scenarios {
 test "--since doesn't silence the warning of a final fall" with scenarios {
   with_tool(() => expect_case("since-before-a-fall", " --since 2018-07-27"))
 }
+
+test "noise beside a gap isn't a turn" with scenarios {
+  with_tool(() => expect_case("noise-beside-gap"))
+}
