@@ -876,3 +876,32 @@ test "the check on every run refuses a change that one record shows, though enou
   expect changes.size == 1 and steps_persist(changes, records.size, 3)
   expect not steps_are_seconded(records, changes, ordinary)
 }
+
+// Returns four records a day on each side of a gap of a month or two, in which `event` happens.
+fn around_gap(seed: Int, before: Int, after: Int, event: fn(edit sky.Satellite)) -> Text {
+  var satellite = sky.Satellite { ..sky.launch(seed), decay: 0.005 * F64(seed % 5) }
+  var text = satellite.records_every(0.26, before)
+  satellite.coast(15.0)
+  event(edit satellite)
+  satellite.coast(15.0 + 30.0 * satellite.rng.float())
+  text + satellite.records_every(0.26, after)
+}
+
+test "a gap gives no change to a satellite that only drifted, however near an end" (seed: u8) {
+  (before, after) = each((100, 4), (4, 100), (60, 60), (12, 4))
+  expect sifted(around_gap(seed, before, after, (edit _) => {})).changes.is_empty()
+}
+
+test "a step in a gap is found and measured, however near an end" (seed: u8) {
+  (before, after) = each((100, 4), (4, 100), (60, 60))
+  (element, quantity, size) = each(
+    (sky.Element.inclination, Quantity.inclination, 0.1),
+    (:inclination, :inclination, -0.1),
+    (:eccentricity, :eccentricity, 0.0015),
+    (:altitude, :altitude, 3.0),
+  )
+  text = around_gap(seed, before, after, (edit satellite) => satellite.shift(element, size))
+  history = sifted(text)
+  expect history.steps() == [before]
+  expect (history.changes[0].step.offset.of(quantity) / size - 1.0).abs() < 0.25
+}

@@ -104,6 +104,17 @@ pub fn Satellite.records(edit self, count: Int) -> Text {
   text
 }
 
+// Flies on, and returns records at even times.
+pub fn Satellite.records_every(edit self, days: F64, count: Int) -> Text {
+  var text = ""
+  for _ in 0..count {
+    @coast(days)
+    text += @record()
+  }
+
+  text
+}
+
 // Like `records`, but what's published under this satellite's number is the other's orbit.
 pub fn Satellite.records_of(edit self, edit other: Satellite, count: Int) -> Text {
   other.coast(@day - other.day)
