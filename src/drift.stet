@@ -16,6 +16,12 @@ const scatter_reach = 100
 // That's slow, and changes little, so it's done once for a block of hops.
 const block_size = 10
 
+// A rate from single hops is only good for this many of them. A longer wait is a gap.
+const gap_hops = 4.0
+
+// Errors don't cancel at the ends of a run of hops. This many of the worst are allowed for.
+const loose_ends = 2.0
+
 // A block may scatter this many times more than the months around it, as it does before reentry.
 // Beyond that, it's more likely that two satellites' records are mingled.
 const noisiest_spell = 5.0
@@ -78,6 +84,16 @@ pub data Habit {
   rate: Amounts,     // the drift in a day
   scatter: Amounts,  // the standard deviation of a hop
   wander: Amounts,   // how far the rate strays over the months around
+  trend: Trend? = none,
+}
+
+// The drift over all of the steady hops near some time. Each record's error cancels between the hop
+// to it and the hop from it, so this is a check on a rate that has to be carried across a gap.
+pub data Trend {
+  hop_days: F64,  // how long those hops usually are
+  rate: Amounts,
+  doubt: Amounts,  // how far off noise could have put that rate
+  blur: Amounts,   // how far off it could have put the rate of one hop
 }
 
 pub type Drift {
@@ -88,6 +104,10 @@ pub type Drift {
 } where habits.size == starts.size + 1
 
 data Hop { start: Moment, days: F64, offset: Amounts }
+
+fn Hop.miss(self, rate: Amounts, quantity: Quantity) -> F64 {
+  (@offset.of(quantity) - rate.of(quantity) * @days).abs()
+}
 
 // `orbits` are in order of time. `tolerance` multiplies every allowance.
 pub fn estimate(orbits: [Orbit], source: Source, tolerance: F64) -> Drift {
@@ -116,9 +136,11 @@ pub fn estimate(orbits: [Orbit], source: Source, tolerance: F64) -> Drift {
         .clamp(usual.scatter.of(quantity), noisiest_spell * usual.scatter.of(quantity))
     })
 
+    (run_from, run_to) = (max(first - rate_reach, 0), min(end + rate_reach, hops.size))
+    trend = trend_of(hops[run_from..run_to], coasting[run_from..run_to], scatter)
     for rate in coasting[first..end] {
       natural = if is_low { without_climb(rate, usual.rate.of(:altitude)) } else { rate }
-      habits.push(Habit { rate: natural, scatter, wander: usual.wander })
+      habits.push(Habit { rate: natural, scatter, wander: usual.wander, trend })
     }
   }
 
@@ -164,12 +186,36 @@ fn usual_habit(rates: [Amounts], scatter: Amounts) -> Habit {
 
 fn scatter_of(hops: [Hop], rates: [Amounts], source: Source) -> Amounts {
   Amounts.by(quantity => {
-    misses = List.filled_by(
-      hops.size,
-      at => (hops[at].offset.of(quantity) - rates[at].of(quantity) * hops[at].days).abs(),
-    )
+    misses = List.filled_by(hops.size, at => hops[at].miss(rates[at], quantity))
     quantile(misses, source.share) / source.deviations
   })
+}
+
+// Returns none if some quantity has no steady hop.
+fn trend_of(hops: [Hop], rates: [Amounts], scatter: Amounts) -> Trend? {
+  hop_days = quantile(hops.map(hop => hop.days), 0.5)
+  nothing = Amounts.by(_ => 0.0)
+  var trend = Trend { hop_days, rate: nothing, doubt: nothing, blur: nothing }
+  for quantity in Quantity.all {
+    most = max(least_step(quantity), scatters_allowed * scatter.of(quantity))
+    var moved = 0.0, days = 0.0, noise = 0.0
+    for at, hop in hops {
+      miss = hop.miss(rates[at], quantity)
+      if miss > most or hop.days > gap_hops * hop_days { continue }
+
+      moved += hop.offset.of(quantity)
+      days += hop.days
+      noise = max(noise, miss)
+    }
+
+    if days == 0.0 { return none }
+
+    trend.rate.values[Int(quantity)] = moved / days
+    trend.doubt.values[Int(quantity)] = loose_ends * noise / days
+    trend.blur.values[Int(quantity)] = noise / hop_days
+  }
+
+  trend
 }
 
 // A running median follows thrust that lasts for a week as readily as it follows drag. This puts
@@ -244,6 +290,33 @@ pub fn Drift.habit_at(self, epoch: Moment) -> Habit {
   @habits[@starts.partition_point(start => start <= epoch)]
 }
 
+// Returns the habit as it can be relied on for so many days. Across a gap, the noise in its rate
+// would add up to a step, so it may wander as far as the trend leaves open.
+fn Habit.over(self, days: F64) -> Habit {
+  trend = @trend else return self
+  if days <= gap_hops * trend.hop_days { return self }
+
+  rate = Amounts.by(quantity => trend.checked(@rate.of(quantity), quantity, days))
+  wander = Amounts.by(quantity => {
+    // Beyond the blur, the two rates differ because the drift has really changed.
+    apart = min((rate.of(quantity) - trend.rate.of(quantity)).abs(), trend.blur.of(quantity))
+    max(@wander.of(quantity), least_wander(quantity) + apart + trend.doubt.of(quantity))
+  })
+
+  Habit { ..self, rate, wander }
+}
+
+// Overrules a rate that the trend doesn't bear out, so far as noise could be to blame.
+fn Trend.checked(self, rate: F64, quantity: Quantity, days: F64) -> F64 {
+  (lasting, doubt, blur) = (@rate.of(quantity), @doubt.of(quantity), @blur.of(quantity))
+  harmless = max(least_step(quantity) / days, lasting.abs() / 2.0)
+  if (rate - lasting).abs() <= harmless { return rate }
+
+  // There's always some drag, but the rest may well stand still.
+  is_still = quantity != :altitude and lasting.abs() <= doubt
+  (if is_still { 0.0 } else { lasting }).clamp(rate - blur, rate + blur)
+}
+
 // How far a later record is from where drift would have taken an earlier one, and how far it may
 // be.
 pub data Comparison { offset: Amounts, allowance: Amounts }
@@ -251,9 +324,9 @@ pub data Comparison { offset: Amounts, allowance: Amounts }
 // The two orbits may be given in either order.
 pub fn Drift.compare(self, one: Orbit, other: Orbit) -> Comparison {
   (from, to) = if one.epoch <= other.epoch { (one, other) } else { (other, one) }
-  early = @habit_at(from.epoch)
-  late = @habit_at(to.epoch)
   days = from.days_until(to)
+  early = @habit_at(from.epoch).over(days)
+  late = @habit_at(to.epoch).over(days)
   rate = Amounts.by(quantity => (early.rate.of(quantity) + late.rate.of(quantity)) / 2.0)
   offset = Amounts.by(quantity => from.offset(to, quantity, rate.of(quantity)))
   tilt = from.state.of(:inclination).to_radians()
