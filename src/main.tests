@@ -585,3 +585,7 @@ test "--since doesn't silence the warning of a final fall" with scenarios {
 test "noise beside a gap isn't a turn" with scenarios {
   with_tool(() => expect_case("noise-beside-gap"))
 }
+
+test "a neighbor that decays faster doesn't hide a drop" with scenarios {
+  with_tool(() => expect_case("faster-neighbor", " b -m log -s 43111"))
+}
