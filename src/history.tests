@@ -905,3 +905,39 @@ test "a step in a gap is found and measured, however near an end" (seed: u8) {
   expect history.steps() == [before]
   expect (history.changes[0].step.offset.of(quantity) / size - 1.0).abs() < 0.25
 }
+
+// Each change's window and sizes, as the summary gives them.
+fn History.story(self) -> List<Text> {
+  @changes.flat_map(change => change.step.exceeded().map(quantity => {
+    "{change.start} {change.end} {quantity.name} {quantity.digits(change.step.offset.of(quantity))}"
+  }))
+}
+
+test "a mix-up never makes, hides or resizes a change, however unlike ours the neighbor is" (
+  seed: u8,
+) {
+  set_time_limit(120s)
+  (burn, is_archived) = (each(0.0, -1.5, 0.7), each(true, false))
+  var rng = random.new(seed), satellite = sky.launch(seed)
+  var other = sky.Satellite {
+    ..satellite.neighbor(higher: 1.0, ahead: 180.0),
+    decay: 0.02 * F64(rng.below(7)),
+    noise: 1.0 + F64(rng.below(3)),
+  }
+
+  var own = "", rest = ""
+  (first, count) = (35 + rng.below(20), 5 + rng.below(40))
+  burn_at = first - 10 + rng.below(count + 20)
+  for at in 0..first + count + 35 {
+    if at == burn_at { satellite.altitude += burn }
+    satellite.coast(0.5)
+    other.coast(0.5)
+    is_mixed = first <= at < first + count
+    if is_mixed { rest += other.record_as(44_001) } else { own += satellite.record() }
+    if is_archived { rest += other.record() }
+  }
+
+  (history, alone) = (sifted(own + rest), sifted(own))
+  expect archive.text_of(history.kept) == archive.text_of(alone.kept)
+  expect history.story() == alone.story()
+}
