@@ -1,7 +1,7 @@
 # Notes
 
 ## Open questions about the spec
-None.
+- **Should the table of ordinary drift always leave out the mix-ups?** Cases that were accepted earlier have a table that counts them, so that first estimate stands wherever sifting without them keeps the same records and gives the same changes, to the summary's last digit. The table, the allowances and the columns of changes.csv that didn't change can then differ from those of our own records alone, the last by no more than the noise. To always use our own, the tables in those cases would have to change.
 
 ## Rules that must always hold
 1. Two lines are paired only when their satellite numbers match and both check digits are right.
@@ -20,6 +20,7 @@ None.
 14. A shift is never planned unless a row plans it, in its window.
 15. Without `--since`, no record is too early, and no change or row of the log is left out for its date.
 16. A change that was over before `--since` is never the answer.
+17. A neighbor's records that are set aside as mix-ups never make, hide or resize a change.
 
 ## Other rules that a user would notice
 - Two-digit years mean 1957 to 2056. A day that isn't in its year makes the record damaged.

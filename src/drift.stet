@@ -7,7 +7,7 @@ import ./orbit { Amounts, Orbit, Quantity }
 const shortest_hop = 6h
 
 // The rate of drift is taken from this many hops on each side, and from fewer near either end.
-const rate_reach = 15
+pub const rate_reach = 15
 const least_rate_reach = 5
 
 // The scatter, and how much the rate wanders, are taken from this many hops on each side.
@@ -151,6 +151,11 @@ pub fn estimate(orbits: [Orbit], source: Source, tolerance: F64) -> Drift {
     tolerance,
     trusts_position: quantile(position_drifts, source.share) <= wildest_position_drift,
   }
+}
+
+// Returns the drift of just these records, with the same tolerance.
+pub fn Drift.estimated_again(self, orbits: [Orbit]) -> Drift {
+  estimate(orbits, :cleaned, @tolerance)
 }
 
 fn hops_of(orbits: [Orbit]) -> List<Hop> {

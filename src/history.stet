@@ -110,12 +110,51 @@ fn judge(records: [Record], neighbors: Neighbors, settings: Settings) -> (List<R
 
   orbits = distinct.map(at => Orbit.of(records[at].set.elements))
 
-  Reading { path, ordinary } = best_reading(orbits, neighbors, settings)
-
+  (judged, ordinary) = judge_without_mix_ups(orbits, neighbors, settings)
   var reasons = List<Reason?>.filled(records.size, :duplicate)
-  for at in path { reasons[distinct[at]] = none }
-  for index in 0..=path.size {
-    (before, after) = (path.get(index - 1), path.get(index))
+  for at, reason in judged { reasons[distinct[at]] = reason }
+  (reasons, ordinary)
+}
+
+// A neighbor's records go into the drift until they're known for what they are. So the rest are
+// read again as if they were the whole archive, until no mix-up is left among them.
+fn judge_without_mix_ups(
+  orbits: [Orbit],
+  neighbors: Neighbors,
+  settings: Settings,
+) -> (List<Reason?>, Drift) {
+  first = best_reading(orbits, neighbors, settings)
+  first_reasons = first.reasons(orbits, neighbors, settings.persist)
+
+  // Runs go first, which need no neighbor to show. By a run's drift, a record of ours beside it may
+  // not fit, and after a trade of numbers it would then pass for the neighbor's.
+  var grounds = first.reasons(orbits, Neighbors.of([]), settings.persist)
+  if not grounds.any(reason => is_mix_up(reason)) { grounds = first_reasons }
+
+  var own = List.filled_by(orbits.size, at => at), reading = first, reasons = first_reasons
+  while own.any(at => is_mix_up(grounds[at])) {
+    own.retain(at => not is_mix_up(grounds[at]))
+    alone = best_reading(own.map(at => orbits[at]), neighbors, settings)
+    reading = Reading { path: alone.path.map(at => own[at]), ordinary: alone.ordinary }
+    grounds = reading.reasons(orbits, neighbors, settings.persist)
+    for at in own { reasons[at] = grounds[at] }
+  }
+
+  if reading.bears_out(first, orbits) { return (first_reasons, first.ordinary) }
+
+  (reasons, reading.ordinary)
+}
+
+fn is_mix_up(reason: Reason?) -> Bool { reason is some(:mix_up(_)) }
+
+// The positions of the records to keep, and the drift that they were chosen by.
+data Reading { path: List<Int>, ordinary: Drift }
+
+// Returns the reason to set each record aside, if it's off the path.
+fn Reading.reasons(self, orbits: [Orbit], neighbors: Neighbors, persist: Persist) -> List<Reason?> {
+  var reasons = List<Reason?>.filled(orbits.size, none)
+  for index in 0..=@path.size {
+    (before, after) = (@path.get(index - 1), @path.get(index))
     from = (before else -1) + 1
     gap = Gap {
       before: before.map(at => orbits[at]),
@@ -123,16 +162,36 @@ fn judge(records: [Record], neighbors: Neighbors, settings: Settings) -> (List<R
       after: after.map(at => orbits[at]),
     }
 
-    for at, reason in gap.reasons(ordinary, neighbors, settings.persist) {
-      reasons[distinct[from + at]] = reason
-    }
+    for at, reason in gap.reasons(@ordinary, neighbors, persist) { reasons[from + at] = reason }
   }
 
-  (reasons, ordinary)
+  reasons
 }
 
-// The positions of the records to keep, and the drift that they were chosen by.
-data Reading { path: List<Int>, ordinary: Drift }
+// Whether the other reading has the same records and steps. Their sizes have to be the same to the
+// last digit that's reported, and in the quantities that don't step, to within the noise.
+fn Reading.bears_out(self, other: Reading, orbits: [Orbit]) -> Bool {
+  if @path != other.path { return false }
+
+  for index in 1..@path.size {
+    (from, to) = (orbits[@path[index - 1]], orbits[@path[index]])
+    (step, rival) = (@ordinary.compare(from, to), other.ordinary.compare(from, to))
+    if step.is_ordinary() and rival.is_ordinary() { continue }
+
+    is_same = step.exceeded() == rival.exceeded() and Quantity.all.all(quantity => {
+      (size, rival_size) = (step.offset.of(quantity), rival.offset.of(quantity))
+      if step.exceeds(quantity) {
+        quantity.digits(size) == quantity.digits(rival_size)
+      } else {
+        (size - rival_size).abs() <= @ordinary.noise(from, to, quantity)
+      }
+    })
+
+    if not is_same { return false }
+  }
+
+  true
+}
 
 fn best_reading(orbits: [Orbit], neighbors: Neighbors, settings: Settings) -> Reading {
   // Bad records blur the first estimate, so it only serves to find the records for a second.

@@ -78,20 +78,17 @@ fn find_return(
     if not flown.may_be_one(last_of(home), first_of(later[at])) { continue }
     if is_outnumbered(home, later[..at], later[at], flown) { continue }
 
-    trip = Trip {
-      departure,
-      arrival: ordinary.compare(orbits[last_of(later[at - 1])], back),
-      across: Sides.between(home, later[at], orbits).compare(ordinary),
-    }
+    sides = Sides.between(home, later[at], orbits)
+    arrival = ordinary.compare(orbits[last_of(later[at - 1])], back)
+    trip = Trip { departure, arrival, across: sides.compare(ordinary) }
+    if trip.shows(evidence, ordinary) { return at }
+    if not departure.is_jump() and not arrival.is_jump() { continue }
 
-    is_return = match evidence {
-      :jumps_both_ways =>
-        departure.is_jump() and trip.arrival.is_jump() and not trip.across.is_jump()
-      :back_on_schedule =>
-        trip.is_undone() and not (ordinary.trusts_position and trip.can_be_flown())
-    }
-
-    if is_return { return at }
+    // If the records in between are a neighbor's, so is some of the drift.
+    ends = home.last_items(drift.rate_reach) + later[at].first_items(drift.rate_reach)
+    own = ordinary.estimated_again(ends.map(each => orbits[each]))
+    own_trip = Trip { ..trip, across: sides.compare(own) }
+    if own.is_sturdy() and own_trip.shows(evidence, ordinary) { return at }
   }
 
   none
@@ -111,6 +108,13 @@ fn is_outnumbered(home: Stretch, away: [Stretch], back: Stretch, flown: Legs) ->
 
 // The step away from an orbit, the step back, and the comparison that skips all that's in between.
 data Trip { departure: Comparison, arrival: Comparison, across: Comparison }
+
+fn Trip.shows(self, evidence: Evidence, ordinary: Drift) -> Bool {
+  match evidence {
+    :jumps_both_ways => @departure.is_jump() and @arrival.is_jump() and not @across.is_jump()
+    :back_on_schedule => @is_undone() and not (ordinary.trusts_position and @can_be_flown())
+  }
+}
 
 // Allowances grow with time, so agreeing only counts if the departure would still have shown, and
 // most of it is gone.
