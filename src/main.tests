@@ -589,3 +589,11 @@ test "noise beside a gap isn't a turn" with scenarios {
 test "a neighbor that decays faster doesn't hide a drop" with scenarios {
   with_tool(() => expect_case("faster-neighbor", " b -m log -s 43111"))
 }
+
+test "burns that show within --lag aren't a mix-up, with a log or without" with scenarios {
+  with_tool(() => {
+    expect_case("late-burns", " -m log --lag 72h")
+    expect run_case("late-burns", " --lag 72h").exit_code == 0
+    expect column("altitude_km") == ["-2.000", "10.000"]
+  })
+}
