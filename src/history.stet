@@ -11,7 +11,11 @@ import ./track { Persist, Stretch }
 // Suspecting each record in turn is slow. A history with too few hops seldom has more than this.
 const most_suspects = 50
 
-pub data Settings { persist: Persist = 3, tolerance: F64 = 1.0 }
+pub data Settings {
+  persist: Persist = 3,
+  tolerance: F64 = 1.0,
+  lag: Duration = 24h,  // how long before its window a burn may have been
+}
 
 pub type Reason =
   | too_early

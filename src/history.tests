@@ -941,3 +941,64 @@ test "a mix-up never makes, hides or resizes a change, however unlike ours the n
   expect archive.text_of(history.kept) == archive.text_of(alone.kept)
   expect history.story() == alone.story()
 }
+
+test "burns that show up to --lag late are all changes, and cost no record" (seed: u8) {
+  days = each(0.5, 1.0)
+  var rng = random.new(seed), satellite = sky.launch(seed), expected = List<Int>()
+  var text = satellite.records_every(days, 30)
+  for _ in 0..2 + rng.below(3) {
+    text += satellite.burn_unseen(any_size(edit rng, 0.5, 10.0), days, rng.below(5))
+    expected.push(text.lines().size / 2)
+    text += satellite.records_every(days, 6 + rng.below(15))
+  }
+
+  history = sifted(text, Settings { lag: 96h })
+  expect history.steps() == expected and history.set_aside.is_empty()
+}
+
+test "a jump that no burn within --lag could make still shows a mix-up" {
+  (drop, rise, days_late, is_mix_up) =
+    each((-2.0, 10.0, 2.5, false), (-2.0, 10.0, 4.0, true), (-10.0, 2.0, -2.5, true))
+  var satellite = sky.launch(1)
+  var text = satellite.records(40)
+  for raised in [drop, rise] {
+    satellite.altitude += raised
+    satellite.anomaly -= 1.18 * raised * days_late  // A km higher loses 1.18 degrees a day.
+    text += satellite.records(if raised < 0.0 { 20 } else { 40 })
+  }
+
+  history = sifted(text, Settings { lag: 72h })
+  expect history.steps() == if is_mix_up { [40] } else { [40, 60] }
+  expect is_mix_up or history.changes.all(change => change.step.is_jump())
+}
+
+test "the old orbit coming back on schedule shows a mix-up, however long --lag is" (seed: u8) {
+  var rng = random.new(seed), satellite = sky.launch(seed)
+  early = satellite.records(50)
+  var other = satellite.neighbor(higher: any_size(edit rng, 1.0, 5.0), ahead: 0.0)
+  mixed = satellite.records_of(edit other, 7 + rng.below(20))
+  late = satellite.records(50)
+
+  history = sifted(early + mixed + late, Settings { lag: each(72h, 720h) })
+  expect archive.text_of(history.kept) == (early + late).bytes and history.changes.is_empty()
+}
+
+test "a neighbor's records show a mix-up, however long --lag is" {
+  (own, rest) = with_mix_ups(1, "o80 a30", each(:its_orbit, :our_orbit), passing: 75)
+  history = sifted(own + rest, Settings { lag: 720h })
+  expect archive.text_of(history.kept) == own.bytes and history.changes.is_empty()
+}
+
+test "late burns don't part our records, so that a neighbor outnumbers them in a trade" {
+  var satellite = sky.launch(1)
+  var other = satellite.neighbor(higher: 1.0, ahead: 90.0)
+  var own = satellite.records_every(0.5, 26)
+  own += satellite.burn_unseen(-2.0, 0.5, 4)
+  own += satellite.records_every(0.5, 30)
+  var rest = other.records_every(0.5, 60)
+  swap(edit satellite.number, edit other.number)
+  rest += satellite.records_every(0.5, 40) + other.records_every(0.5, 40)
+
+  history = sifted(own + rest, Settings { lag: 72h })
+  expect archive.text_of(history.kept) == own.bytes and history.steps() == [30]
+}

@@ -115,6 +115,14 @@ pub fn Satellite.records_every(edit self, days: F64, count: Int) -> Text {
   text
 }
 
+// Changes the altitude, and returns `count` records that still show the old orbit.
+pub fn Satellite.burn_unseen(edit self, raised: F64, days: F64, count: Int) -> Text {
+  var unmoved = copy self
+  @altitude += raised
+  @coast(days * F64(count))
+  unmoved.records_every(days, count)
+}
+
 // Like `records`, but what's published under this satellite's number is the other's orbit.
 pub fn Satellite.records_of(edit self, edit other: Satellite, count: Int) -> Text {
   other.coast(@day - other.day)
