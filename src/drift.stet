@@ -100,6 +100,7 @@ pub type Drift {
   starts: List<Moment>,  // when each of the habits but the first takes over
   habits: List<Habit>,
   tolerance: F64,
+  lag: Duration,
   pub readonly trusts_position: Bool,
 } where habits.size == starts.size + 1
 
@@ -109,13 +110,14 @@ fn Hop.miss(self, rate: Amounts, quantity: Quantity) -> F64 {
   (@offset.of(quantity) - rate.of(quantity) * @days).abs()
 }
 
-// `orbits` are in order of time. `tolerance` multiplies every allowance.
-pub fn estimate(orbits: [Orbit], source: Source, tolerance: F64) -> Drift {
+// `orbits` are in order of time. `tolerance` multiplies every allowance, and a burn may show in
+// them as much as `lag` late.
+pub fn estimate(orbits: [Orbit], source: Source, tolerance: F64, lag: Duration = 24h) -> Drift {
   hops = hops_of(orbits)
   if hops.is_empty() {
     nothing = Amounts.by(_ => 0.0)
     unknown = Habit { rate: nothing, scatter: nothing, wander: nothing }
-    return Drift { starts: [], habits: [unknown], tolerance, trusts_position: true }
+    return Drift { starts: [], habits: [unknown], tolerance, lag, trusts_position: true }
   }
 
   rates = List.filled_by(hops.size, at => local_rate(hops, at))
@@ -149,13 +151,14 @@ pub fn estimate(orbits: [Orbit], source: Source, tolerance: F64) -> Drift {
     starts: hops[1..].map(hop => hop.start),
     habits,
     tolerance,
+    lag,
     trusts_position: quantile(position_drifts, source.share) <= wildest_position_drift,
   }
 }
 
-// Returns the drift of just these records, with the same tolerance.
+// Returns the drift of just these records, with the same settings.
 pub fn Drift.estimated_again(self, orbits: [Orbit]) -> Drift {
-  estimate(orbits, :cleaned, @tolerance)
+  estimate(orbits, :cleaned, @tolerance, @lag)
 }
 
 fn hops_of(orbits: [Orbit]) -> List<Hop> {
@@ -324,7 +327,12 @@ fn Trend.checked(self, rate: F64, quantity: Quantity, days: F64) -> F64 {
 
 // How far a later record is from where drift would have taken an earlier one, and how far it may
 // be.
-pub data Comparison { offset: Amounts, allowance: Amounts }
+pub data Comparison {
+  offset: Amounts,
+  allowance: Amounts,
+  gain: F64 = 0.0,             // the degrees a day that a burn between them added to the pace
+  is_late_burn: Bool = false,  // whether the position is just where one within the lag could put it
+}
 
 // The two orbits may be given in either order.
 pub fn Drift.compare(self, one: Orbit, other: Orbit) -> Comparison {
@@ -360,7 +368,12 @@ pub fn Drift.compare(self, one: Orbit, other: Orbit) -> Comparison {
     widened * @tolerance + from.timing_leeway(to, quantity)
   })
 
-  Comparison { offset, allowance }
+  // The offset counts a burn's gain from halfway between the records.
+  gain = from.pace_change(to) + rate.of(:altitude) * days * from.lag_per_km()
+  slack = allowance.of(:position) - from.timing_leeway(to, :position)
+  is_late_burn = offset.of(:position) * gain > 0.0
+    and offset.of(:position).abs() <= gain.abs() * (days / 2.0 + orbit.in_days(@lag)) + slack
+  Comparison { offset, allowance, gain, is_late_burn }
 }
 
 fn Drift.scatter_allowance(self, early: Habit, late: Habit, quantity: Quantity) -> F64 {
@@ -407,3 +420,6 @@ pub spec fn is_step(comparison: Comparison) -> Bool {
 
 // Whether no burn between the two records could have put the satellite where the later one has it.
 pub fn Comparison.is_jump(self) -> Bool { @exceeds(:position) }
+
+// Whether not even a burn that showed late could have.
+pub fn Comparison.is_sure_jump(self) -> Bool { @is_jump() and not @is_late_burn }

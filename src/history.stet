@@ -199,7 +199,7 @@ fn Reading.bears_out(self, other: Reading, orbits: [Orbit]) -> Bool {
 
 fn best_reading(orbits: [Orbit], neighbors: Neighbors, settings: Settings) -> Reading {
   // Bad records blur the first estimate, so it only serves to find the records for a second.
-  rough = drift.estimate(orbits, :raw, settings.tolerance)
+  rough = drift.estimate(orbits, :raw, settings.tolerance, settings.lag)
   likely = follow(orbits, rough, settings.persist).flat_map(stretch => stretch)
   reading = Reading.trusting(likely, orbits, neighbors, settings)
   if reading.ordinary.is_sturdy()
@@ -226,7 +226,8 @@ fn Reading.trusting(
   neighbors: Neighbors,
   settings: Settings,
 ) -> Reading {
-  ordinary = drift.estimate(trusted.map(at => orbits[at]), :cleaned, settings.tolerance)
+  ordinary =
+    drift.estimate(trusted.map(at => orbits[at]), :cleaned, settings.tolerance, settings.lag)
   ours = own_path(orbits, ordinary, neighbors, settings.persist)
   Reading { path: strays.without_lone_witnesses(ours, orbits, ordinary), ordinary }
 }

@@ -11,8 +11,9 @@ pub const longest_absence = 30 * 24h
 // What the archive shows between two records in a row.
 pub data Seam {
   is_jump: Bool = false,
-  heir: Int? = none,    // a neighbor that goes on with the earlier orbit
-  lender: Int? = none,  // a neighbor that already had the later one
+  is_late_burn: Bool = false,  // a jump that a burn within the lag accounts for
+  heir: Int? = none,           // a neighbor that goes on with the earlier orbit
+  lender: Int? = none,         // a neighbor that already had the later one
 }
 
 fn Seam.between(earlier: Orbit, later: Orbit, ordinary: Drift, neighbors: Neighbors) -> Seam {
@@ -21,12 +22,15 @@ fn Seam.between(earlier: Orbit, later: Orbit, ordinary: Drift, neighbors: Neighb
 
   Seam {
     is_jump: step.is_jump(),
+    is_late_burn: step.is_jump() and step.is_late_burn,
     heir: neighbors.owner_while_at(later, earlier, ordinary),
     lender: neighbors.owner_while_at(earlier, later, ordinary),
   }
 }
 
 fn Seam.is_trade(self) -> Bool { @heir is not none and @heir == @lender }
+
+fn Seam.is_own_burn(self) -> Bool { @is_late_burn and @heir is none and @lender is none }
 
 // Whether the number passes from one neighbor's orbit to another's.
 fn Seam.is_handover(self) -> Bool {
@@ -82,7 +86,9 @@ pub fn Legs.of(
   all = cut(stretches.flat_map(stretch => stretch), orbits, ordinary, neighbors)
   var satellites = List<Int>(), totals = List.filled(all.size, 0)
   for at, leg in all {
-    earlier = leg.resumed(all[..at], orbits, ordinary) else leg_before_loans(all[..at])
+    earlier = leg.resumed(all[..at], orbits, ordinary)
+      else leg_before_loans(all[..at])
+      else if leg.start.is_own_burn() { at - 1 } else { none }
     satellites.push(earlier.map(each => satellites[each]) else at)
     totals[satellites[at]] += leg.records.size
   }

@@ -159,7 +159,12 @@ fn run(options: Options) {
     refuse_to_overwrite([log], options.out)
   }
 
-  settings = history.Settings { persist: options.persist, tolerance: options.tolerance, lag: options.lag }
+  settings = history.Settings {
+    persist: options.persist,
+    tolerance: options.tolerance,
+    lag: options.lag,
+  }
+
   since = options.since.map(text => first_moment(text))
   found = findings.examine(files, subjects, plans, settings, since) catch e {
     fail Failure.nothing_to_sift(e.message())

@@ -1,10 +1,11 @@
 // Finds the stretches of a track that persist, but that this satellite never flew.
-import ./drift { Comparison, Drift }
+import ./drift { Drift }
 import ./legs { Legs, longest_absence }
 import ./neighbors { Neighbors }
-import ./orbit { Orbit, Quantity }
+import ./orbit { Orbit }
 import ./strays { Sides }
 import ./track { Stretch }
+import ./trips { Trip }
 
 fn first_of(stretch: Stretch) -> Int { stretch[0] }
 fn last_of(stretch: Stretch) -> Int { stretch[stretch.size - 1] }
@@ -13,6 +14,15 @@ fn last_of(stretch: Stretch) -> Int { stretch[stretch.size - 1] }
 type Evidence =
   | jumps_both_ways   // no burn could have made either end of the trip
   | back_on_schedule  // the old orbit is back as though nothing had happened
+
+fn Evidence.is_in(self, trip: Trip) -> Bool {
+  match self {
+    :jumps_both_ways => trip.departure.is_sure_jump()
+      and trip.arrival.is_sure_jump()
+      and not trip.across.is_sure_jump()
+    :back_on_schedule => trip.is_undone() and not trip.can_be_flown()
+  }
+}
 
 // Drops the stretches between a departure and a return. A real trip up and down again isn't one,
 // since it leaves the satellite early or late along its orbit.
@@ -71,7 +81,6 @@ fn find_return(
   ordinary: Drift,
 ) -> Int? {
   left = orbits[last_of(home)]
-  departure = ordinary.compare(left, orbits[first_of(later[0])])
   for at in 1..later.size {
     back = orbits[first_of(later[at])]
     if back.epoch - left.epoch > longest_absence { break }
@@ -79,16 +88,14 @@ fn find_return(
     if is_outnumbered(home, later[..at], later[at], flown) { continue }
 
     sides = Sides.between(home, later[at], orbits)
-    arrival = ordinary.compare(orbits[last_of(later[at - 1])], back)
-    trip = Trip { departure, arrival, across: sides.compare(ordinary) }
-    if trip.shows(evidence, ordinary) { return at }
-    if not departure.is_jump() and not arrival.is_jump() { continue }
+    trip = Trip.of(sides, later[..at], orbits, ordinary)
+    if evidence.is_in(trip) { return at }
+    if not trip.has_jump() { continue }
 
     // If the records in between are a neighbor's, so is some of the drift.
     ends = home.last_items(drift.rate_reach) + later[at].first_items(drift.rate_reach)
     own = ordinary.estimated_again(ends.map(each => orbits[each]))
-    own_trip = Trip { ..trip, across: sides.compare(own) }
-    if own.is_sturdy() and own_trip.shows(evidence, ordinary) { return at }
+    if own.is_sturdy() and evidence.is_in(Trip { ..trip, across: sides.compare(own) }) { return at }
   }
 
   none
@@ -104,31 +111,6 @@ fn is_outnumbered(home: Stretch, away: [Stretch], back: Stretch, flown: Legs) ->
   }
 
   flown.standing(others) >= flown.standing(ends)
-}
-
-// The step away from an orbit, the step back, and the comparison that skips all that's in between.
-data Trip { departure: Comparison, arrival: Comparison, across: Comparison }
-
-fn Trip.shows(self, evidence: Evidence, ordinary: Drift) -> Bool {
-  match evidence {
-    :jumps_both_ways => @departure.is_jump() and @arrival.is_jump() and not @across.is_jump()
-    :back_on_schedule => @is_undone() and not (ordinary.trusts_position and @can_be_flown())
-  }
-}
-
-// Allowances grow with time, so agreeing only counts if the departure would still have shown, and
-// most of it is gone.
-fn Trip.is_undone(self) -> Bool {
-  @across.is_ordinary() and Quantity.all.any(quantity => {
-    departed = @departure.offset.of(quantity).abs()
-    departed > @across.allowance.of(quantity) and @across.offset.of(quantity).abs() < departed / 2.0
-  })
-}
-
-// Two burns can nearly cancel, and are believed if the positions bear them out. But no small
-// satellite tilts its orbit just to tilt it back.
-fn Trip.can_be_flown(self) -> Bool {
-  not @departure.is_jump() and not @arrival.is_jump() and not @departure.exceeds(:inclination)
 }
 
 // Returns the satellite's own records among those of an excursion, which the track had passed over.

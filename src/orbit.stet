@@ -76,9 +76,9 @@ pub fn Orbit.of(elements: Elements) -> Orbit {
   }
 }
 
-pub fn Orbit.days_until(self, later: Orbit) -> F64 {
-  (later.epoch - @epoch).float_seconds() / 86_400.0
-}
+pub fn in_days(time: Duration) -> F64 { time.float_seconds() / 86_400.0 }
+
+pub fn Orbit.days_until(self, later: Orbit) -> F64 { in_days(later.epoch - @epoch) }
 
 // Picks a quantity out of a state or its rates, to compare with this orbit's.
 //
@@ -107,6 +107,11 @@ pub fn Orbit.offset(self, later: Orbit, quantity: Quantity, drift: F64 = 0.0) ->
 pub fn Orbit.timing_leeway(self, later: Orbit, quantity: Quantity) -> F64 {
   change = @pick(later.rates, quantity) - @pick(@rates, quantity)
   change.abs() * (@days_until(later) / 2.0 + fit_lag_days)
+}
+
+// How many degrees a day faster `later` goes along its orbit.
+pub fn Orbit.pace_change(self, later: Orbit) -> F64 {
+  @pick(later.rates, :position) - @pick(@rates, :position)
 }
 
 // How many degrees a day a satellite falls behind for each kilometer that it's higher.

@@ -1,0 +1,61 @@
+// Tells a real trip away from an orbit and back from a visit by a neighbor's records.
+import ./drift { Comparison, Drift }
+import ./orbit { Orbit, Quantity }
+import ./strays { Sides }
+import ./track { Stretch }
+
+pub data Trip {
+  departure: Comparison,
+  on_the_way: List<Comparison>,
+  arrival: Comparison,
+  across: Comparison,  // skips all that's in between
+  // How far from its old schedule the satellite has to be to show that it was really away, if the
+  // positions can be trusted.
+  telling_lead: F64?,
+}
+
+pub fn Trip.of(sides: Sides, away: [Stretch], orbits: [Orbit], ordinary: Drift) -> Trip {
+  firsts = away.map(stretch => orbits[stretch[0]])
+  lasts = away.map(stretch => orbits[stretch[stretch.size - 1]])
+  (left, first, last, back) = (sides.before[0], firsts[0], lasts[away.size - 1], sides.after[0])
+  (departure, arrival) = (ordinary.compare(left, first), ordinary.compare(last, back))
+  least_lead = min(departure.gain.abs(), arrival.gain.abs()) * first.days_until(last)
+  telling_lead = max(least_lead / 2.0, ordinary.noise(left, back, :position))
+  Trip {
+    departure,
+    on_the_way: List.filled_by(away.size - 1, at => ordinary.compare(lasts[at], firsts[at + 1])),
+    arrival,
+    across: sides.compare(ordinary),
+    telling_lead: if ordinary.trusts_position { telling_lead } else { none },
+  }
+}
+
+pub fn Trip.has_jump(self) -> Bool { @departure.is_jump() or @arrival.is_jump() }
+
+// Allowances grow with time, so agreeing only counts if the departure would still have shown, and
+// most of it is gone.
+pub fn Trip.is_undone(self) -> Bool {
+  @across.is_ordinary() and Quantity.all.any(quantity => {
+    departed = @departure.offset.of(quantity).abs()
+    departed > @across.allowance.of(quantity) and @across.offset.of(quantity).abs() < departed / 2.0
+  })
+}
+
+// Two burns can nearly cancel, and are believed if the positions bear them out. If either showed
+// late, that takes a satellite that's off its old schedule, unless more burns could have put it
+// back.
+pub fn Trip.can_be_flown(self) -> Bool {
+  if @telling_lead is none or @departure.is_sure_jump() or @arrival.is_sure_jump() { return false }
+  if @is_off_schedule() { return true }
+
+  // No small satellite tilts its orbit just to tilt it back.
+  has_more_burns = not @on_the_way.is_empty() and not @on_the_way.any(step => step.is_sure_jump())
+  (has_more_burns or not @has_jump()) and not @departure.exceeds(:inclination)
+}
+
+// A trip down leaves the satellite ahead, and a trip up leaves it behind.
+fn Trip.is_off_schedule(self) -> Bool {
+  telling_lead = @telling_lead else return false
+  lead = @across.offset.of(:position)
+  @departure.exceeds(:altitude) and lead * @departure.gain > 0.0 and lead.abs() > telling_lead
+}
