@@ -597,3 +597,7 @@ test "burns that show within --lag aren't a mix-up, with a log or without" with 
     expect column("altitude_km") == ["-2.000", "10.000"]
   })
 }
+
+test "a drop that's partly made good three records later is two changes" with scenarios {
+  with_tool(() => expect_case("partly-made-good", each(" -m log", " -m log --persist 2")))
+}
