@@ -1002,3 +1002,26 @@ test "late burns don't part our records, so that a neighbor outnumbers them in a
   history = sifted(own + rest, Settings { lag: 72h })
   expect archive.text_of(history.kept) == own.bytes and history.steps() == [30]
 }
+
+test "a burn that enough records show is a change, however the next ones undo it" (seed: u8) {
+  (decay, days) = (each(0.02, 0.08, 0.2), each(0.5, 1.0))
+  var rng = random.new(seed), satellite = sky.Satellite { ..sky.launch(seed), decay }
+  persist = 2 + rng.below(3)
+  var text = satellite.records_every(days, 40), expected = List<Int>()
+  var raised = any_size(edit rng, 0.2 + 12.0 * decay * days, 0.5 + 30.0 * decay * days)
+  for _ in 0..2 + rng.below(3) {
+    // A smaller drop than this could be a storm.
+    if raised < 0.0 { raised = min(raised, -0.1 - 9.0 * decay * days) }
+    wait = days * rng.float()
+    satellite.coast(wait)
+    satellite.altitude += raised
+    expected.push(text.lines().size / 2)
+    text += satellite.records_every(days - wait, 1)
+    text += satellite.records_every(days, persist - 1 + rng.below(2))
+    raised *= -0.5 - 0.7 * rng.float()
+  }
+
+  text += satellite.records_every(days, 40)
+  history = sifted(text, Settings { persist })
+  expect history.steps() == expected and history.set_aside.is_empty()
+}
