@@ -11,7 +11,7 @@
 5. No record vanishes: each is kept, or is listed with its place and the reason.
 6. A change is never called planned unless the log has a maneuver that could have caused it.
 7. The evidence is never overwritten.
-8. A step beyond the ordinary drift that enough records show on both sides is reported, dated between the two kept records around it.
+8. A step beyond the ordinary drift that enough records show on both sides is reported, whatever burns come before or after it, and is dated between the two kept records around it.
 9. The answer's warnings never alter which records are kept or which changes are found.
 10. Changes that share a row of the log are never all planned if together they go beyond what their rows allow.
 11. A planned rise or drop never excuses a turn of the plane beyond the allowance, plus 0.01° for each km that its rows plan.
@@ -46,6 +46,7 @@
 - A rate is thrust if it's over ten times what it was both before and after, allowing for drag to double in 90 days, and is at least five least steps a day. So is any climb of over 20 m a day below 2,000 km.
 - If `--persist` or more records at an end of the history are unconfirmed, the answer says that the orbit may have been changing then.
 - Without the neighbor's records, a run is a mix-up only if the satellite is back within 30 days, and has more records than the run's satellite does. Other jumps are listed as changes, with a caution.
+- The old orbit is back on schedule if under half of the step away from it is left, and the satellite is less than half as far ahead or behind as a real trip would have put it. Where a run is short or a burn showed late, that's a mix-up, even if two burns that cancel could have done it.
 - A late burn accounts for a jump only in its own direction: ahead for a drop, and behind for a rise. A jump that a burn 24 hours before its window could make is never counted, even with a shorter `--lag`.
 - If positions along the orbit don't follow from the mean motions, they're ignored, and the summary says so.
 - A maneuver explains the changes whose windows it overlaps, or else the next change within the lag. It never explains a change that ended before it began, and a row with `decay` but no `altitude_km` explains none.

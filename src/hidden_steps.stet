@@ -2,16 +2,82 @@
 //
 // Allowances grow with time, so by skipping a record or two the track can pass a small step off as
 // drift. The skipped records give it away, because they agree with one side and so show that the
-// change took less time.
+// change took less time. It can also skip a whole orbit between two burns, if they nearly cancel.
 import ./drift { Comparison, Drift }
 import ./orbit { Orbit, Quantity }
 import ./strays { Sides, follows_on, holds_level }
 import ./track { Persist, Stretch }
+import ./trips { Trip }
 
 // Records hold their level if no hop between them is more than this share of the step.
 const level_share = 1.0 / 3.0
 
-// Cuts a stretch at each such step, and puts back the records around it.
+// Numbers the records so that the number goes up at each end of a real trip, where the track has to
+// step. Those are found before there's a track, from the records that follow on from each other.
+pub fn eras(orbits: [Orbit], ordinary: Drift, persist: Persist) -> List<Int> {
+  runs = runs_of(orbits, ordinary).filter(run => run.size >= persist)
+  var starts = Set<Int>()
+  for at in 1..runs.size - 1 {
+    (home, away, back) = (runs[at - 1], runs[at], runs[at + 1])
+    if is_step_between(home, away, orbits, ordinary, persist)
+        and is_step_between(away, back, orbits, ordinary, persist)
+        and Trip.of(Sides.between(home, back, orbits), [away], orbits, ordinary).is_real() {
+      starts.extend([away[0], back[0]])
+    }
+  }
+
+  var numbers = List<Int>(), era = 0
+  for at in 0..orbits.size {
+    if starts.has(at) { era += 1 }
+    numbers.push(era)
+  }
+
+  numbers
+}
+
+// Cuts the records wherever two in a row disagree, leaving out reissues and lone strays.
+fn runs_of(orbits: [Orbit], ordinary: Drift) -> List<Stretch> {
+  var runs = List<Stretch>()
+  for at, record in orbits {
+    if edit runs.last() is some(run) {
+      last = orbits[run[run.size - 1]]
+      if track.is_same_epoch(last.epoch, record.epoch) { continue }
+      if ordinary.agree(last, record) {
+        run.push(at)
+        continue
+      }
+
+      is_stray = orbits.get(at + 1) is some(next)
+        and ordinary.agree(last, next)
+        and not ordinary.agree(record, next)
+      if is_stray { continue }
+    }
+
+    runs.push([at])
+  }
+
+  runs
+}
+
+// Whether two runs hold their levels, with a step between them that more than one record shows.
+fn is_step_between(
+  earlier: Stretch,
+  later: Stretch,
+  orbits: [Orbit],
+  ordinary: Drift,
+  persist: Persist,
+) -> Bool {
+  sides = Sides.between(earlier, later, orbits)
+  step = ordinary.compare(sides.before[0], sides.after[0])
+  sides.lone_witness(ordinary) is none and step.exceeded().any(quantity => {
+    slack = step.offset.of(quantity).abs() * level_share
+    [earlier.last_items(persist), later.first_items(persist)].all(run => {
+      holds_level(run.map(at => orbits[at]), quantity, slack, ordinary)
+    })
+  })
+}
+
+// Cuts a stretch at each step that it has slipped past, and puts back the records around it.
 pub fn reveal_in(
   stretch: Stretch,
   orbits: [Orbit],

@@ -268,7 +268,12 @@ fn Reading.explains_away(self, other: Reading, orbits: [Orbit]) -> Bool {
 
 fn follow(orbits: [Orbit], ordinary: Drift, persist: Persist) -> List<Stretch> {
   epochs = orbits.map(each => each.epoch)
-  track.follow(epochs, persist, (a, b) => ordinary.agree(orbits[a], orbits[b]))
+  eras = hidden_steps.eras(orbits, ordinary, persist)
+  track.follow(
+    epochs,
+    persist,
+    (a, b) => eras[a] == eras[b] and ordinary.agree(orbits[a], orbits[b]),
+  )
 }
 
 // Records in a row that weren't kept, and the kept ones on their two sides.

@@ -83,9 +83,14 @@ pub fn Sides.compare(self, ordinary: Drift) -> Comparison {
 fn Sides.is_sharp(self, ordinary: Drift) -> Bool {
   ordinary.compare(@before[0], @after[0]).exceeded().any(quantity => {
     noise = ordinary.noise(@before[0], @after[0], quantity)
-    holds_level(@near(@before), quantity, noise, ordinary)
-      and holds_level(@near(@after), quantity, noise, ordinary)
+    holds_level(short_of_step(@near(@before), ordinary), quantity, noise, ordinary)
+      and holds_level(short_of_step(@near(@after), ordinary), quantity, noise, ordinary)
   })
+}
+
+// With `--persist 2`, the third record from a step may be beyond the next one.
+fn short_of_step(run: [Orbit], ordinary: Drift) -> [Orbit] {
+  if run.size > 2 and not ordinary.agree(run[1], run[2]) { run[..2] } else { run }
 }
 
 // Whether each record is within `slack` of where drift would have taken the one beside it.

@@ -36,9 +36,22 @@ pub fn Trip.has_jump(self) -> Bool { @departure.is_jump() or @arrival.is_jump() 
 // most of it is gone.
 pub fn Trip.is_undone(self) -> Bool {
   @across.is_ordinary() and Quantity.all.any(quantity => {
-    departed = @departure.offset.of(quantity).abs()
-    departed > @across.allowance.of(quantity) and @across.offset.of(quantity).abs() < departed / 2.0
+    @departure.offset.of(quantity).abs() > @across.allowance.of(quantity)
+      and @is_made_good(quantity)
   })
+}
+
+fn Trip.is_made_good(self, quantity: Quantity) -> Bool {
+  @across.offset.of(quantity).abs() < @departure.offset.of(quantity).abs() / 2.0
+}
+
+// Whether nothing speaks for a neighbor: burns could have made both ends, and the old orbit isn't
+// back on schedule.
+pub fn Trip.is_real(self) -> Bool {
+  is_back = @across.is_ordinary()
+    and @departure.exceeded().any(quantity => @is_made_good(quantity))
+    and not @is_off_schedule()
+  not (is_back or @departure.is_sure_jump() or @arrival.is_sure_jump())
 }
 
 // Two burns can nearly cancel, and are believed if the positions bear them out. If either showed
