@@ -1025,3 +1025,15 @@ test "a burn that enough records show is a change, however the next ones undo it
   history = sifted(text, Settings { persist })
   expect history.steps() == expected and history.set_aside.is_empty()
 }
+
+test "sixty drops, one at every third record, are sixty changes" {
+  var satellite = sky.launch(1)
+  var text = satellite.records_every(1.0, 30)
+  for _ in 0..60 {
+    satellite.altitude -= 1.0
+    text += satellite.records_every(1.0, 3)
+  }
+
+  text += satellite.records_every(1.0, 30)
+  expect sifted(text).steps() == List.filled_by(60, at => 30 + 3 * at)
+}

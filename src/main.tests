@@ -601,3 +601,7 @@ test "burns that show within --lag aren't a mix-up, with a log or without" with 
 test "a drop that's partly made good three records later is two changes" with scenarios {
   with_tool(() => expect_case("partly-made-good", each(" -m log", " -m log --persist 2")))
 }
+
+test "thirty frequent rises don't hide a drop after them" with scenarios {
+  with_tool(() => expect_case("frequent-burns", " -m log"))
+}
