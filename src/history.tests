@@ -1037,3 +1037,21 @@ test "sixty drops, one at every third record, are sixty changes" {
   text += satellite.records_every(1.0, 30)
   expect sifted(text).steps() == List.filled_by(60, at => 30 + 3 * at)
 }
+
+test "a campaign of any pace and length hides no burn, in it or on either side" (seed: u8) {
+  set_time_limit(120s)
+  days = each(0.3, 1.0)
+  var rng = random.new(seed), satellite = sky.launch(seed), expected = List<Int>()
+  persist = 2 + rng.below(3)
+  (pace, size) = (persist + rng.below(2), any_size(edit rng, 0.4, 2.0))
+  var text = satellite.records_every(days, 20)
+  campaign = List.filled_by(5 + rng.below(40), _ => (size * (1.0 + 0.2 * rng.float()), pace))
+  for (raised, count) in [(-0.5, 15)] + campaign + [(size, 15), (-0.5, 20)] {
+    satellite.altitude += raised
+    expected.push(text.lines().size / 2)
+    text += satellite.records_every(days, count)
+  }
+
+  history = sifted(text, Settings { persist })
+  expect history.steps() == expected and history.set_aside.is_empty()
+}
