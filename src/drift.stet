@@ -16,6 +16,15 @@ const scatter_reach = 100
 // That's slow, and changes little, so it's done once for a block of hops.
 const block_size = 10
 
+// A few burns can't pull a quantile. They're left out where they're in over this share of the hops
+// within a block's length.
+const crowded_share = 0.2
+const least_crowd = 3  // Noise can make two steps in a short history.
+
+// With no drift to go by, a step is plain if it's this many least steps, and this many times as
+// steep as the hops on both sides.
+const plain_step = 3.0
+
 // A rate from single hops is only good for this many of them. A longer wait is a gap.
 const gap_hops = 4.0
 
@@ -104,16 +113,22 @@ pub type Drift {
   pub readonly trusts_position: Bool,
 } where habits.size == starts.size + 1
 
-data Hop { start: Moment, days: F64, offset: Amounts }
+data Hop { start: Moment, days: F64, offset: Amounts, has_step: Bool }
 
 fn Hop.miss(self, rate: Amounts, quantity: Quantity) -> F64 {
   (@offset.of(quantity) - rate.of(quantity) * @days).abs()
 }
 
 // `orbits` are in order of time. `tolerance` multiplies every allowance, and a burn may show in
-// them as much as `lag` late.
-pub fn estimate(orbits: [Orbit], source: Source, tolerance: F64, lag: Duration = 24h) -> Drift {
-  hops = hops_of(orbits)
+// them as much as `lag` late. `steps` has the positions of those that are known to follow a step.
+pub fn estimate(
+  orbits: [Orbit],
+  source: Source,
+  tolerance: F64,
+  lag: Duration = 24h,
+  steps: Set<Int> = Set(),
+) -> Drift {
+  hops = without_campaigns(hops_of(orbits, steps))
   if hops.is_empty() {
     nothing = Amounts.by(_ => 0.0)
     unknown = Habit { rate: nothing, scatter: nothing, wander: nothing }
@@ -156,22 +171,57 @@ pub fn estimate(orbits: [Orbit], source: Source, tolerance: F64, lag: Duration =
   }
 }
 
+// Returns the positions of the records that follow a plain step. A stray makes none, since the hop
+// back from it is as steep as the hop to it.
+pub fn plain_steps(orbits: [Orbit]) -> Set<Int> {
+  var steps = Set<Int>()
+  for at in 2..orbits.size - 1 {
+    (from, to) = (orbits[at - 1], orbits[at])
+    is_plain = Quantity.all.any(quantity => {
+      size = from.offset(to, quantity).abs()
+      size > plain_step * least_step(quantity) and [at - 1, at + 1].all(other => {
+        (start, end) = (orbits[other - 1], orbits[other])
+        size * start.days_until(end)
+          > plain_step * start.offset(end, quantity).abs() * from.days_until(to)
+      })
+    })
+
+    if is_plain { steps.add(at) }
+  }
+
+  steps
+}
+
 // Returns the drift of just these records, with the same settings.
 pub fn Drift.estimated_again(self, orbits: [Orbit]) -> Drift {
   estimate(orbits, :cleaned, @tolerance, @lag)
 }
 
-fn hops_of(orbits: [Orbit]) -> List<Hop> {
-  var hops = List<Hop>(), from = 0
+fn hops_of(orbits: [Orbit], steps: Set<Int>) -> List<Hop> {
+  var hops = List<Hop>(), from = 0, has_step = false
   for at, to in orbits {
+    if steps.has(at) { has_step = true }
     start = orbits[from]
     if to.epoch - start.epoch < shortest_hop { continue }
     offset = Amounts.by(quantity => start.offset(to, quantity))
-    hops.push(Hop { start: start.epoch, days: start.days_until(to), offset })
+    hops.push(Hop { start: start.epoch, days: start.days_until(to), offset, has_step })
     from = at
+    has_step = false
   }
 
   hops
+}
+
+// Leaves out the burns wherever they're frequent enough to pass for scatter or drift.
+fn without_campaigns(hops: [Hop]) -> List<Hop> {
+  var rest = List<Hop>()
+  for at, hop in hops {
+    around = hops[max(at - block_size, 0)..min(at + block_size + 1, hops.size)]
+    steps = if hop.has_step { around.count(each => each.has_step) } else { 0 }
+    if steps < least_crowd or F64(steps) <= crowded_share * F64(around.size) { rest.push(hop) }
+  }
+
+  if rest.is_empty() { hops } else { rest }
 }
 
 // The window stays centered as long as it can, so that it keeps up with a decay that speeds up.

@@ -199,8 +199,8 @@ fn Reading.bears_out(self, other: Reading, orbits: [Orbit]) -> Bool {
 
 fn best_reading(orbits: [Orbit], neighbors: Neighbors, settings: Settings) -> Reading {
   // Bad records blur the first estimate, so it only serves to find the records for a second.
-  rough = drift.estimate(orbits, :raw, settings.tolerance, settings.lag)
-  likely = follow(orbits, rough, settings.persist).flat_map(stretch => stretch)
+  rough = drift.estimate(orbits, :raw, settings.tolerance, settings.lag, drift.plain_steps(orbits))
+  likely = follow(orbits, rough, settings.persist)
   reading = Reading.trusting(likely, orbits, neighbors, settings)
   if reading.ordinary.is_sturdy()
       or orbits.size > most_suspects
@@ -212,7 +212,7 @@ fn best_reading(orbits: [Orbit], neighbors: Neighbors, settings: Settings) -> Re
   everyone = List.filled_by(orbits.size, at => at)
   for suspect in everyone {
     others = everyone.filter(at => at != suspect)
-    second = Reading.trusting(others, orbits, neighbors, settings)
+    second = Reading.trusting([others], orbits, neighbors, settings)
     if second.path == others and second.explains_away(reading, orbits) { return second }
   }
 
@@ -221,13 +221,18 @@ fn best_reading(orbits: [Orbit], neighbors: Neighbors, settings: Settings) -> Re
 
 // Judges all of the records by the drift of the `trusted` ones.
 fn Reading.trusting(
-  trusted: [Int],
+  trusted: [Stretch],
   orbits: [Orbit],
   neighbors: Neighbors,
   settings: Settings,
 ) -> Reading {
-  ordinary =
-    drift.estimate(trusted.map(at => orbits[at]), :cleaned, settings.tolerance, settings.lag)
+  var sample = List<Orbit>(), steps = Set<Int>()
+  for stretch in trusted {
+    if not sample.is_empty() { steps.add(sample.size) }
+    sample += stretch.map(at => orbits[at])
+  }
+
+  ordinary = drift.estimate(sample, :cleaned, settings.tolerance, settings.lag, steps)
   ours = own_path(orbits, ordinary, neighbors, settings.persist)
   Reading { path: strays.without_lone_witnesses(ours, orbits, ordinary), ordinary }
 }
