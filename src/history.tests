@@ -1055,3 +1055,18 @@ test "a campaign of any pace and length hides no burn, in it or on either side" 
   history = sifted(text, Settings { persist })
   expect history.steps() == expected and history.set_aside.is_empty()
 }
+
+test "a mix-up as the neighbor passes doesn't take an earlier trip with it" (seed: u8) {
+  var rng = random.new(seed), satellite = sky.launch(seed)
+  var own = satellite.records_every(1.0, 40)
+  satellite.altitude -= 1.5
+  own += satellite.records_every(1.0, 3)
+  satellite.altitude += 1.0 + 0.5 * rng.float()
+  own += satellite.records_every(1.0, 8 + rng.below(4))
+  var other = satellite.neighbor(higher: any_size(edit rng, 1.5, 3.0), ahead: 0.0)
+  mixed = satellite.records_of(edit other, 10 + rng.below(15))
+  own += satellite.records_every(1.0, 40)
+
+  history = sifted(own + mixed)
+  expect history.steps() == [40, 43] and archive.text_of(history.kept) == own.bytes
+}
