@@ -89,6 +89,10 @@ fn find_return(
 
     sides = Sides.between(home, later[at], orbits)
     trip = Trip.of(sides, later[..at], orbits, ordinary)
+
+    // What left by a burn may be back from a later excursion, which is then judged by itself.
+    is_resumed = later[..at - 1].any(stretch => ordinary.agree(orbits[last_of(stretch)], back))
+    if is_resumed and not trip.departure.is_sure_jump() { continue }
     if evidence.is_in(trip) { return at }
     if not trip.has_jump() { continue }
 
