@@ -133,15 +133,20 @@ fn judge_without_mix_ups(
   // Runs go first, which need no neighbor to show. By a run's drift, a record of ours beside it may
   // not fit, and after a trade of numbers it would then pass for the neighbor's.
   var grounds = first.reasons(orbits, Neighbors.of([]), settings.persist)
-  if not grounds.any(reason => is_mix_up(reason)) { grounds = first_reasons }
+  if not grounds.any(reason => is_mix_up(reason)) { grounds = copy first_reasons }
 
   var own = List.filled_by(orbits.size, at => at), reading = first, reasons = first_reasons
   while own.any(at => is_mix_up(grounds[at])) {
     own.retain(at => not is_mix_up(grounds[at]))
-    alone = best_reading(own.map(at => orbits[at]), neighbors, settings)
+    rest = own.map(at => orbits[at])
+    alone = best_reading(rest, neighbors, settings)
     reading = Reading { path: alone.path.map(at => own[at]), ordinary: alone.ordinary }
     grounds = reading.reasons(orbits, neighbors, settings.persist)
-    for at in own { reasons[at] = grounds[at] }
+    for index, reason in alone.reasons(rest, neighbors, settings.persist) {
+      at = own[index]
+      if is_mix_up(reason) { grounds[at] = reason }
+      reasons[at] = grounds[at]
+    }
   }
 
   if reading.bears_out(first, orbits) { return (first_reasons, first.ordinary) }

@@ -607,10 +607,7 @@ type Event =
 type Count = Int where 1 <= it <= 8
 type Events = List<Event> where it.size <= 30
 
-test "whatever happens, each record is accounted for once, and every change persists" (
-  events: Events,
-) {
-  persist = each(2, 3)
+fn archive_of(events: Events) -> Text {
   var satellite = sky.Satellite { ..sky.launch(1), altitude: 1500.0 }, text = ""
   var other = satellite.neighbor()
   for event in events {
@@ -632,6 +629,14 @@ test "whatever happens, each record is accounted for once, and every change pers
     }
   }
 
+  text
+}
+
+test "whatever happens, each record is accounted for once, and every change persists" (
+  events: Events,
+) {
+  persist = each(2, 3)
+  text = archive_of(events)
   history = sifted(text, Settings { persist })
   lines =
     (history.kept + history.set_aside.map(each => each.record)).map(record => record.place.line)
@@ -1069,4 +1074,14 @@ test "a mix-up as the neighbor passes doesn't take an earlier trip with it" (see
 
   history = sifted(own + mixed)
   expect history.steps() == [40, 43] and archive.text_of(history.kept) == own.bytes
+}
+
+test "whatever happens, the changes are the same with the mix-ups taken out" (events: Events) {
+  settings = Settings { persist: each(2, 3) }
+  records = archive.read("a", archive_of(events)).records
+  others = Neighbors.of(records.filter(record => record.set.satellite != 44_001))
+  history = sift(records.filter(record => record.set.satellite == 44_001), others, settings)
+  innocent = history.set_aside.filter(each => each.reason is not :mix_up(_) | :duplicate)
+  alone = sift(history.kept + innocent.map(each => each.record), others, settings)
+  expect history.story() == alone.story()
 }
