@@ -93,12 +93,11 @@ pub data Habit {
   rate: Amounts,     // the drift in a day
   scatter: Amounts,  // the standard deviation of a hop
   wander: Amounts,   // how far the rate strays over the months around
-  trend: Trend? = none,
 }
 
 // The drift over all of the steady hops near some time. Each record's error cancels between the hop
 // to it and the hop from it, so this is a check on a rate that has to be carried across a gap.
-pub data Trend {
+data Trend {
   hop_days: F64,  // how long those hops usually are
   rate: Amounts,
   doubt: Amounts,  // how far off noise could have put that rate
@@ -108,6 +107,7 @@ pub data Trend {
 pub type Drift {
   starts: List<Moment>,  // when each of the habits but the first takes over
   habits: List<Habit>,
+  trends: List<Trend?>,  // one for each block of habits
   tolerance: F64,
   lag: Duration,
   pub readonly trusts_position: Bool,
@@ -132,7 +132,14 @@ pub fn estimate(
   if hops.is_empty() {
     nothing = Amounts.by(_ => 0.0)
     unknown = Habit { rate: nothing, scatter: nothing, wander: nothing }
-    return Drift { starts: [], habits: [unknown], tolerance, lag, trusts_position: true }
+    return Drift {
+      starts: [],
+      habits: [unknown],
+      trends: [none],
+      tolerance,
+      lag,
+      trusts_position: true,
+    }
   }
 
   rates = List.filled_by(hops.size, at => local_rate(hops, at))
@@ -141,7 +148,7 @@ pub fn estimate(
     if is_low { without_climb(rate, steepest_climb) } else { rate }
   })
 
-  var habits = List<Habit>()
+  var habits = List<Habit>(), trends = List<Trend?>()
   for first in 0..hops.size by block_size {
     end = min(first + block_size, hops.size)
     (from, to) = (max(first - scatter_reach, 0), min(end + scatter_reach, hops.size))
@@ -154,10 +161,10 @@ pub fn estimate(
     })
 
     (run_from, run_to) = (max(first - rate_reach, 0), min(end + rate_reach, hops.size))
-    trend = trend_of(hops[run_from..run_to], coasting[run_from..run_to], scatter)
+    trends.push(trend_of(hops[run_from..run_to], coasting[run_from..run_to], scatter))
     for rate in coasting[first..end] {
       natural = if is_low { without_climb(rate, usual.rate.of(:altitude)) } else { rate }
-      habits.push(Habit { rate: natural, scatter, wander: usual.wander, trend })
+      habits.push(Habit { rate: natural, scatter, wander: usual.wander })
     }
   }
 
@@ -165,6 +172,7 @@ pub fn estimate(
   Drift {
     starts: hops[1..].map(hop => hop.start),
     habits,
+    trends,
     tolerance,
     lag,
     trusts_position: quantile(position_drifts, source.share) <= wildest_position_drift,
@@ -344,24 +352,26 @@ pub fn median(values: [F64]) -> F64 {
 // Whether the other hops are at least a match for the two that a bad record can spoil.
 pub fn Drift.is_sturdy(self) -> Bool { @habits.size >= 4 }
 
-pub fn Drift.habit_at(self, epoch: Moment) -> Habit {
-  @habits[@starts.partition_point(start => start <= epoch)]
-}
+pub fn Drift.habit_at(self, epoch: Moment) -> Habit { @habits[@hop_at(epoch)] }
+
+fn Drift.hop_at(self, epoch: Moment) -> Int { @starts.partition_point(start => start <= epoch) }
 
 // Returns the habit as it can be relied on for so many days. Across a gap, the noise in its rate
 // would add up to a step, so it may wander as far as the trend leaves open.
-fn Habit.over(self, days: F64) -> Habit {
-  trend = @trend else return self
-  if days <= gap_hops * trend.hop_days { return self }
+fn Drift.habit_over(self, epoch: Moment, days: F64) -> Habit {
+  at = @hop_at(epoch)
+  habit = @habits[at]
+  trend = @trends[at / block_size] else return habit
+  if days <= gap_hops * trend.hop_days { return habit }
 
-  rate = Amounts.by(quantity => trend.checked(@rate.of(quantity), quantity, days))
+  rate = Amounts.by(quantity => trend.checked(habit.rate.of(quantity), quantity, days))
   wander = Amounts.by(quantity => {
     // Beyond the blur, the two rates differ because the drift has really changed.
     apart = min((rate.of(quantity) - trend.rate.of(quantity)).abs(), trend.blur.of(quantity))
-    max(@wander.of(quantity), least_wander(quantity) + apart + trend.doubt.of(quantity))
+    max(habit.wander.of(quantity), least_wander(quantity) + apart + trend.doubt.of(quantity))
   })
 
-  Habit { ..self, rate, wander }
+  Habit { ..habit, rate, wander }
 }
 
 // Overrules a rate that the trend doesn't bear out, so far as noise could be to blame.
@@ -388,8 +398,8 @@ pub data Comparison {
 pub fn Drift.compare(self, one: Orbit, other: Orbit) -> Comparison {
   (from, to) = if one.epoch <= other.epoch { (one, other) } else { (other, one) }
   days = from.days_until(to)
-  early = @habit_at(from.epoch).over(days)
-  late = @habit_at(to.epoch).over(days)
+  early = @habit_over(from.epoch, days)
+  late = @habit_over(to.epoch, days)
   rate = Amounts.by(quantity => (early.rate.of(quantity) + late.rate.of(quantity)) / 2.0)
   offset = Amounts.by(quantity => from.offset(to, quantity, rate.of(quantity)))
   tilt = from.state.of(:inclination).to_radians()
