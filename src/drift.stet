@@ -428,11 +428,12 @@ pub fn Drift.compare(self, one: Orbit, other: Orbit) -> Comparison {
     widened * @tolerance + from.timing_leeway(to, quantity)
   })
 
-  // The offset counts a burn's gain from halfway between the records.
+  // The offset counts a burn's gain from halfway between the records, and drops whole laps.
   gain = from.pace_change(to) + rate.of(:altitude) * days * from.lag_per_km()
   slack = allowance.of(:position) - from.timing_leeway(to, :position)
-  is_late_burn = offset.of(:position) * gain > 0.0
-    and offset.of(:position).abs() <= gain.abs() * (days / 2.0 + orbit.in_days(@lag)) + slack
+  lead = if gain < 0.0 { -offset.of(:position) } else { offset.of(:position) }
+  gained = if lead < 0.0 { lead + 360.0 } else { lead }
+  is_late_burn = gained <= gain.abs() * (days / 2.0 + orbit.in_days(@lag)) + slack
   Comparison { offset, allowance, gain, is_late_burn }
 }
 

@@ -1085,3 +1085,16 @@ test "whatever happens, the changes are the same with the mix-ups taken out" (ev
   alone = sift(history.kept + innocent.map(each => each.record), others, settings)
   expect history.story() == alone.story()
 }
+
+test "a late burn accounts for a jump of over half an orbit" {
+  var satellite = sky.launch(1)
+  var text = satellite.records_every(0.5, 40)
+  for raised in [-65.0, 75.0] {
+    text += satellite.burn_unseen(raised, 0.5, 5)
+    text += satellite.records_every(0.5, 30)
+  }
+
+  history = sifted(text, Settings { lag: 72h })
+  expect history.steps() == [45, 80] and history.set_aside.is_empty()
+  expect history.changes.all(change => change.step.is_jump() and not change.step.is_sure_jump())
+}
