@@ -46,7 +46,7 @@
 - A rate is thrust if it's over ten times what it was both before and after, allowing for drag to double in 90 days, and is at least five least steps a day. So is any climb of over 20 m a day below 2,000 km.
 - If `--persist` or more records at an end of the history are unconfirmed, the answer says that the orbit may have been changing then.
 - Without the neighbor's records, a run is a mix-up only if the satellite is back within 30 days, and has more records than the run's satellite does. Other jumps are listed as changes, with a caution.
-- The old orbit is back on schedule if under half of the step away from it is left, and the satellite is less than half as far ahead or behind as a real trip would have put it. Where a run is short or a burn showed late, that's a mix-up, even if two burns that cancel could have done it.
+- The old orbit is back on schedule if under half of the step away from it is left, and the satellite is less than half as far ahead or behind as a real trip would have put it. A run with another burn inside it is never a mix-up just because the two at its ends showed late.
 - A late burn accounts for a jump only in its own direction: ahead for a drop, and behind for a rise. A jump that a burn 24 hours before its window could make is never counted, even with a shorter `--lag`.
 - If positions along the orbit don't follow from the mean motions, they're ignored, and the summary says so.
 - A maneuver explains the changes whose windows it overlaps, or else the next change within the lag. It never explains a change that ended before it began, and a row with `decay` but no `altitude_km` explains none.
