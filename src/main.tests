@@ -10,6 +10,36 @@ fn refusal(exit_code: u8, message: Str) -> CommandResult {
   CommandResult { exit_code, stderr: "tle-sift: {message}\n" }
 }
 
+fn column(name: Str, sheet: Str = "changes") -> List<Text> {
+  rows = csv.rows(read_file("o/{sheet}.csv") else panic("it was written"), ',')
+  at = rows[0].find(name) else panic("that's a column")
+  rows[1..].map(row => row[at])
+}
+
+const cases = embed "../test/cases/"
+
+fn case_file(name: Str) -> Text {
+  file = cases.first_where(each => each.0 == name) else panic("that's a case")
+  file.1.utf8_lossy()
+}
+
+// Sifts the saved case's archive. Any neighbor's archive that it has is in `b`, and any log in
+// `log`, for the arguments to name.
+fn run_case(name: Str, arguments: Str = "") -> CommandResult {
+  for (suffix, file) in [(".tle", "a"), ("-neighbor.tle", "b"), (".csv", "log")] {
+    if cases.any(each => each.0 == "{name}{suffix}") {
+      write_file(file, case_file("{name}{suffix}"))
+    }
+  }
+
+  run_command("a -o o {arguments}".trim())
+}
+
+// Compares the whole summary with the saved one.
+fn expect_case(name: Str, arguments: Str = "") {
+  expect run_case(name, arguments) == CommandResult { stdout: case_file("{name}.txt") }
+}
+
 test "writes the cleaned history, the changes and what was set aside" with scenarios {
   var satellite = sky.Satellite { ..sky.launch(1), noise: 0.0, decay: 0.0 }
   var other = satellite.neighbor()
@@ -142,12 +172,6 @@ test "compares each change with this satellite's maneuvers" with scenarios {
   })
 }
 
-fn column(name: Str, sheet: Str = "changes") -> List<Text> {
-  rows = csv.rows(read_file("o/{sheet}.csv") else panic("it was written"), ',')
-  at = rows[0].find(name) else panic("that's a column")
-  rows[1..].map(row => row[at])
-}
-
 const example_archive: [u8] = embed "../example/archive.tle"
 const example_log: [u8] = embed "../example/maneuvers.csv"
 const example_summary: [u8] = embed "../example/summary.txt"
@@ -162,28 +186,19 @@ test "summarizes the example" with scenarios {
   })
 }
 
-const cases = embed "../test/cases/"
-
-fn case_file(name: Str) -> Text {
-  file = cases.first_where(each => each.0 == name) else panic("that's a case")
-  file.1.utf8_lossy()
-}
-
 test "beside a gap, one bad record is a stray and a real change keeps its window" with scenarios {
   (name, options, has_stray, changes) = each(
-    ("low-before-gap", " -m log", true, 0),
+    ("low-before-gap", "-m log", true, 0),
     ("position-after-gap", "", true, 0),
-    ("altitude-after-gap", " -m log", true, 0),
-    ("stray-then-burn", " -m log", true, 1),
-    ("burn-confirmed-across-gap", " -m log", false, 1),
-    ("burn-shown-before-gap", " -m log", false, 1),
+    ("altitude-after-gap", "-m log", true, 0),
+    ("stray-then-burn", "-m log", true, 1),
+    ("burn-confirmed-across-gap", "-m log", false, 1),
+    ("burn-shown-before-gap", "-m log", false, 1),
   )
   text = case_file("{name}.tle")
   record_at_25 = text.lines()[24..26].join("\n") + "\n"
   with_tool(() => {
-    write_file("a", text)
-    write_file("log", "start\n")
-    expect run_command("a -o o{options}") == CommandResult { stdout: case_file("{name}.txt") }
+    expect_case(name, options)
     expect column("verdict").size == changes
     if has_stray {
       expect column("line", "set-aside") == ["25"] and column("reason", "set-aside") == ["stray"]
@@ -194,18 +209,10 @@ test "beside a gap, one bad record is a stray and a real change keeps its window
   })
 }
 
-// Sifts a case's archive against its log, and compares the whole summary.
-fn expect_summary(name: Str, more_arguments: Str = "") {
-  write_file("a", case_file("{name}.tle"))
-  write_file("log", case_file("{name}.csv"))
-  expect run_command("a{more_arguments} -m log -o o")
-    == CommandResult { stdout: case_file("{name}.txt") }
-}
-
 test "a steep fall at the end gets a warning, and a step there doesn't" with scenarios {
   (name, verdicts) = each(("fall-at-end", ""), ("planned-drop-at-end", "planned"))
   with_tool(() => {
-    expect_summary(name)
+    expect_case(name, "-m log")
     expect column("verdict").join(" ") == verdicts
     expect read_file("o/cleaned.tle") == case_file("{name}.tle")
   })
@@ -217,7 +224,7 @@ test "a campaign's rises are added up, apart from its drops" with scenarios {
     ("drop-in-campaign", "planned planned planned"),
   )
   with_tool(() => {
-    expect_summary(name)
+    expect_case(name, "-m log")
     expect column("verdict").join(" ") == verdicts
   })
 }
@@ -225,7 +232,7 @@ test "a campaign's rises are added up, apart from its drops" with scenarios {
 test "a planned rise excuses a slight turn, and only a row with no size excuses more"
     with scenarios {
   with_tool(() => {
-    expect_summary("turns")
+    expect_case("turns", "-m log")
     expect column("verdict") == ["planned", "planned", "not-as-planned", "not-as-planned"]
   })
 }
@@ -233,23 +240,14 @@ test "a planned rise excuses a slight turn, and only a row with no size excuses 
 test "the answer names the ends that a trade hides, but no brief or inner mix-up" with scenarios {
   name = each("trade-hides-ends", "mix-ups-hide-no-end")
   with_tool(() => {
-    write_file("b", case_file("{name}-neighbor.tle"))
-    expect_summary(name, " b -s 43111")
+    expect_case(name, "b -s 43111 -m log")
     expect column("verdict") == []
   })
 }
 
-// Sifts a case's archive together with its neighbors'.
-fn run_with_neighbors(name: Str, options: Str) -> CommandResult {
-  write_file("a", case_file("{name}.tle"))
-  write_file("b", case_file("{name}-neighbor.tle"))
-  if options.contains("-m log") { write_file("log", case_file("{name}.csv")) }
-  run_command("a b -o o {options}")
-}
-
 test "a reference has to have a valid record" with scenarios {
   with_tool(() => {
-    expect run_with_neighbors("missing-reference", "--reference 43119")
+    expect run_case("missing-reference", "b --reference 43119")
       == refusal(1, "the archive has no valid record of satellite 43119")
     expect read_file("o/cleaned.tle") is none
   })
@@ -257,7 +255,7 @@ test "a reference has to have a valid record" with scenarios {
 
 test "a row with an unknown decay stops the run" with scenarios {
   with_tool(() => {
-    expect run_with_neighbors("unreadable-decay", "--reference 43112 -m log")
+    expect run_case("unreadable-decay", "b --reference 43112 -m log")
       == refusal(2, "log, line 3: decay isn't faster or slower")
     expect read_file("o/decay.csv") is none
   })
@@ -288,9 +286,7 @@ test "the summary has a section for each reference" with scenarios {
     ("reference-tumbles", "-s 43111 --reference 43112 --reference 43113 -m log"),
     ("too-few-weeks", "--reference 43113 --reference 43112"),
   )
-  with_tool(() => {
-    expect run_with_neighbors(name, options) == CommandResult { stdout: case_file("{name}.txt") }
-  })
+  with_tool(() => expect_case(name, "b {options}"))
 }
 
 test "a row excuses a shift unless it's another satellite's, and isn't unseen if it does"
@@ -298,7 +294,7 @@ test "a row excuses a shift unless it's another satellite's, and isn't unseen if
   (satellite, is_planned) = each(("", true), ("43111", true), ("43112", false))
   with_tool(() => {
     write_file("plans", "start,satellite,decay,altitude_km\n2018-07-05,{satellite},faster,1\n")
-    summary = run_with_neighbors("drag-quadruples", "--reference 43112 -m plans").stdout
+    summary = run_case("drag-quadruples", "b --reference 43112 -m plans").stdout
     expect summary.contains("  planned  ") == is_planned
     expect summary.contains("\nFirst unexpected shift") == not is_planned
     expect not summary.contains("with no change seen")
@@ -307,7 +303,7 @@ test "a row excuses a shift unless it's another satellite's, and isn't unseen if
 
 test "decay.csv has a row for each week" with scenarios {
   with_tool(() => {
-    expect run_with_neighbors("drag-quadruples", "--reference 43112").exit_code == 0
+    expect run_case("drag-quadruples", "b --reference 43112").exit_code == 0
     rows = (read_file("o/decay.csv") else "").lines().map(line => copy line)
     expect rows.size == 1 + 10 and rows[1] == "43112,2018-06-04,0.158,0.154,1.02"
   })
@@ -327,47 +323,26 @@ test "decay.csv goes by reference as named, once each, and then by week" with sc
   })
 }
 
-// Sifts a case's archive. Any neighbor's archive that it has is in `b`, and any log in `log`.
-fn run_case(name: Str, options: Str = "") -> CommandResult {
-  for (suffix, file) in [(".tle", "a"), ("-neighbor.tle", "b"), (".csv", "log")] {
-    if cases.any(each => each.0 == "{name}{suffix}") {
-      write_file(file, case_file("{name}{suffix}"))
-    }
-  }
-
-  run_command("a -o o{options}")
-}
-
-fn expect_case(name: Str, options: Str = "") {
-  expect run_case(name, options) == CommandResult { stdout: case_file("{name}.txt") }
-}
-
-fn run_since(name: Str, since: Str, options: Str = "") -> CommandResult {
-  run_case(name, "{options} --since '{since}'")
-}
-
 test "--since starts the review at a time" with scenarios {
   (name, since, options) = each(
-    ("since-a-date", "2018-06-13", " -m log"),
-    ("since-with-plans", "2018-06-13 06:00", " -m log"),
-    ("since-a-record", "2018-06-11T12:00:00Z", " b"),
+    ("since-a-date", "2018-06-13", "-m log"),
+    ("since-with-plans", "2018-06-13 06:00", "-m log"),
+    ("since-a-record", "2018-06-11T12:00:00Z", "b"),
     ("since-before-launch", "2018-01-01", ""),
-    ("since-a-shift", "2018-08-13", " b --reference 43112"),
+    ("since-a-shift", "2018-08-13", "b --reference 43112"),
   )
-  with_tool(() => {
-    expect run_since(name, since, options) == CommandResult { stdout: case_file("{name}.txt") }
-  })
+  with_tool(() => expect_case(name, "--since '{since}' {options}"))
 }
 
 test "the files start at --since too" with scenarios {
   with_tool(() => {
-    expect run_since("since-a-date", "2018-06-13", " -m log").exit_code == 0
+    expect run_case("since-a-date", "-m log --since 2018-06-13").exit_code == 0
     expect read_file("o/cleaned.tle") == case_file("since-a-date.tle")[23 * 140..]
     expect column("record_before") == ["a:87"] and column("record_after") == ["a:89"]
     expect column("line", "set-aside") == List.filled_by(23, at => "{2 * at + 1}")
     expect column("reason", "set-aside").all(reason => reason == "too-early")
 
-    expect run_since("since-a-shift", "2018-08-13", " b --reference 43112").exit_code == 0
+    expect run_case("since-a-shift", "b --reference 43112 --since 2018-08-13").exit_code == 0
     expect column("week", "decay").size == 10 and column("week", "decay")[0] == "2018-08-13"
   })
 }
@@ -385,10 +360,10 @@ test "the satellite is chosen from all the records, however early" with scenario
 
 test "--since has to be a time, with a record to keep from then on" with scenarios {
   with_tool(() => {
-    expect run_since("since-too-late", "2018-07-01")
+    expect run_case("since-too-late", "--since 2018-07-01")
       == refusal(1, "no record of satellite 43111 from --since on can be kept")
     for wrong in ["2018-06-31", "", "2018", "soon", "2018-06-02 6:00", "2018-06-02T24:30"] {
-      result = run_since("since-too-late", wrong)
+      result = run_case("since-too-late", "--since '{wrong}'")
       expect result.exit_code == 2 and result.stdout == "" and result.stderr.contains("--since")
     }
 
@@ -398,7 +373,7 @@ test "--since has to be a time, with a record to keep from then on" with scenari
 
 test "a change from before --since still counts in its campaign's sum" with scenarios {
   with_tool(() => {
-    expect run_since("campaign-exceeded", "2018-06-12", " -m log").exit_code == 0
+    expect run_case("campaign-exceeded", "-m log --since 2018-06-12").exit_code == 0
     expect column("verdict") == ["not-as-planned", "not-as-planned"]
   })
 }
@@ -434,7 +409,7 @@ test "a row isn't listed as unseen if it ended before --since, or explains an ea
   )
   with_tool(() => {
     write_file("plans", "start,end\n{row}\n")
-    result = run_since("since-a-date", "2018-06-13", " -m plans")
+    result = run_case("since-a-date", "-m plans --since 2018-06-13")
     expect result.exit_code == 0 and result.stdout.contains("with no change seen") == is_listed
   })
 }
@@ -446,7 +421,7 @@ test "the return from a spell that began before --since is planned, if the spell
   (start, verdict) = each(("2018-07-05", "planned   "), ("2018-07-20", "unexpected"))
   with_tool(() => {
     write_file("plans", "start,end,decay\n{start},2018-08-09,faster\n")
-    summary = run_since("high-drag-spell", since, " b --reference 43112 -m plans").stdout
+    summary = run_case("high-drag-spell", "b --reference 43112 -m plans --since {since}").stdout
     expect summary.contains("  {verdict}      slower, ratio 2.99 to 1.00\n")
     expect not summary.contains("faster, ratio")
   })
@@ -579,7 +554,7 @@ test "a history of under 48 hours doesn't get the all-clear" with scenarios {
 }
 
 test "--since doesn't silence the warning of a final fall" with scenarios {
-  with_tool(() => expect_case("since-before-a-fall", " --since 2018-07-27"))
+  with_tool(() => expect_case("since-before-a-fall", "--since 2018-07-27"))
 }
 
 test "noise beside a gap isn't a turn" with scenarios {
@@ -587,21 +562,21 @@ test "noise beside a gap isn't a turn" with scenarios {
 }
 
 test "a neighbor that decays faster doesn't hide a drop" with scenarios {
-  with_tool(() => expect_case("faster-neighbor", " b -m log -s 43111"))
+  with_tool(() => expect_case("faster-neighbor", "b -m log -s 43111"))
 }
 
 test "burns that show within --lag aren't a mix-up, with a log or without" with scenarios {
   with_tool(() => {
-    expect_case("late-burns", " -m log --lag 72h")
-    expect run_case("late-burns", " --lag 72h").exit_code == 0
+    expect_case("late-burns", "-m log --lag 72h")
+    expect run_case("late-burns", "--lag 72h").exit_code == 0
     expect column("altitude_km") == ["-2.000", "10.000"]
   })
 }
 
 test "a drop that's partly made good three records later is two changes" with scenarios {
-  with_tool(() => expect_case("partly-made-good", each(" -m log", " -m log --persist 2")))
+  with_tool(() => expect_case("partly-made-good", each("-m log", "-m log --persist 2")))
 }
 
 test "thirty frequent rises don't hide a drop after them" with scenarios {
-  with_tool(() => expect_case("frequent-burns", " -m log"))
+  with_tool(() => expect_case("frequent-burns", "-m log"))
 }
