@@ -104,6 +104,14 @@ test "sifts the satellite that's asked for, or else the one with most of the rec
   })
 }
 
+test "nothing is written if two archives' satellites have as many records" with scenarios {
+  with_tool(() => {
+    expect run_case("no-majority", "b")
+      == refusal(1, "no satellite has most of the records, so choose one with --satellite")
+    for output in Output.all { expect read_file("o/{output.file_name}") is none }
+  })
+}
+
 test "never overwrites its evidence" with scenarios {
   var satellite = sky.launch(1)
   text = satellite.records(5) + "junk\n"
@@ -183,6 +191,15 @@ test "set-aside.csv gives each record its own reason" with scenarios {
     expect column("reason", "set-aside") == [
       "stray", "superseded", "duplicate", "mix-up", "mix-up", "mix-up", "unsettled", "unconfirmed",
     ]
+  })
+}
+
+test "the summary counts the records that are set aside, by reason" with scenarios {
+  with_tool(() => {
+    expect_case("each-reason", "-m log")
+    expect column("line", "set-aside") == ["31", "61", "63", "65", "67"]
+    expect column("reason", "set-aside")
+      == ["unsettled", "unconfirmed", "unconfirmed", "duplicate", "superseded"]
   })
 }
 
@@ -285,6 +302,10 @@ test "noise beside a gap isn't a turn" with scenarios {
   with_tool(() => expect_case("noise-beside-gap"))
 }
 
+test "a brief mix-up is set aside without the neighbor's records" with scenarios {
+  with_tool(() => expect_case("brief-mix-up"))
+}
+
 test "a change onto a neighbor's orbit has a caution" with scenarios {
   var satellite = sky.launch(1)
   var text = satellite.records(60)
@@ -319,6 +340,16 @@ test "thirty frequent rises don't hide a drop after them" with scenarios {
 }
 
 // --- The answer and its warnings ---
+
+test "the answer says what's in doubt" with scenarios {
+  (name, options) = each(
+    ("jump-then-drop", "-m log"),
+    ("restless-end", ""),
+    ("too-few-records", "--persist 5"),
+    ("wild-positions", ""),
+  )
+  with_tool(() => expect_case(name, options))
+}
 
 test "a history of under 48 hours doesn't get the all-clear" with scenarios {
   with_tool(() => expect_case("very-short"))
@@ -367,6 +398,11 @@ test "compares each change with this satellite's maneuvers" with scenarios {
     expect run_command("a -m log -o o --lag 4h").exit_code == 0
     expect column("verdict") == ["planned", "unexpected", "not-as-planned", "unexpected"]
   })
+}
+
+test "another satellite's row isn't listed as unseen, and one outside the history is"
+    with scenarios {
+  with_tool(() => expect_case("rows-of-no-change", "-m log"))
 }
 
 test "a campaign's rises are added up, apart from its drops" with scenarios {

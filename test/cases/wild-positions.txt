@@ -1,0 +1,14 @@
+Satellite 43111: kept 30 records, 2018-06-01 00:00:00 to 2018-06-30 00:00:00. Times are UTC.
+
+First change: 2018-06-15 00:00:00 to 2018-06-16 00:00:00, altitude +1.000 km.
+No log was given with --maneuvers, so it may have been planned.
+
+Changes
+  2018-06-15 00:00:00 to 2018-06-16 00:00:00  unchecked       altitude +1.000 km
+
+Ordinary drift, as the median over the history
+                a day        scatter     allowed between records
+  altitude      +0.000 km    0.000 km    0.022 km
+  inclination   +0.0000 deg  0.0000 deg  0.0033 deg
+  eccentricity  +0.0000000   0.0000000   0.0000350
+  Positions along the orbit don't follow from the mean motions, and were ignored.
