@@ -1,10 +1,6 @@
+import /test/sifter { sifted }
 import /test/sky
 import ./archive
-import ./neighbors { Neighbors }
-
-fn sifted(text: Str) -> History {
-  history.sift(archive.read("a", text).records, Neighbors.of([]), history.Settings {})
-}
 
 fn reasons(cut: History) -> Text {
   var totals = Map<Text, Int>()

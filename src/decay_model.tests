@@ -1,5 +1,5 @@
-// A slow, plain model of the comparison of decay, written from the ticket. It shares no code with
-// the program, and goes hour by hour from a Monday.
+// A slow, plain model of the comparison of decay, written from the rules in README.md. It shares no
+// code with the program, and goes hour by hour from a Monday.
 import random
 
 pub data Record { hour: Int, km: F64, ends_change: Bool }

@@ -16,7 +16,7 @@ fn shifts_in(flight: Flight, seed: Int) -> List<shifts.Shift> {
 
 // A burn of 20 m to 20 km, or a record that's as far off in one element.
 fn draw_mishap(edit rng: random.Rng, is_burn: Bool) -> Event {
-  size = 1000.0.pow(rng.float()) * if rng.below(2) == 0 { 1.0 } else { -1.0 }
+  size = sky.any_size(edit rng, 1.0, 1000.0)
   element = Element.all[rng.below(Element.all.size)]
   if is_burn { :burn(0.02 * size) } else { :bad_record(element, element.slight * size) }
 }
@@ -34,7 +34,7 @@ test "shared drag gives no shift, and nor does one burn or one bad record of eit
   }
 }
 
-// This is the exception that rule 12 of NOTES.md names.
+// This is the one exception to that rule: a week's loss is no larger than the noise.
 test "where drag is faint, noisy tracking can pass for a shift that good tracking doesn't show" {
   (altitude_error, count) = each((0.008, 1), (0.002, 0))
   expect shifts_in(Flight { decay: 0.004, altitude_error, day: 0.0 }, 534).size == count

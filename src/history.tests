@@ -1,14 +1,6 @@
 import random
-import /test/sky
-
-fn sifted(text: Str, settings: Settings = Settings {}) -> History {
-  records = archive.read("a", text).records
-  others = Neighbors.of(records.filter(record => record.set.satellite != 44_001))
-  sift(records.filter(record => record.set.satellite == 44_001), others, settings)
-}
-
-fn History.reasons(self) -> List<Reason> { @set_aside.map(each => each.reason) }
-fn History.steps(self) -> List<Int> { @changes.map(change => Int(change.at)) }
+import /test/sifter { reasons_of, sifted, steps_of, story_of }
+import /test/sky { any_size }
 
 test "a quiet history is kept character for character" (seed: u8) {
   var satellite = sky.launch(seed)
@@ -27,7 +19,7 @@ test "a burn is dated between the records around it, and measured" (seed: u8) {
   text += satellite.records(30)
 
   history = sifted(text)
-  expect history.steps() == [30] and history.set_aside.is_empty()
+  expect steps_of(history) == [30] and history.set_aside.is_empty()
   expect history.changes[0].start < burn < history.changes[0].end
   expect (history.changes[0].step.offset.of(:altitude) - raised).abs() < 0.03
 }
@@ -58,11 +50,11 @@ test "each record that isn't kept has its reason" {
   text += satellite.records(2)
 
   history = sifted(text)
-  expect history.reasons()
+  expect reasons_of(history)
     == [:stray, :superseded, :duplicate, :unsettled, :unconfirmed, :unconfirmed]
-  expect history.steps() == [41]
-  expect sifted(text, Settings { persist: 2 }).steps() == [41, 61]
-  expect sifted(text, Settings { tolerance: 100.0 }).steps() == []
+  expect steps_of(history) == [41]
+  expect steps_of(sifted(text, Settings { persist: 2 })) == [41, 61]
+  expect steps_of(sifted(text, Settings { tolerance: 100.0 })) == []
 }
 
 test "the order of the records doesn't matter" (seed: u8) {
@@ -77,7 +69,7 @@ test "the order of the records doesn't matter" (seed: u8) {
 
   shuffled = sift(records, Neighbors.of([]), Settings {})
   expect archive.text_of(shuffled.kept) == archive.text_of(sifted(text).kept)
-  expect shuffled.steps() == [15]
+  expect steps_of(shuffled) == [15]
 }
 
 test "ten days of thrust are one change" {
@@ -89,7 +81,7 @@ test "ten days of thrust are one change" {
   text += satellite.records(150)
 
   history = sifted(text)
-  expect history.steps() == [150]
+  expect steps_of(history) == [150]
   expect history.changes[0].step.exceeds(:altitude) and not history.changes[0].step.is_jump()
 }
 
@@ -105,7 +97,7 @@ test "a steep fall over ten days is one change, and so is a climb over two month
   text += satellite.records(150)
 
   history = sifted(text)
-  expect history.steps() == [300]
+  expect steps_of(history) == [300]
   expect (history.changes[0].step.offset.of(:altitude) / moved - 1.0).abs() < 0.05
 }
 
@@ -161,7 +153,7 @@ test "other kinds of orbit work too" {
   satellite.altitude += 1.0
   text += satellite.records(40)
   history = sifted(text)
-  expect history.steps() == [40] and history.set_aside.is_empty()
+  expect steps_of(history) == [40] and history.set_aside.is_empty()
 }
 
 test "a quiet orbit right over the poles is kept whole" {
@@ -181,7 +173,7 @@ test "a tilt through any inclination changes the inclination and nothing else" {
   text += satellite.records(20)
 
   history = sifted(text)
-  expect history.steps() == [20] and history.set_aside.is_empty()
+  expect steps_of(history) == [20] and history.set_aside.is_empty()
   expect history.changes[0].step.exceeded() == [:inclination]
 }
 
@@ -198,7 +190,7 @@ test "a run of another satellite's records is set aside, and is no change" (seed
 
   history = sifted(early + mixed + late)
   expect archive.text_of(history.kept) == (early + late).bytes and history.changes.is_empty()
-  expect history.reasons() == List.filled(count, Reason.mix_up(none))
+  expect reasons_of(history) == List.filled(count, Reason.mix_up(none))
 }
 
 test "the satellite's own records are picked out of a mix-up" (seed: u8) {
@@ -227,7 +219,7 @@ test "a burn during a mix-up is still found" {
   text += satellite.records(50)
 
   history = sifted(text)
-  expect history.steps() == [50] and history.reasons() == List.filled(12, Reason.mix_up(none))
+  expect steps_of(history) == [50] and reasons_of(history) == List.filled(12, Reason.mix_up(none))
 }
 
 test "a real trip away and back is two changes" (seed: u8) {
@@ -240,7 +232,7 @@ test "a real trip away and back is two changes" (seed: u8) {
   text += satellite.records(50)
 
   history = sifted(text)
-  expect history.steps() == [50, 50 + count] and history.set_aside.is_empty()
+  expect steps_of(history) == [50, 50 + count] and history.set_aside.is_empty()
 }
 
 test "regular small boosts are all found" (seed: u8) {
@@ -251,7 +243,7 @@ test "regular small boosts are all found" (seed: u8) {
     text += satellite.records(20)
   }
 
-  expect sifted(text).steps() == [20, 40, 60, 80, 100]
+  expect steps_of(sifted(text)) == [20, 40, 60, 80, 100]
 }
 
 test "a jump that never comes back stays in the history, as a jump" {
@@ -261,7 +253,7 @@ test "a jump that never comes back stays in the history, as a jump" {
   text += satellite.records_of(edit other, 30)
 
   history = sifted(text)
-  expect history.steps() == [50] and history.changes[0].step.is_jump()
+  expect steps_of(history) == [50] and history.changes[0].step.is_jump()
 }
 
 // What a neighbor's own number has while its orbit is filed under ours.
@@ -316,13 +308,13 @@ test "a mix-up of any length is set aside and named, if the archive has the neig
   (own, rest) = with_mix_ups(seed, plan, each(:its_orbit, :our_orbit))
   history = sifted(own + rest)
   expect archive.text_of(history.kept) == own.bytes and history.changes.is_empty()
-  expect history.reasons() == List.filled(spells(plan)[1].count, Reason.mix_up(44_002))
+  expect reasons_of(history) == List.filled(spells(plan)[1].count, Reason.mix_up(44_002))
 }
 
 test "a mix-up that begins as the neighbor passes doesn't take the history before it along" {
   (own, rest) = with_mix_ups(1, "o200 a70 o300", :its_orbit, passing: 200, burn: 100)
   history = sifted(own + rest)
-  expect history.steps() == [100] and archive.text_of(history.kept) == own.bytes
+  expect steps_of(history) == [100] and archive.text_of(history.kept) == own.bytes
 }
 
 test "just the mix-up is set aside, wherever the neighbor passes" (seed: u8) {
@@ -337,13 +329,13 @@ test "just the mix-up is set aside, wherever the neighbor passes" (seed: u8) {
     burn: 10,
   )
   history = sifted(own + rest)
-  expect history.steps() == [10] and archive.text_of(history.kept) == own.bytes
+  expect steps_of(history) == [10] and archive.text_of(history.kept) == own.bytes
 }
 
 test "a burn isn't undone just because weeks of drift could almost account for it" {
   (own, rest) = with_mix_ups(220, "o35 a22 o56", :its_orbit, passing: 35, burn: 10)
   history = sifted(own + rest)
-  expect history.steps() == [10] and archive.text_of(history.kept) == own.bytes
+  expect steps_of(history) == [10] and archive.text_of(history.kept) == own.bytes
 }
 
 test "a later mix-up never takes a burn with it, whatever the burn's size" (seed: u8) {
@@ -359,14 +351,14 @@ test "a later mix-up never takes a burn with it, whatever the burn's size" (seed
     own += satellite.records(30)
 
     history = sifted(own + mixed)
-    expect history.steps() == [30] and archive.text_of(history.kept) == own.bytes
+    expect steps_of(history) == [30] and archive.text_of(history.kept) == own.bytes
   }
 }
 
 test "a mix-up can be longer than the records on each side of it" {
   (own, rest) = with_mix_ups(1, "o50 a70 o50", each(:our_orbit, :its_orbit), burn: 20)
   history = sifted(own + rest)
-  expect history.steps() == [20] and archive.text_of(history.kept) == own.bytes
+  expect steps_of(history) == [20] and archive.text_of(history.kept) == own.bytes
 }
 
 test "a mix-up that's put right again is set aside, however long it lasted" (seed: u8) {
@@ -379,14 +371,14 @@ test "a mix-up that's put right again is set aside, however long it lasted" (see
   (own, rest) =
     with_mix_ups(seed, "o{before} a{count} o{after}", meanwhile, passing: -100, burn: 10)
   history = sifted(own + rest)
-  expect history.steps() == [10] and archive.text_of(history.kept) == own.bytes
-  expect history.reasons() == List.filled(count, Reason.mix_up(44_002))
+  expect steps_of(history) == [10] and archive.text_of(history.kept) == own.bytes
+  expect reasons_of(history) == List.filled(count, Reason.mix_up(44_002))
 }
 
 test "the satellite's own records between two mix-ups are kept" {
   (own, rest) = with_mix_ups(1, "a10 o15 a10 o200", :its_orbit, passing: -100, burn: 17)
   history = sifted(own + rest)
-  expect history.steps() == [7] and archive.text_of(history.kept) == own.bytes
+  expect steps_of(history) == [7] and archive.text_of(history.kept) == own.bytes
 }
 
 test "when two satellites take turns at the number, the one with more records keeps them all" (
@@ -416,7 +408,7 @@ test "a burn is found in the records that are mingled with a long mix-up" {
   plan = "o60 {"a2 o1 ".repeat(40)}o60"
   (own, rest) = with_mix_ups(1, plan, :its_orbit, passing: -100, burn: 120)
   history = sifted(own + rest)
-  expect history.steps() == [80] and archive.text_of(history.kept) == own.bytes
+  expect steps_of(history) == [80] and archive.text_of(history.kept) == own.bytes
 }
 
 test "a mix-up with one neighbor and then another is no change" {
@@ -475,7 +467,7 @@ test "a burn isn't explained away by our new orbit turning up under a neighbor's
   text += satellite.records(30)
 
   history = sifted(text)
-  expect history.steps() == [60] and history.changes[0].lookalike is none
+  expect steps_of(history) == [60] and history.changes[0].lookalike is none
 }
 
 test "a burn onto a neighbor's orbit is a change, with a warning" {
@@ -486,7 +478,7 @@ test "a burn onto a neighbor's orbit is a change, with a warning" {
   text += satellite.records_of(edit other, 30)
 
   history = sifted(text)
-  expect history.steps() == [60] and history.changes[0].lookalike == 44_002
+  expect steps_of(history) == [60] and history.changes[0].lookalike == 44_002
 }
 
 // Adds a copy of each record under a second number, as a docked or hosted payload has.
@@ -511,7 +503,7 @@ test "a passenger's records don't turn the history before a dodge into a mix-up"
   text += with_passenger(edit satellite, 100)
 
   history = sifted(text)
-  expect history.steps() == [30, 60] and history.set_aside.is_empty()
+  expect steps_of(history) == [30, 60] and history.set_aside.is_empty()
 }
 
 test "a passenger's records never alter what's found, whatever the satellite does" (seed: u8) {
@@ -524,7 +516,7 @@ test "a passenger's records never alter what's found, whatever the satellite doe
 
     own = archive.read("a", text).records.filter(record => record.set.satellite == 44_001)
     (history, alone) = (sifted(text), sift(own, Neighbors.of([]), Settings {}))
-    expect history.steps() == alone.steps() and history.kept == alone.kept
+    expect steps_of(history) == steps_of(alone) and history.kept == alone.kept
     expect history.changes.all(change => change.lookalike is none)
   }
 }
@@ -536,7 +528,7 @@ test "a small drop isn't passed off as a storm by skipping the records around it
   text += satellite.records(40)
 
   history = sifted(text, Settings { persist: each(3, 6) })
-  expect history.steps() == [40] and history.set_aside.is_empty()
+  expect steps_of(history) == [40] and history.set_aside.is_empty()
 }
 
 test "a drop that's made good during a long gap isn't taken for a mix-up" {
@@ -549,7 +541,7 @@ test "a drop that's made good during a long gap isn't taken for a mix-up" {
   text += satellite.records(60)
 
   history = sifted(text)
-  expect history.steps() == [60, 68] and history.set_aside.is_empty()
+  expect steps_of(history) == [60, 68] and history.set_aside.is_empty()
 }
 
 test "a neighbor near the old orbit, weeks after a burn, doesn't take the burn with it" {
@@ -562,7 +554,7 @@ test "a neighbor near the old orbit, weeks after a burn, doesn't take the burn w
   text += satellite.records(60)
 
   history = sifted(text)
-  expect history.steps() == [60] and history.set_aside.size == 8
+  expect steps_of(history) == [60] and history.set_aside.size == 8
 }
 
 test "a mix-up soon after a drop doesn't take the drop with it" {
@@ -578,7 +570,7 @@ test "a mix-up soon after a drop doesn't take the drop with it" {
   text += satellite.records(60)
 
   history = sifted(text)
-  expect history.steps() == [60] and history.set_aside.size == 30
+  expect steps_of(history) == [60] and history.set_aside.size == 30
 }
 
 test "mingled records are told apart even as the neighbor passes by" {
@@ -643,17 +635,11 @@ test "whatever happens, each record is accounted for once, and every change pers
   own = archive.read("a", text).records.filter(record => record.set.satellite == 44_001)
   expect lines.sorted() == own.map(record => record.place.line)
 
-  edges = [0] + history.steps() + [history.kept.size]
+  edges = [0] + steps_of(history) + [history.kept.size]
   for at, change in history.changes {
     expect edges[at + 1] - edges[at] >= persist and edges[at + 2] - edges[at + 1] >= persist
     expect change.start < change.end
   }
-}
-
-// From `low` to `high` with either sign, and with each order of magnitude as likely as the next.
-fn any_size(edit rng: random.Rng, low: F64, high: F64) -> F64 {
-  size = low * (high / low).pow(rng.float())
-  if rng.below(2) == 0 { size } else { -size }
 }
 
 // Flies a plan, in which r is a record, R is twelve, _ is a gap of 2 to 14 days, and a storm lasts
@@ -712,7 +698,7 @@ test "a burn one record from a gap keeps its narrow window, if the far side conf
   var rng = random.new(seed)
   text = flown(plan, :altitude, any_size(edit rng, 1.5, 30.0), edit rng)
   history = sifted(text, Settings { persist: 2 + rng.below(4) })
-  expect history.steps() == [step] and history.set_aside.is_empty()
+  expect steps_of(history) == [step] and history.set_aside.is_empty()
 }
 
 test "a small drop is found where the records are always days apart" (seed: u8) {
@@ -723,7 +709,7 @@ test "a small drop is found where the records are always days apart" (seed: u8) 
     text += satellite.record()
   }
 
-  expect sifted(text).steps() == [15]
+  expect steps_of(sifted(text)) == [15]
 }
 
 test "a slightly low record before a gap is the stray, and not the good one before it" {
@@ -735,7 +721,7 @@ test "a slightly low record before a gap is the stray, and not the good one befo
   own += satellite.records(12)
 
   history = sifted(own + bad)
-  expect archive.text_of(history.kept) == own.bytes and history.reasons() == [:stray]
+  expect archive.text_of(history.kept) == own.bytes and reasons_of(history) == [:stray]
 }
 
 test "one bad record never gets a good one set aside" (seed: u8) {
@@ -762,7 +748,7 @@ test "three records after a gap are enough to show the orbit before a drop" {
   text += satellite.records(12)
 
   history = sifted(text)
-  expect history.steps() == [15] and history.set_aside.is_empty()
+  expect steps_of(history) == [15] and history.set_aside.is_empty()
 }
 
 test "a small step that enough records show is reported, whatever lies beyond them" (seed: u8) {
@@ -776,7 +762,7 @@ test "a small step that enough records show is reported, whatever lies beyond th
   for (element, least) in steps {
     text = flown("{start}{enough}|{enough}{end}", element, least * (1.0 + rng.float()), edit rng)
     history = sifted(text, Settings { persist })
-    expect history.steps() == [12 * start.count("R") + persist] and history.set_aside.is_empty()
+    expect steps_of(history) == [12 * start.count("R") + persist] and history.set_aside.is_empty()
   }
 }
 
@@ -847,7 +833,7 @@ test "a small burn that just one record shows is a stray, whatever the options" 
   rest += satellite.records(12)
 
   history = sifted(rest + lone, settings)
-  expect history.changes.is_empty() and history.reasons() == [:stray]
+  expect history.changes.is_empty() and reasons_of(history) == [:stray]
   expect archive.text_of(history.kept) == rest.bytes
 }
 
@@ -862,7 +848,7 @@ test "the doubt about a short history doesn't hide a modest rise" (seed: u8) {
   var text = satellite.records(count)
   satellite.altitude += raised
   text += satellite.records(count)
-  expect sifted(text).steps() == [count]
+  expect steps_of(sifted(text)) == [count]
 }
 
 test "the check on every run refuses a change that one record shows, though enough are kept" {
@@ -907,15 +893,8 @@ test "a step in a gap is found and measured, however near an end" (seed: u8) {
   )
   text = around_gap(seed, before, after, (edit satellite) => satellite.shift(element, size))
   history = sifted(text)
-  expect history.steps() == [before]
+  expect steps_of(history) == [before]
   expect (history.changes[0].step.offset.of(quantity) / size - 1.0).abs() < 0.25
-}
-
-// Each change's window and sizes, as the summary gives them.
-fn History.story(self) -> List<Text> {
-  @changes.flat_map(change => change.step.exceeded().map(quantity => {
-    "{change.start} {change.end} {quantity.name} {quantity.digits(change.step.offset.of(quantity))}"
-  }))
 }
 
 test "a mix-up never makes, hides or resizes a change, however unlike ours the neighbor is" (
@@ -944,7 +923,7 @@ test "a mix-up never makes, hides or resizes a change, however unlike ours the n
 
   (history, alone) = (sifted(own + rest), sifted(own))
   expect archive.text_of(history.kept) == archive.text_of(alone.kept)
-  expect history.story() == alone.story()
+  expect story_of(history) == story_of(alone)
 }
 
 test "burns that show up to --lag late are all changes, and cost no record" (seed: u8) {
@@ -958,7 +937,7 @@ test "burns that show up to --lag late are all changes, and cost no record" (see
   }
 
   history = sifted(text, Settings { lag: 96h })
-  expect history.steps() == expected and history.set_aside.is_empty()
+  expect steps_of(history) == expected and history.set_aside.is_empty()
 }
 
 test "a jump that no burn within --lag could make still shows a mix-up" {
@@ -973,7 +952,7 @@ test "a jump that no burn within --lag could make still shows a mix-up" {
   }
 
   history = sifted(text, Settings { lag: 72h })
-  expect history.steps() == if is_mix_up { [40] } else { [40, 60] }
+  expect steps_of(history) == if is_mix_up { [40] } else { [40, 60] }
   expect is_mix_up or history.changes.all(change => change.step.is_jump())
 }
 
@@ -1005,7 +984,7 @@ test "late burns don't part our records, so that a neighbor outnumbers them in a
   rest += satellite.records_every(0.5, 40) + other.records_every(0.5, 40)
 
   history = sifted(own + rest, Settings { lag: 72h })
-  expect archive.text_of(history.kept) == own.bytes and history.steps() == [30]
+  expect archive.text_of(history.kept) == own.bytes and steps_of(history) == [30]
 }
 
 test "a burn that enough records show is a change, however the next ones undo it" (seed: u8) {
@@ -1028,7 +1007,7 @@ test "a burn that enough records show is a change, however the next ones undo it
 
   text += satellite.records_every(days, 40)
   history = sifted(text, Settings { persist })
-  expect history.steps() == expected and history.set_aside.is_empty()
+  expect steps_of(history) == expected and history.set_aside.is_empty()
 }
 
 test "sixty drops, one at every third record, are sixty changes" {
@@ -1040,7 +1019,7 @@ test "sixty drops, one at every third record, are sixty changes" {
   }
 
   text += satellite.records_every(1.0, 30)
-  expect sifted(text).steps() == List.filled_by(60, at => 30 + 3 * at)
+  expect steps_of(sifted(text)) == List.filled_by(60, at => 30 + 3 * at)
 }
 
 test "a campaign of any pace and length hides no burn, in it or on either side" (seed: u8) {
@@ -1058,7 +1037,7 @@ test "a campaign of any pace and length hides no burn, in it or on either side" 
   }
 
   history = sifted(text, Settings { persist })
-  expect history.steps() == expected and history.set_aside.is_empty()
+  expect steps_of(history) == expected and history.set_aside.is_empty()
 }
 
 test "a mix-up as the neighbor passes doesn't take an earlier trip with it" (seed: u8) {
@@ -1073,7 +1052,7 @@ test "a mix-up as the neighbor passes doesn't take an earlier trip with it" (see
   own += satellite.records_every(1.0, 40)
 
   history = sifted(own + mixed)
-  expect history.steps() == [40, 43] and archive.text_of(history.kept) == own.bytes
+  expect steps_of(history) == [40, 43] and archive.text_of(history.kept) == own.bytes
 }
 
 test "whatever happens, the changes are the same with the mix-ups taken out" (events: Events) {
@@ -1083,7 +1062,7 @@ test "whatever happens, the changes are the same with the mix-ups taken out" (ev
   history = sift(records.filter(record => record.set.satellite == 44_001), others, settings)
   innocent = history.set_aside.filter(each => each.reason is not :mix_up(_) | :duplicate)
   alone = sift(history.kept + innocent.map(each => each.record), others, settings)
-  expect history.story() == alone.story()
+  expect story_of(history) == story_of(alone)
 }
 
 test "a late burn accounts for a jump of over half an orbit" {
@@ -1095,6 +1074,6 @@ test "a late burn accounts for a jump of over half an orbit" {
   }
 
   history = sifted(text, Settings { lag: 72h })
-  expect history.steps() == [45, 80] and history.set_aside.is_empty()
+  expect steps_of(history) == [45, 80] and history.set_aside.is_empty()
   expect history.changes.all(change => change.step.is_jump() and not change.step.is_sure_jump())
 }

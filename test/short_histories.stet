@@ -1,16 +1,9 @@
 // Sifts tens of thousands of short, noisy histories. A few hops can look smooth by luck, but so
 // seldom that the tests in src/ would hardly ever draw one that does.
-import /src/archive
-import /src/history { Settings }
-import /src/neighbors { Neighbors }
+import ./sifter { sifted, steps_of }
 import ./sky
 
 const trials = 30_000
-
-fn steps(text: Str) -> List<Int> {
-  sifted = history.sift(archive.read("a", text).records, Neighbors.of([]), Settings {})
-  sifted.changes.map(change => Int(change.at))
-}
 
 fn burn_is_missed(seed: Int) -> Bool {
   var satellite = sky.launch_noisy(seed)
@@ -20,12 +13,12 @@ fn burn_is_missed(seed: Int) -> Bool {
   // Noise can triple the estimate of drag, and a storm could then account for a drop of 500 m.
   satellite.altitude += if seed % 2 == 0 { 0.5 } else { -1.0 }
   text += satellite.records(after)
-  steps(text) != [before]
+  steps_of(sifted(text)) != [before]
 }
 
 fn main() {
   seeds = List.filled_by(trials, seed => seed)
-  fooled = seeds.filter(seed => not steps(sky.short_history_with_stray(seed)).is_empty())
+  fooled = seeds.filter(seed => not sifted(sky.short_history_with_stray(seed)).changes.is_empty())
   missed = seeds.filter(seed => burn_is_missed(seed))
   if not fooled.is_empty() or not missed.is_empty() {
     Console.print("A stray gave a change with seeds {fooled}. A burn was missed with {missed}.")

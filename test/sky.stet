@@ -24,6 +24,12 @@ pub fn launch(seed: Int) -> Satellite { Satellite { rng: random.new(seed) } }
 // A satellite whose records scatter by 8 m in altitude.
 pub fn launch_noisy(seed: Int) -> Satellite { Satellite { ..launch(seed), altitude_error: 0.008 } }
 
+// From `low` to `high` with either sign, and with each order of magnitude as likely as the next.
+pub fn any_size(edit rng: random.Rng, low: F64, high: F64) -> F64 {
+  size = low * (high / low).pow(rng.float())
+  if rng.below(2) == 0 { size } else { -size }
+}
+
 // Returns 7 to 13 records of a noisy satellite that only drifts, of which one is 20 m to 2 km off.
 pub fn short_history_with_stray(seed: Int) -> Text {
   var satellite = launch_noisy(seed)

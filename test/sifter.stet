@@ -1,0 +1,23 @@
+// Sifts what the simulated satellites publish, for the tests and scripts that need no command line.
+import /src/archive
+import /src/history { History, Reason, Settings }
+import /src/neighbors { Neighbors }
+
+// Satellite 44001 is ours, and any other is a neighbor.
+pub fn sifted(text: Str, settings: Settings = Settings {}) -> History {
+  records = archive.read("a", text).records
+  others = Neighbors.of(records.filter(record => record.set.satellite != 44_001))
+  history.sift(records.filter(record => record.set.satellite == 44_001), others, settings)
+}
+
+pub fn reasons_of(found: History) -> List<Reason> { found.set_aside.map(each => each.reason) }
+
+// Returns the position of each change among the kept records.
+pub fn steps_of(found: History) -> List<Int> { found.changes.map(change => Int(change.at)) }
+
+// Returns each change's window and sizes, as the summary gives them.
+pub fn story_of(found: History) -> List<Text> {
+  found.changes.flat_map(change => change.step.exceeded().map(quantity => {
+    "{change.start} {change.end} {quantity.name} {quantity.digits(change.step.offset.of(quantity))}"
+  }))
+}
