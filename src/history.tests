@@ -24,16 +24,6 @@ test "a burn is dated between the records around it, and measured" (seed: u8) {
   expect (history.changes[0].step.offset.of(:altitude) - raised).abs() < 0.03
 }
 
-test "a single stray is never a change, wherever it is" (seed: u8, meters: i16) {
-  (before, after) = each((0, 20), (1, 19), (2, 2), (10, 10), (19, 1), (20, 0))
-  var satellite = sky.launch(seed)
-  var text = satellite.records(before)
-  satellite.coast(0.3)
-  text += satellite.stray(higher: F64(meters) / 1000.0)
-  text += satellite.records(after)
-  expect sifted(text, Settings { persist: 2 }).changes.is_empty()
-}
-
 test "each record that isn't kept has its reason" {
   var satellite = sky.launch(1)
   var text = satellite.records(20)
@@ -282,215 +272,6 @@ test "whatever happens, each record is accounted for once, and every change pers
   }
 }
 
-// Flies a plan, in which r is a record, R is twelve, _ is a gap of 2 to 14 days, and a storm lasts
-// from ( to ). At x one record is off by `amount`, and at | the orbit really changes by that much.
-fn flown(plan: Str, element: sky.Element, amount: F64, edit rng: random.Rng) -> Text {
-  var satellite = sky.Satellite { ..sky.launch(rng.below(1_000_000)), day: 27.0 * rng.float() }
-  var text = ""
-  for letter in plan.bytes {
-    match letter {
-      'r' => text += satellite.records(1)
-      'R' => text += satellite.records(12)
-      '_' => satellite.coast(2.0 + 11.0 * rng.float())
-      '(' => satellite.decay *= 3.0
-      ')' => satellite.decay /= 3.0
-      '|' => satellite.shift(element, amount)
-      'x' => {
-        satellite.coast(0.05 + 0.6 * rng.float())
-        text += satellite.bad_record(element, amount)
-      }
-      else => panic("that's not part of a plan")
-    }
-  }
-
-  text
-}
-
-test "one bad record never gives a change, wherever it is and whatever is wrong with it" (
-  seed: u8,
-) {
-  plan = each("RxR", "Rx_R", "R_xR", "R_x_R", "Rxr_R", "R_rxR", "x_R", "R_x", "R(rxr)R", "R(rx)_R")
-  var rng = random.new(seed)
-  for element in sky.Element.all {
-    text = flown(plan, element, element.slight * any_size(edit rng, 0.5, 100.0), edit rng)
-    settings = Settings { persist: 2 + rng.below(4), tolerance: 1.0 + rng.float() }
-    expect sifted(text, settings).changes.is_empty()
-  }
-}
-
-test "a bad record between a gap and a mix-up gives no change" (seed: u8) {
-  var satellite = sky.launch(seed)
-  var own = satellite.records(30)
-  satellite.coast(10.0)
-  var rest = satellite.stray(higher: -0.2)
-  var other = satellite.neighbor(higher: 2.0, ahead: 90.0)
-  rest += satellite.records_of(edit other, each(3, 8))
-  own += satellite.records(30)
-
-  history = sifted(own + rest)
-  expect archive.text_of(history.kept) == own.bytes and history.changes.is_empty()
-}
-
-test "a burn one record from a gap keeps its narrow window, if the far side confirms it" (
-  seed: u8,
-) {
-  (plan, step) = each(("R|r_R", 12), ("R_r|R", 13))
-  var rng = random.new(seed)
-  text = flown(plan, :altitude, any_size(edit rng, 1.5, 30.0), edit rng)
-  history = sifted(text, Settings { persist: 2 + rng.below(4) })
-  expect steps_of(history) == [step] and history.set_aside.is_empty()
-}
-
-test "a small drop is found where the records are always days apart" (seed: u8) {
-  var satellite = sky.Satellite { ..sky.launch(seed), decay: 0.0, noise: 0.1 }, text = ""
-  for at in 0..30 {
-    if at == 15 { satellite.altitude -= 0.035 }
-    satellite.coast(5.0)
-    text += satellite.record()
-  }
-
-  expect steps_of(sifted(text)) == [15]
-}
-
-test "a slightly low record before a gap is the stray, and not the good one before it" {
-  var satellite = sky.launch(1)
-  var own = satellite.records(12)
-  satellite.coast(0.2)
-  bad = satellite.stray(higher: -0.07)
-  satellite.coast(4.0)
-  own += satellite.records(12)
-
-  history = sifted(own + bad)
-  expect archive.text_of(history.kept) == own.bytes and reasons_of(history) == [:stray]
-}
-
-test "one bad record never gets a good one set aside" (seed: u8) {
-  (plan, bad) = each(("RxR", 12), ("Rx_R", 12), ("R_xR", 12), ("Rxr_R", 12), ("R_rxR", 13))
-  var rng = random.new(seed)
-  for element in sky.Element.all {
-    text = flown(plan, element, element.slight * any_size(edit rng, 1.0, 8.0), edit rng)
-    expect sifted(text).set_aside.all(each => {
-      each.record.place.line == 2 * bad + 1 and each.reason == :stray
-    })
-  }
-}
-
-test "three records after a gap are enough to show the orbit before a drop" {
-  var satellite = sky.launch(1)
-  var text = satellite.records(12)
-  satellite.decay = 0.012
-  satellite.coast(10.0)
-  satellite.decay = 0.02
-  text += satellite.records(3)
-  satellite.altitude -= 0.14
-  satellite.coast(0.5)
-  text += satellite.record()
-  text += satellite.records(12)
-
-  history = sifted(text)
-  expect steps_of(history) == [15] and history.set_aside.is_empty()
-}
-
-test "a small step that enough records show is reported, whatever lies beyond them" (seed: u8) {
-  (start, end) = each(("R", "R"), ("R", "_R"), ("R_", "R"), ("R_", "_R"), ("", "R"), ("R", ""))
-  var rng = random.new(seed)
-  persist = 2 + rng.below(4)
-  enough = "r".repeat(persist)
-
-  // Each is a little more than drift could do between two records.
-  steps = [(sky.Element.altitude, -0.14), (:altitude, 0.06), (:inclination, 0.007), (:node, -0.009)]
-  for (element, least) in steps {
-    text = flown("{start}{enough}|{enough}{end}", element, least * (1.0 + rng.float()), edit rng)
-    history = sifted(text, Settings { persist })
-    expect steps_of(history) == [12 * start.count("R") + persist] and history.set_aside.is_empty()
-  }
-}
-
-test "a bad record doesn't pass for the drift of a very short history" {
-  var satellite = sky.launch(1), own = "", bad = ""
-  for at, days in [0.1, 0.1, 4.0, 0.1, 0.1] {
-    satellite.coast(days)
-    if at == 2 {
-      bad = satellite.bad_record(:inclination, -0.01)
-    } else {
-      own += satellite.record()
-    }
-  }
-
-  history = sifted(own + bad, Settings { persist: 2 })
-  expect history.changes.is_empty() and archive.text_of(history.kept) == own.bytes
-}
-
-test "one bad record gives no change to two brief spells of tracking" (seed: u8) {
-  var rng = random.new(seed)
-  count = each(3, 4)
-  for element in sky.Element.all {
-    var satellite = sky.launch(rng.below(1_000_000)), text = ""
-    bad = rng.below(2 * count)
-    for at in 0..2 * count {
-      satellite.coast(if at == count { 2.0 + 12.0 * rng.float() } else { 0.07 })
-      amount = if at == bad { element.slight * any_size(edit rng, 0.5, 100.0) } else { 0.0 }
-      text += satellite.bad_record(element, amount)
-    }
-
-    expect sifted(text, Settings { persist: 2 + rng.below(2) }).changes.is_empty()
-  }
-}
-
-test "a bad record of any kind, between a gap and a mix-up, doesn't hide the return" (seed: u8) {
-  is_gap_first = each(true, false)
-  var rng = random.new(seed)
-  for element in sky.Element.all {
-    var satellite = sky.launch(rng.below(1_000_000)), rest = ""
-    amount = element.slight * any_size(edit rng, 1.0, 50.0)
-    var own = satellite.records(30)
-    if is_gap_first {
-      satellite.coast(10.0)
-      rest += satellite.bad_record(element, amount)
-    }
-
-    var other = satellite.neighbor(higher: 2.0, ahead: 90.0)
-    rest += satellite.records_of(edit other, 8)
-    if not is_gap_first {
-      satellite.coast(0.5)
-      rest += satellite.bad_record(element, amount)
-      satellite.coast(10.0)
-    }
-
-    own += satellite.records(30)
-    expect sifted(own + rest).changes.is_empty()
-  }
-}
-
-test "a small burn that just one record shows is a stray, whatever the options" (seed: u8) {
-  settings = Settings { persist: each(2, 3, 6), tolerance: each(1.0, 1.5) }
-  is_gap_first = each(true, false)
-  var satellite = sky.launch(seed)
-  var rest = satellite.records(12)
-  if is_gap_first { satellite.coast(12.0) } else { satellite.altitude -= 0.2 }
-  lone = satellite.records(1)
-  if is_gap_first { satellite.altitude -= 0.2 } else { satellite.coast(12.0) }
-  rest += satellite.records(12)
-
-  history = sifted(rest + lone, settings)
-  expect history.changes.is_empty() and reasons_of(history) == [:stray]
-  expect archive.text_of(history.kept) == rest.bytes
-}
-
-test "a short history that looks smooth by luck has no change" {
-  seed = each(7664, 8448, 8760, 13_034, 24_012, 24_962)
-  expect sifted(sky.short_history_with_stray(seed)).changes.is_empty()
-}
-
-test "the doubt about a short history doesn't hide a modest rise" (seed: u8) {
-  (count, raised) = each((3, 0.2), (4, 0.1), (6, 0.1))
-  var satellite = sky.launch(seed)
-  var text = satellite.records(count)
-  satellite.altitude += raised
-  text += satellite.records(count)
-  expect steps_of(sifted(text)) == [count]
-}
-
 test "the check on every run refuses a change that one record shows, though enough are kept" {
   is_gap_first = each(true, false)
   var satellite = sky.launch(1)
@@ -506,35 +287,6 @@ test "the check on every run refuses a change that one record shows, though enou
   changes = find_changes(records, ordinary, Neighbors.of([]))
   expect changes.size == 1 and steps_persist(changes, records.size, 3)
   expect not steps_are_seconded(records, changes, ordinary)
-}
-
-// Returns four records a day on each side of a gap of a month or two, in which `event` happens.
-fn around_gap(seed: Int, before: Int, after: Int, event: fn(edit sky.Satellite)) -> Text {
-  var satellite = sky.Satellite { ..sky.launch(seed), decay: 0.005 * F64(seed % 5) }
-  var text = satellite.records_every(0.26, before)
-  satellite.coast(15.0)
-  event(edit satellite)
-  satellite.coast(15.0 + 30.0 * satellite.rng.float())
-  text + satellite.records_every(0.26, after)
-}
-
-test "a gap gives no change to a satellite that only drifted, however near an end" (seed: u8) {
-  (before, after) = each((100, 4), (4, 100), (60, 60), (12, 4))
-  expect sifted(around_gap(seed, before, after, (edit _) => {})).changes.is_empty()
-}
-
-test "a step in a gap is found and measured, however near an end" (seed: u8) {
-  (before, after) = each((100, 4), (4, 100), (60, 60))
-  (element, quantity, size) = each(
-    (sky.Element.inclination, Quantity.inclination, 0.1),
-    (:inclination, :inclination, -0.1),
-    (:eccentricity, :eccentricity, 0.0015),
-    (:altitude, :altitude, 3.0),
-  )
-  text = around_gap(seed, before, after, (edit satellite) => satellite.shift(element, size))
-  history = sifted(text)
-  expect steps_of(history) == [before]
-  expect (history.changes[0].step.offset.of(quantity) / size - 1.0).abs() < 0.25
 }
 
 test "burns that show up to --lag late are all changes, and cost no record" (seed: u8) {

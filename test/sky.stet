@@ -42,6 +42,30 @@ pub fn short_history_with_stray(seed: Int) -> Text {
   text + satellite.records(good - before)
 }
 
+// Flies a plan, in which r is a record, R is twelve, _ is a gap of 2 to 14 days, and a storm lasts
+// from ( to ). At x one record is off by `amount`, and at | the orbit really changes by that much.
+pub fn flown(plan: Str, element: Element, amount: F64, edit rng: random.Rng) -> Text {
+  var satellite = Satellite { ..launch(rng.below(1_000_000)), day: 27.0 * rng.float() }
+  var text = ""
+  for letter in plan.bytes {
+    match letter {
+      'r' => text += satellite.records(1)
+      'R' => text += satellite.records(12)
+      '_' => satellite.coast(2.0 + 11.0 * rng.float())
+      '(' => satellite.decay *= 3.0
+      ')' => satellite.decay /= 3.0
+      '|' => satellite.shift(element, amount)
+      'x' => {
+        satellite.coast(0.05 + 0.6 * rng.float())
+        text += satellite.bad_record(element, amount)
+      }
+      else => panic("that's not part of a plan")
+    }
+  }
+
+  text
+}
+
 // A satellite of the same launch, a little higher and further along.
 pub fn Satellite.neighbor(self, higher: F64 = 0.4, ahead: F64 = 25.0) -> Satellite {
   Satellite {
