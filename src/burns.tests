@@ -3,7 +3,7 @@ import random
 import /test/sifter { sifted, steps_of }
 import /test/sky { any_size }
 import ./archive
-import ./history { Settings }
+import ./settings { Settings }
 
 // --- One burn ---
 

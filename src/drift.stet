@@ -1,6 +1,7 @@
 // Learns how an orbit ordinarily drifts and scatters, and says whether two records differ by more.
 // All of the estimates are medians or other quantiles, so that steps and strays don't pull them.
 import ./orbit { Amounts, Orbit, Quantity }
+import ./settings { Settings }
 
 // Drift is measured over hops between records at least this far apart, since noise swamps it over
 // shorter ones.
@@ -108,8 +109,7 @@ pub type Drift {
   starts: List<Moment>,  // when each of the habits but the first takes over
   habits: List<Habit>,
   trends: List<Trend?>,  // one for each block of habits
-  tolerance: F64,
-  lag: Duration,
+  settings: Settings,
   pub readonly trusts_position: Bool,
 } where habits.size == starts.size + 1
 
@@ -119,27 +119,19 @@ fn Hop.miss(self, rate: Amounts, quantity: Quantity) -> F64 {
   (@offset.of(quantity) - rate.of(quantity) * @days).abs()
 }
 
-// `orbits` are in order of time. `tolerance` multiplies every allowance, and a burn may show in
-// them as much as `lag` late. `steps` has the positions of those that are known to follow a step.
+// `orbits` are in order of time. `steps` has the positions of those that are known to follow a
+// step.
 pub fn estimate(
   orbits: [Orbit],
   source: Source,
-  tolerance: F64,
-  lag: Duration = 24h,
+  settings: Settings,
   steps: Set<Int> = Set(),
 ) -> Drift {
   hops = without_campaigns(hops_of(orbits, steps))
   if hops.is_empty() {
     nothing = Amounts.by(_ => 0.0)
     unknown = Habit { rate: nothing, scatter: nothing, wander: nothing }
-    return Drift {
-      starts: [],
-      habits: [unknown],
-      trends: [none],
-      tolerance,
-      lag,
-      trusts_position: true,
-    }
+    return Drift { starts: [], habits: [unknown], trends: [none], settings, trusts_position: true }
   }
 
   rates = List.filled_by(hops.size, at => local_rate(hops, at))
@@ -173,8 +165,7 @@ pub fn estimate(
     starts: hops[1..].map(hop => hop.start),
     habits,
     trends,
-    tolerance,
-    lag,
+    settings,
     trusts_position: quantile(position_drifts, source.share) <= wildest_position_drift,
   }
 }
@@ -202,7 +193,7 @@ pub fn plain_steps(orbits: [Orbit]) -> Set<Int> {
 
 // Returns the drift of just these records, with the same settings.
 pub fn Drift.estimated_again(self, orbits: [Orbit]) -> Drift {
-  estimate(orbits, :cleaned, @tolerance, @lag)
+  estimate(orbits, :cleaned, @settings)
 }
 
 fn hops_of(orbits: [Orbit], steps: Set<Int>) -> List<Hop> {
@@ -425,7 +416,7 @@ pub fn Drift.compare(self, one: Orbit, other: Orbit) -> Comparison {
       :position => F64.infinity()
     }
 
-    widened * @tolerance + from.timing_leeway(to, quantity)
+    widened * @settings.tolerance + from.timing_leeway(to, quantity)
   })
 
   // The offset counts a burn's gain from halfway between the records, and drops whole laps.
@@ -433,7 +424,7 @@ pub fn Drift.compare(self, one: Orbit, other: Orbit) -> Comparison {
   slack = allowance.of(:position) - from.timing_leeway(to, :position)
   lead = if gain < 0.0 { -offset.of(:position) } else { offset.of(:position) }
   gained = if lead < 0.0 { lead + 360.0 } else { lead }
-  is_late_burn = gained <= gain.abs() * (days / 2.0 + orbit.in_days(@lag)) + slack
+  is_late_burn = gained <= gain.abs() * (days / 2.0 + orbit.in_days(@settings.lag)) + slack
   Comparison { offset, allowance, gain, is_late_burn }
 }
 

@@ -13,7 +13,7 @@ fn across(event: fn(edit sky.Satellite)) -> List<Quantity> {
   event(edit satellite)
   text += satellite.records(40)
   orbits = orbits_of(text)
-  estimate(orbits, :cleaned, 1.0).compare(orbits[39], orbits[40]).exceeded()
+  estimate(orbits, :cleaned, Settings {}).compare(orbits[39], orbits[40]).exceeded()
 }
 
 test "finds the decay and the scatter, despite a step and strays" {
@@ -25,7 +25,7 @@ test "finds the decay and the scatter, despite a step and strays" {
   }
 
   // On this day the simulated decay is at its mean of 20 m a day. A hop has two 2 m errors.
-  habit = estimate(orbits_of(text), each(Source.all), 1.0).habit_at(sky.moment(54.0))
+  habit = estimate(orbits_of(text), each(Source.all), Settings {}).habit_at(sky.moment(54.0))
   expect -0.025 < habit.rate.of(:altitude) < -0.015
   expect 0.002 < habit.scatter.of(:altitude) < 0.005
   expect habit.rate.of(:position).abs() < 0.02
@@ -67,5 +67,5 @@ test "doubled drag and a storm in one long gap aren't a step" {
 test "one record is too few to show any drift" {
   var satellite = sky.launch(3)
   orbits = orbits_of(satellite.records(1))
-  expect estimate(orbits, :raw, 1.0).agree(orbits[0], orbits[0])
+  expect estimate(orbits, :raw, Settings {}).agree(orbits[0], orbits[0])
 }

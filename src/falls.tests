@@ -1,5 +1,6 @@
 import /test/sky
 import ./findings { File, Subjects }
+import ./settings { Settings }
 
 // Each loss is its age and its km a day.
 fn medians(losses: [(Duration, F64)], last_altitude: F64) -> (F64, F64)? {
@@ -33,7 +34,7 @@ test "one odd pair moves neither median" {
 
 fn fall_and_changes(text: Str) -> (Bool, Int) {
   files = [File { name: "a", contents: text.bytes }]
-  sifted = findings.examine(files, Subjects {}, none, history.Settings { persist: 2 }).history
+  sifted = findings.examine(files, Subjects {}, none, Settings { persist: 2 }).history
   (at_end(sifted) is not none, sifted.changes.size)
 }
 

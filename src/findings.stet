@@ -2,17 +2,16 @@
 import ./archive { Archive, Record, Reject }
 import ./cutoff
 import ./decay { Decay, Judged, Reference }
-import ./history { Change, History, Settings }
-import ./maneuvers { Assessment, Lag, Maneuver, Matching }
+import ./history { Change, History }
+import ./maneuvers { Assessment, Maneuver, Matching }
 import ./neighbors { Neighbors }
+import ./settings { Lag, Settings }
 import ./weeks { Point }
 
 pub data File { name: Text, contents: List<u8> }
 
 // The satellite to sift, if one was asked for, and those to compare its decay with.
 pub data Subjects { wanted: Int? = none, references: List<Int> = [] }
-
-pub data Plans { log: List<Maneuver>, lag: Lag }
 
 pub data Assessed { change: Change, assessment: Assessment }
 
@@ -57,7 +56,7 @@ pub fn NoSubject.message(self) -> Text {
 pub fn examine(
   files: [File],
   subjects: Subjects,
-  plans: Plans?,
+  log: List<Maneuver>?,
   settings: Settings,
   since: Moment? = none,
 ) -> Findings {
@@ -112,18 +111,25 @@ pub fn examine(
     past = result.whole.changes.size - result.changes.size
     result.changes.size == result.history.changes.size and every at, each in result.changes {
       identical(each.change, result.history.changes[at])
-        and is_assessed(each.assessment, result.whole.changes, past + at, plans, result.satellite)
+        and is_assessed(
+          each.assessment,
+          result.whole.changes,
+          past + at,
+          log,
+          result.satellite,
+          settings.lag,
+        )
     }
   }
 
   claim if succeeds {
-    every each in result.changes { has_grounds(each, plans, result.satellite) }
+    every each in result.changes { has_grounds(each, log, result.satellite, settings.lag) }
   }
 
   // A shift is never planned unless one of this satellite's rows plans it, in its window.
   claim if succeeds {
     every each in result.decays {
-      every judged in each.shifts { has_row(judged, plans, result.satellite) }
+      every judged in each.shifts { has_row(judged, log, result.satellite) }
     }
   }
 
@@ -157,7 +163,7 @@ pub fn examine(
   references = references_of(subjects.references, records, settings)
 
   // The changes that were cut off still use up their rows, and count in a campaign's sums.
-  all_changes = compare_with(plans, satellite, whole.changes)
+  all_changes = compare_with(log, satellite, settings.lag, whole.changes)
   changes = with_last_verdicts(sifted.changes, all_changes)
   spec past = whole.changes.size - changes.size
   prove every at, each in changes {
@@ -165,23 +171,26 @@ pub fn examine(
       and each.change.end == all_changes[past + at].change.end
   }
 
-  prove every at in 0..changes.size { has_grounds(all_changes[past + at], plans, satellite) }
-  prove every each in changes { has_grounds(each, plans, satellite) }
-  log = plans.map(given => given.rows_of(satellite))
+  prove every at in 0..changes.size {
+    has_grounds(all_changes[past + at], log, satellite, settings.lag)
+  }
+
+  prove every each in changes { has_grounds(each, log, satellite, settings.lag) }
+  own_log = log.map(rows => own_rows(rows, satellite))
   uncut: List<Point> = if since is none { [] } else { weeks.points_of(whole) }
-  decays = decay.compare(weeks.points_of(sifted), references, log, uncut)
+  decays = decay.compare(weeks.points_of(sifted), references, own_log, uncut)
   prove every each in decays {
-    every judged in each.shifts { has_row(judged, plans, satellite) }
+    every judged in each.shifts { has_row(judged, log, satellite) }
   } by {
-    prove if log is some(rows) {
-      plans is some(given) and every row in rows {
+    prove if own_log is some(rows) {
+      log is some(given) and every row in rows {
         (row.satellite is none or row.satellite == satellite)
-          and any other in given.log { identical(other, row) }
+          and any other in given { identical(other, row) }
       }
     }
   }
 
-  unseen = unseen_in(log else [], all_changes, decays)
+  unseen = unseen_in(own_log else [], all_changes, decays)
     .filter(maneuver => not (since is some(start) and maneuver.end < start))
   Findings {
     satellite,
@@ -247,25 +256,30 @@ fn read_all(files: [File]) -> Archive {
 fn File.read(self) -> Archive { archive.read(@name, @contents) }
 
 // The rows that aren't marked as another satellite's.
-fn Plans.rows_of(self, satellite: Int) -> List<Maneuver> {
-  @log.filter(maneuver => maneuver.satellite is none or maneuver.satellite == satellite)
+fn own_rows(log: [Maneuver], satellite: Int) -> List<Maneuver> {
+  log.filter(maneuver => maneuver.satellite is none or maneuver.satellite == satellite)
 }
 
-fn compare_with(plans: Plans?, satellite: Int, changes: [Change]) -> List<Assessed> {
+fn compare_with(
+  log: List<Maneuver>?,
+  satellite: Int,
+  lag: Lag,
+  changes: [Change],
+) -> List<Assessed> {
   claim result.size == changes.size and every at, each in result {
     identical(each.change, changes[at])
-      and is_assessed(each.assessment, changes, at, plans, satellite)
+      and is_assessed(each.assessment, changes, at, log, satellite, lag)
   }
 
-  claim every each in result { has_grounds(each, plans, satellite) }
+  claim every each in result { has_grounds(each, log, satellite, lag) }
 
-  given = plans else return changes.map(change => Assessed {
+  given = log else return changes.map(change => Assessed {
     change,
     assessment: Assessment { verdict: :unchecked },
   })
 
-  burns = given.rows_of(satellite).filter(maneuver => maneuver.is_burn())
-  matching = Matching(changes, burns, given.lag)
+  burns = own_rows(given, satellite).filter(maneuver => maneuver.is_burn())
+  matching = Matching(changes, burns, lag)
   List.filled_by(changes.size, at => {
     Assessed { change: changes[at], assessment: matching.assess(at) }
   })
@@ -293,20 +307,20 @@ fn unseen_in(log: [Maneuver], changes: [Assessed], decays: [Decay]) -> List<Mane
 
 // Another satellite's maneuver never excuses a change, and nor does one that isn't in the log, or
 // one that only plans a shift in decay.
-spec fn has_grounds(each: Assessed, plans: Plans?, satellite: Int) -> Bool {
+spec fn has_grounds(each: Assessed, log: List<Maneuver>?, satellite: Int, lag: Lag) -> Bool {
   if each.assessment.verdict == :planned {
-    plans is some(given) and any maneuver in given.log {
+    log is some(given) and any maneuver in given {
       (maneuver.satellite is none or maneuver.satellite == satellite)
         and (maneuver.decay is none or maneuver.altitude is not none)
         and maneuver.start <= each.change.end
-        and each.change.start - given.lag <= maneuver.end
+        and each.change.start - lag <= maneuver.end
     }
   }
 }
 
-spec fn has_row(judged: Judged, plans: Plans?, satellite: Int) -> Bool {
+spec fn has_row(judged: Judged, log: List<Maneuver>?, satellite: Int) -> Bool {
   if judged.verdict == :planned {
-    plans is some(given) and any row in given.log {
+    log is some(given) and any row in given {
       (row.satellite is none or row.satellite == satellite)
         and decay.is_planned_by(judged.shift, row)
     }
@@ -319,19 +333,20 @@ spec fn is_assessed(
   assessment: Assessment,
   changes: [Change],
   at: Int,
-  plans: Plans?,
+  log: List<Maneuver>?,
   satellite: Int,
+  lag: Lag,
 ) -> Bool {
-  match plans {
+  match log {
     none => assessment.verdict == :unchecked
     some(given) => maneuvers.follows_from_log(
       assessment,
       changes,
       at,
-      given.log
+      given
         .filter(maneuver => (maneuver.satellite else satellite) == satellite)
         .filter(maneuver => not (maneuver.decay is not none and maneuver.altitude is none)),
-      given.lag,
+      lag,
     )
   }
 }

@@ -75,10 +75,9 @@ test "references alter no record, change or verdict, and are sifted as ours is" 
   }
 
   files = [File { name: "a", contents: text.bytes }]
-  plans = Plans { log, lag: 24h }
   settings = Settings { persist: 2 + rng.below(14), tolerance: 0.5 + 20.0 * rng.float() }
-  alone = examine(files, Subjects { wanted: 44_001 }, plans, settings)
-  beside = examine(files, Subjects { wanted: 44_001, references: [44_002] }, plans, settings)
+  alone = examine(files, Subjects { wanted: 44_001 }, log, settings)
+  beside = examine(files, Subjects { wanted: 44_001, references: [44_002] }, log, settings)
   expect archive.text_of(beside.history.kept) == archive.text_of(alone.history.kept)
   expect sheets.changes(beside) == sheets.changes(alone)
   expect sheets.set_aside(beside) == sheets.set_aside(alone)
@@ -126,18 +125,18 @@ test "--since only takes away what came before it" (seed: u8) {
   var rng = random.new(seed)
   (text, log) = draw_life(edit rng, seed)
   files = [File { name: "a", contents: text.bytes }]
-  plans = Plans { log, lag: 48h }
-  all = examine(files, Subjects {}, plans, Settings {})
+  settings = Settings { lag: 48h }
+  all = examine(files, Subjects {}, log, settings)
   epochs = archive.read("a", text).records.map(record => record.epoch())
   for _ in 0..6 {
     since = epochs[rng.below(epochs.size)] + [-1us, 0us, 1us][rng.below(3)]
     stamp = time.Timestamp.of(since).format_fixed(6)
     if all.history.kept.all(record => record.epoch() < since) {
-      expect examine(files, Subjects {}, plans, Settings {}, since) fails NoSubject.none_since(_)
+      expect examine(files, Subjects {}, log, settings, since) fails NoSubject.none_since(_)
       continue
     }
 
-    found = examine(files, Subjects {}, plans, Settings {}, since)
+    found = examine(files, Subjects {}, log, settings, since)
     changes = rows_of(sheets.changes(all)).filter(row => row[1] > stamp)
     expect rows_of(sheets.changes(found)) == changes
 

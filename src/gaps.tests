@@ -2,8 +2,8 @@
 import random
 import /test/sifter { sifted, steps_of }
 import /test/sky { any_size }
-import ./history { Settings }
 import ./orbit { Quantity }
+import ./settings { Settings }
 
 // Returns four records a day on each side of a gap of a month or two, in which `event` happens.
 fn around_gap(seed: Int, before: Int, after: Int, event: fn(edit sky.Satellite)) -> Text {

@@ -5,8 +5,9 @@
 // change took less time. It can also skip a whole orbit between two burns, if they nearly cancel.
 import ./drift { Comparison, Drift }
 import ./orbit { Orbit, Quantity }
+import ./settings { Persist }
 import ./strays { Sides, follows_on, holds_level }
-import ./track { Persist, Stretch }
+import ./track { Stretch }
 import ./trips { Trip }
 
 // Records hold their level if no hop between them is more than this share of the step.

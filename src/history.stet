@@ -5,17 +5,12 @@ import ./hidden_steps
 import ./mix_ups
 import ./neighbors { Neighbors }
 import ./orbit { Orbit, Quantity }
+import ./settings { Persist, Settings }
 import ./strays { Sides }
-import ./track { Persist, Stretch }
+import ./track { Stretch }
 
 // Suspecting each record in turn is slow. A history with too few hops seldom has more than this.
 const most_suspects = 50
-
-pub data Settings {
-  persist: Persist = 3,
-  tolerance: F64 = 1.0,
-  lag: Duration = 24h,  // how long before its window a burn may have been
-}
 
 pub type Reason =
   | too_early
@@ -204,7 +199,7 @@ fn Reading.bears_out(self, other: Reading, orbits: [Orbit]) -> Bool {
 
 fn best_reading(orbits: [Orbit], neighbors: Neighbors, settings: Settings) -> Reading {
   // Bad records blur the first estimate, so it only serves to find the records for a second.
-  rough = drift.estimate(orbits, :raw, settings.tolerance, settings.lag, drift.plain_steps(orbits))
+  rough = drift.estimate(orbits, :raw, settings, drift.plain_steps(orbits))
   likely = follow(orbits, rough, settings.persist)
   reading = Reading.trusting(likely, orbits, neighbors, settings)
   if reading.ordinary.is_sturdy()
@@ -237,7 +232,7 @@ fn Reading.trusting(
     sample += stretch.map(at => orbits[at])
   }
 
-  ordinary = drift.estimate(sample, :cleaned, settings.tolerance, settings.lag, steps)
+  ordinary = drift.estimate(sample, :cleaned, settings, steps)
   ours = own_path(orbits, ordinary, neighbors, settings.persist)
   Reading { path: strays.without_lone_witnesses(ours, orbits, ordinary), ordinary }
 }

@@ -3,10 +3,10 @@ import cli
 import io
 import system
 import ./archive
-import ./findings { File, Findings, Plans, Subjects }
-import ./history
-import ./maneuvers
+import ./findings { File, Findings, Subjects }
+import ./maneuvers { Maneuver }
 import ./report
+import ./settings { Lag, Persist, Settings, Tolerance }
 import ./sheets
 import ./tle
 
@@ -19,12 +19,13 @@ data Options {
   archives: Archives,  // files of two-line element sets, in any order
   out: cli.File,  // the folder for cleaned.tle, changes.csv, set-aside.csv and decay.csv
   maneuvers: cli.File?,  // the operators' log, as CSV: start,end,satellite,altitude_km,decay,note
-  lag: maneuvers.Lag = 24h,  // how late a maneuver may show in the records
+  lag: Lag = settings.default_lag,  // how late a maneuver may show in the records
   satellite: SatelliteNumber?,  // the one to sift, if not the one with most of the records
   references: List<SatelliteNumber>,  // a nearby satellite to compare decay with
   since: Time?,  // start the review at this date or time, in UTC
-  persist: Persist = 3,  // how many records a new orbit has to hold for
-  tolerance: Tolerance = 1.0,  // multiplies how far a record may be from the ordinary drift
+  persist: Persist = settings.default_persist,  // how many records a new orbit has to hold for
+  // multiplies how far a record may be from the ordinary drift
+  tolerance: Tolerance = settings.default_tolerance,
 }
 
 Options is cli.Cli {
@@ -43,9 +44,6 @@ type SatelliteNumber = Text where tle.satellite_number(it) is not none, "isn't a
 
 type Time = Text
   where maneuvers.span(it) is not none, "isn't a time such as 2021-03-04 or 2021-03-04T05:06:07Z"
-
-type Persist = Int where it >= 2, "has to be at least 2, since one record is never a change"
-type Tolerance = F64 where 0.0 < it < F64.infinity(), "has to be a number above 0"
 
 // The ways that a run can fail. Each one holds the message for the user.
 type Failure = nothing_to_sift(Text) | bad_input(Text) | write_failed(Text)
@@ -78,6 +76,10 @@ fn Options.subjects(self) -> Subjects {
   Subjects { wanted, references }
 }
 
+fn Options.settings(self) -> Settings {
+  Settings { persist: @persist, tolerance: @tolerance, lag: @lag }
+}
+
 fn catalog_number(text: SatelliteNumber) -> Int {
   tle.satellite_number(text) else panic("its type says that it's one")
 }
@@ -91,13 +93,11 @@ fn load(file: cli.File) -> File {
   File { name: file.text(), contents }
 }
 
-fn load_plans(file: cli.File, lag: maneuvers.Lag) -> Plans {
+fn load_log(file: cli.File) -> List<Maneuver> {
   contents = load(file).contents
-  log = maneuvers.read(contents) catch e {
+  maneuvers.read(contents) catch e {
     fail Failure.bad_input("{file.text()}, line {e.line}: {e.problem}")
   }
-
-  Plans { log, lag }
 }
 
 fn refuse_to_overwrite(inputs: [cli.File], folder: cli.File) {
@@ -147,26 +147,20 @@ fn run(options: Options) {
   // Each file that's saved was first compared with each archive, and with the log.
   claim before io.save(path, _, _) {
     (every input in options.archives { is_apart(path, input) })
-      and (if options.maneuvers is some(log) { is_apart(path, log) })
+      and (if options.maneuvers is some(file) { is_apart(path, file) })
   }
 
   subjects = options.subjects()
   files = options.archives.map(file => load(file))
   refuse_to_overwrite(options.archives, options.out)
-  var plans: Plans? = none
-  if options.maneuvers is some(log) {
-    plans = load_plans(log, options.lag)
-    refuse_to_overwrite([log], options.out)
-  }
-
-  settings = history.Settings {
-    persist: options.persist,
-    tolerance: options.tolerance,
-    lag: options.lag,
+  var log: List<Maneuver>? = none
+  if options.maneuvers is some(file) {
+    log = load_log(file)
+    refuse_to_overwrite([file], options.out)
   }
 
   since = options.since.map(text => first_moment(text))
-  found = findings.examine(files, subjects, plans, settings, since) catch e {
+  found = findings.examine(files, subjects, log, options.settings(), since) catch e {
     fail Failure.nothing_to_sift(e.message())
   }
 

@@ -5,6 +5,7 @@ import csv
 import time
 import ./history { Change }
 import ./orbit { Quantity }
+import ./settings { Lag }
 import ./shifts { Trend }
 import ./tle
 
@@ -116,9 +117,6 @@ pub table Verdict | label: Str {
 }
 
 pub data Assessment { verdict: Verdict, causes: List<Maneuver> = [] }
-
-// How late a burn may show in the records.
-pub type Lag = Duration where it >= 0s
 
 // The changes, which are in order of time, and the rows of the log that explain each one.
 pub type Matching {

@@ -1,11 +1,11 @@
 import /test/sky
-import ./findings { File, Plans, Subjects }
+import ./findings { File, Subjects }
+import ./settings { Settings }
 import ./shifts { Turn }
 
 fn summary_of(text: Str, log: List<Maneuver>?, since: Moment? = none) -> Text {
-  plans = log.map(entries => Plans { log: entries, lag: 24h })
   files = [File { name: "a", contents: text.bytes }]
-  of(findings.examine(files, Subjects {}, plans, history.Settings {}, since))
+  of(findings.examine(files, Subjects {}, log, Settings {}, since))
 }
 
 // The lines between the heading and the first section.
@@ -181,7 +181,7 @@ test "the answer names each end that follows another orbit for long enough, last
   }
 
   files = [File { name: "a", contents: text.bytes }]
-  found = findings.examine(files, Subjects { wanted: 44_001 }, none, history.Settings { persist })
+  found = findings.examine(files, Subjects { wanted: 44_001 }, none, Settings { persist })
   lines = answer_in(of(found))
 
   // Judged by a fall's drift, a short run may not agree with itself, and so isn't listed as a
@@ -215,7 +215,7 @@ test "a shift replaces an all-clear, or goes before a later change, or else last
   text += satellite.records(20)
 
   files = [File { name: "a", contents: text.bytes }]
-  var found = findings.examine(files, Subjects {}, Plans { log: [], lag: 24h }, history.Settings {})
+  var found = findings.examine(files, Subjects {}, [], Settings {})
   start = found.changes[0].change.start
   (verdict, since, expected) = each<(maneuvers.Verdict, Duration, Str)>(
     (:unexpected, -1us, "shift change fall"),
@@ -234,7 +234,7 @@ test "a shift replaces an all-clear, or goes before a later change, or else last
 test "the answer gives the shift that starts first, and the first reference's on a tie" {
   var satellite = sky.launch(1)
   files = [File { name: "a", contents: satellite.records(10).into_bytes() }]
-  var found = findings.examine(files, Subjects {}, none, history.Settings {})
+  var found = findings.examine(files, Subjects {}, none, Settings {})
   found.decays = [
     shifted(7, sky.moment(2.0)),
     shifted(9, sky.moment(1.0)),

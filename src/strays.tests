@@ -2,7 +2,7 @@ import random
 import /test/sifter { reasons_of, sifted, steps_of }
 import /test/sky { any_size }
 import ./archive
-import ./history { Settings }
+import ./settings { Settings }
 
 // Whether the middle one of these waits between six records, in hours, is a gap.
 fn is_middle_a_gap(hours: [Int; 5]) -> Bool {

@@ -4,9 +4,7 @@
 // Each record on the track earns two points, and each step between records that disagree costs one
 // point less than `persist` records earn. So a new orbit is only worth stepping to if it holds for
 // `persist` records, and a single stray never is.
-
-// How many records in a row an orbit has to hold for.
-pub type Persist = Int where it >= 2
+import ./settings { Persist }
 
 // The positions of records, in order, each of which agrees with the one before it.
 pub type Stretch = List<Int>

@@ -1,7 +1,8 @@
 // Sifts what the simulated satellites publish, for the tests and scripts that need no command line.
 import /src/archive
-import /src/history { History, Reason, Settings }
+import /src/history { History, Reason }
 import /src/neighbors { Neighbors }
+import /src/settings { Settings }
 
 // Satellite 44001 is ours, and any other is a neighbor.
 pub fn sifted(text: Str, settings: Settings = Settings {}) -> History {
