@@ -1,6 +1,8 @@
 // Learns how an orbit ordinarily drifts and scatters, and says whether two records differ by more.
-// All of the estimates are medians or other quantiles, so that steps and strays don't pull them.
+// Rates and scatter are medians or other quantiles, so that steps and strays don't pull them. The
+// one mean is only a check on a rate that's carried across a gap.
 import ./orbit { Amounts, Orbit, Quantity }
+import ./quantiles { median, quantile }
 import ./settings { Settings }
 
 // Drift is measured over hops between records at least this far apart, since noise swamps it over
@@ -96,9 +98,10 @@ pub data Habit {
   wander: Amounts,   // how far the rate strays over the months around
 }
 
-// The drift over all of the steady hops near some time. Each record's error cancels between the hop
-// to it and the hop from it, so this is a check on a rate that has to be carried across a gap.
-data Trend {
+// The mean drift over all of the steady hops near some time. Each record's error cancels between
+// the hop to it and the hop from it, so this is a check on a rate that has to be carried across a
+// gap.
+data MeanDrift {
   hop_days: F64,  // how long those hops usually are
   rate: Amounts,
   doubt: Amounts,  // how far off noise could have put that rate
@@ -108,7 +111,7 @@ data Trend {
 pub type Drift {
   starts: List<Moment>,  // when each of the habits but the first takes over
   habits: List<Habit>,
-  trends: List<Trend?>,  // one for each block of habits
+  means: List<MeanDrift?>,  // one for each block of habits
   settings: Settings,
   pub readonly trusts_position: Bool,
 } where habits.size == starts.size + 1
@@ -131,7 +134,7 @@ pub fn estimate(
   if hops.is_empty() {
     nothing = Amounts.by(_ => 0.0)
     unknown = Habit { rate: nothing, scatter: nothing, wander: nothing }
-    return Drift { starts: [], habits: [unknown], trends: [none], settings, trusts_position: true }
+    return Drift { starts: [], habits: [unknown], means: [none], settings, trusts_position: true }
   }
 
   rates = List.filled_by(hops.size, at => local_rate(hops, at))
@@ -140,7 +143,7 @@ pub fn estimate(
     if is_low { without_climb(rate, steepest_climb) } else { rate }
   })
 
-  var habits = List<Habit>(), trends = List<Trend?>()
+  var habits = List<Habit>(), means = List<MeanDrift?>()
   for first in 0..hops.size by block_size {
     end = min(first + block_size, hops.size)
     (from, to) = (max(first - scatter_reach, 0), min(end + scatter_reach, hops.size))
@@ -153,7 +156,7 @@ pub fn estimate(
     })
 
     (run_from, run_to) = (max(first - rate_reach, 0), min(end + rate_reach, hops.size))
-    trends.push(trend_of(hops[run_from..run_to], coasting[run_from..run_to], scatter))
+    means.push(mean_drift_of(hops[run_from..run_to], coasting[run_from..run_to], scatter))
     for rate in coasting[first..end] {
       natural = if is_low { without_climb(rate, usual.rate.of(:altitude)) } else { rate }
       habits.push(Habit { rate: natural, scatter, wander: usual.wander })
@@ -164,7 +167,7 @@ pub fn estimate(
   Drift {
     starts: hops[1..].map(hop => hop.start),
     habits,
-    trends,
+    means,
     settings,
     trusts_position: quantile(position_drifts, source.share) <= wildest_position_drift,
   }
@@ -249,10 +252,10 @@ fn scatter_of(hops: [Hop], rates: [Amounts], source: Source) -> Amounts {
 }
 
 // Returns none if some quantity has no steady hop.
-fn trend_of(hops: [Hop], rates: [Amounts], scatter: Amounts) -> Trend? {
+fn mean_drift_of(hops: [Hop], rates: [Amounts], scatter: Amounts) -> MeanDrift? {
   hop_days = quantile(hops.map(hop => hop.days), 0.5)
   nothing = Amounts.by(_ => 0.0)
-  var trend = Trend { hop_days, rate: nothing, doubt: nothing, blur: nothing }
+  var mean = MeanDrift { hop_days, rate: nothing, doubt: nothing, blur: nothing }
   for quantity in Quantity.all {
     most = max(least_step(quantity), scatters_allowed * scatter.of(quantity))
     var moved = 0.0, days = 0.0, noise = 0.0
@@ -267,12 +270,12 @@ fn trend_of(hops: [Hop], rates: [Amounts], scatter: Amounts) -> Trend? {
 
     if days == 0.0 { return none }
 
-    trend.rate.values[Int(quantity)] = moved / days
-    trend.doubt.values[Int(quantity)] = loose_ends * noise / days
-    trend.blur.values[Int(quantity)] = noise / hop_days
+    mean.rate.values[Int(quantity)] = moved / days
+    mean.doubt.values[Int(quantity)] = loose_ends * noise / days
+    mean.blur.values[Int(quantity)] = noise / hop_days
   }
 
-  trend
+  mean
 }
 
 // A running median follows thrust that lasts for a week as readily as it follows drag. This puts
@@ -325,21 +328,6 @@ fn without_climb(rate: Amounts, most: F64) -> Amounts {
   })
 }
 
-// Takes the lower of two values, so that one step among a few hops is never the answer.
-fn quantile(values: [F64], share: F64) -> F64 {
-  require not values.is_empty()
-
-  rank = (F64(values.size - 1) * share).floor().to_int() else panic("a share is finite")
-  values.sorted_by(value => value)[rank]
-}
-
-pub fn median(values: [F64]) -> F64 {
-  require not values.is_empty()
-
-  ordered = values.sorted_by(value => value)
-  (ordered[(values.size - 1) / 2] + ordered[values.size / 2]) / 2.0
-}
-
 // Whether the other hops are at least a match for the two that a bad record can spoil.
 pub fn Drift.is_sturdy(self) -> Bool { @habits.size >= 4 }
 
@@ -348,25 +336,25 @@ pub fn Drift.habit_at(self, epoch: Moment) -> Habit { @habits[@hop_at(epoch)] }
 fn Drift.hop_at(self, epoch: Moment) -> Int { @starts.partition_point(start => start <= epoch) }
 
 // Returns the habit as it can be relied on for so many days. Across a gap, the noise in its rate
-// would add up to a step, so it may wander as far as the trend leaves open.
+// would add up to a step, so it may wander as far as the mean leaves open.
 fn Drift.habit_over(self, epoch: Moment, days: F64) -> Habit {
   at = @hop_at(epoch)
   habit = @habits[at]
-  trend = @trends[at / block_size] else return habit
-  if days <= gap_hops * trend.hop_days { return habit }
+  mean = @means[at / block_size] else return habit
+  if days <= gap_hops * mean.hop_days { return habit }
 
-  rate = Amounts.by(quantity => trend.checked(habit.rate.of(quantity), quantity, days))
+  rate = Amounts.by(quantity => mean.checked(habit.rate.of(quantity), quantity, days))
   wander = Amounts.by(quantity => {
     // Beyond the blur, the two rates differ because the drift has really changed.
-    apart = min((rate.of(quantity) - trend.rate.of(quantity)).abs(), trend.blur.of(quantity))
-    max(habit.wander.of(quantity), least_wander(quantity) + apart + trend.doubt.of(quantity))
+    apart = min((rate.of(quantity) - mean.rate.of(quantity)).abs(), mean.blur.of(quantity))
+    max(habit.wander.of(quantity), least_wander(quantity) + apart + mean.doubt.of(quantity))
   })
 
   Habit { ..habit, rate, wander }
 }
 
-// Overrules a rate that the trend doesn't bear out, so far as noise could be to blame.
-fn Trend.checked(self, rate: F64, quantity: Quantity, days: F64) -> F64 {
+// Overrules a rate that the mean doesn't bear out, so far as noise could be to blame.
+fn MeanDrift.checked(self, rate: F64, quantity: Quantity, days: F64) -> F64 {
   (lasting, doubt, blur) = (@rate.of(quantity), @doubt.of(quantity), @blur.of(quantity))
   harmless = max(least_step(quantity) / days, lasting.abs() / 2.0)
   if (rate - lasting).abs() <= harmless { return rate }
@@ -412,7 +400,7 @@ pub fn Drift.compare(self, one: Orbit, other: Orbit) -> Comparison {
       // The position is counted from the node, so turning the plane moves it too.
       :position if @trusts_position => ordinary
         + offset.of(:node).abs() * (1.0 - tilt.cos().abs())
-        + undone * from.lag_per_km() * days
+        + undone * from.pace_lost_per_km() * days
       :position => F64.infinity()
     }
 
@@ -420,7 +408,7 @@ pub fn Drift.compare(self, one: Orbit, other: Orbit) -> Comparison {
   })
 
   // The offset counts a burn's gain from halfway between the records, and drops whole laps.
-  gain = from.pace_change(to) + rate.of(:altitude) * days * from.lag_per_km()
+  gain = from.pace_change(to) + rate.of(:altitude) * days * from.pace_lost_per_km()
   slack = allowance.of(:position) - from.timing_leeway(to, :position)
   lead = if gain < 0.0 { -offset.of(:position) } else { offset.of(:position) }
   gained = if lead < 0.0 { lead + 360.0 } else { lead }

@@ -3,6 +3,7 @@
 import ./drift
 import ./history { History }
 import ./orbit { Orbit }
+import ./quantiles
 
 // The last days are compared with the year before them.
 const last_days = 3 * 24h
@@ -43,5 +44,5 @@ fn steep_fall(losses: [Loss], last_altitude: F64) -> Fall? {
 }
 
 fn median(losses: [Loss]) -> F64? {
-  if losses.is_empty() { none } else { drift.median(losses.map(loss => loss.km_a_day)) }
+  if losses.is_empty() { none } else { quantiles.median(losses.map(loss => loss.km_a_day)) }
 }

@@ -160,13 +160,13 @@ fn Reading.reasons(self, orbits: [Orbit], neighbors: Neighbors, persist: Persist
   for index in 0..=@path.size {
     (before, after) = (@path.get(index - 1), @path.get(index))
     from = (before else -1) + 1
-    gap = Gap {
+    skipped = Skipped {
       before: before.map(at => orbits[at]),
-      skipped: orbits[from..after else orbits.size],
+      orbits: orbits[from..after else orbits.size],
       after: after.map(at => orbits[at]),
     }
 
-    for at, reason in gap.reasons(@ordinary, neighbors, persist) { reasons[from + at] = reason }
+    for at, reason in skipped.reasons(@ordinary, neighbors, persist) { reasons[from + at] = reason }
   }
 
   reasons
@@ -282,32 +282,32 @@ fn follow(orbits: [Orbit], ordinary: Drift, persist: Persist) -> List<Stretch> {
 }
 
 // Records in a row that weren't kept, and the kept ones on their two sides.
-data Gap { before: Orbit?, skipped: [Orbit], after: Orbit? }
+data Skipped { before: Orbit?, orbits: [Orbit], after: Orbit? }
 
-fn Gap.reasons(self, ordinary: Drift, neighbors: Neighbors, persist: Persist) -> List<Reason> {
-  runs = follow(@skipped, ordinary, persist).filter(stretch => stretch.size >= persist)
+fn Skipped.reasons(self, ordinary: Drift, neighbors: Neighbors, persist: Persist) -> List<Reason> {
+  runs = follow(@orbits, ordinary, persist).filter(stretch => stretch.size >= persist)
   misfit: Reason = match (@before, @after) {
     _ if not runs.is_empty() => :stray
     (some(before), some(after)) => if ordinary.agree(before, after) { :stray } else { :unsettled }
     else => :unconfirmed
   }
 
-  var reasons = List<Reason?>.filled(@skipped.size, none)
-  for flight in mix_ups.flights(runs, @skipped, ordinary) {
+  var reasons = List<Reason?>.filled(@orbits.size, none)
+  for flight in mix_ups.flights(runs, @orbits, ordinary) {
     owner = @owner_of(flight, ordinary, neighbors)
     for at in flight { reasons[at] = :mix_up(owner) }
   }
 
-  List.filled_by(@skipped.size, at => {
+  List.filled_by(@orbits.size, at => {
     if reasons[at] is some(reason) { return reason }
-    if @is_reissue(@skipped[at]) { return :superseded }
-    if neighbors.owner(@skipped[at], ordinary) is some(owner) { :mix_up(owner) } else { misfit }
+    if @is_reissue(@orbits[at]) { return :superseded }
+    if neighbors.owner(@orbits[at], ordinary) is some(owner) { :mix_up(owner) } else { misfit }
   })
 }
 
 // A whole flight is named by its ends, since in between the neighbor's number may have our orbit.
-fn Gap.owner_of(self, flight: [Int], ordinary: Drift, neighbors: Neighbors) -> Int? {
-  (first, last) = (@skipped[flight[0]], @skipped[flight[flight.size - 1]])
+fn Skipped.owner_of(self, flight: [Int], ordinary: Drift, neighbors: Neighbors) -> Int? {
+  (first, last) = (@orbits[flight[0]], @orbits[flight[flight.size - 1]])
   if @before is some(home) and neighbors.owner_while_at(home, first, ordinary) is some(owner) {
     return owner
   }
@@ -319,9 +319,9 @@ fn Gap.owner_of(self, flight: [Int], ordinary: Drift, neighbors: Neighbors) -> I
   neighbors.owner(first, ordinary) else neighbors.owner(last, ordinary)
 }
 
-fn Gap.is_reissue(self, skipped: Orbit) -> Bool {
+fn Skipped.is_reissue(self, record: Orbit) -> Bool {
   [@before, @after].any(
-    side => side is some(kept) and track.is_same_epoch(kept.epoch, skipped.epoch)
+    side => side is some(kept) and track.is_same_epoch(kept.epoch, record.epoch)
   )
 }
 

@@ -7,8 +7,9 @@ const earth_radius = 6378.135
 const earth_gravity = 398_600.8
 const earth_bulge = 0.001082616  // J2
 
-// An element set is fitted to the tracking before its epoch, so it can show a burn this late.
-const fit_lag_days = 1.0
+// An element set is fitted to this many days of tracking before its epoch, so any record can trail
+// a burn by that long. That's in the nature of the records, and --lag doesn't change it.
+const fitted_days = 1.0
 
 // What is compared. `position` is the satellite's place along its orbit. No burn can make that
 // jump, which is what tells a neighbor's record from a maneuver.
@@ -106,7 +107,7 @@ pub fn Orbit.offset(self, later: Orbit, quantity: Quantity, drift: F64 = 0.0) ->
 // be off if the rate changed at another time.
 pub fn Orbit.timing_leeway(self, later: Orbit, quantity: Quantity) -> F64 {
   change = @pick(later.rates, quantity) - @pick(@rates, quantity)
-  change.abs() * (@days_until(later) / 2.0 + fit_lag_days)
+  change.abs() * (@days_until(later) / 2.0 + fitted_days)
 }
 
 // How many degrees a day faster `later` goes along its orbit.
@@ -115,6 +116,6 @@ pub fn Orbit.pace_change(self, later: Orbit) -> F64 {
 }
 
 // How many degrees a day a satellite falls behind for each kilometer that it's higher.
-pub fn Orbit.lag_per_km(self) -> F64 {
+pub fn Orbit.pace_lost_per_km(self) -> F64 {
   1.5 * @pick(@rates, :position).abs() / (earth_radius + @state.of(:altitude))
 }

@@ -3,12 +3,12 @@ import printf
 import time
 import unicode
 import ./decay { Decay, Judged }
-import ./drift
 import ./falls
 import ./findings { Assessed, Findings }
 import ./history { History, Reason }
 import ./maneuvers { Maneuver }
 import ./orbit { Orbit, Quantity }
+import ./quantiles
 import ./shifts { Shift }
 import ./weeks
 
@@ -272,9 +272,9 @@ fn drift_table(sifted: History) -> List<Text> {
   hops = List.filled_by(orbits.size - 1, at => sifted.drift.compare(orbits[at], orbits[at + 1]))
   var rows: List<List<Text>> = [["", "a day", "scatter", "allowed between records"]]
   for quantity in [Quantity.altitude, :inclination, :eccentricity] {
-    rate = drift.median(habits.map(habit => habit.rate.of(quantity)))
-    scatter = drift.median(habits.map(habit => habit.scatter.of(quantity)))
-    allowed = drift.median(hops.map(hop => hop.allowance.of(quantity)))
+    rate = quantiles.median(habits.map(habit => habit.rate.of(quantity)))
+    scatter = quantiles.median(habits.map(habit => habit.scatter.of(quantity)))
+    allowed = quantiles.median(hops.map(hop => hop.allowance.of(quantity)))
     rows.push([
       quantity.name,
       signed(quantity, rate),

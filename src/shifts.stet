@@ -1,5 +1,5 @@
 // Finds and dates the lasting shifts in how fast our satellite decays beside a reference.
-import ./drift
+import ./quantiles
 import ./weeks { Point, Week }
 
 // A week turns by this many weeks on each side of it.
@@ -202,4 +202,4 @@ pub fn is_disputed_by(others: [Week], turn: Turn, compared: [Week]) -> Bool {
   median_ratio(high) < least_support * median_ratio(low)
 }
 
-fn median_ratio(compared: [Week]) -> F64 { drift.median(compared.map(week => week.ratio())) }
+fn median_ratio(compared: [Week]) -> F64 { quantiles.median(compared.map(week => week.ratio())) }

@@ -1,0 +1,16 @@
+// Summaries of a list of numbers that a few wild ones don't pull.
+
+// Takes the lower of two values, so that one step among a few hops is never the answer.
+pub fn quantile(values: [F64], share: F64) -> F64 {
+  require not values.is_empty()
+
+  rank = (F64(values.size - 1) * share).floor().to_int() else panic("a share is finite")
+  values.sorted_by(value => value)[rank]
+}
+
+pub fn median(values: [F64]) -> F64 {
+  require not values.is_empty()
+
+  ordered = values.sorted_by(value => value)
+  (ordered[(values.size - 1) / 2] + ordered[values.size / 2]) / 2.0
+}
