@@ -30,7 +30,7 @@ pub fn start_at(whole: History, since: Moment) -> History? {
     kept: whole.kept[first..],
     set_aside: early + rest,
     changes: whole.changes[past..].map(change => Change { ..change, at: change.at - first }),
-    drift: whole.drift,
+    gauge: whole.gauge,
   }
 }
 

@@ -1,9 +1,8 @@
-// Learns how an orbit ordinarily drifts and scatters, and says whether two records differ by more.
+// Learns how an orbit ordinarily drifts and scatters.
 // Rates and scatter are medians or other quantiles, so that steps and strays don't pull them. The
 // one mean is only a check on a rate that's carried across a gap.
 import ./orbit { Amounts, Orbit, Quantity }
 import ./quantiles { median, quantile }
-import ./settings { Settings }
 
 // Drift is measured over hops between records at least this far apart, since noise swamps it over
 // shorter ones.
@@ -39,16 +38,7 @@ const loose_ends = 2.0
 const noisiest_spell = 5.0
 
 // A record may be off by this many standard deviations.
-const scatters_allowed = 6.0
-
-// Fewer hops than this can look smooth by luck, so their scatter is given the benefit of the doubt,
-// up to this many times the least step. Without that limit, large burns would pass for noise.
-const enough_hops = 15.0
-const doubted_steps = 3.0
-
-// A magnetic storm can add this many times the usual drag, for this long.
-const storm_strength = 4.0
-const storm_days = 2.0
+pub const scatters_allowed = 6.0
 
 // Below this altitude, in km, drag rules and an orbit doesn't climb by itself. Noise can make it
 // seem to, by this many km a day.
@@ -65,24 +55,6 @@ const doubling_days = 90.0
 
 // Positions that drift by more degrees a day than this don't follow from the mean motions.
 const wildest_position_drift = 10.0
-
-// Element sets are never better than this, however smooth an archive looks.
-table least_step(quantity: Quantity) -> F64 {
-  :altitude     => 0.02
-  :inclination  => 0.003
-  :eccentricity => 0.00003
-  :node         => 0.005
-  :position     => 0.05
-}
-
-// The Sun and the Moon can change a day's drift by this much.
-table least_wander(quantity: Quantity) -> F64 {
-  :altitude     => 0.002
-  :inclination  => 0.0003
-  :eccentricity => 0.000005
-  :node         => 0.001
-  :position     => 0.03
-}
 
 // The share of the hops that are taken to be ordinary, and how many standard deviations that
 // share of normal noise stays within. In a raw archive, most hops may touch a bad record.
@@ -112,7 +84,6 @@ pub type Drift {
   starts: List<Moment>,  // when each of the habits but the first takes over
   habits: List<Habit>,
   means: List<MeanDrift?>,  // one for each block of habits
-  settings: Settings,
   pub readonly trusts_position: Bool,
 } where habits.size == starts.size + 1
 
@@ -124,17 +95,12 @@ fn Hop.miss(self, rate: Amounts, quantity: Quantity) -> F64 {
 
 // `orbits` are in order of time. `steps` has the positions of those that are known to follow a
 // step.
-pub fn estimate(
-  orbits: [Orbit],
-  source: Source,
-  settings: Settings,
-  steps: Set<Int> = Set(),
-) -> Drift {
+pub fn estimate(orbits: [Orbit], source: Source, steps: Set<Int> = Set()) -> Drift {
   hops = without_campaigns(hops_of(orbits, steps))
   if hops.is_empty() {
     nothing = Amounts.by(_ => 0.0)
     unknown = Habit { rate: nothing, scatter: nothing, wander: nothing }
-    return Drift { starts: [], habits: [unknown], means: [none], settings, trusts_position: true }
+    return Drift { starts: [], habits: [unknown], means: [none], trusts_position: true }
   }
 
   rates = List.filled_by(hops.size, at => local_rate(hops, at))
@@ -168,7 +134,6 @@ pub fn estimate(
     starts: hops[1..].map(hop => hop.start),
     habits,
     means,
-    settings,
     trusts_position: quantile(position_drifts, source.share) <= wildest_position_drift,
   }
 }
@@ -181,7 +146,7 @@ pub fn plain_steps(orbits: [Orbit]) -> Set<Int> {
     (from, to) = (orbits[at - 1], orbits[at])
     is_plain = Quantity.all.any(quantity => {
       size = from.offset(to, quantity).abs()
-      size > plain_step * least_step(quantity) and [at - 1, at + 1].all(other => {
+      size > plain_step * quantity.least_step and [at - 1, at + 1].all(other => {
         (start, end) = (orbits[other - 1], orbits[other])
         size * start.days_until(end)
           > plain_step * start.offset(end, quantity).abs() * from.days_until(to)
@@ -192,11 +157,6 @@ pub fn plain_steps(orbits: [Orbit]) -> Set<Int> {
   }
 
   steps
-}
-
-// Returns the drift of just these records, with the same settings.
-pub fn Drift.estimated_again(self, orbits: [Orbit]) -> Drift {
-  estimate(orbits, :cleaned, @settings)
 }
 
 fn hops_of(orbits: [Orbit], steps: Set<Int>) -> List<Hop> {
@@ -257,7 +217,7 @@ fn mean_drift_of(hops: [Hop], rates: [Amounts], scatter: Amounts) -> MeanDrift? 
   nothing = Amounts.by(_ => 0.0)
   var mean = MeanDrift { hop_days, rate: nothing, doubt: nothing, blur: nothing }
   for quantity in Quantity.all {
-    most = max(least_step(quantity), scatters_allowed * scatter.of(quantity))
+    most = max(quantity.least_step, scatters_allowed * scatter.of(quantity))
     var moved = 0.0, days = 0.0, noise = 0.0
     for at, hop in hops {
       miss = hop.miss(rates[at], quantity)
@@ -283,12 +243,12 @@ fn mean_drift_of(hops: [Hop], rates: [Amounts], scatter: Amounts) -> MeanDrift? 
 // is left alone, since drag does that too, after a low launch or before reentry.
 fn without_thrust(hops: [Hop], rates: [Amounts]) -> List<Amounts> {
   calm = Quantity.all.map(quantity => {
-    calm_rates(hops, rates.map(rate => max(rate.of(quantity).abs(), least_wander(quantity))))
+    calm_rates(hops, rates.map(rate => max(rate.of(quantity).abs(), quantity.least_wander)))
   })
 
   List.filled_by(rates.size, at => Amounts.by(quantity => {
     (rate, most) = (rates[at].of(quantity), calm[Int(quantity)][at])
-    is_thrust = rate.abs() > max(thrust_factor * most, least_thrust * least_step(quantity))
+    is_thrust = rate.abs() > max(thrust_factor * most, least_thrust * quantity.least_step)
     if is_thrust { rate.clamp(-most, most) } else { rate }
   }))
 }
@@ -328,8 +288,10 @@ fn without_climb(rate: Amounts, most: F64) -> Amounts {
   })
 }
 
+pub fn Drift.hop_count(self) -> Int { @habits.size }
+
 // Whether the other hops are at least a match for the two that a bad record can spoil.
-pub fn Drift.is_sturdy(self) -> Bool { @habits.size >= 4 }
+pub fn Drift.is_sturdy(self) -> Bool { @hop_count() >= 4 }
 
 pub fn Drift.habit_at(self, epoch: Moment) -> Habit { @habits[@hop_at(epoch)] }
 
@@ -337,7 +299,7 @@ fn Drift.hop_at(self, epoch: Moment) -> Int { @starts.partition_point(start => s
 
 // Returns the habit as it can be relied on for so many days. Across a gap, the noise in its rate
 // would add up to a step, so it may wander as far as the mean leaves open.
-fn Drift.habit_over(self, epoch: Moment, days: F64) -> Habit {
+pub fn Drift.habit_over(self, epoch: Moment, days: F64) -> Habit {
   at = @hop_at(epoch)
   habit = @habits[at]
   mean = @means[at / block_size] else return habit
@@ -347,7 +309,7 @@ fn Drift.habit_over(self, epoch: Moment, days: F64) -> Habit {
   wander = Amounts.by(quantity => {
     // Beyond the blur, the two rates differ because the drift has really changed.
     apart = min((rate.of(quantity) - mean.rate.of(quantity)).abs(), mean.blur.of(quantity))
-    max(habit.wander.of(quantity), least_wander(quantity) + apart + mean.doubt.of(quantity))
+    max(habit.wander.of(quantity), quantity.least_wander + apart + mean.doubt.of(quantity))
   })
 
   Habit { ..habit, rate, wander }
@@ -356,110 +318,10 @@ fn Drift.habit_over(self, epoch: Moment, days: F64) -> Habit {
 // Overrules a rate that the mean doesn't bear out, so far as noise could be to blame.
 fn MeanDrift.checked(self, rate: F64, quantity: Quantity, days: F64) -> F64 {
   (lasting, doubt, blur) = (@rate.of(quantity), @doubt.of(quantity), @blur.of(quantity))
-  harmless = max(least_step(quantity) / days, lasting.abs() / 2.0)
+  harmless = max(quantity.least_step / days, lasting.abs() / 2.0)
   if (rate - lasting).abs() <= harmless { return rate }
 
   // There's always some drag, but the rest may well stand still.
   is_still = quantity != :altitude and lasting.abs() <= doubt
   (if is_still { 0.0 } else { lasting }).clamp(rate - blur, rate + blur)
 }
-
-// How far a later record is from where drift would have taken an earlier one, and how far it may
-// be.
-pub data Comparison {
-  offset: Amounts,
-  allowance: Amounts,
-  gain: F64 = 0.0,             // the degrees a day that a burn between them added to the pace
-  is_late_burn: Bool = false,  // whether the position is just where one within the lag could put it
-}
-
-// The two orbits may be given in either order.
-pub fn Drift.compare(self, one: Orbit, other: Orbit) -> Comparison {
-  (from, to) = if one.epoch <= other.epoch { (one, other) } else { (other, one) }
-  days = from.days_until(to)
-  early = @habit_over(from.epoch, days)
-  late = @habit_over(to.epoch, days)
-  rate = Amounts.by(quantity => (early.rate.of(quantity) + late.rate.of(quantity)) / 2.0)
-  offset = Amounts.by(quantity => from.offset(to, quantity, rate.of(quantity)))
-  tilt = from.state.of(:inclination).to_radians()
-
-  // Height that a burn gave and drag took back shows in neither record, but it did move the
-  // satellite.
-  undone = max(min(offset.of(:altitude), -rate.of(:altitude) * days), 0.0)
-
-  allowance = Amounts.by(quantity => {
-    wander = max(early.wander.of(quantity), late.wander.of(quantity))
-    ordinary = @scatter_allowance(early, late, quantity)
-      + days * max(least_wander(quantity), max(wander, rate.of(quantity).abs() / 2.0))
-    widened = match quantity {
-      :altitude if offset.of(:altitude) < 0.0 =>
-        ordinary + max(-rate.of(:altitude), 0.0) * extra_days_of_drag(days)
-      :altitude | :inclination | :eccentricity => ordinary
-      // The flatter the orbit, the less its node means.
-      :node => ordinary / tilt.sin().abs()
-      // The position is counted from the node, so turning the plane moves it too.
-      :position if @trusts_position => ordinary
-        + offset.of(:node).abs() * (1.0 - tilt.cos().abs())
-        + undone * from.pace_lost_per_km() * days
-      :position => F64.infinity()
-    }
-
-    widened * @settings.tolerance + from.timing_leeway(to, quantity)
-  })
-
-  // The offset counts a burn's gain from halfway between the records, and drops whole laps.
-  gain = from.pace_change(to) + rate.of(:altitude) * days * from.pace_lost_per_km()
-  slack = allowance.of(:position) - from.timing_leeway(to, :position)
-  lead = if gain < 0.0 { -offset.of(:position) } else { offset.of(:position) }
-  gained = if lead < 0.0 { lead + 360.0 } else { lead }
-  is_late_burn = gained <= gain.abs() * (days / 2.0 + orbit.in_days(@settings.lag)) + slack
-  Comparison { offset, allowance, gain, is_late_burn }
-}
-
-fn Drift.scatter_allowance(self, early: Habit, late: Habit, quantity: Quantity) -> F64 {
-  measured = scatters_allowed * max(early.scatter.of(quantity), late.scatter.of(quantity))
-
-  // There's a habit for each hop. The power was chosen by trials like test/short_histories.stet.
-  doubt = (enough_hops / F64(@habits.size)).powi(4)
-  doubted = min(measured * doubt, doubted_steps * least_step(quantity))
-  max(least_step(quantity), max(measured, doubted))
-}
-
-// Drag can exceed its usual rate by more than it can fall short: a storm may strike, and while
-// nobody is tracking, the Sun may double it for weeks.
-fn extra_days_of_drag(days: F64) -> F64 { storm_strength * min(days, storm_days) + days / 2.0 }
-
-pub fn Drift.agree(self, one: Orbit, other: Orbit) -> Bool { @compare(one, other).is_ordinary() }
-
-// The part of an allowance that's for errors in the two records. It doesn't grow with the time
-// between them, or with the tolerance.
-pub fn Drift.noise(self, one: Orbit, other: Orbit, quantity: Quantity) -> F64 {
-  @scatter_allowance(@habit_at(one.epoch), @habit_at(other.epoch), quantity)
-}
-
-pub fn Comparison.exceeds(self, quantity: Quantity) -> Bool {
-  @offset.of(quantity).abs() > @allowance.of(quantity)
-}
-
-pub fn Comparison.exceeded(self) -> List<Quantity> {
-  Quantity.all.filter(quantity => @exceeds(quantity))
-}
-
-pub fn Comparison.is_ordinary(self) -> Bool {
-  claim result == not is_step(self)
-
-  not Quantity.all.any(quantity => @exceeds(quantity))
-}
-
-// Some quantity is off, up or down, by more than it may be.
-pub spec fn is_step(comparison: Comparison) -> Bool {
-  any at in 0..5 {
-    comparison.offset.values[at].abs() > comparison.allowance.values[at]
-  }
-}
-
-// Whether no burn between the two records could have put the satellite where the later one has it.
-pub fn Comparison.is_jump(self) -> Bool { @exceeds(:position) }
-
-// Whether not even a burn that showed late could have.
-pub fn Comparison.is_sure_jump(self) -> Bool { @is_jump() and not @is_late_burn }

@@ -3,7 +3,7 @@
 // Allowances grow with time, so by skipping a record or two the track can pass a small step off as
 // drift. The skipped records give it away, because they agree with one side and so show that the
 // change took less time. It can also skip a whole orbit between two burns, if they nearly cancel.
-import ./drift { Comparison, Drift }
+import ./comparisons { Comparison, Gauge }
 import ./orbit { Orbit, Quantity }
 import ./settings { Persist }
 import ./strays { Sides, follows_on, holds_level }
@@ -15,7 +15,7 @@ const level_share = 1.0 / 3.0
 
 // Numbers the records so that the number goes up at each end of a real trip, where the track has to
 // step. Those are found before there's a track, from the records that follow on from each other.
-pub fn eras(orbits: [Orbit], ordinary: Drift, persist: Persist) -> List<Int> {
+pub fn eras(orbits: [Orbit], ordinary: Gauge, persist: Persist) -> List<Int> {
   runs = runs_of(orbits, ordinary).filter(run => run.size >= persist)
   var starts = Set<Int>()
   for at in 1..runs.size - 1 {
@@ -37,7 +37,7 @@ pub fn eras(orbits: [Orbit], ordinary: Drift, persist: Persist) -> List<Int> {
 }
 
 // Cuts the records wherever two in a row disagree, leaving out reissues and lone strays.
-fn runs_of(orbits: [Orbit], ordinary: Drift) -> List<Stretch> {
+fn runs_of(orbits: [Orbit], ordinary: Gauge) -> List<Stretch> {
   var runs = List<Stretch>()
   for at, record in orbits {
     if edit runs.last() is some(run) {
@@ -65,7 +65,7 @@ fn is_step_between(
   earlier: Stretch,
   later: Stretch,
   orbits: [Orbit],
-  ordinary: Drift,
+  ordinary: Gauge,
   persist: Persist,
 ) -> Bool {
   sides = Sides.between(earlier, later, orbits)
@@ -82,7 +82,7 @@ fn is_step_between(
 pub fn reveal_in(
   stretch: Stretch,
   orbits: [Orbit],
-  ordinary: Drift,
+  ordinary: Gauge,
   persist: Persist,
 ) -> List<Stretch> {
   var stretches = List<Stretch>(), current = List<Int>()
@@ -114,7 +114,7 @@ pub fn reveal_in(
 }
 
 // Returns the candidates that follow on from `start`, each from the one before.
-fn chain(start: Int, candidates: [Int], orbits: [Orbit], ordinary: Drift) -> List<Int> {
+fn chain(start: Int, candidates: [Int], orbits: [Orbit], ordinary: Gauge) -> List<Int> {
   var links = List<Int>()
   for at in candidates {
     if follows_on(orbits[links.last() else start], orbits[at], ordinary) { links.push(at) }
@@ -124,7 +124,7 @@ fn chain(start: Int, candidates: [Int], orbits: [Orbit], ordinary: Drift) -> Lis
 }
 
 // Whether there's a step between the two sides that `persist` records on each of them show.
-fn is_borne_out(sides: Sides, ordinary: Drift, persist: Persist) -> Bool {
+fn is_borne_out(sides: Sides, ordinary: Gauge, persist: Persist) -> Bool {
   Sides { before, after } = sides
   if track.is_same_epoch(before[0].epoch, after[0].epoch) { return false }
   if min(before.size, after.size) < persist { return false }
@@ -152,7 +152,7 @@ fn all_show(
   quantity: Quantity,
   before: [Orbit],
   after: [Orbit],
-  ordinary: Drift,
+  ordinary: Gauge,
 ) -> Bool {
   direction = if step.offset.of(quantity) < 0.0 { -1.0 } else { 1.0 }
   before.all(early => after.all(late => {

@@ -1,6 +1,7 @@
 // Sifts one satellite's records into a cleaned history, the changes in it, and what was set aside.
 import ./archive { Record }
-import ./drift { Comparison, Drift }
+import ./comparisons { Comparison, Gauge }
+import ./drift
 import ./hidden_steps
 import ./mix_ups
 import ./neighbors { Neighbors }
@@ -61,7 +62,7 @@ pub data History {
   kept: List<Record>,
   set_aside: List<SetAside>,
   changes: List<Change>,
-  drift: Drift,
+  gauge: Gauge,  // what the records were judged by
 }
 
 pub spec fn History.records(self) -> [Record] { @kept + @set_aside.map(each => each.record) }
@@ -69,7 +70,7 @@ pub spec fn History.records(self) -> [Record] { @kept + @set_aside.map(each => e
 // The kept records are in order, and the changes are just the steps between them.
 pub spec fn History.is_coherent(self) -> Bool {
   archive.is_in_order(@kept)
-    and are_the_steps_of(@kept, @changes, @drift)
+    and are_the_steps_of(@kept, @changes, @gauge)
     and every change in @changes { is_window_in(@kept, change) }
 }
 
@@ -79,10 +80,10 @@ pub fn sift(records: [Record], neighbors: Neighbors, settings: Settings) -> Hist
   claim archive.is_in_order(result.kept)
   claim every change in result.changes { is_window_in(result.kept, change) }
   claim are_in_order(result.changes)
-  claim are_the_steps_of(result.kept, result.changes, result.drift)
+  claim are_the_steps_of(result.kept, result.changes, result.gauge)
   claim steps_persist(result.changes, result.kept.size, settings.persist)
   claim every change in result.changes {
-    sides_of(result.kept, change).show_step_twice(result.drift)
+    sides_of(result.kept, change).show_step_twice(result.gauge)
   }
 
   ordered = archive.in_order(records)
@@ -97,11 +98,11 @@ pub fn sift(records: [Record], neighbors: Neighbors, settings: Settings) -> Hist
     panic("one record is all that shows a change")
   }
 
-  History { kept, set_aside, changes, drift: ordinary }
+  History { kept, set_aside, changes, gauge: ordinary }
 }
 
 // Returns the reason to set each record aside, if there's one, and the drift that it was judged by.
-fn judge(records: [Record], neighbors: Neighbors, settings: Settings) -> (List<Reason?>, Drift) {
+fn judge(records: [Record], neighbors: Neighbors, settings: Settings) -> (List<Reason?>, Gauge) {
   var distinct = List<Int>()
   for at, record in records {
     if at == 0 or not record.repeats(records[at - 1]) { distinct.push(at) }
@@ -121,7 +122,7 @@ fn judge_without_mix_ups(
   orbits: [Orbit],
   neighbors: Neighbors,
   settings: Settings,
-) -> (List<Reason?>, Drift) {
+) -> (List<Reason?>, Gauge) {
   first = best_reading(orbits, neighbors, settings)
   first_reasons = first.reasons(orbits, neighbors, settings.persist)
 
@@ -152,7 +153,7 @@ fn judge_without_mix_ups(
 fn is_mix_up(reason: Reason?) -> Bool { reason is some(:mix_up(_)) }
 
 // The positions of the records to keep, and the drift that they were chosen by.
-data Reading { path: List<Int>, ordinary: Drift }
+data Reading { path: List<Int>, ordinary: Gauge }
 
 // Returns the reason to set each record aside, if it's off the path.
 fn Reading.reasons(self, orbits: [Orbit], neighbors: Neighbors, persist: Persist) -> List<Reason?> {
@@ -199,10 +200,10 @@ fn Reading.bears_out(self, other: Reading, orbits: [Orbit]) -> Bool {
 
 fn best_reading(orbits: [Orbit], neighbors: Neighbors, settings: Settings) -> Reading {
   // Bad records blur the first estimate, so it only serves to find the records for a second.
-  rough = drift.estimate(orbits, :raw, settings, drift.plain_steps(orbits))
+  rough = Gauge { drift: drift.estimate(orbits, :raw, drift.plain_steps(orbits)), settings }
   likely = follow(orbits, rough, settings.persist)
   reading = Reading.trusting(likely, orbits, neighbors, settings)
-  if reading.ordinary.is_sturdy()
+  if reading.ordinary.drift.is_sturdy()
       or orbits.size > most_suspects
       or reading.stepped(orbits).is_empty() {
     return reading
@@ -232,13 +233,13 @@ fn Reading.trusting(
     sample += stretch.map(at => orbits[at])
   }
 
-  ordinary = drift.estimate(sample, :cleaned, settings, steps)
+  ordinary = Gauge { drift: drift.estimate(sample, :cleaned, steps), settings }
   ours = own_path(orbits, ordinary, neighbors, settings.persist)
   Reading { path: strays.without_lone_witnesses(ours, orbits, ordinary), ordinary }
 }
 
 // Follows the track, and does so again without a neighbor's records for as long as it has any.
-fn own_path(orbits: [Orbit], ordinary: Drift, neighbors: Neighbors, persist: Persist) -> List<Int> {
+fn own_path(orbits: [Orbit], ordinary: Gauge, neighbors: Neighbors, persist: Persist) -> List<Int> {
   var left = List.filled_by(orbits.size, at => at)
   loop {
     rest = left.map(at => orbits[at])
@@ -271,7 +272,7 @@ fn Reading.explains_away(self, other: Reading, orbits: [Orbit]) -> Bool {
   })
 }
 
-fn follow(orbits: [Orbit], ordinary: Drift, persist: Persist) -> List<Stretch> {
+fn follow(orbits: [Orbit], ordinary: Gauge, persist: Persist) -> List<Stretch> {
   epochs = orbits.map(each => each.epoch)
   eras = hidden_steps.eras(orbits, ordinary, persist)
   track.follow(
@@ -284,7 +285,7 @@ fn follow(orbits: [Orbit], ordinary: Drift, persist: Persist) -> List<Stretch> {
 // Records in a row that weren't kept, and the kept ones on their two sides.
 data Skipped { before: Orbit?, orbits: [Orbit], after: Orbit? }
 
-fn Skipped.reasons(self, ordinary: Drift, neighbors: Neighbors, persist: Persist) -> List<Reason> {
+fn Skipped.reasons(self, ordinary: Gauge, neighbors: Neighbors, persist: Persist) -> List<Reason> {
   runs = follow(@orbits, ordinary, persist).filter(stretch => stretch.size >= persist)
   misfit: Reason = match (@before, @after) {
     _ if not runs.is_empty() => :stray
@@ -306,7 +307,7 @@ fn Skipped.reasons(self, ordinary: Drift, neighbors: Neighbors, persist: Persist
 }
 
 // A whole flight is named by its ends, since in between the neighbor's number may have our orbit.
-fn Skipped.owner_of(self, flight: [Int], ordinary: Drift, neighbors: Neighbors) -> Int? {
+fn Skipped.owner_of(self, flight: [Int], ordinary: Gauge, neighbors: Neighbors) -> Int? {
   (first, last) = (@orbits[flight[0]], @orbits[flight[flight.size - 1]])
   if @before is some(home) and neighbors.owner_while_at(home, first, ordinary) is some(owner) {
     return owner
@@ -346,7 +347,7 @@ pub spec fn is_shared_out(records: [Record], kept: [Record], set_aside: [SetAsid
   is_permutation(kept + set_aside.map(each => each.record), records)
 }
 
-fn find_changes(kept: [Record], ordinary: Drift, neighbors: Neighbors) -> List<Change> {
+fn find_changes(kept: [Record], ordinary: Gauge, neighbors: Neighbors) -> List<Change> {
   claim every change in result { is_window_in(kept, change) }
   claim are_the_steps_of(kept, result, ordinary)
 
@@ -355,7 +356,7 @@ fn find_changes(kept: [Record], ordinary: Drift, neighbors: Neighbors) -> List<C
   for at in 1..kept.size {
     // Each step so far has been listed.
     invariant every done in 1..at {
-      if drift.is_step(hop_to(kept, done, ordinary)) {
+      if comparisons.is_step(hop_to(kept, done, ordinary)) {
         any change in changes { change.at == done }
       }
     }
@@ -386,9 +387,9 @@ pub spec fn are_in_order(changes: [Change]) -> Bool {
 
 // There's one change for each two kept records in a row that differ by more than the ordinary
 // drift, with the size of that difference, and there's no other.
-pub spec fn are_the_steps_of(kept: [Record], changes: [Change], ordinary: Drift) -> Bool {
+pub spec fn are_the_steps_of(kept: [Record], changes: [Change], ordinary: Gauge) -> Bool {
   (every at in 1..kept.size {
-    if drift.is_step(hop_to(kept, at, ordinary)) {
+    if comparisons.is_step(hop_to(kept, at, ordinary)) {
       any change in changes { change.at == at }
     }
   })
@@ -398,13 +399,13 @@ pub spec fn are_the_steps_of(kept: [Record], changes: [Change], ordinary: Drift)
     })
 }
 
-spec fn is_step_of(kept: [Record], change: Change, ordinary: Drift) -> Bool {
+spec fn is_step_of(kept: [Record], change: Change, ordinary: Gauge) -> Bool {
   1 <= change.at < kept.size
     and identical(change.step, hop_to(kept, change.at, ordinary))
-    and drift.is_step(change.step)
+    and comparisons.is_step(change.step)
 }
 
-spec fn hop_to(kept: [Record], at: Int, ordinary: Drift) -> Comparison {
+spec fn hop_to(kept: [Record], at: Int, ordinary: Gauge) -> Comparison {
   require 1 <= at < kept.size
 
   ordinary.compare(Orbit.of(kept[at - 1].set.elements), Orbit.of(kept[at].set.elements))
@@ -427,7 +428,7 @@ fn steps_persist(changes: [Change], record_count: Size, persist: Persist) -> Boo
 }
 
 // Whether more than one record shows every change, on both of its sides.
-fn steps_are_seconded(kept: [Record], changes: [Change], ordinary: Drift) -> Bool {
+fn steps_are_seconded(kept: [Record], changes: [Change], ordinary: Gauge) -> Bool {
   claim if result {
     every change in changes { sides_of(kept, change).show_step_twice(ordinary) }
   }

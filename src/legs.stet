@@ -1,6 +1,6 @@
 // Cuts a track wherever its number may have passed to another satellite, and works out which of
 // the legs are one satellite's.
-import ./drift { Drift }
+import ./comparisons { Gauge }
 import ./neighbors { Neighbors }
 import ./orbit { Orbit }
 import ./track { Stretch }
@@ -16,7 +16,7 @@ pub data Seam {
   lender: Int? = none,         // a neighbor that already had the later one
 }
 
-fn Seam.between(earlier: Orbit, later: Orbit, ordinary: Drift, neighbors: Neighbors) -> Seam {
+fn Seam.between(earlier: Orbit, later: Orbit, ordinary: Gauge, neighbors: Neighbors) -> Seam {
   step = ordinary.compare(earlier, later)
   if step.is_ordinary() { return Seam {} }
 
@@ -50,7 +50,7 @@ pub fn Leg.is_borrowed(self) -> Bool {
 
 // A leg ends at a jump, and also at a step that a neighbor has a part in, since a neighbor that's
 // just passing can take the number over with no jump.
-fn cut(path: [Int], orbits: [Orbit], ordinary: Drift, neighbors: Neighbors) -> List<Leg> {
+fn cut(path: [Int], orbits: [Orbit], ordinary: Gauge, neighbors: Neighbors) -> List<Leg> {
   var legs = List<Leg>()
   for index, at in path {
     var seam = Seam {}
@@ -80,7 +80,7 @@ pub type Legs {
 pub fn Legs.of(
   stretches: [Stretch],
   orbits: [Orbit],
-  ordinary: Drift,
+  ordinary: Gauge,
   neighbors: Neighbors,
 ) -> Legs {
   all = cut(stretches.flat_map(stretch => stretch), orbits, ordinary, neighbors)
@@ -112,7 +112,7 @@ fn leg_before_loans(legs: [Leg]) -> Int? {
 }
 
 // Returns the earlier leg whose orbit this one carries on.
-fn Leg.resumed(self, earlier: [Leg], orbits: [Orbit], ordinary: Drift) -> Int? {
+fn Leg.resumed(self, earlier: [Leg], orbits: [Orbit], ordinary: Gauge) -> Int? {
   back = orbits[@records[0]]
   for at, leg in reverse earlier {
     left = orbits[leg.records[leg.records.size - 1]]

@@ -1,5 +1,5 @@
 import random
-import ./drift { Comparison }
+import ./comparisons { Comparison }
 import ./orbit { Amounts, Quantity }
 
 fn hour(count: Int) -> Moment { Moment.epoch() + 1h * count }

@@ -1,5 +1,6 @@
 // Finds the stretches of a track that persist, but that this satellite never flew.
-import ./drift { Drift }
+import ./comparisons { Gauge }
+import ./drift
 import ./legs { Legs, longest_absence }
 import ./neighbors { Neighbors }
 import ./orbit { Orbit }
@@ -29,7 +30,7 @@ fn Evidence.is_in(self, trip: Trip) -> Bool {
 pub fn without_excursions(
   stretches: [Stretch],
   orbits: [Orbit],
-  ordinary: Drift,
+  ordinary: Gauge,
   neighbors: Neighbors,
 ) -> List<Stretch> {
   flown = Legs.of(stretches, orbits, ordinary, neighbors)
@@ -45,7 +46,7 @@ fn drop_excursions(
   evidence: Evidence,
   flown: Legs,
   orbits: [Orbit],
-  ordinary: Drift,
+  ordinary: Gauge,
 ) -> List<Stretch> {
   var kept = List<Stretch>(), at = 0
   while at < stretches.size {
@@ -78,7 +79,7 @@ fn find_return(
   evidence: Evidence,
   flown: Legs,
   orbits: [Orbit],
-  ordinary: Drift,
+  ordinary: Gauge,
 ) -> Int? {
   left = orbits[last_of(home)]
   for at in 1..later.size {
@@ -99,7 +100,9 @@ fn find_return(
     // If the records in between are a neighbor's, so is some of the drift.
     ends = home.last_items(drift.rate_reach) + later[at].first_items(drift.rate_reach)
     own = ordinary.estimated_again(ends.map(each => orbits[each]))
-    if own.is_sturdy() and evidence.is_in(Trip { ..trip, across: sides.compare(own) }) { return at }
+    if own.drift.is_sturdy() and evidence.is_in(Trip { ..trip, across: sides.compare(own) }) {
+      return at
+    }
   }
 
   none
@@ -123,7 +126,7 @@ fn records_at_home(
   back: Int,
   away: [Stretch],
   orbits: [Orbit],
-  ordinary: Drift,
+  ordinary: Gauge,
 ) -> List<Int> {
   taken = Set.of(away.flat_map(stretch => stretch))
   var found = List<Int>()
@@ -140,7 +143,7 @@ fn records_at_home(
 }
 
 // Joins stretches into flights, each of which one satellite could have flown, burns and all.
-pub fn flights(stretches: [Stretch], orbits: [Orbit], ordinary: Drift) -> List<List<Int>> {
+pub fn flights(stretches: [Stretch], orbits: [Orbit], ordinary: Gauge) -> List<List<Int>> {
   path = stretches.flat_map(stretch => stretch)
   track.split(path, (a, b) => not ordinary.compare(orbits[a], orbits[b]).is_jump())
 }
@@ -154,7 +157,7 @@ pub data Shares { ours: List<Int> = [], theirs: List<Int> = [] }
 pub fn share_out(
   stretches: [Stretch],
   orbits: [Orbit],
-  ordinary: Drift,
+  ordinary: Gauge,
   neighbors: Neighbors,
 ) -> Shares {
   flown = Legs.of(stretches, orbits, ordinary, neighbors)
@@ -182,7 +185,7 @@ pub fn share_out(
 }
 
 // Returns all of the records that may still be ours, on the track or off it.
-pub fn Shares.remainder(self, orbits: [Orbit], ordinary: Drift) -> List<Int> {
+pub fn Shares.remainder(self, orbits: [Orbit], ordinary: Gauge) -> List<Int> {
   var remainder = List<Int>()
   for index in 0..=@ours.size {
     (before, after) = (@ours.get(index - 1), @ours.get(index))
@@ -204,7 +207,7 @@ pub fn Shares.remainder(self, orbits: [Orbit], ordinary: Drift) -> List<Int> {
   remainder
 }
 
-fn Shares.is_like_theirs(self, at: Int, orbits: [Orbit], ordinary: Drift) -> Bool {
+fn Shares.is_like_theirs(self, at: Int, orbits: [Orbit], ordinary: Gauge) -> Bool {
   next = @theirs.partition_point(each => each < at)
   [@theirs.get(next - 1), @theirs.get(next)].any(
     side => side is some(each) and ordinary.agree(orbits[each], orbits[at])
@@ -212,7 +215,7 @@ fn Shares.is_like_theirs(self, at: Int, orbits: [Orbit], ordinary: Drift) -> Boo
 }
 
 // Returns the candidates that carry on from a record of ours, each from the one before.
-fn trail(start: Int?, candidates: [Int], orbits: [Orbit], ordinary: Drift) -> List<Int> {
+fn trail(start: Int?, candidates: [Int], orbits: [Orbit], ordinary: Gauge) -> List<Int> {
   var last = start else return []
   var found = List<Int>()
   for at in candidates {

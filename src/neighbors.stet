@@ -1,6 +1,6 @@
 // The other satellites in the archive, which can show whose orbit a misfiled record has.
 import ./archive { Record }
-import ./drift { Drift }
+import ./comparisons { Gauge }
 import ./orbit { Orbit }
 
 // How far from the time in question a neighbor's records are consulted.
@@ -22,7 +22,7 @@ pub fn Neighbors.of(records: [Record]) -> Neighbors {
 }
 
 // Returns the neighbor that was on this orbit at about its epoch.
-pub fn Neighbors.owner(self, orbit: Orbit, ordinary: Drift) -> Int? {
+pub fn Neighbors.owner(self, orbit: Orbit, ordinary: Gauge) -> Int? {
   closest(@between(orbit.epoch - reach, orbit.epoch + reach), orbit, ordinary)
 }
 
@@ -30,7 +30,7 @@ pub fn Neighbors.owner(self, orbit: Orbit, ordinary: Drift) -> Int? {
 // Records from the far side of `home` are the only fair witnesses: after a real burn, it's often
 // our own new orbit that's filed under a neighbor's number. A record that fits `home` too, as a
 // docked payload's does, can't tell the two orbits apart.
-pub fn Neighbors.owner_while_at(self, home: Orbit, orbit: Orbit, ordinary: Drift) -> Int? {
+pub fn Neighbors.owner_while_at(self, home: Orbit, orbit: Orbit, ordinary: Gauge) -> Int? {
   nearest_last = if home.epoch < orbit.epoch {
     copy @between(max(home.epoch - reach, orbit.epoch - longest_match), home.epoch)
   } else {
@@ -50,7 +50,7 @@ fn Neighbors.between(self, from: Moment, through: Moment) -> [Sighting] {
   later[..later.partition_point(each => each.orbit.epoch <= through)]
 }
 
-fn closest(sightings: [Sighting], orbit: Orbit, ordinary: Drift) -> Int? {
+fn closest(sightings: [Sighting], orbit: Orbit, ordinary: Gauge) -> Int? {
   var matches = List<(Int, F64)>()
   for sighting in sightings {
     comparison = ordinary.compare(sighting.orbit, orbit)

@@ -13,12 +13,15 @@ const fitted_days = 1.0
 
 // What is compared. `position` is the satellite's place along its orbit. No burn can make that
 // jump, which is what tells a neighbor's record from a maneuver.
-pub table Quantity | unit: Str | places: Int {
-  altitude         | " km"     | 3
-  inclination      | " deg"    | 4
-  eccentricity     | ""        | 7
-  node             | " deg"    | 4
-  position         | " deg"    | 3
+//
+// Element sets are never better than `least_step`, however smooth an archive looks. The Sun and the
+// Moon can change a day's drift by `least_wander`.
+pub table Quantity | unit: Str | places: Int | least_step: F64 | least_wander: F64 {
+  altitude         | " km"     | 3           | 0.02            | 0.002
+  inclination      | " deg"    | 4           | 0.003           | 0.0003
+  eccentricity     | ""        | 7           | 0.00003         | 0.000005
+  node             | " deg"    | 4           | 0.005           | 0.001
+  position         | " deg"    | 3           | 0.05            | 0.03
 }
 
 // Rounds an amount to the places that mean something.

@@ -267,9 +267,9 @@ fn gaps(sifted: History) -> List<Text> {
 fn drift_table(sifted: History) -> List<Text> {
   if sifted.kept.size < 2 { return [] }
 
-  habits = sifted.kept.map(record => sifted.drift.habit_at(record.epoch()))
+  habits = sifted.kept.map(record => sifted.gauge.drift.habit_at(record.epoch()))
   orbits = sifted.kept.map(record => Orbit.of(record.set.elements))
-  hops = List.filled_by(orbits.size - 1, at => sifted.drift.compare(orbits[at], orbits[at + 1]))
+  hops = List.filled_by(orbits.size - 1, at => sifted.gauge.compare(orbits[at], orbits[at + 1]))
   var rows: List<List<Text>> = [["", "a day", "scatter", "allowed between records"]]
   for quantity in [Quantity.altitude, :inclination, :eccentricity] {
     rate = quantiles.median(habits.map(habit => habit.rate.of(quantity)))
@@ -284,7 +284,7 @@ fn drift_table(sifted: History) -> List<Text> {
   }
 
   var lines: List<Text> = unicode.format_table(rows, []).lines().map(line => copy line)
-  if not sifted.drift.trusts_position {
+  if not sifted.gauge.drift.trusts_position {
     lines.push("Positions along the orbit don't follow from the mean motions, and were ignored.")
   }
 

@@ -2,7 +2,7 @@
 //
 // Allowances grow with time, so a bad record can agree with the good ones across a gap, or in a
 // storm. That doesn't put them on its orbit: they'd agree with the old orbit just as well.
-import ./drift { Comparison, Drift }
+import ./comparisons { Comparison, Gauge }
 import ./orbit { Amounts, Orbit, Quantity }
 import ./track { Stretch }
 
@@ -27,7 +27,7 @@ pub type Side = before | after
 // Returns the side whose nearest record is all that shows the step, if there is one. The record
 // beyond it shows the step too if it disagrees with the other side, or if it follows with no gap
 // and at the same level.
-pub fn Sides.lone_witness(self, ordinary: Drift) -> Side? {
+pub fn Sides.lone_witness(self, ordinary: Gauge) -> Side? {
   claim if result is none and @before.size >= 2 and @after.size >= 2 { @show_step_twice(ordinary) }
 
   is_sharp = @is_sharp(ordinary)
@@ -39,7 +39,7 @@ pub fn Sides.lone_witness(self, ordinary: Drift) -> Side? {
 }
 
 // On each side, the second record shows the step as well as the nearest.
-pub spec fn Sides.show_step_twice(self, ordinary: Drift) -> Bool {
+pub spec fn Sides.show_step_twice(self, ordinary: Gauge) -> Bool {
   @before.size >= 2
     and @after.size >= 2
     and @is_seconded(@before[0], @before[1], @after[0], ordinary)
@@ -53,13 +53,13 @@ spec fn Sides.is_seconded(
   nearest: Orbit,
   second: Orbit,
   across: Orbit,
-  ordinary: Drift,
+  ordinary: Gauge,
 ) -> Bool {
   require @before.size >= 1, @after.size >= 1
 
   step = ordinary.compare(@before[0], @after[0])
   hop = ordinary.compare(nearest, second)
-  drift.is_step(ordinary.compare(across, second))
+  comparisons.is_step(ordinary.compare(across, second))
     or (not @is_gap(time_between(nearest, second)) and any quantity in Quantity.all {
       step.exceeds(quantity)
         and not (hop.offset.of(quantity).abs() > ordinary.noise(@before[0], @after[0], quantity))
@@ -67,7 +67,7 @@ spec fn Sides.is_seconded(
 }
 
 // Compares the two sides, passing over a record that's all that would part them.
-pub fn Sides.compare(self, ordinary: Drift) -> Comparison {
+pub fn Sides.compare(self, ordinary: Gauge) -> Comparison {
   direct = ordinary.compare(@before[0], @after[0])
   if direct.is_ordinary() { return direct }
 
@@ -80,7 +80,7 @@ pub fn Sides.compare(self, ordinary: Drift) -> Comparison {
 
 // Whether the records hold level on both sides. If they slide, as in a storm, one bad record can
 // gather the drift of two hops into one.
-fn Sides.is_sharp(self, ordinary: Drift) -> Bool {
+fn Sides.is_sharp(self, ordinary: Gauge) -> Bool {
   ordinary.compare(@before[0], @after[0]).exceeded().any(quantity => {
     noise = ordinary.noise(@before[0], @after[0], quantity)
     holds_level(short_of_step(@near(@before), ordinary), quantity, noise, ordinary)
@@ -89,12 +89,12 @@ fn Sides.is_sharp(self, ordinary: Drift) -> Bool {
 }
 
 // With `--persist 2`, the third record from a step may be beyond the next one.
-fn short_of_step(run: [Orbit], ordinary: Drift) -> [Orbit] {
+fn short_of_step(run: [Orbit], ordinary: Gauge) -> [Orbit] {
   if run.size > 2 and not ordinary.agree(run[1], run[2]) { run[..2] } else { run }
 }
 
 // Whether each record is within `slack` of where drift would have taken the one beside it.
-pub fn holds_level(run: [Orbit], quantity: Quantity, slack: F64, ordinary: Drift) -> Bool {
+pub fn holds_level(run: [Orbit], quantity: Quantity, slack: F64, ordinary: Gauge) -> Bool {
   claim if result and run.size >= 2 {
     not (ordinary.compare(run[0], run[1]).offset.of(quantity).abs() > slack)
   }
@@ -130,7 +130,7 @@ pub fn time_between(one: Orbit, other: Orbit) -> Duration {
 
 // Drops each record of a path that's all that shows a step, as one may be once the mix-up beside it
 // is gone.
-pub fn without_lone_witnesses(take path: List<Int>, orbits: [Orbit], ordinary: Drift) -> List<Int> {
+pub fn without_lone_witnesses(take path: List<Int>, orbits: [Orbit], ordinary: Gauge) -> List<Int> {
   claim every index in 1..result.size { lone_witness_at(result, index, orbits, ordinary) is none }
 
   var index = 1
@@ -151,14 +151,14 @@ pub fn without_lone_witnesses(take path: List<Int>, orbits: [Orbit], ordinary: D
 }
 
 // Returns the side of the hop to `path[index]` whose record is all that makes it a step.
-fn lone_witness_at(path: [Int], index: Int, orbits: [Orbit], ordinary: Drift) -> Side? {
+fn lone_witness_at(path: [Int], index: Int, orbits: [Orbit], ordinary: Gauge) -> Side? {
   if ordinary.agree(orbits[path[index - 1]], orbits[path[index]]) { return none }
   Sides.between(path[..index], path[index..], orbits).lone_witness(ordinary)
 }
 
 // Where two records disagree and the track could take either, its score can't tell which is the
 // stray. This keeps the one that's more like the record nearest to it.
-pub fn with_better_rivals(take stretch: Stretch, orbits: [Orbit], ordinary: Drift) -> Stretch {
+pub fn with_better_rivals(take stretch: Stretch, orbits: [Orbit], ordinary: Gauge) -> Stretch {
   for index in 1..stretch.size - 1 {
     (previous, next) = (stretch[index - 1], stretch[index + 1])
     around = [orbits[previous], orbits[next]]
@@ -172,7 +172,7 @@ pub fn with_better_rivals(take stretch: Stretch, orbits: [Orbit], ordinary: Drif
   stretch
 }
 
-fn fits_better(rival: Orbit, kept: Orbit, around: [Orbit; 2], ordinary: Drift) -> Bool {
+fn fits_better(rival: Orbit, kept: Orbit, around: [Orbit; 2], ordinary: Gauge) -> Bool {
   if track.is_same_epoch(rival.epoch, kept.epoch) { return false }
   if not around.all(each => follows_on(each, rival, ordinary)) { return false }
 
@@ -183,12 +183,12 @@ fn fits_better(rival: Orbit, kept: Orbit, around: [Orbit; 2], ordinary: Drift) -
 }
 
 // How far a record is off from the nearer of the two around it.
-fn miss(record: Orbit, around: [Orbit; 2], ordinary: Drift) -> Amounts {
+fn miss(record: Orbit, around: [Orbit; 2], ordinary: Gauge) -> Amounts {
   nearer = around.min_by(each => time_between(each, record)) else panic("there are two")
   ordinary.compare(nearer, record).offset
 }
 
 // Whether two records could be next to each other in a stretch.
-pub fn follows_on(one: Orbit, other: Orbit, ordinary: Drift) -> Bool {
+pub fn follows_on(one: Orbit, other: Orbit, ordinary: Gauge) -> Bool {
   not track.is_same_epoch(one.epoch, other.epoch) and ordinary.agree(one, other)
 }

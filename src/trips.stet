@@ -1,5 +1,5 @@
 // Tells a real trip away from an orbit and back from a visit by a neighbor's records.
-import ./drift { Comparison, Drift }
+import ./comparisons { Comparison, Gauge }
 import ./orbit { Orbit, Quantity }
 import ./strays { Sides }
 import ./track { Stretch }
@@ -14,7 +14,7 @@ pub data Trip {
   telling_lead: F64?,
 }
 
-pub fn Trip.of(sides: Sides, away: [Stretch], orbits: [Orbit], ordinary: Drift) -> Trip {
+pub fn Trip.of(sides: Sides, away: [Stretch], orbits: [Orbit], ordinary: Gauge) -> Trip {
   firsts = away.map(stretch => orbits[stretch[0]])
   lasts = away.map(stretch => orbits[stretch[stretch.size - 1]])
   (left, first, last, back) = (sides.before[0], firsts[0], lasts[away.size - 1], sides.after[0])
@@ -26,7 +26,7 @@ pub fn Trip.of(sides: Sides, away: [Stretch], orbits: [Orbit], ordinary: Drift) 
     on_the_way: List.filled_by(away.size - 1, at => ordinary.compare(lasts[at], firsts[at + 1])),
     arrival,
     across: sides.compare(ordinary),
-    telling_lead: if ordinary.trusts_position { telling_lead } else { none },
+    telling_lead: if ordinary.drift.trusts_position { telling_lead } else { none },
   }
 }
 

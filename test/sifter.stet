@@ -2,6 +2,7 @@
 import /src/archive
 import /src/history { History, Reason }
 import /src/neighbors { Neighbors }
+import /src/orbit { Orbit }
 import /src/settings { Settings }
 
 // Satellite 44001 is ours, and any other is a neighbor.
@@ -9,6 +10,11 @@ pub fn sifted(text: Str, settings: Settings = Settings {}) -> History {
   records = archive.read("a", text).records
   others = Neighbors.of(records.filter(record => record.set.satellite != 44_001))
   history.sift(records.filter(record => record.set.satellite == 44_001), others, settings)
+}
+
+// Returns each record's orbit, in the order of the text.
+pub fn orbits_of(text: Str) -> List<Orbit> {
+  archive.read("a", text).records.map(record => Orbit.of(record.set.elements))
 }
 
 pub fn reasons_of(found: History) -> List<Reason> { found.set_aside.map(each => each.reason) }
