@@ -15,14 +15,14 @@ const level_share = 1.0 / 3.0
 
 // Numbers the records so that the number goes up at each end of a real trip, where the track has to
 // step. Those are found before there's a track, from the records that follow on from each other.
-pub fn eras(orbits: [Orbit], ordinary: Gauge, persist: Persist) -> List<Int> {
-  runs = runs_of(orbits, ordinary).filter(run => run.size >= persist)
+pub fn eras(orbits: [Orbit], gauge: Gauge, persist: Persist) -> List<Int> {
+  runs = runs_of(orbits, gauge).filter(run => run.size >= persist)
   var starts = Set<Int>()
   for at in 1..runs.size - 1 {
     (home, away, back) = (runs[at - 1], runs[at], runs[at + 1])
-    if is_step_between(home, away, orbits, ordinary, persist)
-        and is_step_between(away, back, orbits, ordinary, persist)
-        and Trip.of(Sides.between(home, back, orbits), [away], orbits, ordinary).is_real() {
+    if is_step_between(home, away, orbits, gauge, persist)
+        and is_step_between(away, back, orbits, gauge, persist)
+        and Trip.of(Sides.between(home, back, orbits), [away], orbits, gauge).is_real() {
       starts.extend([away[0], back[0]])
     }
   }
@@ -37,20 +37,20 @@ pub fn eras(orbits: [Orbit], ordinary: Gauge, persist: Persist) -> List<Int> {
 }
 
 // Cuts the records wherever two in a row disagree, leaving out reissues and lone strays.
-fn runs_of(orbits: [Orbit], ordinary: Gauge) -> List<Stretch> {
+fn runs_of(orbits: [Orbit], gauge: Gauge) -> List<Stretch> {
   var runs = List<Stretch>()
   for at, record in orbits {
     if edit runs.last() is some(run) {
       last = orbits[run[run.size - 1]]
       if track.is_same_epoch(last.epoch, record.epoch) { continue }
-      if ordinary.agree(last, record) {
+      if gauge.agree(last, record) {
         run.push(at)
         continue
       }
 
       is_stray = orbits.get(at + 1) is some(next)
-        and ordinary.agree(last, next)
-        and not ordinary.agree(record, next)
+        and gauge.agree(last, next)
+        and not gauge.agree(record, next)
       if is_stray { continue }
     }
 
@@ -65,15 +65,15 @@ fn is_step_between(
   earlier: Stretch,
   later: Stretch,
   orbits: [Orbit],
-  ordinary: Gauge,
+  gauge: Gauge,
   persist: Persist,
 ) -> Bool {
   sides = Sides.between(earlier, later, orbits)
-  step = ordinary.compare(sides.before[0], sides.after[0])
-  sides.lone_witness(ordinary) is none and step.exceeded().any(quantity => {
+  step = gauge.compare(sides.before[0], sides.after[0])
+  sides.lone_witness(gauge) is none and step.exceeded().any(quantity => {
     slack = step.offset.of(quantity).abs() * level_share
     [earlier.last_items(persist), later.first_items(persist)].all(run => {
-      holds_level(run.map(at => orbits[at]), quantity, slack, ordinary)
+      holds_level(run.map(at => orbits[at]), quantity, slack, gauge)
     })
   })
 }
@@ -82,7 +82,7 @@ fn is_step_between(
 pub fn reveal_in(
   stretch: Stretch,
   orbits: [Orbit],
-  ordinary: Gauge,
+  gauge: Gauge,
   persist: Persist,
 ) -> List<Stretch> {
   var stretches = List<Stretch>(), current = List<Int>()
@@ -91,16 +91,16 @@ pub fn reveal_in(
         and previous + 1 < at
         and min(current.size, stretch.size - index) + (at - previous - 1) >= persist {
       early =
-        chain(previous, List.filled_by(at - previous - 1, n => previous + 1 + n), orbits, ordinary)
+        chain(previous, List.filled_by(at - previous - 1, n => previous + 1 + n), orbits, gauge)
       last_early = early.last() else previous
-      late = chain(at, List.filled_by(at - last_early - 1, n => at - 1 - n), orbits, ordinary)
+      late = chain(at, List.filled_by(at - last_early - 1, n => at - 1 - n), orbits, gauge)
 
       sides = Sides {
         before: (current.last_items(persist) + early).reversed().map(each => orbits[each]),
         after: (late.reversed() + stretch[index..].first_items(persist)).map(each => orbits[each]),
       }
 
-      if is_borne_out(sides, ordinary, persist) and sides.lone_witness(ordinary) is none {
+      if is_borne_out(sides, gauge, persist) and sides.lone_witness(gauge) is none {
         stretches.push(current + early)
         current = late.reversed()
       }
@@ -114,24 +114,24 @@ pub fn reveal_in(
 }
 
 // Returns the candidates that follow on from `start`, each from the one before.
-fn chain(start: Int, candidates: [Int], orbits: [Orbit], ordinary: Gauge) -> List<Int> {
+fn chain(start: Int, candidates: [Int], orbits: [Orbit], gauge: Gauge) -> List<Int> {
   var links = List<Int>()
   for at in candidates {
-    if follows_on(orbits[links.last() else start], orbits[at], ordinary) { links.push(at) }
+    if follows_on(orbits[links.last() else start], orbits[at], gauge) { links.push(at) }
   }
 
   links
 }
 
 // Whether there's a step between the two sides that `persist` records on each of them show.
-fn is_borne_out(sides: Sides, ordinary: Gauge, persist: Persist) -> Bool {
+fn is_borne_out(sides: Sides, gauge: Gauge, persist: Persist) -> Bool {
   Sides { before, after } = sides
   if track.is_same_epoch(before[0].epoch, after[0].epoch) { return false }
   if min(before.size, after.size) < persist { return false }
 
-  step = ordinary.compare(before[0], after[0])
+  step = gauge.compare(before[0], after[0])
   step.exceeded().any(quantity => {
-    if all_show(step, quantity, before.last_items(persist), after.last_items(persist), ordinary) {
+    if all_show(step, quantity, before.last_items(persist), after.last_items(persist), gauge) {
       return true
     }
 
@@ -139,10 +139,10 @@ fn is_borne_out(sides: Sides, ordinary: Gauge, persist: Persist) -> Bool {
     // the nearest two show it, and the rest hold their level, unless the step is itself in a gap.
     slack = step.offset.of(quantity).abs() * level_share
     not sides.are_parted_by_gap()
-      and all_show(step, quantity, before[..2], after[..1], ordinary)
-      and all_show(step, quantity, before[..1], after[..2], ordinary)
-      and holds_level(before[..persist], quantity, slack, ordinary)
-      and holds_level(after[..persist], quantity, slack, ordinary)
+      and all_show(step, quantity, before[..2], after[..1], gauge)
+      and all_show(step, quantity, before[..1], after[..2], gauge)
+      and holds_level(before[..persist], quantity, slack, gauge)
+      and holds_level(after[..persist], quantity, slack, gauge)
   })
 }
 
@@ -152,10 +152,10 @@ fn all_show(
   quantity: Quantity,
   before: [Orbit],
   after: [Orbit],
-  ordinary: Gauge,
+  gauge: Gauge,
 ) -> Bool {
   direction = if step.offset.of(quantity) < 0.0 { -1.0 } else { 1.0 }
   before.all(early => after.all(late => {
-    direction * ordinary.compare(early, late).offset.of(quantity) > step.allowance.of(quantity)
+    direction * gauge.compare(early, late).offset.of(quantity) > step.allowance.of(quantity)
   }))
 }

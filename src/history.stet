@@ -87,18 +87,16 @@ pub fn sift(records: [Record], neighbors: Neighbors, settings: Settings) -> Hist
   }
 
   ordered = archive.in_order(records)
-  (reasons, ordinary) = judge(ordered, neighbors, settings)
+  (reasons, gauge) = judge(ordered, neighbors, settings)
   (kept, set_aside) = separate(ordered, reasons)
-  changes = find_changes(kept, ordinary, neighbors)
+  changes = find_changes(kept, gauge, neighbors)
   if not steps_persist(changes, kept.size, settings.persist) {
     panic("a change rests on too few records")
   }
 
-  if not steps_are_seconded(kept, changes, ordinary) {
-    panic("one record is all that shows a change")
-  }
+  if not steps_are_seconded(kept, changes, gauge) { panic("one record is all that shows a change") }
 
-  History { kept, set_aside, changes, gauge: ordinary }
+  History { kept, set_aside, changes, gauge }
 }
 
 // Returns the reason to set each record aside, if there's one, and the drift that it was judged by.
@@ -110,10 +108,10 @@ fn judge(records: [Record], neighbors: Neighbors, settings: Settings) -> (List<R
 
   orbits = distinct.map(at => Orbit.of(records[at].set.elements))
 
-  (judged, ordinary) = judge_without_mix_ups(orbits, neighbors, settings)
+  (judged, gauge) = judge_without_mix_ups(orbits, neighbors, settings)
   var reasons = List<Reason?>.filled(records.size, :duplicate)
   for at, reason in judged { reasons[distinct[at]] = reason }
-  (reasons, ordinary)
+  (reasons, gauge)
 }
 
 // A neighbor's records go into the drift until they're known for what they are. So the rest are
@@ -136,7 +134,7 @@ fn judge_without_mix_ups(
     own.retain(at => not is_mix_up(grounds[at]))
     rest = own.map(at => orbits[at])
     alone = best_reading(rest, neighbors, settings)
-    reading = Reading { path: alone.path.map(at => own[at]), ordinary: alone.ordinary }
+    reading = Reading { path: alone.path.map(at => own[at]), gauge: alone.gauge }
     grounds = reading.reasons(orbits, neighbors, settings.persist)
     for index, reason in alone.reasons(rest, neighbors, settings.persist) {
       at = own[index]
@@ -145,15 +143,15 @@ fn judge_without_mix_ups(
     }
   }
 
-  if reading.bears_out(first, orbits) { return (first_reasons, first.ordinary) }
+  if reading.bears_out(first, orbits) { return (first_reasons, first.gauge) }
 
-  (reasons, reading.ordinary)
+  (reasons, reading.gauge)
 }
 
 fn is_mix_up(reason: Reason?) -> Bool { reason is some(:mix_up(_)) }
 
 // The positions of the records to keep, and the drift that they were chosen by.
-data Reading { path: List<Int>, ordinary: Gauge }
+data Reading { path: List<Int>, gauge: Gauge }
 
 // Returns the reason to set each record aside, if it's off the path.
 fn Reading.reasons(self, orbits: [Orbit], neighbors: Neighbors, persist: Persist) -> List<Reason?> {
@@ -167,7 +165,7 @@ fn Reading.reasons(self, orbits: [Orbit], neighbors: Neighbors, persist: Persist
       after: after.map(at => orbits[at]),
     }
 
-    for at, reason in skipped.reasons(@ordinary, neighbors, persist) { reasons[from + at] = reason }
+    for at, reason in skipped.reasons(@gauge, neighbors, persist) { reasons[from + at] = reason }
   }
 
   reasons
@@ -180,7 +178,7 @@ fn Reading.bears_out(self, other: Reading, orbits: [Orbit]) -> Bool {
 
   for index in 1..@path.size {
     (from, to) = (orbits[@path[index - 1]], orbits[@path[index]])
-    (step, rival) = (@ordinary.compare(from, to), other.ordinary.compare(from, to))
+    (step, rival) = (@gauge.compare(from, to), other.gauge.compare(from, to))
     if step.is_ordinary() and rival.is_ordinary() { continue }
 
     is_same = step.exceeded() == rival.exceeded() and Quantity.all.all(quantity => {
@@ -188,7 +186,7 @@ fn Reading.bears_out(self, other: Reading, orbits: [Orbit]) -> Bool {
       if step.exceeds(quantity) {
         quantity.digits(size) == quantity.digits(rival_size)
       } else {
-        (size - rival_size).abs() <= @ordinary.noise(from, to, quantity)
+        (size - rival_size).abs() <= @gauge.noise(from, to, quantity)
       }
     })
 
@@ -203,7 +201,7 @@ fn best_reading(orbits: [Orbit], neighbors: Neighbors, settings: Settings) -> Re
   rough = Gauge { drift: drift.estimate(orbits, :raw, drift.plain_steps(orbits)), settings }
   likely = follow(orbits, rough, settings.persist)
   reading = Reading.trusting(likely, orbits, neighbors, settings)
-  if reading.ordinary.drift.is_sturdy()
+  if reading.gauge.drift.is_sturdy()
       or orbits.size > most_suspects
       or reading.stepped(orbits).is_empty() {
     return reading
@@ -233,24 +231,24 @@ fn Reading.trusting(
     sample += stretch.map(at => orbits[at])
   }
 
-  ordinary = Gauge { drift: drift.estimate(sample, :cleaned, steps), settings }
-  ours = own_path(orbits, ordinary, neighbors, settings.persist)
-  Reading { path: strays.without_lone_witnesses(ours, orbits, ordinary), ordinary }
+  gauge = Gauge { drift: drift.estimate(sample, :cleaned, steps), settings }
+  ours = own_path(orbits, gauge, neighbors, settings.persist)
+  Reading { path: strays.without_lone_witnesses(ours, orbits, gauge), gauge }
 }
 
 // Follows the track, and does so again without a neighbor's records for as long as it has any.
-fn own_path(orbits: [Orbit], ordinary: Gauge, neighbors: Neighbors, persist: Persist) -> List<Int> {
+fn own_path(orbits: [Orbit], gauge: Gauge, neighbors: Neighbors, persist: Persist) -> List<Int> {
   var left = List.filled_by(orbits.size, at => at)
   loop {
     rest = left.map(at => orbits[at])
-    stretches = follow(rest, ordinary, persist)
-      .flat_map(stretch => hidden_steps.reveal_in(stretch, rest, ordinary, persist))
-      .map(stretch => strays.with_better_rivals(stretch, rest, ordinary))
-    lasting = mix_ups.without_excursions(stretches, rest, ordinary, neighbors)
-    shares = mix_ups.share_out(lasting, rest, ordinary, neighbors)
+    stretches = follow(rest, gauge, persist)
+      .flat_map(stretch => hidden_steps.reveal_in(stretch, rest, gauge, persist))
+      .map(stretch => strays.with_better_rivals(stretch, rest, gauge))
+    lasting = mix_ups.without_excursions(stretches, rest, gauge, neighbors)
+    shares = mix_ups.share_out(lasting, rest, gauge, neighbors)
     if shares.theirs.is_empty() { return shares.ours.map(at => left[at]) }
 
-    left = shares.remainder(rest, ordinary).map(at => left[at])
+    left = shares.remainder(rest, gauge).map(at => left[at])
   }
 }
 
@@ -258,7 +256,7 @@ fn own_path(orbits: [Orbit], ordinary: Gauge, neighbors: Neighbors, persist: Per
 fn Reading.stepped(self, orbits: [Orbit]) -> List<Quantity> {
   var found = List<Quantity>()
   for index in 1..@path.size {
-    found += @ordinary.compare(orbits[@path[index - 1]], orbits[@path[index]]).exceeded()
+    found += @gauge.compare(orbits[@path[index - 1]], orbits[@path[index]]).exceeded()
   }
 
   found
@@ -268,56 +266,52 @@ fn Reading.stepped(self, orbits: [Orbit]) -> List<Quantity> {
 fn Reading.explains_away(self, other: Reading, orbits: [Orbit]) -> Bool {
   (first, last) = (orbits[0], orbits[orbits.size - 1])
   @stepped(orbits).is_empty() and other.stepped(orbits).all(quantity => {
-    @ordinary.noise(first, last, quantity) <= other.ordinary.noise(first, last, quantity)
+    @gauge.noise(first, last, quantity) <= other.gauge.noise(first, last, quantity)
   })
 }
 
-fn follow(orbits: [Orbit], ordinary: Gauge, persist: Persist) -> List<Stretch> {
+fn follow(orbits: [Orbit], gauge: Gauge, persist: Persist) -> List<Stretch> {
   epochs = orbits.map(each => each.epoch)
-  eras = hidden_steps.eras(orbits, ordinary, persist)
-  track.follow(
-    epochs,
-    persist,
-    (a, b) => eras[a] == eras[b] and ordinary.agree(orbits[a], orbits[b]),
-  )
+  eras = hidden_steps.eras(orbits, gauge, persist)
+  track.follow(epochs, persist, (a, b) => eras[a] == eras[b] and gauge.agree(orbits[a], orbits[b]))
 }
 
 // Records in a row that weren't kept, and the kept ones on their two sides.
 data Skipped { before: Orbit?, orbits: [Orbit], after: Orbit? }
 
-fn Skipped.reasons(self, ordinary: Gauge, neighbors: Neighbors, persist: Persist) -> List<Reason> {
-  runs = follow(@orbits, ordinary, persist).filter(stretch => stretch.size >= persist)
+fn Skipped.reasons(self, gauge: Gauge, neighbors: Neighbors, persist: Persist) -> List<Reason> {
+  runs = follow(@orbits, gauge, persist).filter(stretch => stretch.size >= persist)
   misfit: Reason = match (@before, @after) {
     _ if not runs.is_empty() => :stray
-    (some(before), some(after)) => if ordinary.agree(before, after) { :stray } else { :unsettled }
+    (some(before), some(after)) => if gauge.agree(before, after) { :stray } else { :unsettled }
     else => :unconfirmed
   }
 
   var reasons = List<Reason?>.filled(@orbits.size, none)
-  for flight in mix_ups.flights(runs, @orbits, ordinary) {
-    owner = @owner_of(flight, ordinary, neighbors)
+  for flight in mix_ups.flights(runs, @orbits, gauge) {
+    owner = @owner_of(flight, gauge, neighbors)
     for at in flight { reasons[at] = :mix_up(owner) }
   }
 
   List.filled_by(@orbits.size, at => {
     if reasons[at] is some(reason) { return reason }
     if @is_reissue(@orbits[at]) { return :superseded }
-    if neighbors.owner(@orbits[at], ordinary) is some(owner) { :mix_up(owner) } else { misfit }
+    if neighbors.owner(@orbits[at], gauge) is some(owner) { :mix_up(owner) } else { misfit }
   })
 }
 
 // A whole flight is named by its ends, since in between the neighbor's number may have our orbit.
-fn Skipped.owner_of(self, flight: [Int], ordinary: Gauge, neighbors: Neighbors) -> Int? {
+fn Skipped.owner_of(self, flight: [Int], gauge: Gauge, neighbors: Neighbors) -> Int? {
   (first, last) = (@orbits[flight[0]], @orbits[flight[flight.size - 1]])
-  if @before is some(home) and neighbors.owner_while_at(home, first, ordinary) is some(owner) {
+  if @before is some(home) and neighbors.owner_while_at(home, first, gauge) is some(owner) {
     return owner
   }
 
-  if @after is some(home) and neighbors.owner_while_at(home, last, ordinary) is some(owner) {
+  if @after is some(home) and neighbors.owner_while_at(home, last, gauge) is some(owner) {
     return owner
   }
 
-  neighbors.owner(first, ordinary) else neighbors.owner(last, ordinary)
+  neighbors.owner(first, gauge) else neighbors.owner(last, gauge)
 }
 
 fn Skipped.is_reissue(self, record: Orbit) -> Bool {
@@ -347,26 +341,26 @@ pub spec fn is_shared_out(records: [Record], kept: [Record], set_aside: [SetAsid
   is_permutation(kept + set_aside.map(each => each.record), records)
 }
 
-fn find_changes(kept: [Record], ordinary: Gauge, neighbors: Neighbors) -> List<Change> {
+fn find_changes(kept: [Record], gauge: Gauge, neighbors: Neighbors) -> List<Change> {
   claim every change in result { is_window_in(kept, change) }
-  claim are_the_steps_of(kept, result, ordinary)
+  claim are_the_steps_of(kept, result, gauge)
 
   orbits = kept.map(record => Orbit.of(record.set.elements))
   var changes = List<Change>()
   for at in 1..kept.size {
     // Each step so far has been listed.
     invariant every done in 1..at {
-      if comparisons.is_step(hop_to(kept, done, ordinary)) {
+      if comparisons.is_step(hop_to(kept, done, gauge)) {
         any change in changes { change.at == done }
       }
     }
 
     // The converse: all that's been listed so far is a step.
-    invariant every change in changes { change.at < at and is_step_of(kept, change, ordinary) }
+    invariant every change in changes { change.at < at and is_step_of(kept, change, gauge) }
 
-    step = ordinary.compare(orbits[at - 1], orbits[at])
+    step = gauge.compare(orbits[at - 1], orbits[at])
     if step.is_ordinary() { continue }
-    lookalike = neighbors.owner_while_at(orbits[at - 1], orbits[at], ordinary)
+    lookalike = neighbors.owner_while_at(orbits[at - 1], orbits[at], gauge)
     changes.push(Change { at, start: kept[at - 1].epoch(), end: kept[at].epoch(), step, lookalike })
   }
 
@@ -387,28 +381,28 @@ pub spec fn are_in_order(changes: [Change]) -> Bool {
 
 // There's one change for each two kept records in a row that differ by more than the ordinary
 // drift, with the size of that difference, and there's no other.
-pub spec fn are_the_steps_of(kept: [Record], changes: [Change], ordinary: Gauge) -> Bool {
+pub spec fn are_the_steps_of(kept: [Record], changes: [Change], gauge: Gauge) -> Bool {
   (every at in 1..kept.size {
-    if comparisons.is_step(hop_to(kept, at, ordinary)) {
+    if comparisons.is_step(hop_to(kept, at, gauge)) {
       any change in changes { change.at == at }
     }
   })
-    and (every change in changes { is_step_of(kept, change, ordinary) })
+    and (every change in changes { is_step_of(kept, change, gauge) })
     and (every late in 0..changes.size {
       every early in 0..late { changes[early].at < changes[late].at }
     })
 }
 
-spec fn is_step_of(kept: [Record], change: Change, ordinary: Gauge) -> Bool {
+spec fn is_step_of(kept: [Record], change: Change, gauge: Gauge) -> Bool {
   1 <= change.at < kept.size
-    and identical(change.step, hop_to(kept, change.at, ordinary))
+    and identical(change.step, hop_to(kept, change.at, gauge))
     and comparisons.is_step(change.step)
 }
 
-spec fn hop_to(kept: [Record], at: Int, ordinary: Gauge) -> Comparison {
+spec fn hop_to(kept: [Record], at: Int, gauge: Gauge) -> Comparison {
   require 1 <= at < kept.size
 
-  ordinary.compare(Orbit.of(kept[at - 1].set.elements), Orbit.of(kept[at].set.elements))
+  gauge.compare(Orbit.of(kept[at - 1].set.elements), Orbit.of(kept[at].set.elements))
 }
 
 // Whether the orbit holds for `persist` records on both sides of every change.
@@ -428,14 +422,14 @@ fn steps_persist(changes: [Change], record_count: Size, persist: Persist) -> Boo
 }
 
 // Whether more than one record shows every change, on both of its sides.
-fn steps_are_seconded(kept: [Record], changes: [Change], ordinary: Gauge) -> Bool {
+fn steps_are_seconded(kept: [Record], changes: [Change], gauge: Gauge) -> Bool {
   claim if result {
-    every change in changes { sides_of(kept, change).show_step_twice(ordinary) }
+    every change in changes { sides_of(kept, change).show_step_twice(gauge) }
   }
 
   for change in changes {
     sides = sides_of(kept, change)
-    if min(sides.before.size, sides.after.size) < 2 or sides.lone_witness(ordinary) is not none {
+    if min(sides.before.size, sides.after.size) < 2 or sides.lone_witness(gauge) is not none {
       return false
     }
   }

@@ -137,8 +137,8 @@ test "the check on every run refuses a change that one record shows, though enou
 
   // This is what a sift would find if it kept the stray.
   records = archive.read("a", text).records
-  ordinary = sifted(text).gauge
-  changes = find_changes(records, ordinary, Neighbors.of([]))
+  gauge = sifted(text).gauge
+  changes = find_changes(records, gauge, Neighbors.of([]))
   expect changes.size == 1 and steps_persist(changes, records.size, 3)
-  expect not steps_are_seconded(records, changes, ordinary)
+  expect not steps_are_seconded(records, changes, gauge)
 }

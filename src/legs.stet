@@ -16,15 +16,15 @@ pub data Seam {
   lender: Int? = none,         // a neighbor that already had the later one
 }
 
-fn Seam.between(earlier: Orbit, later: Orbit, ordinary: Gauge, neighbors: Neighbors) -> Seam {
-  step = ordinary.compare(earlier, later)
+fn Seam.between(earlier: Orbit, later: Orbit, gauge: Gauge, neighbors: Neighbors) -> Seam {
+  step = gauge.compare(earlier, later)
   if step.is_ordinary() { return Seam {} }
 
   Seam {
     is_jump: step.is_jump(),
     is_late_burn: step.is_jump() and step.is_late_burn,
-    heir: neighbors.owner_while_at(later, earlier, ordinary),
-    lender: neighbors.owner_while_at(earlier, later, ordinary),
+    heir: neighbors.owner_while_at(later, earlier, gauge),
+    lender: neighbors.owner_while_at(earlier, later, gauge),
   }
 }
 
@@ -50,12 +50,12 @@ pub fn Leg.is_borrowed(self) -> Bool {
 
 // A leg ends at a jump, and also at a step that a neighbor has a part in, since a neighbor that's
 // just passing can take the number over with no jump.
-fn cut(path: [Int], orbits: [Orbit], ordinary: Gauge, neighbors: Neighbors) -> List<Leg> {
+fn cut(path: [Int], orbits: [Orbit], gauge: Gauge, neighbors: Neighbors) -> List<Leg> {
   var legs = List<Leg>()
   for index, at in path {
     var seam = Seam {}
     if edit legs.last() is some(leg) {
-      seam = Seam.between(orbits[path[index - 1]], orbits[at], ordinary, neighbors)
+      seam = Seam.between(orbits[path[index - 1]], orbits[at], gauge, neighbors)
       if seam == Seam {} {
         leg.records.push(at)
         continue
@@ -77,16 +77,11 @@ pub type Legs {
   totals: List<Int>,      // how many records each satellite has
 }
 
-pub fn Legs.of(
-  stretches: [Stretch],
-  orbits: [Orbit],
-  ordinary: Gauge,
-  neighbors: Neighbors,
-) -> Legs {
-  all = cut(stretches.flat_map(stretch => stretch), orbits, ordinary, neighbors)
+pub fn Legs.of(stretches: [Stretch], orbits: [Orbit], gauge: Gauge, neighbors: Neighbors) -> Legs {
+  all = cut(stretches.flat_map(stretch => stretch), orbits, gauge, neighbors)
   var satellites = List<Int>(), totals = List.filled(all.size, 0)
   for at, leg in all {
-    earlier = leg.resumed(all[..at], orbits, ordinary)
+    earlier = leg.resumed(all[..at], orbits, gauge)
       else leg_before_loans(all[..at])
       else if leg.start.is_own_burn() { at - 1 } else { none }
     satellites.push(earlier.map(each => satellites[each]) else at)
@@ -112,12 +107,12 @@ fn leg_before_loans(legs: [Leg]) -> Int? {
 }
 
 // Returns the earlier leg whose orbit this one carries on.
-fn Leg.resumed(self, earlier: [Leg], orbits: [Orbit], ordinary: Gauge) -> Int? {
+fn Leg.resumed(self, earlier: [Leg], orbits: [Orbit], gauge: Gauge) -> Int? {
   back = orbits[@records[0]]
   for at, leg in reverse earlier {
     left = orbits[leg.records[leg.records.size - 1]]
     if back.epoch - left.epoch > longest_absence { break }
-    if ordinary.agree(left, back) { return at }
+    if gauge.agree(left, back) { return at }
   }
 
   none

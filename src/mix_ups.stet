@@ -30,15 +30,15 @@ fn Evidence.is_in(self, trip: Trip) -> Bool {
 pub fn without_excursions(
   stretches: [Stretch],
   orbits: [Orbit],
-  ordinary: Gauge,
+  gauge: Gauge,
   neighbors: Neighbors,
 ) -> List<Stretch> {
-  flown = Legs.of(stretches, orbits, ordinary, neighbors)
+  flown = Legs.of(stretches, orbits, gauge, neighbors)
 
   // The surer evidence goes first. Otherwise a neighbor that's near an orbit which the satellite
   // has really left could pass for its return.
-  plausible = drop_excursions(stretches, :jumps_both_ways, flown, orbits, ordinary)
-  drop_excursions(plausible, :back_on_schedule, flown, orbits, ordinary)
+  plausible = drop_excursions(stretches, :jumps_both_ways, flown, orbits, gauge)
+  drop_excursions(plausible, :back_on_schedule, flown, orbits, gauge)
 }
 
 fn drop_excursions(
@@ -46,16 +46,16 @@ fn drop_excursions(
   evidence: Evidence,
   flown: Legs,
   orbits: [Orbit],
-  ordinary: Gauge,
+  gauge: Gauge,
 ) -> List<Stretch> {
   var kept = List<Stretch>(), at = 0
   while at < stretches.size {
     if edit kept.last() is some(home)
-        and find_return(home, stretches[at..], evidence, flown, orbits, ordinary) is some(away) {
+        and find_return(home, stretches[at..], evidence, flown, orbits, gauge) is some(away) {
       back = stretches[at + away]
-      if ordinary.agree(orbits[last_of(home)], orbits[first_of(back)]) {
+      if gauge.agree(orbits[last_of(home)], orbits[first_of(back)]) {
         home.append(
-          records_at_home(last_of(home), first_of(back), stretches[at..at + away], orbits, ordinary)
+          records_at_home(last_of(home), first_of(back), stretches[at..at + away], orbits, gauge)
         )
         home.extend(back)
         at += away + 1
@@ -79,7 +79,7 @@ fn find_return(
   evidence: Evidence,
   flown: Legs,
   orbits: [Orbit],
-  ordinary: Gauge,
+  gauge: Gauge,
 ) -> Int? {
   left = orbits[last_of(home)]
   for at in 1..later.size {
@@ -89,17 +89,17 @@ fn find_return(
     if is_outnumbered(home, later[..at], later[at], flown) { continue }
 
     sides = Sides.between(home, later[at], orbits)
-    trip = Trip.of(sides, later[..at], orbits, ordinary)
+    trip = Trip.of(sides, later[..at], orbits, gauge)
 
     // What left by a burn may be back from a later excursion, which is then judged by itself.
-    is_resumed = later[..at - 1].any(stretch => ordinary.agree(orbits[last_of(stretch)], back))
+    is_resumed = later[..at - 1].any(stretch => gauge.agree(orbits[last_of(stretch)], back))
     if is_resumed and not trip.departure.is_sure_jump() { continue }
     if evidence.is_in(trip) { return at }
     if not trip.has_jump() { continue }
 
     // If the records in between are a neighbor's, so is some of the drift.
     ends = home.last_items(drift.rate_reach) + later[at].first_items(drift.rate_reach)
-    own = ordinary.estimated_again(ends.map(each => orbits[each]))
+    own = gauge.estimated_again(ends.map(each => orbits[each]))
     if own.drift.is_sturdy() and evidence.is_in(Trip { ..trip, across: sides.compare(own) }) {
       return at
     }
@@ -126,14 +126,14 @@ fn records_at_home(
   back: Int,
   away: [Stretch],
   orbits: [Orbit],
-  ordinary: Gauge,
+  gauge: Gauge,
 ) -> List<Int> {
   taken = Set.of(away.flat_map(stretch => stretch))
   var found = List<Int>()
   for at in left + 1..back {
     fits = [found.last() else left, back].all(side => {
       not track.is_same_epoch(orbits[side].epoch, orbits[at].epoch)
-        and ordinary.agree(orbits[side], orbits[at])
+        and gauge.agree(orbits[side], orbits[at])
     })
 
     if fits and not taken.has(at) { found.push(at) }
@@ -143,9 +143,9 @@ fn records_at_home(
 }
 
 // Joins stretches into flights, each of which one satellite could have flown, burns and all.
-pub fn flights(stretches: [Stretch], orbits: [Orbit], ordinary: Gauge) -> List<List<Int>> {
+pub fn flights(stretches: [Stretch], orbits: [Orbit], gauge: Gauge) -> List<List<Int>> {
   path = stretches.flat_map(stretch => stretch)
-  track.split(path, (a, b) => not ordinary.compare(orbits[a], orbits[b]).is_jump())
+  track.split(path, (a, b) => not gauge.compare(orbits[a], orbits[b]).is_jump())
 }
 
 // The records of a track, in order, by whose they are.
@@ -157,10 +157,10 @@ pub data Shares { ours: List<Int> = [], theirs: List<Int> = [] }
 pub fn share_out(
   stretches: [Stretch],
   orbits: [Orbit],
-  ordinary: Gauge,
+  gauge: Gauge,
   neighbors: Neighbors,
 ) -> Shares {
-  flown = Legs.of(stretches, orbits, ordinary, neighbors)
+  flown = Legs.of(stretches, orbits, gauge, neighbors)
   surest_first = List.filled_by(flown.all.size, at => at).sorted_by(at => {
     leg = flown.all[at]
     (leg.is_borrowed(), -flown.standing(flown.satellites_of(leg.records[..1])))
@@ -185,7 +185,7 @@ pub fn share_out(
 }
 
 // Returns all of the records that may still be ours, on the track or off it.
-pub fn Shares.remainder(self, orbits: [Orbit], ordinary: Gauge) -> List<Int> {
+pub fn Shares.remainder(self, orbits: [Orbit], gauge: Gauge) -> List<Int> {
   var remainder = List<Int>()
   for index in 0..=@ours.size {
     (before, after) = (@ours.get(index - 1), @ours.get(index))
@@ -195,9 +195,8 @@ pub fn Shares.remainder(self, orbits: [Orbit], ordinary: Gauge) -> List<Int> {
       remainder += between
     } else {
       // The track passed over our records while it followed the neighbor's.
-      spare = between.filter(at => not @is_like_theirs(at, orbits, ordinary))
-      found =
-        trail(before, spare, orbits, ordinary) + trail(after, spare.reversed(), orbits, ordinary)
+      spare = between.filter(at => not @is_like_theirs(at, orbits, gauge))
+      found = trail(before, spare, orbits, gauge) + trail(after, spare.reversed(), orbits, gauge)
       remainder += Set.of(found).keys().sorted()
     }
 
@@ -207,20 +206,20 @@ pub fn Shares.remainder(self, orbits: [Orbit], ordinary: Gauge) -> List<Int> {
   remainder
 }
 
-fn Shares.is_like_theirs(self, at: Int, orbits: [Orbit], ordinary: Gauge) -> Bool {
+fn Shares.is_like_theirs(self, at: Int, orbits: [Orbit], gauge: Gauge) -> Bool {
   next = @theirs.partition_point(each => each < at)
   [@theirs.get(next - 1), @theirs.get(next)].any(
-    side => side is some(each) and ordinary.agree(orbits[each], orbits[at])
+    side => side is some(each) and gauge.agree(orbits[each], orbits[at])
   )
 }
 
 // Returns the candidates that carry on from a record of ours, each from the one before.
-fn trail(start: Int?, candidates: [Int], orbits: [Orbit], ordinary: Gauge) -> List<Int> {
+fn trail(start: Int?, candidates: [Int], orbits: [Orbit], gauge: Gauge) -> List<Int> {
   var last = start else return []
   var found = List<Int>()
   for at in candidates {
     if strays.time_between(orbits[last], orbits[at]) > longest_absence { break }
-    if not ordinary.agree(orbits[last], orbits[at]) { continue }
+    if not gauge.agree(orbits[last], orbits[at]) { continue }
 
     found.push(at)
     last = at

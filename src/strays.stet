@@ -27,23 +27,23 @@ pub type Side = before | after
 // Returns the side whose nearest record is all that shows the step, if there is one. The record
 // beyond it shows the step too if it disagrees with the other side, or if it follows with no gap
 // and at the same level.
-pub fn Sides.lone_witness(self, ordinary: Gauge) -> Side? {
-  claim if result is none and @before.size >= 2 and @after.size >= 2 { @show_step_twice(ordinary) }
+pub fn Sides.lone_witness(self, gauge: Gauge) -> Side? {
+  claim if result is none and @before.size >= 2 and @after.size >= 2 { @show_step_twice(gauge) }
 
-  is_sharp = @is_sharp(ordinary)
+  is_sharp = @is_sharp(gauge)
   Side.all.first_where(side => {
     (own, other) = if side == :before { (@before, @after) } else { (@after, @before) }
     is_seconded = is_sharp and @near(own).size > 1
-    not is_seconded and own.get(1) is some(beyond) and ordinary.agree(other[0], beyond)
+    not is_seconded and own.get(1) is some(beyond) and gauge.agree(other[0], beyond)
   })
 }
 
 // On each side, the second record shows the step as well as the nearest.
-pub spec fn Sides.show_step_twice(self, ordinary: Gauge) -> Bool {
+pub spec fn Sides.show_step_twice(self, gauge: Gauge) -> Bool {
   @before.size >= 2
     and @after.size >= 2
-    and @is_seconded(@before[0], @before[1], @after[0], ordinary)
-    and @is_seconded(@after[0], @after[1], @before[0], ordinary)
+    and @is_seconded(@before[0], @before[1], @after[0], gauge)
+    and @is_seconded(@after[0], @after[1], @before[0], gauge)
 }
 
 // The second record doesn't fit the orbit across the step. Or else it follows the nearest with no
@@ -53,54 +53,54 @@ spec fn Sides.is_seconded(
   nearest: Orbit,
   second: Orbit,
   across: Orbit,
-  ordinary: Gauge,
+  gauge: Gauge,
 ) -> Bool {
   require @before.size >= 1, @after.size >= 1
 
-  step = ordinary.compare(@before[0], @after[0])
-  hop = ordinary.compare(nearest, second)
-  comparisons.is_step(ordinary.compare(across, second))
+  step = gauge.compare(@before[0], @after[0])
+  hop = gauge.compare(nearest, second)
+  comparisons.is_step(gauge.compare(across, second))
     or (not @is_gap(time_between(nearest, second)) and any quantity in Quantity.all {
       step.exceeds(quantity)
-        and not (hop.offset.of(quantity).abs() > ordinary.noise(@before[0], @after[0], quantity))
+        and not (hop.offset.of(quantity).abs() > gauge.noise(@before[0], @after[0], quantity))
     })
 }
 
 // Compares the two sides, passing over a record that's all that would part them.
-pub fn Sides.compare(self, ordinary: Gauge) -> Comparison {
-  direct = ordinary.compare(@before[0], @after[0])
+pub fn Sides.compare(self, gauge: Gauge) -> Comparison {
+  direct = gauge.compare(@before[0], @after[0])
   if direct.is_ordinary() { return direct }
 
-  match @lone_witness(ordinary) {
-    some(:before) => ordinary.compare(@before[1], @after[0])
-    some(:after) => ordinary.compare(@before[0], @after[1])
+  match @lone_witness(gauge) {
+    some(:before) => gauge.compare(@before[1], @after[0])
+    some(:after) => gauge.compare(@before[0], @after[1])
     none => direct
   }
 }
 
 // Whether the records hold level on both sides. If they slide, as in a storm, one bad record can
 // gather the drift of two hops into one.
-fn Sides.is_sharp(self, ordinary: Gauge) -> Bool {
-  ordinary.compare(@before[0], @after[0]).exceeded().any(quantity => {
-    noise = ordinary.noise(@before[0], @after[0], quantity)
-    holds_level(short_of_step(@near(@before), ordinary), quantity, noise, ordinary)
-      and holds_level(short_of_step(@near(@after), ordinary), quantity, noise, ordinary)
+fn Sides.is_sharp(self, gauge: Gauge) -> Bool {
+  gauge.compare(@before[0], @after[0]).exceeded().any(quantity => {
+    noise = gauge.noise(@before[0], @after[0], quantity)
+    holds_level(short_of_step(@near(@before), gauge), quantity, noise, gauge)
+      and holds_level(short_of_step(@near(@after), gauge), quantity, noise, gauge)
   })
 }
 
 // With `--persist 2`, the third record from a step may be beyond the next one.
-fn short_of_step(run: [Orbit], ordinary: Gauge) -> [Orbit] {
-  if run.size > 2 and not ordinary.agree(run[1], run[2]) { run[..2] } else { run }
+fn short_of_step(run: [Orbit], gauge: Gauge) -> [Orbit] {
+  if run.size > 2 and not gauge.agree(run[1], run[2]) { run[..2] } else { run }
 }
 
 // Whether each record is within `slack` of where drift would have taken the one beside it.
-pub fn holds_level(run: [Orbit], quantity: Quantity, slack: F64, ordinary: Gauge) -> Bool {
+pub fn holds_level(run: [Orbit], quantity: Quantity, slack: F64, gauge: Gauge) -> Bool {
   claim if result and run.size >= 2 {
-    not (ordinary.compare(run[0], run[1]).offset.of(quantity).abs() > slack)
+    not (gauge.compare(run[0], run[1]).offset.of(quantity).abs() > slack)
   }
 
   for at in 1..run.size {
-    if ordinary.compare(run[at - 1], run[at]).offset.of(quantity).abs() > slack { return false }
+    if gauge.compare(run[at - 1], run[at]).offset.of(quantity).abs() > slack { return false }
   }
 
   true
@@ -130,16 +130,16 @@ pub fn time_between(one: Orbit, other: Orbit) -> Duration {
 
 // Drops each record of a path that's all that shows a step, as one may be once the mix-up beside it
 // is gone.
-pub fn without_lone_witnesses(take path: List<Int>, orbits: [Orbit], ordinary: Gauge) -> List<Int> {
-  claim every index in 1..result.size { lone_witness_at(result, index, orbits, ordinary) is none }
+pub fn without_lone_witnesses(take path: List<Int>, orbits: [Orbit], gauge: Gauge) -> List<Int> {
+  claim every index in 1..result.size { lone_witness_at(result, index, orbits, gauge) is none }
 
   var index = 1
   while index < path.size {
     invariant every done in 1..min(index, path.size) {
-      lone_witness_at(path, done, orbits, ordinary) is none
+      lone_witness_at(path, done, orbits, gauge) is none
     }
 
-    if lone_witness_at(path, index, orbits, ordinary) is some(side) {
+    if lone_witness_at(path, index, orbits, gauge) is some(side) {
       path.remove(if side == :before { index - 1 } else { index })
       index = max(index - reach, 1)  // It may have seconded the step before.
     } else {
@@ -151,19 +151,19 @@ pub fn without_lone_witnesses(take path: List<Int>, orbits: [Orbit], ordinary: G
 }
 
 // Returns the side of the hop to `path[index]` whose record is all that makes it a step.
-fn lone_witness_at(path: [Int], index: Int, orbits: [Orbit], ordinary: Gauge) -> Side? {
-  if ordinary.agree(orbits[path[index - 1]], orbits[path[index]]) { return none }
-  Sides.between(path[..index], path[index..], orbits).lone_witness(ordinary)
+fn lone_witness_at(path: [Int], index: Int, orbits: [Orbit], gauge: Gauge) -> Side? {
+  if gauge.agree(orbits[path[index - 1]], orbits[path[index]]) { return none }
+  Sides.between(path[..index], path[index..], orbits).lone_witness(gauge)
 }
 
 // Where two records disagree and the track could take either, its score can't tell which is the
 // stray. This keeps the one that's more like the record nearest to it.
-pub fn with_better_rivals(take stretch: Stretch, orbits: [Orbit], ordinary: Gauge) -> Stretch {
+pub fn with_better_rivals(take stretch: Stretch, orbits: [Orbit], gauge: Gauge) -> Stretch {
   for index in 1..stretch.size - 1 {
     (previous, next) = (stretch[index - 1], stretch[index + 1])
     around = [orbits[previous], orbits[next]]
     for rival in previous + 1..next {
-      if fits_better(orbits[rival], orbits[stretch[index]], around, ordinary) {
+      if fits_better(orbits[rival], orbits[stretch[index]], around, gauge) {
         stretch[index] = rival
       }
     }
@@ -172,23 +172,23 @@ pub fn with_better_rivals(take stretch: Stretch, orbits: [Orbit], ordinary: Gaug
   stretch
 }
 
-fn fits_better(rival: Orbit, kept: Orbit, around: [Orbit; 2], ordinary: Gauge) -> Bool {
+fn fits_better(rival: Orbit, kept: Orbit, around: [Orbit; 2], gauge: Gauge) -> Bool {
   if track.is_same_epoch(rival.epoch, kept.epoch) { return false }
-  if not around.all(each => follows_on(each, rival, ordinary)) { return false }
+  if not around.all(each => follows_on(each, rival, gauge)) { return false }
 
-  disputed = ordinary.compare(rival, kept).exceeded()
-  (rival_miss, kept_miss) = (miss(rival, around, ordinary), miss(kept, around, ordinary))
+  disputed = gauge.compare(rival, kept).exceeded()
+  (rival_miss, kept_miss) = (miss(rival, around, gauge), miss(kept, around, gauge))
   not disputed.is_empty()
     and disputed.all(quantity => rival_miss.of(quantity).abs() < kept_miss.of(quantity).abs())
 }
 
 // How far a record is off from the nearer of the two around it.
-fn miss(record: Orbit, around: [Orbit; 2], ordinary: Gauge) -> Amounts {
+fn miss(record: Orbit, around: [Orbit; 2], gauge: Gauge) -> Amounts {
   nearer = around.min_by(each => time_between(each, record)) else panic("there are two")
-  ordinary.compare(nearer, record).offset
+  gauge.compare(nearer, record).offset
 }
 
 // Whether two records could be next to each other in a stretch.
-pub fn follows_on(one: Orbit, other: Orbit, ordinary: Gauge) -> Bool {
-  not track.is_same_epoch(one.epoch, other.epoch) and ordinary.agree(one, other)
+pub fn follows_on(one: Orbit, other: Orbit, gauge: Gauge) -> Bool {
+  not track.is_same_epoch(one.epoch, other.epoch) and gauge.agree(one, other)
 }

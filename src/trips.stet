@@ -14,19 +14,19 @@ pub data Trip {
   telling_lead: F64?,
 }
 
-pub fn Trip.of(sides: Sides, away: [Stretch], orbits: [Orbit], ordinary: Gauge) -> Trip {
+pub fn Trip.of(sides: Sides, away: [Stretch], orbits: [Orbit], gauge: Gauge) -> Trip {
   firsts = away.map(stretch => orbits[stretch[0]])
   lasts = away.map(stretch => orbits[stretch[stretch.size - 1]])
   (left, first, last, back) = (sides.before[0], firsts[0], lasts[away.size - 1], sides.after[0])
-  (departure, arrival) = (ordinary.compare(left, first), ordinary.compare(last, back))
+  (departure, arrival) = (gauge.compare(left, first), gauge.compare(last, back))
   least_lead = min(departure.gain.abs(), arrival.gain.abs()) * first.days_until(last)
-  telling_lead = max(least_lead / 2.0, ordinary.noise(left, back, :position))
+  telling_lead = max(least_lead / 2.0, gauge.noise(left, back, :position))
   Trip {
     departure,
-    on_the_way: List.filled_by(away.size - 1, at => ordinary.compare(lasts[at], firsts[at + 1])),
+    on_the_way: List.filled_by(away.size - 1, at => gauge.compare(lasts[at], firsts[at + 1])),
     arrival,
-    across: sides.compare(ordinary),
-    telling_lead: if ordinary.drift.trusts_position { telling_lead } else { none },
+    across: sides.compare(gauge),
+    telling_lead: if gauge.drift.trusts_position { telling_lead } else { none },
   }
 }
 
