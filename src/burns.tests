@@ -1,8 +1,9 @@
 // These tests sift histories with burns in them.
 import random
-import /test/sifter { sifted, steps_of }
+import /test/sifter { orbits_of, sifted, steps_of }
 import /test/sky { any_size }
 import ./archive
+import ./moves { Move }
 import ./settings { Settings }
 
 // --- One burn ---
@@ -210,5 +211,9 @@ test "a late burn accounts for a jump of over half an orbit" {
 
   history = sifted(text, Settings { lag: 72h })
   expect steps_of(history) == [45, 80] and history.set_aside.is_empty()
-  expect history.changes.all(change => change.step.is_jump() and not change.step.is_sure_jump())
+  orbits = orbits_of(text)
+  for change in history.changes {
+    expect change.step.is_jump()
+    expect Move.between(orbits[change.at - 1], orbits[change.at], history.gauge).jump == :late_burn
+  }
 }

@@ -17,20 +17,13 @@ pub data Gauge { drift: Drift, settings: Settings }
 
 // How far a later record is from where drift would have taken an earlier one, and how far it may
 // be.
-pub data Comparison {
-  offset: Amounts,
-  allowance: Amounts,
-  gain: F64 = 0.0,             // the degrees a day that a burn between them added to the pace
-  is_late_burn: Bool = false,  // whether the position is just where one within the lag could put it
-}
+pub data Comparison { offset: Amounts, allowance: Amounts }
 
 // The two orbits may be given in either order.
 pub fn Gauge.compare(self, one: Orbit, other: Orbit) -> Comparison {
   (from, to) = if one.epoch <= other.epoch { (one, other) } else { (other, one) }
   days = from.days_until(to)
-  early = @drift.habit_over(from.epoch, days)
-  late = @drift.habit_over(to.epoch, days)
-  rate = Amounts.by(quantity => (early.rate.of(quantity) + late.rate.of(quantity)) / 2.0)
+  Habit { rate, scatter, wander } = @drift.habit_between(from, to)
   offset = Amounts.by(quantity => from.offset(to, quantity, rate.of(quantity)))
   tilt = from.state.of(:inclination).to_radians()
 
@@ -39,9 +32,8 @@ pub fn Gauge.compare(self, one: Orbit, other: Orbit) -> Comparison {
   undone = max(min(offset.of(:altitude), -rate.of(:altitude) * days), 0.0)
 
   allowance = Amounts.by(quantity => {
-    wander = max(early.wander.of(quantity), late.wander.of(quantity))
-    ordinary = @scatter_allowance(early, late, quantity)
-      + days * max(quantity.least_wander, max(wander, rate.of(quantity).abs() / 2.0))
+    ordinary = @scatter_allowance(scatter.of(quantity), quantity)
+      + days * max(quantity.least_wander, max(wander.of(quantity), rate.of(quantity).abs() / 2.0))
     widened = match quantity {
       :altitude if offset.of(:altitude) < 0.0 =>
         ordinary + max(-rate.of(:altitude), 0.0) * extra_days_of_drag(days)
@@ -58,17 +50,11 @@ pub fn Gauge.compare(self, one: Orbit, other: Orbit) -> Comparison {
     widened * @settings.tolerance + from.timing_leeway(to, quantity)
   })
 
-  // The offset counts a burn's gain from halfway between the records, and drops whole laps.
-  gain = from.pace_change(to) + rate.of(:altitude) * days * from.pace_lost_per_km()
-  slack = allowance.of(:position) - from.timing_leeway(to, :position)
-  lead = if gain < 0.0 { -offset.of(:position) } else { offset.of(:position) }
-  gained = if lead < 0.0 { lead + 360.0 } else { lead }
-  is_late_burn = gained <= gain.abs() * (days / 2.0 + orbit.in_days(@settings.lag)) + slack
-  Comparison { offset, allowance, gain, is_late_burn }
+  Comparison { offset, allowance }
 }
 
-fn Gauge.scatter_allowance(self, early: Habit, late: Habit, quantity: Quantity) -> F64 {
-  measured = drift.scatters_allowed * max(early.scatter.of(quantity), late.scatter.of(quantity))
+fn Gauge.scatter_allowance(self, scatter: F64, quantity: Quantity) -> F64 {
+  measured = drift.scatters_allowed * scatter
 
   // The power was chosen by trials like test/short_histories.stet.
   doubt = (enough_hops / F64(@drift.hop_count())).powi(4)
@@ -85,7 +71,8 @@ pub fn Gauge.agree(self, one: Orbit, other: Orbit) -> Bool { @compare(one, other
 // The part of an allowance that's for errors in the two records. It doesn't grow with the time
 // between them, or with the tolerance.
 pub fn Gauge.noise(self, one: Orbit, other: Orbit, quantity: Quantity) -> F64 {
-  @scatter_allowance(@drift.habit_at(one.epoch), @drift.habit_at(other.epoch), quantity)
+  (early, late) = (@drift.habit_at(one.epoch), @drift.habit_at(other.epoch))
+  @scatter_allowance(max(early.scatter.of(quantity), late.scatter.of(quantity)), quantity)
 }
 
 // Returns the gauge for the drift of just these records.
@@ -115,7 +102,5 @@ pub spec fn is_step(comparison: Comparison) -> Bool {
 }
 
 // Whether no burn between the two records could have put the satellite where the later one has it.
+// A burn before them still could, which moves.stet asks.
 pub fn Comparison.is_jump(self) -> Bool { @exceeds(:position) }
-
-// Whether not even a burn that showed late could have.
-pub fn Comparison.is_sure_jump(self) -> Bool { @is_jump() and not @is_late_burn }

@@ -297,9 +297,21 @@ pub fn Drift.habit_at(self, epoch: Moment) -> Habit { @habits[@hop_at(epoch)] }
 
 fn Drift.hop_at(self, epoch: Moment) -> Int { @starts.partition_point(start => start <= epoch) }
 
+// Returns the habit for the whole wait between two records: the mean of the rates at its two ends,
+// and the worse of their scatters and wanders.
+pub fn Drift.habit_between(self, earlier: Orbit, later: Orbit) -> Habit {
+  days = earlier.days_until(later)
+  (early, late) = (@habit_over(earlier.epoch, days), @habit_over(later.epoch, days))
+  Habit {
+    rate: Amounts.by(quantity => (early.rate.of(quantity) + late.rate.of(quantity)) / 2.0),
+    scatter: Amounts.by(quantity => max(early.scatter.of(quantity), late.scatter.of(quantity))),
+    wander: Amounts.by(quantity => max(early.wander.of(quantity), late.wander.of(quantity))),
+  }
+}
+
 // Returns the habit as it can be relied on for so many days. Across a gap, the noise in its rate
 // would add up to a step, so it may wander as far as the mean leaves open.
-pub fn Drift.habit_over(self, epoch: Moment, days: F64) -> Habit {
+fn Drift.habit_over(self, epoch: Moment, days: F64) -> Habit {
   at = @hop_at(epoch)
   habit = @habits[at]
   mean = @means[at / block_size] else return habit

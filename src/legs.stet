@@ -1,6 +1,7 @@
 // Cuts a track wherever its number may have passed to another satellite, and works out which of
 // the legs are one satellite's.
 import ./comparisons { Gauge }
+import ./moves { Jump, Move }
 import ./neighbors { Neighbors }
 import ./orbit { Orbit }
 import ./track { Stretch }
@@ -10,27 +11,26 @@ pub const longest_absence = 30 * 24h
 
 // What the archive shows between two records in a row.
 pub data Seam {
-  is_jump: Bool = false,
-  is_late_burn: Bool = false,  // a jump that a burn within the lag accounts for
-  heir: Int? = none,           // a neighbor that goes on with the earlier orbit
-  lender: Int? = none,         // a neighbor that already had the later one
+  jump: Jump = :no_jump,
+  heir: Int? = none,    // a neighbor that goes on with the earlier orbit
+  lender: Int? = none,  // a neighbor that already had the later one
 }
 
 fn Seam.between(earlier: Orbit, later: Orbit, gauge: Gauge, neighbors: Neighbors) -> Seam {
-  step = gauge.compare(earlier, later)
-  if step.is_ordinary() { return Seam {} }
+  if gauge.agree(earlier, later) { return Seam {} }
 
   Seam {
-    is_jump: step.is_jump(),
-    is_late_burn: step.is_jump() and step.is_late_burn,
+    jump: Move.between(earlier, later, gauge).jump,
     heir: neighbors.owner_while_at(later, earlier, gauge),
     lender: neighbors.owner_while_at(earlier, later, gauge),
   }
 }
 
+pub fn Seam.is_jump(self) -> Bool { @jump != :no_jump }
+
 fn Seam.is_trade(self) -> Bool { @heir is not none and @heir == @lender }
 
-fn Seam.is_own_burn(self) -> Bool { @is_late_burn and @heir is none and @lender is none }
+fn Seam.is_own_burn(self) -> Bool { @jump == :late_burn and @heir is none and @lender is none }
 
 // Whether the number passes from one neighbor's orbit to another's.
 fn Seam.is_handover(self) -> Bool {

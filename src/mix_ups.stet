@@ -100,7 +100,7 @@ fn find_return(
     // If the records in between are a neighbor's, so is some of the drift.
     ends = home.last_items(drift.rate_reach) + later[at].first_items(drift.rate_reach)
     own = gauge.estimated_again(ends.map(each => orbits[each]))
-    if own.drift.is_sturdy() and evidence.is_in(Trip { ..trip, across: sides.compare(own) }) {
+    if own.drift.is_sturdy() and evidence.is_in(Trip { ..trip, across: sides.move_across(own) }) {
       return at
     }
   }
@@ -172,8 +172,8 @@ pub fn share_out(
 
     is_ours[at] = true
     (start, end) = (flown.all[at].start, flown.all[at].end)
-    if start.is_jump and start.heir is not none { is_ours[at - 1] = is_ours[at - 1] else false }
-    if end.is_jump and end.lender is not none { is_ours[at + 1] = is_ours[at + 1] else false }
+    if start.is_jump() and start.heir is not none { is_ours[at - 1] = is_ours[at - 1] else false }
+    if end.is_jump() and end.lender is not none { is_ours[at + 1] = is_ours[at + 1] else false }
   }
 
   var shares = Shares {}

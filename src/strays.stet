@@ -2,7 +2,8 @@
 //
 // Allowances grow with time, so a bad record can agree with the good ones across a gap, or in a
 // storm. That doesn't put them on its orbit: they'd agree with the old orbit just as well.
-import ./comparisons { Comparison, Gauge }
+import ./comparisons { Gauge }
+import ./moves { Move }
 import ./orbit { Amounts, Orbit, Quantity }
 import ./track { Stretch }
 
@@ -66,14 +67,15 @@ spec fn Sides.is_seconded(
     })
 }
 
-// Compares the two sides, passing over a record that's all that would part them.
-pub fn Sides.compare(self, gauge: Gauge) -> Comparison {
-  direct = gauge.compare(@before[0], @after[0])
-  if direct.is_ordinary() { return direct }
+// Returns the move from one side to the other, passing over a record that's all that would part
+// them.
+pub fn Sides.move_across(self, gauge: Gauge) -> Move {
+  direct = Move.between(@before[0], @after[0], gauge)
+  if direct.step.is_ordinary() { return direct }
 
   match @lone_witness(gauge) {
-    some(:before) => gauge.compare(@before[1], @after[0])
-    some(:after) => gauge.compare(@before[0], @after[1])
+    some(:before) => Move.between(@before[1], @after[0], gauge)
+    some(:after) => Move.between(@before[0], @after[1], gauge)
     none => direct
   }
 }
