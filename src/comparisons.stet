@@ -1,5 +1,6 @@
 // Says whether two records differ by more than the ordinary drift and scatter.
 import ./drift { Drift, Habit }
+import ./hops { scatters_allowed }
 import ./orbit { Amounts, Orbit, Quantity }
 import ./settings { Settings }
 
@@ -54,7 +55,7 @@ pub fn Gauge.compare(self, one: Orbit, other: Orbit) -> Comparison {
 }
 
 fn Gauge.scatter_allowance(self, scatter: F64, quantity: Quantity) -> F64 {
-  measured = drift.scatters_allowed * scatter
+  measured = scatters_allowed * scatter
 
   // The power was chosen by trials like test/short_histories.stet.
   doubt = (enough_hops / F64(@drift.hop_count())).powi(4)

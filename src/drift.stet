@@ -1,12 +1,10 @@
 // Learns how an orbit ordinarily drifts and scatters.
 // Rates and scatter are medians or other quantiles, so that steps and strays don't pull them. The
 // one mean is only a check on a rate that's carried across a gap.
+import ./hops { Hop, hops_of, scatters_allowed }
 import ./orbit { Amounts, Orbit, Quantity }
 import ./quantiles { median, quantile }
-
-// Drift is measured over hops between records at least this far apart, since noise swamps it over
-// shorter ones.
-const shortest_hop = 6h
+import ./thrust { low_orbit, steepest_climb, without_climb, without_thrust }
 
 // The rate of drift is taken from this many hops on each side, and from fewer near either end.
 pub const rate_reach = 15
@@ -18,15 +16,6 @@ const scatter_reach = 100
 // That's slow, and changes little, so it's done once for a block of hops.
 const block_size = 10
 
-// A few burns can't pull a quantile. They're left out where they're in over this share of the hops
-// within a block's length.
-const crowded_share = 0.2
-const least_crowd = 3  // Noise can make two steps in a short history.
-
-// With no drift to go by, a step is plain if it's this many least steps, and this many times as
-// steep as the hops on both sides.
-const plain_step = 3.0
-
 // A rate from single hops is only good for this many of them. A longer wait is a gap.
 const gap_hops = 4.0
 
@@ -36,22 +25,6 @@ const loose_ends = 2.0
 // A block may scatter this many times more than the months around it, as it does before reentry.
 // Beyond that, it's more likely that two satellites' records are mingled.
 const noisiest_spell = 5.0
-
-// A record may be off by this many standard deviations.
-pub const scatters_allowed = 6.0
-
-// Below this altitude, in km, drag rules and an orbit doesn't climb by itself. Noise can make it
-// seem to, by this many km a day.
-pub const low_orbit = 2000.0
-const steepest_climb = 0.02
-
-// A rate is thrust if it's this many times what it was both before and after, and at least this
-// many least steps a day.
-const thrust_factor = 10.0
-const least_thrust = 5.0
-
-// The Sun's cycle can double the drag in this many days.
-const doubling_days = 90.0
 
 // Positions that drift by more degrees a day than this don't follow from the mean motions.
 const wildest_position_drift = 10.0
@@ -87,16 +60,10 @@ pub type Drift {
   pub readonly trusts_position: Bool,
 } where habits.size == starts.size + 1
 
-data Hop { start: Moment, days: F64, offset: Amounts, has_step: Bool }
-
-fn Hop.miss(self, rate: Amounts, quantity: Quantity) -> F64 {
-  (@offset.of(quantity) - rate.of(quantity) * @days).abs()
-}
-
 // `orbits` are in order of time. `steps` has the positions of those that are known to follow a
 // step.
 pub fn estimate(orbits: [Orbit], source: Source, steps: Set<Int> = Set()) -> Drift {
-  hops = without_campaigns(hops_of(orbits, steps))
+  hops = hops_of(orbits, steps)
   if hops.is_empty() {
     nothing = Amounts.by(_ => 0.0)
     unknown = Habit { rate: nothing, scatter: nothing, wander: nothing }
@@ -136,54 +103,6 @@ pub fn estimate(orbits: [Orbit], source: Source, steps: Set<Int> = Set()) -> Dri
     means,
     trusts_position: quantile(position_drifts, source.share) <= wildest_position_drift,
   }
-}
-
-// Returns the positions of the records that follow a plain step. A stray makes none, since the hop
-// back from it is as steep as the hop to it.
-pub fn plain_steps(orbits: [Orbit]) -> Set<Int> {
-  var steps = Set<Int>()
-  for at in 2..orbits.size - 1 {
-    (from, to) = (orbits[at - 1], orbits[at])
-    is_plain = Quantity.all.any(quantity => {
-      size = from.offset(to, quantity).abs()
-      size > plain_step * quantity.least_step and [at - 1, at + 1].all(other => {
-        (start, end) = (orbits[other - 1], orbits[other])
-        size * start.days_until(end)
-          > plain_step * start.offset(end, quantity).abs() * from.days_until(to)
-      })
-    })
-
-    if is_plain { steps.add(at) }
-  }
-
-  steps
-}
-
-fn hops_of(orbits: [Orbit], steps: Set<Int>) -> List<Hop> {
-  var hops = List<Hop>(), from = 0, has_step = false
-  for at, to in orbits {
-    if steps.has(at) { has_step = true }
-    start = orbits[from]
-    if to.epoch - start.epoch < shortest_hop { continue }
-    offset = Amounts.by(quantity => start.offset(to, quantity))
-    hops.push(Hop { start: start.epoch, days: start.days_until(to), offset, has_step })
-    from = at
-    has_step = false
-  }
-
-  hops
-}
-
-// Leaves out the burns wherever they're frequent enough to pass for scatter or drift.
-fn without_campaigns(hops: [Hop]) -> List<Hop> {
-  var rest = List<Hop>()
-  for at, hop in hops {
-    around = hops[max(at - block_size, 0)..min(at + block_size + 1, hops.size)]
-    steps = if hop.has_step { around.count(each => each.has_step) } else { 0 }
-    if steps < least_crowd or F64(steps) <= crowded_share * F64(around.size) { rest.push(hop) }
-  }
-
-  if rest.is_empty() { hops } else { rest }
 }
 
 // The window stays centered as long as it can, so that it keeps up with a decay that speeds up.
@@ -236,56 +155,6 @@ fn mean_drift_of(hops: [Hop], rates: [Amounts], scatter: Amounts) -> MeanDrift? 
   }
 
   mean
-}
-
-// A running median follows thrust that lasts for a week as readily as it follows drag. This puts
-// the calm rate back wherever the rate is far above it. A rate that lasts to an end of the history
-// is left alone, since drag does that too, after a low launch or before reentry.
-fn without_thrust(hops: [Hop], rates: [Amounts]) -> List<Amounts> {
-  calm = Quantity.all.map(quantity => {
-    calm_rates(hops, rates.map(rate => max(rate.of(quantity).abs(), quantity.least_wander)))
-  })
-
-  List.filled_by(rates.size, at => Amounts.by(quantity => {
-    (rate, most) = (rates[at].of(quantity), calm[Int(quantity)][at])
-    is_thrust = rate.abs() > max(thrust_factor * most, least_thrust * quantity.least_step)
-    if is_thrust { rate.clamp(-most, most) } else { rate }
-  }))
-}
-
-// Returns how fast each hop could drift, going by the hops before it or else by those after it.
-fn calm_rates(hops: [Hop], speeds: [F64]) -> List<F64> {
-  // A brief lull is no guide to the months around it.
-  var floored = List<F64>()
-  for first in 0..speeds.size by block_size {
-    end = min(first + block_size, speeds.size)
-    around = speeds[max(first - scatter_reach, 0)..min(end + scatter_reach, speeds.size)]
-    floor = quantile(around, 0.25)
-    floored += speeds[first..end].map(speed => max(speed, floor))
-  }
-
-  days = hops.map(hop => hop.days)
-  forward = slow_to_rise(floored, days)
-  backward = slow_to_rise(floored.reversed(), days.reversed()).reversed()
-  List.filled_by(speeds.size, at => max(forward[at], backward[at]))
-}
-
-// Follows the speeds down at once, but up only as fast as the Sun's cycle could take them.
-fn slow_to_rise(speeds: [F64], days: [F64]) -> List<F64> {
-  var levels = List<F64>(), level = F64.infinity()
-  for at, speed in speeds {
-    level = min(speed, level * 2.0.pow(days[at] / doubling_days))
-    levels.push(level)
-  }
-
-  levels
-}
-
-// Even a slow climb is thrust, in a low orbit.
-fn without_climb(rate: Amounts, most: F64) -> Amounts {
-  Amounts.by(quantity => {
-    if quantity == :altitude { min(rate.of(quantity), max(most, 0.0)) } else { rate.of(quantity) }
-  })
 }
 
 pub fn Drift.hop_count(self) -> Int { @habits.size }

@@ -1,9 +1,9 @@
 // Notices a history that ends in a steep fall. That's no change, since the records can't tell a
 // deorbit burn from a reentry, but it's no all-clear either.
-import ./drift
 import ./history { History }
 import ./orbit { Orbit }
 import ./quantiles
+import ./thrust
 
 // The last days are compared with the year before them.
 const last_days = 3 * 24h
@@ -40,7 +40,7 @@ fn steep_fall(losses: [Loss], last_altitude: F64) -> Fall? {
   lately = try median(losses.filter(loss => loss.age <= last_days))
   before = try median(losses.filter(loss => last_days < loss.age <= last_days + year))
   is_steep = lately >= least_fall and lately > steepening * before
-  if is_steep and last_altitude < drift.low_orbit { Fall { lately, before } } else { none }
+  if is_steep and last_altitude < thrust.low_orbit { Fall { lately, before } } else { none }
 }
 
 fn median(losses: [Loss]) -> F64? {

@@ -3,6 +3,7 @@ import ./archive { Record }
 import ./comparisons { Comparison, Gauge }
 import ./drift
 import ./hidden_steps
+import ./hops
 import ./mix_ups
 import ./neighbors { Neighbors }
 import ./orbit { Orbit, Quantity }
@@ -198,7 +199,7 @@ fn Reading.bears_out(self, other: Reading, orbits: [Orbit]) -> Bool {
 
 fn best_reading(orbits: [Orbit], neighbors: Neighbors, settings: Settings) -> Reading {
   // Bad records blur the first estimate, so it only serves to find the records for a second.
-  rough = Gauge { drift: drift.estimate(orbits, :raw, drift.plain_steps(orbits)), settings }
+  rough = Gauge { drift: drift.estimate(orbits, :raw, hops.plain_steps(orbits)), settings }
   likely = follow(orbits, rough, settings.persist)
   reading = Reading.trusting(likely, orbits, neighbors, settings)
   if reading.gauge.drift.is_sturdy()
