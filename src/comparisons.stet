@@ -58,7 +58,7 @@ fn Gauge.scatter_allowance(self, scatter: F64, quantity: Quantity) -> F64 {
   measured = scatters_allowed * scatter
 
   // The power was chosen by trials like test/short_histories.stet.
-  doubt = (enough_hops / F64(@drift.hop_count())).powi(4)
+  doubt = (enough_hops / F64(@drift.hop_count)).powi(4)
   doubted = min(measured * doubt, doubted_steps * quantity.least_step)
   max(quantity.least_step, max(measured, doubted))
 }

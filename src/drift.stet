@@ -1,10 +1,11 @@
 // Learns how an orbit ordinarily drifts and scatters.
 // Rates and scatter are medians or other quantiles, so that steps and strays don't pull them. The
-// one mean is only a check on a rate that's carried across a gap.
-import ./hops { Hop, hops_of, scatters_allowed }
+// one mean, in mean_drift.stet, is only a check on a rate that's carried across a gap.
+import ./hops { Hop, hops_of }
+import ./mean_drift { MeanDrift }
 import ./orbit { Amounts, Orbit, Quantity }
 import ./quantiles { median, quantile }
-import ./thrust { low_orbit, steepest_climb, without_climb, without_thrust }
+import ./thrust
 
 // The rate of drift is taken from this many hops on each side, and from fewer near either end.
 pub const rate_reach = 15
@@ -15,12 +16,6 @@ const scatter_reach = 100
 
 // That's slow, and changes little, so it's done once for a block of hops.
 const block_size = 10
-
-// A rate from single hops is only good for this many of them. A longer wait is a gap.
-const gap_hops = 4.0
-
-// Errors don't cancel at the ends of a run of hops. This many of the worst are allowed for.
-const loose_ends = 2.0
 
 // A block may scatter this many times more than the months around it, as it does before reentry.
 // Beyond that, it's more likely that two satellites' records are mingled.
@@ -43,66 +38,64 @@ pub data Habit {
   wander: Amounts,   // how far the rate strays over the months around
 }
 
-// The mean drift over all of the steady hops near some time. Each record's error cancels between
-// the hop to it and the hop from it, so this is a check on a rate that has to be carried across a
-// gap.
-data MeanDrift {
-  hop_days: F64,  // how long those hops usually are
-  rate: Amounts,
-  doubt: Amounts,  // how far off noise could have put that rate
-  blur: Amounts,   // how far off it could have put the rate of one hop
-}
+// The rate of drift from the start of one hop to the start of the next.
+data Rate { start: Moment, daily: Amounts }
 
+// A few hops in a row, which share all but their rates.
+data Block { start: Moment, rates: List<Rate>, scatter: Amounts, wander: Amounts, mean: MeanDrift? }
+
+// The first block and its first rate also hold for any earlier time.
 pub type Drift {
-  starts: List<Moment>,  // when each of the habits but the first takes over
-  habits: List<Habit>,
-  means: List<MeanDrift?>,  // one for each block of habits
+  blocks: List<Block>,
+  pub readonly hop_count: Int,
   pub readonly trusts_position: Bool,
-} where habits.size == starts.size + 1
+} where blocks.size >= 1, hop_count >= 1
 
 // `orbits` are in order of time. `steps` has the positions of those that are known to follow a
 // step.
 pub fn estimate(orbits: [Orbit], source: Source, steps: Set<Int> = Set()) -> Drift {
   hops = hops_of(orbits, steps)
-  if hops.is_empty() {
-    nothing = Amounts.by(_ => 0.0)
-    unknown = Habit { rate: nothing, scatter: nothing, wander: nothing }
-    return Drift { starts: [], habits: [unknown], means: [none], trusts_position: true }
+  if hops.is_empty() { return standstill() }
+
+  survey = Survey.of(hops, orbits, source)
+  var blocks = List<Block>()
+  for first in 0..hops.size by block_size {
+    blocks.push(survey.block(first, min(first + block_size, hops.size)))
   }
 
-  rates = List.filled_by(hops.size, at => local_rate(hops, at))
-  is_low = median(orbits.map(each => each.state.of(:altitude))) < low_orbit
-  coasting = without_thrust(hops, rates).map(rate => {
-    if is_low { without_climb(rate, steepest_climb) } else { rate }
+  Drift { blocks, hop_count: hops.size, trusts_position: follows_mean_motion(hops, source) }
+}
+
+// A history that's too short for a hop is taken to have one, in which nothing moved.
+fn standstill() -> Drift {
+  (start, nothing) = (Moment.epoch(), Amounts.by(_ => 0.0))
+  rates: List<Rate> = [Rate { start, daily: nothing }]
+  block = Block { start, rates, scatter: nothing, wander: nothing, mean: none }
+  Drift { blocks: [block], hop_count: 1, trusts_position: true }
+}
+
+fn follows_mean_motion(hops: [Hop], source: Source) -> Bool {
+  position_drifts = hops.map(hop => hop.offset.of(:position).abs() / hop.days)
+  quantile(position_drifts, source.share) <= wildest_position_drift
+}
+
+// The hops of a history, with the rates at each one.
+data Survey {
+  hops: [Hop],
+  measured: List<Amounts>,  // the running medians
+  coasting: List<Amounts>,  // the same, without any thrust
+  source: Source,
+  is_low: Bool,
+}
+
+fn Survey.of(hops: [Hop], orbits: [Orbit], source: Source) -> Survey {
+  measured = List.filled_by(hops.size, at => local_rate(hops, at))
+  is_low = median(orbits.map(each => each.state.of(:altitude))) < thrust.low_orbit
+  coasting = thrust.without_thrust(hops, measured).map(rate => {
+    if is_low { thrust.without_climb(rate, thrust.steepest_climb) } else { rate }
   })
 
-  var habits = List<Habit>(), means = List<MeanDrift?>()
-  for first in 0..hops.size by block_size {
-    end = min(first + block_size, hops.size)
-    (from, to) = (max(first - scatter_reach, 0), min(end + scatter_reach, hops.size))
-    usual = usual_habit(coasting[from..to], scatter_of(hops[from..to], rates[from..to], source))
-    (near_from, near_to) = (max(first - block_size, 0), min(end + block_size, hops.size))
-    lately = scatter_of(hops[near_from..near_to], rates[near_from..near_to], source)
-    scatter = Amounts.by(quantity => {
-      lately.of(quantity)
-        .clamp(usual.scatter.of(quantity), noisiest_spell * usual.scatter.of(quantity))
-    })
-
-    (run_from, run_to) = (max(first - rate_reach, 0), min(end + rate_reach, hops.size))
-    means.push(mean_drift_of(hops[run_from..run_to], coasting[run_from..run_to], scatter))
-    for rate in coasting[first..end] {
-      natural = if is_low { without_climb(rate, usual.rate.of(:altitude)) } else { rate }
-      habits.push(Habit { rate: natural, scatter, wander: usual.wander })
-    }
-  }
-
-  position_drifts = hops.map(hop => hop.offset.of(:position).abs() / hop.days)
-  Drift {
-    starts: hops[1..].map(hop => hop.start),
-    habits,
-    means,
-    trusts_position: quantile(position_drifts, source.share) <= wildest_position_drift,
-  }
+  Survey { hops, measured, coasting, source, is_low }
 }
 
 // The window stays centered as long as it can, so that it keeps up with a decay that speeds up.
@@ -112,59 +105,58 @@ fn local_rate(hops: [Hop], at: Int) -> Amounts {
   Amounts.by(quantity => median(nearby.map(hop => hop.offset.of(quantity) / hop.days)))
 }
 
-fn usual_habit(rates: [Amounts], scatter: Amounts) -> Habit {
-  usual = Amounts.by(quantity => median(rates.map(rate => rate.of(quantity))))
-  Habit {
-    rate: usual,
-    scatter,
-    wander: Amounts.by(quantity => {
-      3.0 * median(rates.map(rate => (rate.of(quantity) - usual.of(quantity)).abs()))
-    }),
-  }
+// Works out the habits of the hops from `first` up to `end`.
+fn Survey.block(self, first: Int, end: Int) -> Block {
+  (from, to) = @around(first, end, scatter_reach)
+  (usual, wander) = median_and_wander(@coasting[from..to])
+  rates = List.filled_by(end - first, n => {
+    rate = @coasting[first + n]
+    daily = if @is_low { thrust.without_climb(rate, usual.of(:altitude)) } else { rate }
+    Rate { start: @hops[first + n].start, daily }
+  })
+
+  scatter = @block_scatter(first, end)
+  (near_from, near_to) = @around(first, end, rate_reach)
+  mean = MeanDrift.of(@hops[near_from..near_to], @coasting[near_from..near_to], scatter)
+  Block { start: @hops[first].start, rates, scatter, wander, mean }
 }
 
-fn scatter_of(hops: [Hop], rates: [Amounts], source: Source) -> Amounts {
+// Widens a range of hops by `reach` on each side, so far as there are any.
+fn Survey.around(self, first: Int, end: Int, reach: Int) -> (Int, Int) {
+  (max(first - reach, 0), min(end + reach, @hops.size))
+}
+
+fn median_and_wander(rates: [Amounts]) -> (Amounts, Amounts) {
+  usual = Amounts.by(quantity => median(rates.map(rate => rate.of(quantity))))
+  wander = Amounts.by(quantity => {
+    3.0 * median(rates.map(rate => (rate.of(quantity) - usual.of(quantity)).abs()))
+  })
+
+  (usual, wander)
+}
+
+// A block scatters as the hops beside it do, but never less than the months around it.
+fn Survey.block_scatter(self, first: Int, end: Int) -> Amounts {
+  usual = @scatter_within(first, end, scatter_reach)
+  lately = @scatter_within(first, end, block_size)
   Amounts.by(quantity => {
-    misses = List.filled_by(hops.size, at => hops[at].miss(rates[at], quantity))
-    quantile(misses, source.share) / source.deviations
+    lately.of(quantity).clamp(usual.of(quantity), noisiest_spell * usual.of(quantity))
   })
 }
 
-// Returns none if some quantity has no steady hop.
-fn mean_drift_of(hops: [Hop], rates: [Amounts], scatter: Amounts) -> MeanDrift? {
-  hop_days = quantile(hops.map(hop => hop.days), 0.5)
-  nothing = Amounts.by(_ => 0.0)
-  var mean = MeanDrift { hop_days, rate: nothing, doubt: nothing, blur: nothing }
-  for quantity in Quantity.all {
-    most = max(quantity.least_step, scatters_allowed * scatter.of(quantity))
-    var moved = 0.0, days = 0.0, noise = 0.0
-    for at, hop in hops {
-      miss = hop.miss(rates[at], quantity)
-      if miss > most or hop.days > gap_hops * hop_days { continue }
-
-      moved += hop.offset.of(quantity)
-      days += hop.days
-      noise = max(noise, miss)
-    }
-
-    if days == 0.0 { return none }
-
-    mean.rate.values[Int(quantity)] = moved / days
-    mean.doubt.values[Int(quantity)] = loose_ends * noise / days
-    mean.blur.values[Int(quantity)] = noise / hop_days
-  }
-
-  mean
+fn Survey.scatter_within(self, first: Int, end: Int, reach: Int) -> Amounts {
+  (from, to) = @around(first, end, reach)
+  (hops, rates) = (@hops[from..to], @measured[from..to])
+  Amounts.by(quantity => {
+    misses = List.filled_by(hops.size, at => hops[at].miss(rates[at], quantity))
+    quantile(misses, @source.share) / @source.deviations
+  })
 }
 
-pub fn Drift.hop_count(self) -> Int { @habits.size }
-
 // Whether the other hops are at least a match for the two that a bad record can spoil.
-pub fn Drift.is_sturdy(self) -> Bool { @hop_count() >= 4 }
+pub fn Drift.is_sturdy(self) -> Bool { @hop_count >= 4 }
 
-pub fn Drift.habit_at(self, epoch: Moment) -> Habit { @habits[@hop_at(epoch)] }
-
-fn Drift.hop_at(self, epoch: Moment) -> Int { @starts.partition_point(start => start <= epoch) }
+pub fn Drift.habit_at(self, epoch: Moment) -> Habit { @block_at(epoch).habit_at(epoch) }
 
 // Returns the habit for the whole wait between two records: the mean of the rates at its two ends,
 // and the worse of their scatters and wanders.
@@ -178,31 +170,26 @@ pub fn Drift.habit_between(self, earlier: Orbit, later: Orbit) -> Habit {
   }
 }
 
-// Returns the habit as it can be relied on for so many days. Across a gap, the noise in its rate
-// would add up to a step, so it may wander as far as the mean leaves open.
+// Returns the habit as it can be relied on for so many days.
 fn Drift.habit_over(self, epoch: Moment, days: F64) -> Habit {
-  at = @hop_at(epoch)
-  habit = @habits[at]
-  mean = @means[at / block_size] else return habit
-  if days <= gap_hops * mean.hop_days { return habit }
+  block = @block_at(epoch)
+  habit = block.habit_at(epoch)
+  mean = block.mean else return habit
+  if not mean.is_gap(days) { return habit }
 
-  rate = Amounts.by(quantity => mean.checked(habit.rate.of(quantity), quantity, days))
+  rate = Amounts.by(quantity => mean.checked_rate(habit.rate.of(quantity), quantity, days))
   wander = Amounts.by(quantity => {
-    // Beyond the blur, the two rates differ because the drift has really changed.
-    apart = min((rate.of(quantity) - mean.rate.of(quantity)).abs(), mean.blur.of(quantity))
-    max(habit.wander.of(quantity), quantity.least_wander + apart + mean.doubt.of(quantity))
+    max(habit.wander.of(quantity), mean.open_wander(rate.of(quantity), quantity))
   })
 
   Habit { ..habit, rate, wander }
 }
 
-// Overrules a rate that the mean doesn't bear out, so far as noise could be to blame.
-fn MeanDrift.checked(self, rate: F64, quantity: Quantity, days: F64) -> F64 {
-  (lasting, doubt, blur) = (@rate.of(quantity), @doubt.of(quantity), @blur.of(quantity))
-  harmless = max(quantity.least_step / days, lasting.abs() / 2.0)
-  if (rate - lasting).abs() <= harmless { return rate }
+fn Drift.block_at(self, epoch: Moment) -> read Block {
+  @blocks[@blocks[1..].partition_point(block => block.start <= epoch)]
+}
 
-  // There's always some drag, but the rest may well stand still.
-  is_still = quantity != :altitude and lasting.abs() <= doubt
-  (if is_still { 0.0 } else { lasting }).clamp(rate - blur, rate + blur)
+fn Block.habit_at(self, epoch: Moment) -> Habit {
+  rate = @rates[@rates[1..].partition_point(each => each.start <= epoch)]
+  Habit { rate: rate.daily, scatter: @scatter, wander: @wander }
 }
