@@ -6,7 +6,7 @@
 import ./comparisons { Comparison, Gauge }
 import ./orbit { Orbit, Quantity }
 import ./settings { Persist }
-import ./strays { Sides, follows_on, holds_level }
+import ./strays { Sides, holds_level }
 import ./track { Stretch }
 import ./trips { Trip }
 
@@ -90,10 +90,9 @@ pub fn reveal_in(
     if current.last() is some(previous)
         and previous + 1 < at
         and min(current.size, stretch.size - index) + (at - previous - 1) >= persist {
-      early =
-        chain(previous, List.filled_by(at - previous - 1, n => previous + 1 + n), orbits, gauge)
-      last_early = early.last() else previous
-      late = chain(at, List.filled_by(at - last_early - 1, n => at - 1 - n), orbits, gauge)
+      early = strays.chain_from(previous, track.between(previous, at), orbits, gauge)
+      rest = track.between(early.last() else previous, at).reversed()
+      late = strays.chain_from(at, rest, orbits, gauge)
 
       sides = Sides {
         before: (current.last_items(persist) + early).reversed().map(each => orbits[each]),
@@ -111,16 +110,6 @@ pub fn reveal_in(
 
   stretches.push(current)
   stretches
-}
-
-// Returns the candidates that follow on from `start`, each from the one before.
-fn chain(start: Int, candidates: [Int], orbits: [Orbit], gauge: Gauge) -> List<Int> {
-  var links = List<Int>()
-  for at in candidates {
-    if follows_on(orbits[links.last() else start], orbits[at], gauge) { links.push(at) }
-  }
-
-  links
 }
 
 // Whether there's a step between the two sides that `persist` records on each of them show.

@@ -129,17 +129,11 @@ fn records_at_home(
   gauge: Gauge,
 ) -> List<Int> {
   taken = Set.of(away.flat_map(stretch => stretch))
-  var found = List<Int>()
-  for at in left + 1..back {
-    fits = [found.last() else left, back].all(side => {
-      not track.is_same_epoch(orbits[side].epoch, orbits[at].epoch)
-        and gauge.agree(orbits[side], orbits[at])
-    })
 
-    if fits and not taken.has(at) { found.push(at) }
-  }
-
-  found
+  // These go straight into a stretch that ends with `back`, so they have to fit that too.
+  candidates = track.between(left, back)
+    .filter(at => not taken.has(at) and strays.follows_on(orbits[back], orbits[at], gauge))
+  strays.chain_from(left, candidates, orbits, gauge)
 }
 
 // Joins stretches into flights, each of which one satellite could have flown, burns and all.
@@ -213,17 +207,12 @@ fn Shares.is_like_theirs(self, at: Int, orbits: [Orbit], gauge: Gauge) -> Bool {
   )
 }
 
-// Returns the candidates that carry on from a record of ours, each from the one before.
+// Returns the candidates that may carry on from a record of ours. Unlike a stretch, they include
+// reissues, since the track is followed again and chooses among those. And with no record of ours
+// at the far end to confirm them, they stop where agreeing would mean too little.
 fn trail(start: Int?, candidates: [Int], orbits: [Orbit], gauge: Gauge) -> List<Int> {
-  var last = start else return []
-  var found = List<Int>()
-  for at in candidates {
-    if strays.time_between(orbits[last], orbits[at]) > longest_absence { break }
-    if not gauge.agree(orbits[last], orbits[at]) { continue }
-
-    found.push(at)
-    last = at
-  }
-
-  found
+  track.chain(start else return [], candidates, (last, at) => {
+    strays.time_between(orbits[last], orbits[at]) <= longest_absence
+      and gauge.agree(orbits[last], orbits[at])
+  })
 }

@@ -194,3 +194,8 @@ fn miss(record: Orbit, around: [Orbit; 2], gauge: Gauge) -> Amounts {
 pub fn follows_on(one: Orbit, other: Orbit, gauge: Gauge) -> Bool {
   not track.is_same_epoch(one.epoch, other.epoch) and gauge.agree(one, other)
 }
+
+// Returns the candidates that could carry a stretch on from `start`.
+pub fn chain_from(start: Int, candidates: [Int], orbits: [Orbit], gauge: Gauge) -> List<Int> {
+  track.chain(start, candidates, (last, at) => follows_on(orbits[last], orbits[at], gauge))
+}

@@ -70,3 +70,18 @@ pub fn split(path: [Int], agree: fn(Int, Int) -> Bool) -> List<Stretch> {
 
   stretches
 }
+
+// Walks from `start` through the candidates, and returns each that follows from the last one taken.
+pub fn chain(start: Int, candidates: [Int], follows: fn(Int, Int) -> Bool) -> List<Int> {
+  var links = List<Int>()
+  for at in candidates {
+    if follows(links.last() else start, at) { links.push(at) }
+  }
+
+  links
+}
+
+// Returns the positions between two others, in order.
+pub fn between(earlier: Int, later: Int) -> List<Int> {
+  List.filled_by(later - earlier - 1, n => earlier + 1 + n)
+}

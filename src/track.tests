@@ -37,6 +37,11 @@ test "the track is picked up again after a long run of nonsense" {
     == [[0, 1, 2, 3, 4, 505, 506, 507, 508, 509]]
 }
 
+test "a chain goes on from the last link, and passes over what doesn't follow" {
+  expect chain(0, [1, 5, 2, 4, 3], (last, at) => at == last + 1) == [1, 2, 3]
+  expect chain(5, between(1, 5).reversed(), (last, at) => at == last - 1) == [4, 3, 2]
+}
+
 type Level = Int where 0 <= it <= 6
 type Levels = List<Level> where it.size <= 10
 
