@@ -22,7 +22,7 @@ pub fn eras(orbits: [Orbit], gauge: Gauge, persist: Persist) -> List<Int> {
     (home, away, back) = (runs[at - 1], runs[at], runs[at + 1])
     if is_step_between(home, away, orbits, gauge, persist)
         and is_step_between(away, back, orbits, gauge, persist)
-        and Trip.of(Sides.between(home, back, orbits), [away], orbits, gauge).is_real() {
+        and Trip.of(Sides.between(home, back, orbits), [away], orbits, gauge).is_surely_real() {
       starts.extend([away[0], back[0]])
     }
   }

@@ -6,24 +6,10 @@ import ./neighbors { Neighbors }
 import ./orbit { Orbit }
 import ./strays { Sides }
 import ./track { Stretch }
-import ./trips { Trip }
+import ./trips { Evidence, Trip }
 
 fn first_of(stretch: Stretch) -> Int { stretch[0] }
 fn last_of(stretch: Stretch) -> Int { stretch[stretch.size - 1] }
-
-// What shows that the track left the satellite and came back to it.
-type Evidence =
-  | jumps_both_ways   // no burn could have made either end of the trip
-  | back_on_schedule  // the old orbit is back as though nothing had happened
-
-fn Evidence.is_in(self, trip: Trip) -> Bool {
-  match self {
-    :jumps_both_ways => trip.departure.is_sure_jump()
-      and trip.arrival.is_sure_jump()
-      and not trip.across.is_sure_jump()
-    :back_on_schedule => trip.is_undone() and not trip.can_be_flown()
-  }
-}
 
 // Drops the stretches between a departure and a return. A real trip up and down again isn't one,
 // since it leaves the satellite early or late along its orbit.

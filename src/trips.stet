@@ -1,7 +1,13 @@
 // Tells a real trip away from an orbit and back from a visit by a neighbor's records.
+//
+// That's asked twice, with the burden of proof on opposite sides, so a trip may pass neither test:
+// - Before there's a track, `is_surely_real` makes it step at both ends. Any sign of a neighbor is
+//   enough to leave that to the track.
+// - Once the track has taken the trip, `Evidence` sets its records aside. That could hide two real
+//   changes, so it takes a sign that burns can't account for.
 import ./comparisons { Gauge }
 import ./moves { Move }
-import ./orbit { Orbit, Quantity }
+import ./orbit { Amounts, Orbit, Quantity }
 import ./strays { Sides }
 import ./track { Stretch }
 
@@ -31,35 +37,47 @@ pub fn Trip.of(sides: Sides, away: [Stretch], orbits: [Orbit], gauge: Gauge) -> 
   }
 }
 
+// Whether nothing speaks for a neighbor: burns could have made both ends, and the old orbit doesn't
+// even seem to be back on schedule.
+pub fn Trip.is_surely_real(self) -> Bool {
+  seems_back = @is_undone(beyond: @departure.step.allowance) and not @is_off_schedule()
+  not (seems_back or @has_sure_jump())
+}
+
+// What shows that the track left the satellite and came back to it.
+pub type Evidence =
+  | jumps_both_ways   // no burn could have made either end of the trip
+  | back_on_schedule  // the old orbit is back as though nothing had happened
+
+pub fn Evidence.is_in(self, trip: Trip) -> Bool {
+  match self {
+    :jumps_both_ways => trip.departure.is_sure_jump()
+      and trip.arrival.is_sure_jump()
+      and not trip.across.is_sure_jump()
+    // Allowances grow with time, so the return only counts if the departure would still have shown.
+    :back_on_schedule =>
+      trip.is_undone(beyond: trip.across.step.allowance) and not trip.has_burns_that_cancel()
+  }
+}
+
 pub fn Trip.has_jump(self) -> Bool { @departure.step.is_jump() or @arrival.step.is_jump() }
 
-// Allowances grow with time, so agreeing only counts if the departure would still have shown, and
-// most of it is gone.
-pub fn Trip.is_undone(self) -> Bool {
+fn Trip.has_sure_jump(self) -> Bool { @departure.is_sure_jump() or @arrival.is_sure_jump() }
+
+// Whether the two ends agree, and most of the departure is gone in some quantity where it went
+// beyond this allowance.
+fn Trip.is_undone(self, beyond: Amounts) -> Bool {
   @across.step.is_ordinary() and Quantity.all.any(quantity => {
-    @departure.step.offset.of(quantity).abs() > @across.step.allowance.of(quantity)
-      and @is_made_good(quantity)
+    left_by = @departure.step.offset.of(quantity).abs()
+    left_by > beyond.of(quantity) and @across.step.offset.of(quantity).abs() < left_by / 2.0
   })
-}
-
-fn Trip.is_made_good(self, quantity: Quantity) -> Bool {
-  @across.step.offset.of(quantity).abs() < @departure.step.offset.of(quantity).abs() / 2.0
-}
-
-// Whether nothing speaks for a neighbor: burns could have made both ends, and the old orbit isn't
-// back on schedule.
-pub fn Trip.is_real(self) -> Bool {
-  is_back = @across.step.is_ordinary()
-    and @departure.step.exceeded().any(quantity => @is_made_good(quantity))
-    and not @is_off_schedule()
-  not (is_back or @departure.is_sure_jump() or @arrival.is_sure_jump())
 }
 
 // Two burns can nearly cancel, and are believed if the positions bear them out. If either showed
 // late, that takes a satellite that's off its old schedule, unless more burns could have put it
 // back.
-pub fn Trip.can_be_flown(self) -> Bool {
-  if @telling_lead is none or @departure.is_sure_jump() or @arrival.is_sure_jump() { return false }
+fn Trip.has_burns_that_cancel(self) -> Bool {
+  if @telling_lead is none or @has_sure_jump() { return false }
   if @is_off_schedule() { return true }
 
   // No small satellite tilts its orbit just to tilt it back.
