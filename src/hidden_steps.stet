@@ -5,7 +5,6 @@
 // change took less time. It can also skip a whole orbit between two burns, if they nearly cancel.
 import ./comparisons { Comparison, Gauge }
 import ./orbit { Orbit, Quantity }
-import ./settings { Persist }
 import ./strays { Sides, holds_level }
 import ./track { Stretch }
 import ./trips { Trip }
@@ -15,13 +14,13 @@ const level_share = 1.0 / 3.0
 
 // Numbers the records so that the number goes up at each end of a real trip, where the track has to
 // step. Those are found before there's a track, from the records that follow on from each other.
-pub fn eras(orbits: [Orbit], gauge: Gauge, persist: Persist) -> List<Int> {
-  runs = runs_of(orbits, gauge).filter(run => run.size >= persist)
+pub fn eras(orbits: [Orbit], gauge: Gauge) -> List<Int> {
+  runs = runs_of(orbits, gauge).filter(run => run.size >= gauge.settings.persist)
   var starts = Set<Int>()
   for at in 1..runs.size - 1 {
     (home, away, back) = (runs[at - 1], runs[at], runs[at + 1])
-    if is_step_between(home, away, orbits, gauge, persist)
-        and is_step_between(away, back, orbits, gauge, persist)
+    if is_step_between(home, away, orbits, gauge)
+        and is_step_between(away, back, orbits, gauge)
         and Trip.of(Sides.between(home, back, orbits), [away], orbits, gauge).is_surely_real() {
       starts.extend([away[0], back[0]])
     }
@@ -61,13 +60,8 @@ fn runs_of(orbits: [Orbit], gauge: Gauge) -> List<Stretch> {
 }
 
 // Whether two runs hold their levels, with a step between them that more than one record shows.
-fn is_step_between(
-  earlier: Stretch,
-  later: Stretch,
-  orbits: [Orbit],
-  gauge: Gauge,
-  persist: Persist,
-) -> Bool {
+fn is_step_between(earlier: Stretch, later: Stretch, orbits: [Orbit], gauge: Gauge) -> Bool {
+  persist = gauge.settings.persist
   sides = Sides.between(earlier, later, orbits)
   step = gauge.compare(sides.before[0], sides.after[0])
   sides.lone_witness(gauge) is none and step.exceeded().any(quantity => {
@@ -79,12 +73,8 @@ fn is_step_between(
 }
 
 // Cuts a stretch at each step that it has slipped past, and puts back the records around it.
-pub fn reveal_in(
-  stretch: Stretch,
-  orbits: [Orbit],
-  gauge: Gauge,
-  persist: Persist,
-) -> List<Stretch> {
+pub fn reveal_in(stretch: Stretch, orbits: [Orbit], gauge: Gauge) -> List<Stretch> {
+  persist = gauge.settings.persist
   var stretches = List<Stretch>(), current = List<Int>()
   for index, at in stretch {
     if current.last() is some(previous)
@@ -99,7 +89,7 @@ pub fn reveal_in(
         after: (late.reversed() + stretch[index..].first_items(persist)).map(each => orbits[each]),
       }
 
-      if is_borne_out(sides, gauge, persist) and sides.lone_witness(gauge) is none {
+      if is_borne_out(sides, gauge) and sides.lone_witness(gauge) is none {
         stretches.push(current + early)
         current = late.reversed()
       }
@@ -113,7 +103,8 @@ pub fn reveal_in(
 }
 
 // Whether there's a step between the two sides that `persist` records on each of them show.
-fn is_borne_out(sides: Sides, gauge: Gauge, persist: Persist) -> Bool {
+fn is_borne_out(sides: Sides, gauge: Gauge) -> Bool {
+  persist = gauge.settings.persist
   Sides { before, after } = sides
   if track.is_same_epoch(before[0].epoch, after[0].epoch) { return false }
   if min(before.size, after.size) < persist { return false }

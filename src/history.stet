@@ -1,52 +1,18 @@
 // Sifts one satellite's records into a cleaned history, the changes in it, and what was set aside.
 import ./archive { Record }
+import ./checks
 import ./comparisons { Comparison, Gauge }
 import ./drift
-import ./hidden_steps
 import ./hops
-import ./mix_ups
 import ./neighbors { Neighbors }
 import ./orbit { Orbit, Quantity }
-import ./settings { Persist, Settings }
-import ./strays { Sides }
+import ./reasons { Reason, reasons_off }
+import ./settings { Settings }
+import ./tracing
 import ./track { Stretch }
 
 // Suspecting each record in turn is slow. A history with too few hops seldom has more than this.
 const most_suspects = 50
-
-pub type Reason =
-  | too_early
-  | duplicate
-  | superseded
-  | stray
-  | mix_up(neighbor: Int?)
-  | unsettled
-  | unconfirmed
-
-pub fn Reason.label(self) -> Str {
-  match self {
-    :too_early => "too-early"
-    :duplicate => "duplicate"
-    :superseded => "superseded"
-    :stray => "stray"
-    :mix_up(_) => "mix-up"
-    :unsettled => "unsettled"
-    :unconfirmed => "unconfirmed"
-  }
-}
-
-pub fn Reason.explanation(self) -> Text {
-  match self {
-    :too_early => "it's from before the time that --since gives"
-    :duplicate => "it has the same lines as another record"
-    :superseded => "another record of the same epoch was kept"
-    :stray => "it doesn't fit the records around it"
-    :mix_up(some(neighbor)) => "it follows the orbit of satellite {neighbor}"
-    :mix_up(none) => "it's one of a run of records that follow another orbit"
-    :unsettled => "it's inside the window of a change and fits neither side"
-    :unconfirmed => "it's at an end of the history with too few records like it"
-  }
-}
 
 pub data SetAside { record: Record, reason: Reason }
 
@@ -82,20 +48,22 @@ pub fn sift(records: [Record], neighbors: Neighbors, settings: Settings) -> Hist
   claim every change in result.changes { is_window_in(result.kept, change) }
   claim are_in_order(result.changes)
   claim are_the_steps_of(result.kept, result.changes, result.gauge)
-  claim steps_persist(result.changes, result.kept.size, settings.persist)
+  claim checks.steps_persist(result.changes, result.kept.size, settings.persist)
   claim every change in result.changes {
-    sides_of(result.kept, change).show_step_twice(result.gauge)
+    checks.sides_of(result.kept, change).show_step_twice(result.gauge)
   }
 
   ordered = archive.in_order(records)
   (reasons, gauge) = judge(ordered, neighbors, settings)
   (kept, set_aside) = separate(ordered, reasons)
   changes = find_changes(kept, gauge, neighbors)
-  if not steps_persist(changes, kept.size, settings.persist) {
+  if not checks.steps_persist(changes, kept.size, settings.persist) {
     panic("a change rests on too few records")
   }
 
-  if not steps_are_seconded(kept, changes, gauge) { panic("one record is all that shows a change") }
+  if not checks.steps_are_seconded(kept, changes, gauge) {
+    panic("one record is all that shows a change")
+  }
 
   History { kept, set_aside, changes, gauge }
 }
@@ -123,11 +91,11 @@ fn judge_without_mix_ups(
   settings: Settings,
 ) -> (List<Reason?>, Gauge) {
   first = best_reading(orbits, neighbors, settings)
-  first_reasons = first.reasons(orbits, neighbors, settings.persist)
+  first_reasons = reasons_off(first.path, orbits, first.gauge, neighbors)
 
   // Runs go first, which need no neighbor to show. By a run's drift, a record of ours beside it may
   // not fit, and after a trade of numbers it would then pass for the neighbor's.
-  var grounds = first.reasons(orbits, Neighbors.of([]), settings.persist)
+  var grounds = reasons_off(first.path, orbits, first.gauge, Neighbors.of([]))
   if not grounds.any(reason => is_mix_up(reason)) { grounds = copy first_reasons }
 
   var own = List.filled_by(orbits.size, at => at), reading = first, reasons = first_reasons
@@ -136,8 +104,8 @@ fn judge_without_mix_ups(
     rest = own.map(at => orbits[at])
     alone = best_reading(rest, neighbors, settings)
     reading = Reading { path: alone.path.map(at => own[at]), gauge: alone.gauge }
-    grounds = reading.reasons(orbits, neighbors, settings.persist)
-    for index, reason in alone.reasons(rest, neighbors, settings.persist) {
+    grounds = reasons_off(reading.path, orbits, reading.gauge, neighbors)
+    for index, reason in reasons_off(alone.path, rest, alone.gauge, neighbors) {
       at = own[index]
       if is_mix_up(reason) { grounds[at] = reason }
       reasons[at] = grounds[at]
@@ -153,24 +121,6 @@ fn is_mix_up(reason: Reason?) -> Bool { reason is some(:mix_up(_)) }
 
 // The positions of the records to keep, and the drift that they were chosen by.
 data Reading { path: List<Int>, gauge: Gauge }
-
-// Returns the reason to set each record aside, if it's off the path.
-fn Reading.reasons(self, orbits: [Orbit], neighbors: Neighbors, persist: Persist) -> List<Reason?> {
-  var reasons = List<Reason?>.filled(orbits.size, none)
-  for index in 0..=@path.size {
-    (before, after) = (@path.get(index - 1), @path.get(index))
-    from = (before else -1) + 1
-    skipped = Skipped {
-      before: before.map(at => orbits[at]),
-      orbits: orbits[from..after else orbits.size],
-      after: after.map(at => orbits[at]),
-    }
-
-    for at, reason in skipped.reasons(@gauge, neighbors, persist) { reasons[from + at] = reason }
-  }
-
-  reasons
-}
 
 // Whether the other reading has the same records and steps. Their sizes have to be the same to the
 // last digit that's reported, and in the quantities that don't step, to within the noise.
@@ -200,7 +150,7 @@ fn Reading.bears_out(self, other: Reading, orbits: [Orbit]) -> Bool {
 fn best_reading(orbits: [Orbit], neighbors: Neighbors, settings: Settings) -> Reading {
   // Bad records blur the first estimate, so it only serves to find the records for a second.
   rough = Gauge { drift: drift.estimate(orbits, :raw, hops.plain_steps(orbits)), settings }
-  likely = follow(orbits, rough, settings.persist)
+  likely = tracing.follow(orbits, rough)
   reading = Reading.trusting(likely, orbits, neighbors, settings)
   if reading.gauge.drift.is_sturdy()
       or orbits.size > most_suspects
@@ -233,24 +183,7 @@ fn Reading.trusting(
   }
 
   gauge = Gauge { drift: drift.estimate(sample, :cleaned, steps), settings }
-  ours = own_path(orbits, gauge, neighbors, settings.persist)
-  Reading { path: strays.without_lone_witnesses(ours, orbits, gauge), gauge }
-}
-
-// Follows the track, and does so again without a neighbor's records for as long as it has any.
-fn own_path(orbits: [Orbit], gauge: Gauge, neighbors: Neighbors, persist: Persist) -> List<Int> {
-  var left = List.filled_by(orbits.size, at => at)
-  loop {
-    rest = left.map(at => orbits[at])
-    stretches = follow(rest, gauge, persist)
-      .flat_map(stretch => hidden_steps.reveal_in(stretch, rest, gauge, persist))
-      .map(stretch => strays.with_better_rivals(stretch, rest, gauge))
-    lasting = mix_ups.without_excursions(stretches, rest, gauge, neighbors)
-    shares = mix_ups.share_out(lasting, rest, gauge, neighbors)
-    if shares.theirs.is_empty() { return shares.ours.map(at => left[at]) }
-
-    left = shares.remainder(rest, gauge).map(at => left[at])
-  }
+  Reading { path: tracing.own_path(orbits, gauge, neighbors), gauge }
 }
 
 // Returns the quantities that step somewhere along the path.
@@ -269,56 +202,6 @@ fn Reading.explains_away(self, other: Reading, orbits: [Orbit]) -> Bool {
   @stepped(orbits).is_empty() and other.stepped(orbits).all(quantity => {
     @gauge.noise(first, last, quantity) <= other.gauge.noise(first, last, quantity)
   })
-}
-
-fn follow(orbits: [Orbit], gauge: Gauge, persist: Persist) -> List<Stretch> {
-  epochs = orbits.map(each => each.epoch)
-  eras = hidden_steps.eras(orbits, gauge, persist)
-  track.follow(epochs, persist, (a, b) => eras[a] == eras[b] and gauge.agree(orbits[a], orbits[b]))
-}
-
-// Records in a row that weren't kept, and the kept ones on their two sides.
-data Skipped { before: Orbit?, orbits: [Orbit], after: Orbit? }
-
-fn Skipped.reasons(self, gauge: Gauge, neighbors: Neighbors, persist: Persist) -> List<Reason> {
-  runs = follow(@orbits, gauge, persist).filter(stretch => stretch.size >= persist)
-  misfit: Reason = match (@before, @after) {
-    _ if not runs.is_empty() => :stray
-    (some(before), some(after)) => if gauge.agree(before, after) { :stray } else { :unsettled }
-    else => :unconfirmed
-  }
-
-  var reasons = List<Reason?>.filled(@orbits.size, none)
-  for flight in mix_ups.flights(runs, @orbits, gauge) {
-    owner = @owner_of(flight, gauge, neighbors)
-    for at in flight { reasons[at] = :mix_up(owner) }
-  }
-
-  List.filled_by(@orbits.size, at => {
-    if reasons[at] is some(reason) { return reason }
-    if @is_reissue(@orbits[at]) { return :superseded }
-    if neighbors.owner(@orbits[at], gauge) is some(owner) { :mix_up(owner) } else { misfit }
-  })
-}
-
-// A whole flight is named by its ends, since in between the neighbor's number may have our orbit.
-fn Skipped.owner_of(self, flight: [Int], gauge: Gauge, neighbors: Neighbors) -> Int? {
-  (first, last) = (@orbits[flight[0]], @orbits[flight[flight.size - 1]])
-  if @before is some(home) and neighbors.owner_while_at(home, first, gauge) is some(owner) {
-    return owner
-  }
-
-  if @after is some(home) and neighbors.owner_while_at(home, last, gauge) is some(owner) {
-    return owner
-  }
-
-  neighbors.owner(first, gauge) else neighbors.owner(last, gauge)
-}
-
-fn Skipped.is_reissue(self, record: Orbit) -> Bool {
-  [@before, @after].any(
-    side => side is some(kept) and track.is_same_epoch(kept.epoch, record.epoch)
-  )
 }
 
 fn separate(records: [Record], reasons: [Reason?]) -> (List<Record>, List<SetAside>) {
@@ -342,7 +225,7 @@ pub spec fn is_shared_out(records: [Record], kept: [Record], set_aside: [SetAsid
   is_permutation(kept + set_aside.map(each => each.record), records)
 }
 
-fn find_changes(kept: [Record], gauge: Gauge, neighbors: Neighbors) -> List<Change> {
+pub fn find_changes(kept: [Record], gauge: Gauge, neighbors: Neighbors) -> List<Change> {
   claim every change in result { is_window_in(kept, change) }
   claim are_the_steps_of(kept, result, gauge)
 
@@ -404,53 +287,4 @@ spec fn hop_to(kept: [Record], at: Int, gauge: Gauge) -> Comparison {
   require 1 <= at < kept.size
 
   gauge.compare(Orbit.of(kept[at - 1].set.elements), Orbit.of(kept[at].set.elements))
-}
-
-// Whether the orbit holds for `persist` records on both sides of every change.
-fn steps_persist(changes: [Change], record_count: Size, persist: Persist) -> Bool {
-  claim result == every at, change in changes {
-    change.at - (if at == 0 { 0 } else { changes[at - 1].at }) >= persist
-      and record_count - change.at >= persist
-  }
-
-  var previous: Size = 0
-  for change in changes {
-    if change.at - previous < persist or record_count - change.at < persist { return false }
-    previous = change.at
-  }
-
-  true
-}
-
-// Whether more than one record shows every change, on both of its sides.
-fn steps_are_seconded(kept: [Record], changes: [Change], gauge: Gauge) -> Bool {
-  claim if result {
-    every change in changes { sides_of(kept, change).show_step_twice(gauge) }
-  }
-
-  for change in changes {
-    sides = sides_of(kept, change)
-    if min(sides.before.size, sides.after.size) < 2 or sides.lone_witness(gauge) is not none {
-      return false
-    }
-  }
-
-  true
-}
-
-fn sides_of(kept: [Record], change: Change) -> Sides {
-  claim every n, side in result.before {
-    n < change.at and identical(side, Orbit.of(kept[change.at - 1 - n].set.elements))
-  }
-
-  claim every n, side in result.after {
-    change.at + n < kept.size and identical(side, Orbit.of(kept[change.at + n].set.elements))
-  }
-
-  Sides {
-    before: kept[..change.at].last_items(strays.reach)
-      .reversed()
-      .map(record => Orbit.of(record.set.elements)),
-    after: kept[change.at..].first_items(strays.reach).map(record => Orbit.of(record.set.elements)),
-  }
 }

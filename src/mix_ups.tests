@@ -3,7 +3,8 @@ import random
 import /test/sifter { reasons_of, sifted, steps_of, story_of }
 import /test/sky { any_size }
 import ./archive
-import ./history { Reason, sift }
+import ./history { sift }
+import ./reasons { Reason }
 import ./settings { Settings }
 
 // What a neighbor's own number has while its orbit is filed under ours.

@@ -5,10 +5,11 @@ import unicode
 import ./decay { Decay, Judged }
 import ./falls
 import ./findings { Assessed, Findings }
-import ./history { History, Reason }
+import ./history { History }
 import ./maneuvers { Maneuver }
 import ./orbit { Orbit, Quantity }
 import ./quantiles
+import ./reasons { Reason }
 import ./shifts { Shift }
 import ./weeks
 

@@ -1,8 +1,9 @@
 // Sifts what the simulated satellites publish, for the tests and scripts that need no command line.
 import /src/archive
-import /src/history { History, Reason }
+import /src/history { History }
 import /src/neighbors { Neighbors }
 import /src/orbit { Orbit }
+import /src/reasons { Reason }
 import /src/settings { Settings }
 
 // Satellite 44001 is ours, and any other is a neighbor.
