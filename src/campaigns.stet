@@ -184,7 +184,7 @@ pub proof fn is_never_overdrawn(
 ) {
   require 0 <= end <= changes.size, assessments.size == changes.size
   require any each in log { identical(each, row) }
-  require history.are_in_order(changes), every change in changes { change.start <= change.end }
+  require are_in_order(changes), every change in changes { change.start <= change.end }
   require every at, each in assessments { follows_from_log(each, changes, at, log, lag) }
   decreases end
   claim {

@@ -1,8 +1,8 @@
 // The rules that every sift is checked against before anything is written. The search for the
 // records to keep isn't proved, so this is what makes them certain.
 import ./archive { Record }
+import ./changes { Change }
 import ./comparisons { Gauge }
-import ./history { Change }
 import ./orbit { Orbit }
 import ./settings { Persist }
 import ./strays { Sides }

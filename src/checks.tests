@@ -1,5 +1,6 @@
 import /test/sifter { sifted }
 import /test/sky
+import ./changes { find_changes }
 import ./neighbors { Neighbors }
 
 test "the check on every run refuses a change that one record shows, though enough are kept" {
@@ -14,7 +15,7 @@ test "the check on every run refuses a change that one record shows, though enou
   // This is what a sift would find if it kept the stray.
   records = archive.read("a", text).records
   gauge = sifted(text).gauge
-  changes = history.find_changes(records, gauge, Neighbors.of([]))
+  changes = find_changes(records, gauge, Neighbors.of([]))
   expect changes.size == 1 and steps_persist(changes, records.size, 3)
   expect not steps_are_seconded(records, changes, gauge)
 }

@@ -1,6 +1,7 @@
 // Starts a history at a date. It's cut after it's been sifted, and not before, since the earlier
 // records are what show a change, a stray or a mix-up that comes just after that date.
-import ./history { Change, History, SetAside }
+import ./changes { Change }
+import ./history { History, SetAside }
 
 // Returns none if no record from `since` on was kept. A change that isn't over by then keeps the
 // record that opens its window, early as that is, since it's dated between two kept records.

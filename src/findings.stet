@@ -1,8 +1,9 @@
 // All that one run finds out, from the bytes of its files.
 import ./archive { Archive, Record, Reject }
+import ./changes { Change }
 import ./cutoff
 import ./decay { Decay, Judged, Reference }
-import ./history { Change, History }
+import ./history { History }
 import ./maneuvers { Assessment, Maneuver, Matching }
 import ./neighbors { Neighbors }
 import ./settings { Lag, Settings }

@@ -1,29 +1,15 @@
 // Sifts one satellite's records into a cleaned history, the changes in it, and what was set aside.
 import ./archive { Record }
+import ./changes { Change, are_in_order, are_the_steps_of, find_changes, is_window_in }
 import ./checks
-import ./comparisons { Comparison, Gauge }
-import ./drift
-import ./hops
+import ./comparisons { Gauge }
 import ./neighbors { Neighbors }
-import ./orbit { Orbit, Quantity }
+import ./orbit { Orbit }
+import ./readings { Reading }
 import ./reasons { Reason, reasons_off }
 import ./settings { Settings }
-import ./tracing
-import ./track { Stretch }
-
-// Suspecting each record in turn is slow. A history with too few hops seldom has more than this.
-const most_suspects = 50
 
 pub data SetAside { record: Record, reason: Reason }
-
-// The orbit changed at some time between `start` and `end`.
-pub data Change {
-  at: Size,  // the position, among the kept records, of the first on the new orbit
-  start: Moment,
-  end: Moment,
-  step: Comparison,
-  lookalike: Int?,  // a neighbor that was already on the new orbit
-}
 
 pub data History {
   kept: List<Record>,
@@ -90,7 +76,7 @@ fn judge_without_mix_ups(
   neighbors: Neighbors,
   settings: Settings,
 ) -> (List<Reason?>, Gauge) {
-  first = best_reading(orbits, neighbors, settings)
+  first = Reading.of(orbits, neighbors, settings)
   first_reasons = reasons_off(first.path, orbits, first.gauge, neighbors)
 
   // Runs go first, which need no neighbor to show. By a run's drift, a record of ours beside it may
@@ -102,7 +88,7 @@ fn judge_without_mix_ups(
   while own.any(at => is_mix_up(grounds[at])) {
     own.retain(at => not is_mix_up(grounds[at]))
     rest = own.map(at => orbits[at])
-    alone = best_reading(rest, neighbors, settings)
+    alone = Reading.of(rest, neighbors, settings)
     reading = Reading { path: alone.path.map(at => own[at]), gauge: alone.gauge }
     grounds = reasons_off(reading.path, orbits, reading.gauge, neighbors)
     for index, reason in reasons_off(alone.path, rest, alone.gauge, neighbors) {
@@ -118,91 +104,6 @@ fn judge_without_mix_ups(
 }
 
 fn is_mix_up(reason: Reason?) -> Bool { reason is some(:mix_up(_)) }
-
-// The positions of the records to keep, and the drift that they were chosen by.
-data Reading { path: List<Int>, gauge: Gauge }
-
-// Whether the other reading has the same records and steps. Their sizes have to be the same to the
-// last digit that's reported, and in the quantities that don't step, to within the noise.
-fn Reading.bears_out(self, other: Reading, orbits: [Orbit]) -> Bool {
-  if @path != other.path { return false }
-
-  for index in 1..@path.size {
-    (from, to) = (orbits[@path[index - 1]], orbits[@path[index]])
-    (step, rival) = (@gauge.compare(from, to), other.gauge.compare(from, to))
-    if step.is_ordinary() and rival.is_ordinary() { continue }
-
-    is_same = step.exceeded() == rival.exceeded() and Quantity.all.all(quantity => {
-      (size, rival_size) = (step.offset.of(quantity), rival.offset.of(quantity))
-      if step.exceeds(quantity) {
-        quantity.digits(size) == quantity.digits(rival_size)
-      } else {
-        (size - rival_size).abs() <= @gauge.noise(from, to, quantity)
-      }
-    })
-
-    if not is_same { return false }
-  }
-
-  true
-}
-
-fn best_reading(orbits: [Orbit], neighbors: Neighbors, settings: Settings) -> Reading {
-  // Bad records blur the first estimate, so it only serves to find the records for a second.
-  rough = Gauge { drift: drift.estimate(orbits, :raw, hops.plain_steps(orbits)), settings }
-  likely = tracing.follow(orbits, rough)
-  reading = Reading.trusting(likely, orbits, neighbors, settings)
-  if reading.gauge.drift.is_sturdy()
-      or orbits.size > most_suspects
-      or reading.stepped(orbits).is_empty() {
-    return reading
-  }
-
-  // One bad record may have set the drift, and so have made a step out of the good ones.
-  everyone = List.filled_by(orbits.size, at => at)
-  for suspect in everyone {
-    others = everyone.filter(at => at != suspect)
-    second = Reading.trusting([others], orbits, neighbors, settings)
-    if second.path == others and second.explains_away(reading, orbits) { return second }
-  }
-
-  reading
-}
-
-// Judges all of the records by the drift of the `trusted` ones.
-fn Reading.trusting(
-  trusted: [Stretch],
-  orbits: [Orbit],
-  neighbors: Neighbors,
-  settings: Settings,
-) -> Reading {
-  var sample = List<Orbit>(), steps = Set<Int>()
-  for stretch in trusted {
-    if not sample.is_empty() { steps.add(sample.size) }
-    sample += stretch.map(at => orbits[at])
-  }
-
-  gauge = Gauge { drift: drift.estimate(sample, :cleaned, steps), settings }
-  Reading { path: tracing.own_path(orbits, gauge, neighbors), gauge }
-}
-
-// Returns the quantities that step somewhere along the path.
-fn Reading.stepped(self, orbits: [Orbit]) -> List<Quantity> {
-  var found = List<Quantity>()
-  for index in 1..@path.size {
-    found += @gauge.compare(orbits[@path[index - 1]], orbits[@path[index]]).exceeded()
-  }
-
-  found
-}
-
-// Whether this reading has no step, and hasn't just taken the other's steps for scatter.
-fn Reading.explains_away(self, other: Reading, orbits: [Orbit]) -> Bool {
-  (first, last) = (orbits[0], orbits[orbits.size - 1])
-  @stepped(orbits).is_empty() and other.stepped(orbits).all(quantity => {
-    @gauge.noise(first, last, quantity) <= other.gauge.noise(first, last, quantity)
-  })
-}
 
 fn separate(records: [Record], reasons: [Reason?]) -> (List<Record>, List<SetAside>) {
   claim result.0.size + result.1.size == records.size
@@ -223,68 +124,4 @@ fn separate(records: [Record], reasons: [Reason?]) -> (List<Record>, List<SetAsi
 // Each record is either kept or set aside, just as it was read, and nothing else is.
 pub spec fn is_shared_out(records: [Record], kept: [Record], set_aside: [SetAside]) -> Bool {
   is_permutation(kept + set_aside.map(each => each.record), records)
-}
-
-pub fn find_changes(kept: [Record], gauge: Gauge, neighbors: Neighbors) -> List<Change> {
-  claim every change in result { is_window_in(kept, change) }
-  claim are_the_steps_of(kept, result, gauge)
-
-  orbits = kept.map(record => Orbit.of(record.set.elements))
-  var changes = List<Change>()
-  for at in 1..kept.size {
-    // Each step so far has been listed.
-    invariant every done in 1..at {
-      if comparisons.is_step(hop_to(kept, done, gauge)) {
-        any change in changes { change.at == done }
-      }
-    }
-
-    // The converse: all that's been listed so far is a step.
-    invariant every change in changes { change.at < at and is_step_of(kept, change, gauge) }
-
-    step = gauge.compare(orbits[at - 1], orbits[at])
-    if step.is_ordinary() { continue }
-    lookalike = neighbors.owner_while_at(orbits[at - 1], orbits[at], gauge)
-    changes.push(Change { at, start: kept[at - 1].epoch(), end: kept[at].epoch(), step, lookalike })
-  }
-
-  changes
-}
-
-pub spec fn is_window_in(kept: [Record], change: Change) -> Bool {
-  1 <= change.at < kept.size
-    and change.start == kept[change.at - 1].epoch()
-    and change.end == kept[change.at].epoch()
-}
-
-pub spec fn are_in_order(changes: [Change]) -> Bool {
-  every late in 0..changes.size {
-    every early in 0..late { changes[early].end <= changes[late].start }
-  }
-}
-
-// There's one change for each two kept records in a row that differ by more than the ordinary
-// drift, with the size of that difference, and there's no other.
-pub spec fn are_the_steps_of(kept: [Record], changes: [Change], gauge: Gauge) -> Bool {
-  (every at in 1..kept.size {
-    if comparisons.is_step(hop_to(kept, at, gauge)) {
-      any change in changes { change.at == at }
-    }
-  })
-    and (every change in changes { is_step_of(kept, change, gauge) })
-    and (every late in 0..changes.size {
-      every early in 0..late { changes[early].at < changes[late].at }
-    })
-}
-
-spec fn is_step_of(kept: [Record], change: Change, gauge: Gauge) -> Bool {
-  1 <= change.at < kept.size
-    and identical(change.step, hop_to(kept, change.at, gauge))
-    and comparisons.is_step(change.step)
-}
-
-spec fn hop_to(kept: [Record], at: Int, gauge: Gauge) -> Comparison {
-  require 1 <= at < kept.size
-
-  gauge.compare(Orbit.of(kept[at - 1].set.elements), Orbit.of(kept[at].set.elements))
 }

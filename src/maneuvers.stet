@@ -3,7 +3,7 @@ part campaigns
 
 import csv
 import time
-import ./history { Change }
+import ./changes { Change, are_in_order }
 import ./orbit { Quantity }
 import ./settings { Lag }
 import ./shifts { Trend }
@@ -219,7 +219,7 @@ pub spec fn could_cause(maneuver: Maneuver, changes: [Change], at: Int, lag: Lag
 // One maneuver is never the cause of two changes, unless it was still going on at the second.
 pub proof fn is_used_up(maneuver: Maneuver, changes: [Change], first: Int, second: Int, lag: Lag) {
   require first < second
-  require history.are_in_order(changes), every change in changes { change.start <= change.end }
+  require are_in_order(changes), every change in changes { change.start <= change.end }
   require could_cause(maneuver, changes, first, lag), could_cause(maneuver, changes, second, lag)
   claim maneuver.start <= changes[first].end and changes[second].start <= maneuver.end
 }
