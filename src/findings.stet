@@ -7,6 +7,7 @@ import ./history { History }
 import ./maneuvers { Assessment, Maneuver, Matching }
 import ./neighbors { Neighbors }
 import ./settings { Lag, Settings }
+import ./sifting
 import ./weeks { Point }
 
 pub data File { name: Text, contents: List<u8> }
@@ -217,7 +218,7 @@ fn history_of(satellite: Int, records: [Record], settings: Settings) -> History 
   own = records.filter(record => record.set.satellite == satellite)
   if own.is_empty() { fail NoSubject.not_found(satellite) }
   others = records.filter(record => record.set.satellite != satellite)
-  history.sift(own, Neighbors.of(others), settings)
+  sifting.sift(own, Neighbors.of(others), settings)
 }
 
 fn references_of(satellites: [Int], records: [Record], settings: Settings) -> List<Reference> {

@@ -3,9 +3,9 @@ import random
 import /test/sifter { reasons_of, sifted, steps_of, story_of }
 import /test/sky { any_size }
 import ./archive
-import ./history { sift }
 import ./reasons { Reason }
 import ./settings { Settings }
+import ./sifting { sift }
 
 // What a neighbor's own number has while its orbit is filed under ours.
 type Meanwhile = its_orbit | nothing | our_orbit

@@ -5,12 +5,13 @@ import /src/neighbors { Neighbors }
 import /src/orbit { Orbit }
 import /src/reasons { Reason }
 import /src/settings { Settings }
+import /src/sifting
 
 // Satellite 44001 is ours, and any other is a neighbor.
 pub fn sifted(text: Str, settings: Settings = Settings {}) -> History {
   records = archive.read("a", text).records
   others = Neighbors.of(records.filter(record => record.set.satellite != 44_001))
-  history.sift(records.filter(record => record.set.satellite == 44_001), others, settings)
+  sifting.sift(records.filter(record => record.set.satellite == 44_001), others, settings)
 }
 
 // Returns each record's orbit, in the order of the text.
