@@ -11,10 +11,10 @@ fn reasons(cut: History) -> Text {
 test "a record at exactly that time isn't early" {
   var satellite = sky.launch(1)
   text = satellite.records(10)
-  whole = sifted(text)
+  uncut = sifted(text)
   (at, after, kept) =
     each((0, -24h, 10), (0, 0s, 10), (4, -1us, 6), (4, 0s, 6), (4, 1us, 5), (9, 0s, 1), (9, 1us, 0))
-  cut = start_at(whole, whole.kept[at].epoch() + after)
+  cut = start_at(uncut, uncut.kept[at].epoch() + after)
   expect cut.map(each => archive.text_of(each.kept).utf8_lossy())
     == if kept == 0 { none } else { copy text.last_bytes(140 * kept) }
 }
@@ -28,8 +28,8 @@ test "early strays and duplicates are too early, and later ones keep their reaso
   }
 
   text += satellite.records(10)
-  whole = sifted(text)
-  expect start_at(whole, whole.kept[15].epoch()) is some(cut)
+  uncut = sifted(text)
+  expect start_at(uncut, uncut.kept[15].epoch()) is some(cut)
     and reasons(cut) == "17 too-early, 1 stray, 1 duplicate"
 }
 
@@ -50,7 +50,7 @@ test "a change stays, between two kept records, until its window is over" {
   var text = satellite.records(20)
   satellite.altitude -= 1.0
   text += satellite.records(20)
-  whole = sifted(text)
+  uncut = sifted(text)
   (at, after, first, has_change) = each(
     (18, 0s, 18, true),
     (19, 0s, 19, true),
@@ -59,7 +59,7 @@ test "a change stays, between two kept records, until its window is over" {
     (20, 0s, 20, false),
     (20, 1us, 21, false),
   )
-  cut = start_at(whole, whole.kept[at].epoch() + after) else panic("later records are kept")
+  cut = start_at(uncut, uncut.kept[at].epoch() + after) else panic("later records are kept")
   expect archive.text_of(cut.kept) == text.bytes[140 * first..]
   expect reasons(cut) == "{first} too-early"
   expect cut.changes.map(change => first + change.at) == if has_change { [20] } else { [] }

@@ -34,7 +34,7 @@ test "one odd pair moves neither median" {
 
 fn fall_and_changes(text: Str) -> (Bool, Int) {
   files = [File { name: "a", contents: text.bytes }]
-  sifted = findings.examine(files, Subjects {}, none, Settings { persist: 2 }).history
+  sifted = findings.examine(files, Subjects {}, none, Settings { persist: 2 }).reviewed
   (at_end(sifted) is not none, sifted.changes.size)
 }
 

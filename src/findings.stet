@@ -2,12 +2,13 @@
 import ./archive { Archive, Record, Reject }
 import ./changes { Change }
 import ./cutoff
-import ./decay { Decay, Judged, Reference }
+import ./decay { Decay, Reference }
 import ./history { History }
-import ./maneuvers { Assessment, Maneuver, Matching }
+import ./maneuvers { Maneuver }
 import ./neighbors { Neighbors }
-import ./settings { Lag, Settings }
+import ./settings { Settings }
 import ./sifting
+import ./verdicts { Assessed, has_grounds, has_row, is_assessed, own_rows, unseen_in }
 import ./weeks { Point }
 
 pub data File { name: Text, contents: List<u8> }
@@ -15,27 +16,16 @@ pub data File { name: Text, contents: List<u8> }
 // The satellite to sift, if one was asked for, and those to compare its decay with.
 pub data Subjects { wanted: Int? = none, references: List<Int> = [] }
 
-pub data Assessed { change: Change, assessment: Assessment }
-
 pub data Findings {
   satellite: Int,
   persist: Int,
-  whole: History,    // all of the satellite's records, sifted
-  history: History,  // the part of that which is under review
+  uncut: History,     // all of the satellite's records, sifted
+  reviewed: History,  // the part of that which is under review
   changes: List<Assessed>,
   decays: List<Decay>,     // one for each reference
   unseen: List<Maneuver>,  // the maneuvers under review that explain no change and no shift
   others: List<Record>,    // the records of every other satellite
   rejects: List<Reject>,
-}
-
-// Why a change might be a mix-up after all.
-pub fn Assessed.caution(self) -> Text? {
-  if @change.lookalike is some(neighbor) {
-    return "satellite {neighbor} was already on the new orbit"
-  }
-
-  if @change.step.is_jump() { "the position jumps further than a burn could move it" } else { none }
 }
 
 // Why there's no history to sift.
@@ -72,7 +62,7 @@ pub fn examine(
   // The cleaned history is all of one satellite's, and it's the one that was asked for.
   claim if succeeds {
     (subjects.wanted is none or subjects.wanted == result.satellite)
-      and every record in result.history.kept { record.set.satellite == result.satellite }
+      and every record in result.reviewed.kept { record.set.satellite == result.satellite }
       and every record in result.others { record.set.satellite != result.satellite }
   }
 
@@ -91,14 +81,14 @@ pub fn examine(
   }
 
   // What `sift` promises still holds of the history that's reported.
-  claim if succeeds { result.history.is_coherent() }
+  claim if succeeds { result.reviewed.is_coherent() }
 
   // The whole history is under review, or else the part of it from `since` on.
   claim if succeeds {
     match since {
-      none => identical(result.history, result.whole)
-      some(start) => cutoff.has_records_since(result.history, result.whole, start)
-        and cutoff.has_changes_since(result.history.changes, result.whole.changes, start)
+      none => identical(result.reviewed, result.uncut)
+      some(start) => cutoff.has_records_since(result.reviewed, result.uncut, start)
+        and cutoff.has_changes_since(result.reviewed.changes, result.uncut.changes, start)
     }
   }
 
@@ -110,12 +100,12 @@ pub fn examine(
 
   // Each change under review is there, with the verdict that it has in the whole history.
   claim if succeeds {
-    past = result.whole.changes.size - result.changes.size
-    result.changes.size == result.history.changes.size and every at, each in result.changes {
-      identical(each.change, result.history.changes[at])
+    past = result.uncut.changes.size - result.changes.size
+    result.changes.size == result.reviewed.changes.size and every at, each in result.changes {
+      identical(each.change, result.reviewed.changes[at])
         and is_assessed(
           each.assessment,
-          result.whole.changes,
+          result.uncut.changes,
           past + at,
           log,
           result.satellite,
@@ -138,7 +128,7 @@ pub fn examine(
   // The history depends on the records and the settings, and not on which are references.
   claim if succeeds and read_all(files) returns all {
     if history_of(result.satellite, all.records, settings) returns alone {
-      identical(result.whole, alone)
+      identical(result.uncut, alone)
     }
   }
 
@@ -151,36 +141,36 @@ pub fn examine(
 
   satellite =
     subjects.wanted else majority(records, subjects.references) else fail NoSubject.no_majority
-  whole = history_of(satellite, records, settings)
-  sifted = match since {
-    some(start) => cutoff.start_at(whole, start) else fail NoSubject.none_since(satellite)
-    none => whole
+  uncut = history_of(satellite, records, settings)
+  reviewed = match since {
+    some(start) => cutoff.start_at(uncut, start) else fail NoSubject.none_since(satellite)
+    none => uncut
   }
 
-  prove every record in sifted.kept { record.set.satellite == satellite }
+  prove every record in reviewed.kept { record.set.satellite == satellite }
   prove if since is some(start) {
-    every change in sifted.changes { start <= change.end }
+    every change in reviewed.changes { start <= change.end }
   }
 
   references = references_of(subjects.references, records, settings)
 
   // The changes that were cut off still use up their rows, and count in a campaign's sums.
-  all_changes = compare_with(log, satellite, settings.lag, whole.changes)
-  changes = with_last_verdicts(sifted.changes, all_changes)
-  spec past = whole.changes.size - changes.size
+  uncut_changes = verdicts.assess(log, satellite, settings.lag, uncut.changes)
+  changes = with_last_verdicts(reviewed.changes, uncut_changes)
+  spec past = uncut.changes.size - changes.size
   prove every at, each in changes {
-    each.change.start == all_changes[past + at].change.start
-      and each.change.end == all_changes[past + at].change.end
+    each.change.start == uncut_changes[past + at].change.start
+      and each.change.end == uncut_changes[past + at].change.end
   }
 
   prove every at in 0..changes.size {
-    has_grounds(all_changes[past + at], log, satellite, settings.lag)
+    has_grounds(uncut_changes[past + at], log, satellite, settings.lag)
   }
 
   prove every each in changes { has_grounds(each, log, satellite, settings.lag) }
   own_log = log.map(rows => own_rows(rows, satellite))
-  uncut: List<Point> = if since is none { [] } else { weeks.points_of(whole) }
-  decays = decay.compare(weeks.points_of(sifted), references, own_log, uncut)
+  uncut_points: List<Point> = if since is none { [] } else { weeks.points_of(uncut) }
+  decays = decay.compare(weeks.points_of(reviewed), references, own_log, uncut_points)
   prove every each in decays {
     every judged in each.shifts { has_row(judged, log, satellite) }
   } by {
@@ -192,13 +182,13 @@ pub fn examine(
     }
   }
 
-  unseen = unseen_in(own_log else [], all_changes, decays)
+  unseen = unseen_in(own_log else [], uncut_changes, decays)
     .filter(maneuver => not (since is some(start) and maneuver.end < start))
   Findings {
     satellite,
     persist: settings.persist,
-    whole,
-    history: sifted,
+    uncut,
+    reviewed,
     changes,
     decays,
     unseen,
@@ -226,8 +216,8 @@ fn references_of(satellites: [Int], records: [Record], settings: Settings) -> Li
 
   var references = List<Reference>()
   for satellite in satellites {
-    sifted = history_of(satellite, records, settings)
-    references.push(Reference { satellite, points: weeks.points_of(sifted) })
+    points = weeks.points_of(history_of(satellite, records, settings))
+    references.push(Reference { satellite, points })
   }
 
   references
@@ -237,7 +227,7 @@ spec fn has_record(records: [Record], satellite: Int) -> Bool {
   any record in records { record.set.satellite == satellite }
 }
 
-spec fn Findings.records(self) -> [Record] { @history.records() + @others }
+spec fn Findings.records(self) -> [Record] { @reviewed.records() + @others }
 
 fn read_all(files: [File]) -> Archive {
   claim if every file in files { file.read() returns _ } {
@@ -257,36 +247,6 @@ fn read_all(files: [File]) -> Archive {
 
 fn File.read(self) -> Archive { archive.read(@name, @contents) }
 
-// The rows that aren't marked as another satellite's.
-fn own_rows(log: [Maneuver], satellite: Int) -> List<Maneuver> {
-  log.filter(maneuver => maneuver.satellite is none or maneuver.satellite == satellite)
-}
-
-fn compare_with(
-  log: List<Maneuver>?,
-  satellite: Int,
-  lag: Lag,
-  changes: [Change],
-) -> List<Assessed> {
-  claim result.size == changes.size and every at, each in result {
-    identical(each.change, changes[at])
-      and is_assessed(each.assessment, changes, at, log, satellite, lag)
-  }
-
-  claim every each in result { has_grounds(each, log, satellite, lag) }
-
-  given = log else return changes.map(change => Assessed {
-    change,
-    assessment: Assessment { verdict: :unchecked },
-  })
-
-  burns = own_rows(given, satellite).filter(maneuver => maneuver.is_burn())
-  matching = Matching(changes, burns, lag)
-  List.filled_by(changes.size, at => {
-    Assessed { change: changes[at], assessment: matching.assess(at) }
-  })
-}
-
 // `changes` are the last of those that were assessed, with their places in a shorter history.
 fn with_last_verdicts(changes: [Change], assessed: [Assessed]) -> List<Assessed> {
   claim result.size == changes.size <= assessed.size and every at, each in result {
@@ -298,59 +258,6 @@ fn with_last_verdicts(changes: [Change], assessed: [Assessed]) -> List<Assessed>
   List.filled_by(changes.size, at => {
     Assessed { change: changes[at], assessment: last[at].assessment }
   })
-}
-
-fn unseen_in(log: [Maneuver], changes: [Assessed], decays: [Decay]) -> List<Maneuver> {
-  causes = changes.flat_map(each => each.assessment.causes)
-    + decays.flat_map(each => each.shifts).flat_map(each => each.causes)
-  seen = Set.of(causes.map(cause => cause.line))
-  log.filter(maneuver => not seen.has(maneuver.line))
-}
-
-// Another satellite's maneuver never excuses a change, and nor does one that isn't in the log, or
-// one that only plans a shift in decay.
-spec fn has_grounds(each: Assessed, log: List<Maneuver>?, satellite: Int, lag: Lag) -> Bool {
-  if each.assessment.verdict == :planned {
-    log is some(given) and any maneuver in given {
-      (maneuver.satellite is none or maneuver.satellite == satellite)
-        and (maneuver.decay is none or maneuver.altitude is not none)
-        and maneuver.start <= each.change.end
-        and each.change.start - lag <= maneuver.end
-    }
-  }
-}
-
-spec fn has_row(judged: Judged, log: List<Maneuver>?, satellite: Int) -> Bool {
-  if judged.verdict == :planned {
-    log is some(given) and any row in given {
-      (row.satellite is none or row.satellite == satellite)
-        and decay.is_planned_by(judged.shift, row)
-    }
-  }
-}
-
-// The change at `at` has the verdict that this satellite's rows of the log give it, apart from
-// those that plan a shift in decay and no altitude.
-spec fn is_assessed(
-  assessment: Assessment,
-  changes: [Change],
-  at: Int,
-  log: List<Maneuver>?,
-  satellite: Int,
-  lag: Lag,
-) -> Bool {
-  match log {
-    none => assessment.verdict == :unchecked
-    some(given) => maneuvers.follows_from_log(
-      assessment,
-      changes,
-      at,
-      given
-        .filter(maneuver => (maneuver.satellite else satellite) == satellite)
-        .filter(maneuver => not (maneuver.decay is not none and maneuver.altitude is none)),
-      lag,
-    )
-  }
 }
 
 fn majority(records: [Record], references: [Int]) -> Int? {

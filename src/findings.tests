@@ -78,13 +78,13 @@ test "references alter no record, change or verdict, and are sifted as ours is" 
   settings = Settings { persist: 2 + rng.below(14), tolerance: 0.5 + 20.0 * rng.float() }
   alone = examine(files, Subjects { wanted: 44_001 }, log, settings)
   beside = examine(files, Subjects { wanted: 44_001, references: [44_002] }, log, settings)
-  expect archive.text_of(beside.history.kept) == archive.text_of(alone.history.kept)
+  expect archive.text_of(beside.reviewed.kept) == archive.text_of(alone.reviewed.kept)
   expect sheets.changes(beside) == sheets.changes(alone)
   expect sheets.set_aside(beside) == sheets.set_aside(alone)
 
-  reference = examine(files, Subjects { wanted: 44_002 }, none, settings).history
+  reference = examine(files, Subjects { wanted: 44_002 }, none, settings).reviewed
   expect beside.decays[0].weeks
-    == weeks.compare(weeks.points_of(alone.history), weeks.points_of(reference))
+    == weeks.compare(weeks.points_of(alone.reviewed), weeks.points_of(reference))
 }
 
 // Bursts of records with burns, strays, repeats, mix-ups and gaps between them, and a log whose
@@ -131,7 +131,7 @@ test "--since only takes away what came before it" (seed: u8) {
   for _ in 0..6 {
     since = epochs[rng.below(epochs.size)] + [-1us, 0us, 1us][rng.below(3)]
     stamp = time.Timestamp.of(since).format_fixed(6)
-    if all.history.kept.all(record => record.epoch() < since) {
+    if all.reviewed.kept.all(record => record.epoch() < since) {
       expect examine(files, Subjects {}, log, settings, since) fails NoSubject.none_since(_)
       continue
     }
@@ -140,11 +140,11 @@ test "--since only takes away what came before it" (seed: u8) {
     changes = rows_of(sheets.changes(all)).filter(row => row[1] > stamp)
     expect rows_of(sheets.changes(found)) == changes
 
-    kept = all.history.kept.filter(record => {
+    kept = all.reviewed.kept.filter(record => {
       record.epoch() >= since or changes.any(row => row[9] == "a:{record.place.line}")
     })
 
-    expect archive.text_of(found.history.kept) == archive.text_of(kept)
+    expect archive.text_of(found.reviewed.kept) == archive.text_of(kept)
 
     (before, after) = (rows_of(sheets.set_aside(all)), rows_of(sheets.set_aside(found)))
     expect after.filter(row => row[2] >= stamp) == before.filter(row => row[2] >= stamp)

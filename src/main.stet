@@ -59,7 +59,7 @@ fn Output.path(self, folder: cli.File) -> Path { "{folder.path()}/{@file_name}" 
 
 fn Output.contents(self, found: Findings) -> List<u8> {
   match self {
-    :cleaned => archive.text_of(found.history.kept)
+    :cleaned => archive.text_of(found.reviewed.kept)
     :changes => sheets.changes(found).into_bytes()
     :set_aside => sheets.set_aside(found).into_bytes()
     :decay => sheets.decay(found).into_bytes()
@@ -122,7 +122,7 @@ fn refuse_to_overwrite(inputs: [cli.File], folder: cli.File) {
 
 fn save(found: Findings, folder: cli.File) {
   claim if succeeds {
-    is_saved(Output.cleaned.path(folder), archive.text_of(found.history.kept))
+    is_saved(Output.cleaned.path(folder), archive.text_of(found.reviewed.kept))
       and is_saved(Output.changes.path(folder), sheets.changes(found).bytes)
       and is_saved(Output.set_aside.path(folder), sheets.set_aside(found).bytes)
       and is_saved(Output.decay.path(folder), sheets.decay(found).bytes)

@@ -4,13 +4,14 @@ import time
 import unicode
 import ./decay { Decay, Judged }
 import ./falls
-import ./findings { Assessed, Findings }
+import ./findings { Findings }
 import ./history { History }
 import ./maneuvers { Maneuver }
 import ./orbit { Orbit, Quantity }
 import ./quantiles
 import ./reasons { Reason }
 import ./shifts { Shift }
+import ./verdicts { Assessed }
 import ./weeks
 
 const notable_gap = 7 * 24h
@@ -21,7 +22,7 @@ const verdict_width = "not-as-planned".size
 const least_span = 48h
 
 pub fn of(found: Findings) -> Text {
-  unused = spells(found.history)
+  unused = spells(found.reviewed)
   sections = [
     heading(found),
     answer(found, unused) + too_few_weeks(found.decays),
@@ -29,15 +30,15 @@ pub fn of(found: Findings) -> Text {
     found.decays.map(each => decay_section(each)).join("\n"),
     section(
       "Planned maneuvers with no change seen",
-      found.unseen.map(each => unseen_line(each, found.history)),
+      found.unseen.map(each => unseen_line(each, found.reviewed)),
     ),
     section("Set aside", counts(found)),
     section("Spells of records that weren't used", unused.map(spell => spell.line(found.persist))),
     section(
       "Longest gaps between kept records, where a small change could pass for drift",
-      gaps(found.history),
+      gaps(found.reviewed),
     ),
-    section("Ordinary drift, as the median over the history", drift_table(found.whole)),
+    section("Ordinary drift, as the median over the history", drift_table(found.uncut)),
   ]
   sections.filter(text => not text.is_empty()).join("\n")
 }
@@ -47,7 +48,7 @@ fn section(title: Str, lines: [Text]) -> Text {
 }
 
 fn heading(found: Findings) -> Text {
-  kept = found.history.kept
+  kept = found.reviewed.kept
   period = window(kept[0].epoch(), kept[kept.size - 1].epoch())
   "Satellite {found.satellite}: kept {kept.size.with_noun("record", "records")}, {period}. Times are UTC.\n"
 }
@@ -55,7 +56,7 @@ fn heading(found: Findings) -> Text {
 fn answer(found: Findings, unused: [Spell]) -> Text {
   suspects = found.changes.filter(each => each.assessment.verdict != :planned)
   on_changes = change_answer(found, suspects)
-  warnings = doubts(unused, found.persist) + fall_warning(found.whole) + hidden_ends(unused, found)
+  warnings = doubts(unused, found.persist) + fall_warning(found.uncut) + hidden_ends(unused, found)
   (reference, judged) = decay.first_suspect(found.decays) else return on_changes + warnings
 
   on_decay = shift_answer(reference, judged)
@@ -93,11 +94,11 @@ fn change_answer(found: Findings, suspects: [Assessed]) -> Text {
 
 fn no_suspect(found: Findings) -> Text {
   if not found.changes.is_empty() { return "No unexpected change: each one matches the log.\n" }
-  if found.history.kept.size / 2 < found.persist {
+  if found.reviewed.kept.size / 2 < found.persist {
     return "There are too few records to show a lasting change.\n"
   }
 
-  kept = found.whole.kept
+  kept = found.uncut.kept
   if kept[kept.size - 1].epoch() - kept[0].epoch() < least_span {
     return "The records span too short a time to show a lasting change.\n"
   }
@@ -169,16 +170,16 @@ fn log_entry(maneuver: Maneuver) -> Text {
   text
 }
 
-fn unseen_line(maneuver: Maneuver, sifted: History) -> Text {
-  is_outside = maneuver.end < sifted.kept[0].epoch()
-    or maneuver.start > sifted.kept[sifted.kept.size - 1].epoch()
+fn unseen_line(maneuver: Maneuver, reviewed: History) -> Text {
+  is_outside = maneuver.end < reviewed.kept[0].epoch()
+    or maneuver.start > reviewed.kept[reviewed.kept.size - 1].epoch()
   log_entry(maneuver) + if is_outside { " (outside the history)" } else { "" }
 }
 
 fn counts(found: Findings) -> List<Text> {
   var totals = Map<Text, Int>()
   for _ in found.rejects { totals.increment("damaged") }
-  for each in found.history.set_aside { totals.increment(each.reason.label()) }
+  for each in found.reviewed.set_aside { totals.increment(each.reason.label()) }
   for _ in found.others { totals.increment("other-satellite") }
   if totals.is_empty() { [] } else { [totals.map((label, count) => "{count} {label}").join(", ")] }
 }
@@ -186,15 +187,15 @@ fn counts(found: Findings) -> List<Text> {
 data Spell { reason: Reason, start: Moment, end: Moment, count: Int }
 
 // Mix-ups and unconfirmed records are spelled out, because a real change could be hiding in them.
-fn spells(sifted: History) -> List<Spell> {
+fn spells(reviewed: History) -> List<Spell> {
   var found = List<Spell>()
-  for each in sifted.set_aside {
+  for each in reviewed.set_aside {
     if each.reason is not :mix_up(_) | :unconfirmed { continue }
 
     epoch = each.record.epoch()
     if edit found.last() is some(spell)
         and spell.reason == each.reason
-        and kept_before(sifted, spell.end) == kept_before(sifted, epoch) {
+        and kept_before(reviewed, spell.end) == kept_before(reviewed, epoch) {
       spell.end = epoch
       spell.count += 1
     } else {
@@ -229,18 +230,18 @@ fn doubts(unused: [Spell], persist: Int) -> Text {
     .join("")
 }
 
-fn fall_warning(sifted: History) -> Text {
-  fall = falls.at_end(sifted) else return ""
+fn fall_warning(uncut: History) -> Text {
+  fall = falls.at_end(uncut) else return ""
   (lately, before) = (Quantity.altitude.digits(fall.lately), Quantity.altitude.digits(fall.before))
   "At the end the orbit was falling {lately} km a day, against {before} before: thrust, extra drag or a reentry.\n"
 }
 
 // A run at an end may be the satellite's own after all, if the number spent longer on a neighbor.
 fn hidden_ends(unused: [Spell], found: Findings) -> Text {
-  sifted = found.history
+  reviewed = found.reviewed
   ends = unused.filter(spell => {
-    is_at_end =
-      kept_before(sifted, spell.end) == 0 or kept_before(sifted, spell.start) == sifted.kept.size
+    is_at_end = kept_before(reviewed, spell.end) == 0
+      or kept_before(reviewed, spell.start) == reviewed.kept.size
     spell.reason is :mix_up(_) and spell.count >= found.persist and is_at_end
   })
 
@@ -251,12 +252,12 @@ fn hidden_ends(unused: [Spell], found: Findings) -> Text {
     .join("")
 }
 
-fn kept_before(sifted: History, epoch: Moment) -> Int {
-  sifted.kept.partition_point(record => record.epoch() < epoch)
+fn kept_before(reviewed: History, epoch: Moment) -> Int {
+  reviewed.kept.partition_point(record => record.epoch() < epoch)
 }
 
-fn gaps(sifted: History) -> List<Text> {
-  kept = sifted.kept
+fn gaps(reviewed: History) -> List<Text> {
+  kept = reviewed.kept
   List
     .filled_by(kept.size - 1, at => (kept[at].epoch(), kept[at + 1].epoch()))
     .filter(((start, end)) => end - start > notable_gap)
@@ -265,12 +266,12 @@ fn gaps(sifted: History) -> List<Text> {
     .map(((start, end)) => "{window(start, end)}  {(end - start).seconds() / 86_400} days")
 }
 
-fn drift_table(sifted: History) -> List<Text> {
-  if sifted.kept.size < 2 { return [] }
+fn drift_table(uncut: History) -> List<Text> {
+  if uncut.kept.size < 2 { return [] }
 
-  habits = sifted.kept.map(record => sifted.gauge.drift.habit_at(record.epoch()))
-  orbits = sifted.kept.map(record => Orbit.of(record.set.elements))
-  hops = List.filled_by(orbits.size - 1, at => sifted.gauge.compare(orbits[at], orbits[at + 1]))
+  habits = uncut.kept.map(record => uncut.gauge.drift.habit_at(record.epoch()))
+  orbits = uncut.kept.map(record => Orbit.of(record.set.elements))
+  hops = List.filled_by(orbits.size - 1, at => uncut.gauge.compare(orbits[at], orbits[at + 1]))
   var rows: List<List<Text>> = [["", "a day", "scatter", "allowed between records"]]
   for quantity in [Quantity.altitude, :inclination, :eccentricity] {
     rate = quantiles.median(habits.map(habit => habit.rate.of(quantity)))
@@ -285,7 +286,7 @@ fn drift_table(sifted: History) -> List<Text> {
   }
 
   var lines: List<Text> = unicode.format_table(rows, []).lines().map(line => copy line)
-  if not sifted.gauge.drift.trusts_position {
+  if not uncut.gauge.drift.trusts_position {
     lines.push("Positions along the orbit don't follow from the mean motions, and were ignored.")
   }
 

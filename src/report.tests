@@ -186,7 +186,7 @@ test "the answer names each end that follows another orbit for long enough, last
 
   // Judged by a fall's drift, a short run may not agree with itself, and so isn't listed as a
   // mix-up. The answer then has its other line for those records.
-  if has_fall and spells(found.history).last() is some(spell) and spell.is_restless(persist) {
+  if has_fall and spells(found.reviewed).last() is some(spell) and spell.is_restless(persist) {
     expect lines[1].starts_with("The orbit may have been changing")
     expected.retain(line => not line.contains(window(spell.start, spell.end)))
   }
@@ -195,7 +195,7 @@ test "the answer names each end that follows another orbit for long enough, last
   expect lines.ends_with(expected)
 
   // The fall is measured on kept records, and a mix-up just after it can make strays of them all.
-  is_fall_lost = has_fall and found.history.kept.size == 40 + 28
+  is_fall_lost = has_fall and found.reviewed.kept.size == 40 + 28
   expect lines.any(line => line.starts_with("At the end")) == (has_fall and not is_fall_lost)
 }
 

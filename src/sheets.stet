@@ -13,7 +13,7 @@ pub fn changes(findings: Findings) -> Text {
     "eccentricity", "node_deg", "position_jump_deg", "record_before", "record_after", "log_lines",
     "caution",
   ])
-  kept = findings.history.kept
+  kept = findings.reviewed.kept
   for each in findings.changes {
     change = each.change
     sheet.write_cell(exact_time(change.start))
@@ -45,7 +45,7 @@ fn omissions_of(findings: Findings) -> List<Omission> {
   claim is_permutation(
     result.map(omission => omission.place),
     findings.rejects.map(reject => reject.place)
-      + findings.history.set_aside.map(each => each.record.place)
+      + findings.reviewed.set_aside.map(each => each.record.place)
       + findings.others.map(record => record.place),
   )
 
@@ -56,7 +56,7 @@ fn omissions_of(findings: Findings) -> List<Omission> {
     detail: reject.damage.message(),
   })
 
-  sifted_out = findings.history.set_aside.map(each => Omission {
+  sifted_out = findings.reviewed.set_aside.map(each => Omission {
     place: each.record.place,
     epoch: each.record.epoch(),
     reason: each.reason.label(),
@@ -77,7 +77,7 @@ fn omissions_of(findings: Findings) -> List<Omission> {
   prove identical(
     unsorted.map(omission => omission.place),
     findings.rejects.map(reject => reject.place)
-      + findings.history.set_aside.map(each => each.record.place)
+      + findings.reviewed.set_aside.map(each => each.record.place)
       + findings.others.map(record => record.place),
   )
   omissions.sort_by(omission => (omission.place.file, omission.place.line))
