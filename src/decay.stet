@@ -24,7 +24,7 @@ pub fn compare(
   ours: [Point],
   references: [Reference],
   log: List<Maneuver>?,
-  uncut: [Point] = [],
+  uncut: List<Point>? = none,
 ) -> List<Decay> {
   claim result.size == references.size
   claim every each in result {
@@ -32,11 +32,14 @@ pub fn compare(
   }
 
   all_weeks = references.map(reference => weeks.compare(ours, reference.points))
-  uncut_weeks = references.map(reference => weeks.compare(uncut, reference.points))
+  before_cut = uncut.map(points => candidates_against_each(points, references))
   List.filled_by(references.size, own => {
     found = candidates(ours, all_weeks, own)
-    earlier = candidates(uncut, uncut_weeks, own)
-      .filter(each => found.first() is some(first) and each.shift.end <= first.shift.start)
+    earlier: List<Candidate> = match (before_cut, found.first()) {
+      (some(each), some(first)) => each[own].filter(other => other.shift.end <= first.shift.start)
+      else => []
+    }
+
     all = earlier + found
     judged = List.filled_by(found.size, at => judge(all, earlier.size + at, log))
     Decay { reference: references[own].satellite, weeks: all_weeks[own], shifts: judged }
@@ -61,6 +64,11 @@ pub spec fn is_planned_by(shift: Shift, row: Maneuver) -> Bool {
 
 // A shift that hasn't been compared with the log yet.
 data Candidate { shift: Shift, is_disputed: Bool }
+
+fn candidates_against_each(ours: [Point], references: [Reference]) -> List<List<Candidate>> {
+  all_weeks = references.map(reference => weeks.compare(ours, reference.points))
+  List.filled_by(references.size, own => candidates(ours, all_weeks, own))
+}
 
 // `all_weeks` has each reference's weeks, and the shifts are those against the one at `own`.
 fn candidates(ours: [Point], all_weeks: [List<Week>], own: Int) -> List<Candidate> {

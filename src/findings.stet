@@ -1,15 +1,15 @@
 // All that one run finds out, from the bytes of its files.
 import ./archive { Archive, Record, Reject }
-import ./changes { Change }
 import ./cutoff
 import ./decay { Decay, Reference }
 import ./history { History }
 import ./maneuvers { Maneuver }
 import ./neighbors { Neighbors }
+import ./scope { Scope }
 import ./settings { Settings }
 import ./sifting
 import ./verdicts { Assessed, has_grounds, has_row, is_assessed, own_rows, unseen_in }
-import ./weeks { Point }
+import ./weeks
 
 pub data File { name: Text, contents: List<u8> }
 
@@ -133,68 +133,47 @@ pub fn examine(
   }
 
   Archive { records, rejects } = read_all(files)
+  satellite = subjects.choose(records, rejects)
+  scope = Scope.of(history_of(satellite, records, settings), since)
+    else fail NoSubject.none_since(satellite)
+  references = references_of(subjects.references, records, settings)
+
+  // The changes that were cut off still use up their rows, and count in a campaign's sums.
+  uncut_changes = verdicts.assess(log, satellite, settings.lag, scope.uncut.changes)
+  decays = scope.decays(references, log, satellite)
+  unseen = unseen_in(own_rows(log else [], satellite), uncut_changes, decays)
+  Findings {
+    satellite,
+    persist: settings.persist,
+    changes: scope.changes_among(uncut_changes),
+    decays,
+    unseen: unseen.filter(maneuver => scope.covers(maneuver)),
+    others: records.filter(record => record.set.satellite != satellite),
+    rejects,
+    uncut: scope.uncut,
+    reviewed: scope.reviewed,
+  }
+}
+
+fn Subjects.choose(self, records: [Record], rejects: [Reject]) -> Int {
   if records.is_empty() {
     fail NoSubject.no_records(rejects.first().map(reject => {
       "{reject.place.file}, line {reject.place.line}: {reject.damage.message()}"
     }))
   }
 
-  satellite =
-    subjects.wanted else majority(records, subjects.references) else fail NoSubject.no_majority
-  uncut = history_of(satellite, records, settings)
-  reviewed = match since {
-    some(start) => cutoff.start_at(uncut, start) else fail NoSubject.none_since(satellite)
-    none => uncut
+  @wanted else majority(records, @references) else fail NoSubject.no_majority
+}
+
+fn majority(records: [Record], references: [Int]) -> Int? {
+  votes = records.map(record => record.set.satellite).filter(number => not references.has(number))
+  var counts = Map<Int, Int>()
+  for satellite in votes { counts.increment(satellite) }
+  for satellite, count in counts {
+    if count > votes.size / 2 { return satellite }
   }
 
-  prove every record in reviewed.kept { record.set.satellite == satellite }
-  prove if since is some(start) {
-    every change in reviewed.changes { start <= change.end }
-  }
-
-  references = references_of(subjects.references, records, settings)
-
-  // The changes that were cut off still use up their rows, and count in a campaign's sums.
-  uncut_changes = verdicts.assess(log, satellite, settings.lag, uncut.changes)
-  changes = with_last_verdicts(reviewed.changes, uncut_changes)
-  spec past = uncut.changes.size - changes.size
-  prove every at, each in changes {
-    each.change.start == uncut_changes[past + at].change.start
-      and each.change.end == uncut_changes[past + at].change.end
-  }
-
-  prove every at in 0..changes.size {
-    has_grounds(uncut_changes[past + at], log, satellite, settings.lag)
-  }
-
-  prove every each in changes { has_grounds(each, log, satellite, settings.lag) }
-  own_log = log.map(rows => own_rows(rows, satellite))
-  uncut_points: List<Point> = if since is none { [] } else { weeks.points_of(uncut) }
-  decays = decay.compare(weeks.points_of(reviewed), references, own_log, uncut_points)
-  prove every each in decays {
-    every judged in each.shifts { has_row(judged, log, satellite) }
-  } by {
-    prove if own_log is some(rows) {
-      log is some(given) and every row in rows {
-        (row.satellite is none or row.satellite == satellite)
-          and any other in given { identical(other, row) }
-      }
-    }
-  }
-
-  unseen = unseen_in(own_log else [], uncut_changes, decays)
-    .filter(maneuver => not (since is some(start) and maneuver.end < start))
-  Findings {
-    satellite,
-    persist: settings.persist,
-    uncut,
-    reviewed,
-    changes,
-    decays,
-    unseen,
-    others: records.filter(record => record.set.satellite != satellite),
-    rejects,
-  }
+  none
 }
 
 // Every other satellite is a neighbor, whether or not it's a reference.
@@ -246,27 +225,3 @@ fn read_all(files: [File]) -> Archive {
 }
 
 fn File.read(self) -> Archive { archive.read(@name, @contents) }
-
-// `changes` are the last of those that were assessed, with their places in a shorter history.
-fn with_last_verdicts(changes: [Change], assessed: [Assessed]) -> List<Assessed> {
-  claim result.size == changes.size <= assessed.size and every at, each in result {
-    identical(each.change, changes[at])
-      and identical(each.assessment, assessed[assessed.size - changes.size + at].assessment)
-  }
-
-  last = assessed[assessed.size - changes.size..]
-  List.filled_by(changes.size, at => {
-    Assessed { change: changes[at], assessment: last[at].assessment }
-  })
-}
-
-fn majority(records: [Record], references: [Int]) -> Int? {
-  votes = records.map(record => record.set.satellite).filter(number => not references.has(number))
-  var counts = Map<Int, Int>()
-  for satellite in votes { counts.increment(satellite) }
-  for satellite, count in counts {
-    if count > votes.size / 2 { return satellite }
-  }
-
-  none
-}
