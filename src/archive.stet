@@ -188,7 +188,7 @@ fn damage_of_lone_line(text: [u8]) -> Damage {
 // Puts records in order of time. Ties are settled by what the records say, with the latest issue
 // last, so that the order of the files doesn't matter.
 pub fn in_order(take records: List<Record>) -> List<Record> {
-  claim is_in_order(result) and result.size == (old records).size
+  claim is_in_order(result)
   claim is_permutation(result, old records)
 
   var ordered = records

@@ -1,6 +1,6 @@
 // Sifts one satellite's records. `sift` has the stages in order.
 import ./archive { Record }
-import ./changes { are_in_order, are_the_steps_of, find_changes, is_window_in }
+import ./changes { are_in_order, find_changes }
 import ./checks
 import ./history { History, SetAside, is_shared_out }
 import ./neighbors { Neighbors }
@@ -10,12 +10,9 @@ import ./rulings { Ruling }
 import ./settings { Settings }
 
 pub fn sift(records: [Record], neighbors: Neighbors, settings: Settings) -> History {
-  claim result.kept.size + result.set_aside.size == records.size
   claim is_shared_out(records, result.kept, result.set_aside)
-  claim archive.is_in_order(result.kept)
-  claim every change in result.changes { is_window_in(result.kept, change) }
+  claim result.is_coherent()
   claim are_in_order(result.changes)
-  claim are_the_steps_of(result.kept, result.changes, result.gauge)
   claim checks.steps_persist(result.changes, result.kept.size, settings.persist)
   claim every change in result.changes {
     checks.sides_of(result.kept, change).show_step_twice(result.gauge)
@@ -74,7 +71,6 @@ fn with_duplicates(reasons: [Reason?], distinct: [Int], count: Size) -> List<Rea
 }
 
 fn separate(records: [Record], reasons: [Reason?]) -> (List<Record>, List<SetAside>) {
-  claim result.0.size + result.1.size == records.size
   claim is_shared_out(records, result.0, result.1)
   claim if archive.is_in_order(records) { archive.is_in_order(result.0) }
 
