@@ -41,15 +41,16 @@ pub data Habit {
 // The rate of drift from the start of one hop to the start of the next.
 data Rate { start: Moment, daily: Amounts }
 
-// A few hops in a row, which share all but their rates.
-data Block { start: Moment, rates: List<Rate>, scatter: Amounts, wander: Amounts, mean: MeanDrift? }
+// A few hops in a row, which share all but their rates. The first rate also holds for any earlier
+// time.
+data Block { rates: List<Rate>, scatter: Amounts, wander: Amounts, mean: MeanDrift? }
 
-// The first block and its first rate also hold for any earlier time.
 pub type Drift {
+  starts: List<Moment>,  // when each of the blocks but the first takes over
   blocks: List<Block>,
   pub readonly hop_count: Int,
   pub readonly trusts_position: Bool,
-} where blocks.size >= 1, hop_count >= 1
+} where blocks.size == starts.size + 1, hop_count >= 1
 
 // `orbits` are in order of time. `steps` has the positions of those that are known to follow a
 // step.
@@ -63,15 +64,16 @@ pub fn estimate(orbits: [Orbit], source: Source, steps: Set<Int> = Set()) -> Dri
     blocks.push(survey.block(first, min(first + block_size, hops.size)))
   }
 
-  Drift { blocks, hop_count: hops.size, trusts_position: follows_mean_motion(hops, source) }
+  starts = blocks[1..].map(block => block.rates[0].start)
+  Drift { starts, blocks, hop_count: hops.size, trusts_position: follows_mean_motion(hops, source) }
 }
 
 // A history that's too short for a hop is taken to have one, in which nothing moved.
 fn standstill() -> Drift {
   (start, nothing) = (Moment.epoch(), Amounts.by(_ => 0.0))
   rates: List<Rate> = [Rate { start, daily: nothing }]
-  block = Block { start, rates, scatter: nothing, wander: nothing, mean: none }
-  Drift { blocks: [block], hop_count: 1, trusts_position: true }
+  block = Block { rates, scatter: nothing, wander: nothing, mean: none }
+  Drift { starts: [], blocks: [block], hop_count: 1, trusts_position: true }
 }
 
 fn follows_mean_motion(hops: [Hop], source: Source) -> Bool {
@@ -118,7 +120,7 @@ fn Survey.block(self, first: Int, end: Int) -> Block {
   scatter = @block_scatter(first, end)
   (near_from, near_to) = @around(first, end, rate_reach)
   mean = MeanDrift.of(@hops[near_from..near_to], @coasting[near_from..near_to], scatter)
-  Block { start: @hops[first].start, rates, scatter, wander, mean }
+  Block { rates, scatter, wander, mean }
 }
 
 // Widens a range of hops by `reach` on each side, so far as there are any.
@@ -186,7 +188,7 @@ fn Drift.habit_over(self, epoch: Moment, days: F64) -> Habit {
 }
 
 fn Drift.block_at(self, epoch: Moment) -> read Block {
-  @blocks[@blocks[1..].partition_point(block => block.start <= epoch)]
+  @blocks[@starts.partition_point(start => start <= epoch)]
 }
 
 fn Block.habit_at(self, epoch: Moment) -> Habit {

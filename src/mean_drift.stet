@@ -14,7 +14,7 @@ const gap_hops = 4.0
 const loose_ends = 2.0
 
 pub type MeanDrift {
-  hop_days: F64,  // how long those hops usually are
+  hop_days: F64,  // how long the hops usually are
   rate: Amounts,
   doubt: Amounts,  // how far off noise could have put that rate
   blur: Amounts,   // how far off it could have put the rate of one hop
@@ -30,7 +30,7 @@ pub fn MeanDrift.of(hops: [Hop], rates: [Amounts], scatter: Amounts) -> MeanDrif
     var moved = 0.0, days = 0.0, noise = 0.0
     for at, hop in hops {
       miss = hop.miss(rates[at], quantity)
-      if miss > most or hop.days > gap_hops * hop_days { continue }
+      if miss > most or mean.is_gap(hop.days) { continue }
 
       moved += hop.offset.of(quantity)
       days += hop.days

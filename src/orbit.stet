@@ -38,10 +38,17 @@ const zero_characters = ascii_set("-0.")
 // A number for each Quantity.
 pub data Amounts { values: [F64; 5] }
 
+// Comparing two records is mostly calls of this, and it's quicker written out than as a loop.
 pub fn Amounts.by(amount: fn(Quantity) -> F64) -> Amounts {
-  var values = [0.0; 5]
-  for quantity in Quantity.all { values[Int(quantity)] = amount(quantity) }
-  Amounts { values }
+  Amounts {
+    values: [
+      amount(:altitude),
+      amount(:inclination),
+      amount(:eccentricity),
+      amount(:node),
+      amount(:position),
+    ],
+  }
 }
 
 pub fn Amounts.of(self, quantity: Quantity) -> F64 { @values[Int(quantity)] }

@@ -10,6 +10,11 @@ const start = Elements {
 
 fn is_near(value: F64, expected: F64, within: F64) -> Bool { (value - expected).abs() <= within }
 
+test "each quantity has its own place among the amounts" {
+  quantity = each(Quantity.all)
+  expect Amounts.by(other => F64(Int(other))).of(quantity) == F64(Int(quantity))
+}
+
 test "agrees with well-known orbits" {
   station = Orbit.of(start)
   expect is_near(station.state.of(:altitude), 417.0, within: 1.0)
