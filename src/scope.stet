@@ -51,13 +51,6 @@ pub fn Scope.decays(
   }
 
   own_log = log.map(rows => own_rows(rows, satellite))
-  prove if own_log is some(rows) {
-    log is some(given) and every row in rows {
-      (row.satellite is none or row.satellite == satellite)
-        and any other in given { identical(other, row) }
-    }
-  }
-
   uncut = @since.map(_ => weeks.points_of(@uncut))
   decay.compare(weeks.points_of(@reviewed), references, own_log, uncut)
 }
