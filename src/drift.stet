@@ -3,7 +3,7 @@
 // one mean, in mean_drift.stet, is only a check on a rate that's carried across a gap.
 import ./hops { Hop, hops_of }
 import ./mean_drift { MeanDrift }
-import ./orbit { Amounts, Orbit, Quantity }
+import ./orbit { Amounts, Orbit }
 import ./quantiles { median, quantile }
 import ./thrust
 
